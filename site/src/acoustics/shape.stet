@@ -1,0 +1,93 @@
+// The outlines that sound can meet, and how a ray bounces off them.
+import ./vector { Vector }
+
+// A ray that has just bounced starts on a surface, and mustn't meet it again at the same spot.
+const least_flight = 1e-6
+
+// Lines are longer by this fraction at each end, so that no ray slips through a corner.
+const overlap = 1e-9
+
+// `direction` is one meter long.
+pub data Ray { from: Vector, direction: Vector }
+
+pub data Line { from: Vector, to: Vector }
+
+// The part of a circle that runs clockwise for `sweep` degrees from the bearing `start`.
+pub data Arc { center: Vector, radius: F64, start: F64 = 0.0, sweep: F64 = 360.0 }
+
+pub type Shape = line(Line) | arc(Arc)
+
+pub fn Ray.at(self, distance: F64) -> Vector { @from + @direction * distance }
+
+pub fn Arc.at(self, bearing: F64) -> Vector { @center + Vector.toward(bearing) * @radius }
+pub fn Arc.is_closed(self) -> Bool { @sweep >= 360.0 }
+
+// How far the ray goes before it meets this shape, if it ever does.
+pub fn Shape.hit_by(self, ray: Ray) -> F64? {
+  match self {
+    :line(line) => line.hit_by(ray)
+    :arc(arc) => arc.hit_by(ray)
+  }
+}
+
+// The ray that leaves this shape, as from a mirror, once `ray` has gone `distance` to meet it.
+pub fn Shape.reflect(self, ray: Ray, distance: F64) -> Ray {
+  from = ray.at(distance)
+  normal = match self {
+    :line(line) => (line.to - line.from).turned_right().unit()
+    :arc(arc) => (from - arc.center).unit()
+  }
+
+  Ray { from, direction: ray.direction - normal * (2.0 * ray.direction.dot(normal)) }
+}
+
+// A closed circle is solid, so a point inside it is no distance away.
+pub fn Shape.distance_to(self, point: Vector) -> F64 {
+  match self {
+    :line(line) => line.distance_to(point)
+    :arc(arc) => arc.distance_to(point)
+  }
+}
+
+fn Line.hit_by(self, ray: Ray) -> F64? {
+  span = @to - @from
+  slant = ray.direction.cross(span)
+  if slant == 0.0 { return none }
+
+  offset = @from - ray.from
+  distance = offset.cross(span) / slant
+  fraction = offset.cross(ray.direction) / slant
+  if distance > least_flight and -overlap <= fraction <= 1.0 + overlap { distance } else { none }
+}
+
+fn Arc.hit_by(self, ray: Ray) -> F64? {
+  offset = @center - ray.from
+  miss = ray.direction.cross(offset)
+  if miss.abs() >= @radius { return none }
+
+  middle = ray.direction.dot(offset)
+  half_chord = (@radius * @radius - miss * miss).sqrt()
+  for distance in [middle - half_chord, middle + half_chord] {
+    if distance > least_flight and @spans(ray.at(distance)) { return distance }
+  }
+
+  none
+}
+
+// Whether the point lies in one of the arc's directions, as seen from its center.
+fn Arc.spans(self, point: Vector) -> Bool {
+  @is_closed() or ((point - @center).bearing() - @start).floor_mod(360.0) <= @sweep
+}
+
+fn Line.distance_to(self, point: Vector) -> F64 {
+  span = @to - @from
+  fraction = ((point - @from).dot(span) / span.dot(span)).clamp(0.0, 1.0)
+  point.distance_to(@from + span * fraction)
+}
+
+fn Arc.distance_to(self, point: Vector) -> F64 {
+  outside = point.distance_to(@center) - @radius
+  if @is_closed() { return max(outside, 0.0) }
+  if @spans(point) { return outside.abs() }
+  min(point.distance_to(@at(@start)), point.distance_to(@at(@start + @sweep)))
+}

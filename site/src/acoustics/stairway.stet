@@ -1,0 +1,45 @@
+// A flight of even steps between two planted banks. It's the only thing here that has a height.
+import ./shape { Line }
+import ./vector { Vector }
+
+pub const tread = 0.3
+pub const rise = 0.3
+pub const bank_width = 4.0
+
+// `foot` is the middle of the lowest step's edge, and `uphill` is one meter long.
+pub data Stairway { foot: Vector, uphill: Vector, width: F64, steps: Int }
+
+// Steps are numbered from 1, at the bottom.
+pub fn step_height(number: Int) -> F64 { F64(number) * rise }
+
+pub fn Stairway.depth(self) -> F64 { F64(@steps) * tread }
+
+pub fn Stairway.edge(self, number: Int) -> Line {
+  inward = F64(number - 1) * tread
+  Line { from: @place(inward, -@width / 2.0), to: @place(inward, @width / 2.0) }
+}
+
+// The outline of the banks and the top, which leaves the foot as the only way in.
+pub fn Stairway.border(self) -> List<Line> {
+  (inner, outer) = (@width / 2.0, @width / 2.0 + bank_width)
+  var lines: List<Line> = [Line { from: @place(@depth(), -outer), to: @place(@depth(), outer) }]
+  for side in [-1.0, 1.0] {
+    lines.push(Line { from: @place(0.0, side * inner), to: @place(0.0, side * outer) })
+    for across in [side * inner, side * outer] {
+      lines.push(Line { from: @place(0.0, across), to: @place(@depth(), across) })
+    }
+  }
+
+  lines
+}
+
+// Whether a point is on the steps or their banks, or within `margin` of them.
+pub fn Stairway.covers(self, point: Vector, margin: F64) -> Bool {
+  offset = point - @foot
+  -margin <= @uphill.dot(offset) <= @depth() + margin
+    and @uphill.cross(offset).abs() <= @width / 2.0 + bank_width + margin
+}
+
+fn Stairway.place(self, inward: F64, across: F64) -> Vector {
+  @foot + @uphill * inward + @uphill.turned_right() * across
+}
