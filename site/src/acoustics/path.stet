@@ -1,0 +1,68 @@
+// One way for a clap to reach a listener. Its delay is worked out from its corners, and can't be
+// set.
+import ./plaza { Kind }
+import ./vector { Vector }
+
+pub const most_reflections = 6
+
+// In meters a second, which is also millimeters a millisecond.
+pub const speed_of_sound = 343
+
+// `index` is the wall's place in its plaza's list.
+pub type Reflector = wall(index: Int, kind: Kind) | step(number: Int)
+
+// What a sound has bounced off, in order.
+pub type Route { pub readonly reflectors: List<Reflector> }
+  claim @reflectors.size <= 6
+
+pub fn Route.new() -> Route { Route { reflectors: [] } }
+
+// The route with one more reflection, or none if it has had all that are followed.
+pub fn Route.then(self, reflector: Reflector) -> Route? {
+  claim (result is none) == (@reflectors.size == 6)
+  claim if result is some(longer) { longer.reflectors == @reflectors + [reflector] }
+
+  if @reflectors.size >= most_reflections { return none }
+  Route { reflectors: @reflectors + [reflector] }
+}
+
+pub fn Route.has_curved_wall(self) -> Bool {
+  @reflectors.any(reflector => reflector is :wall(_, :curved))
+}
+
+// A point of a path. `height` is in meters above the ground.
+pub data Corner { place: Vector, height: F64 }
+
+// When a sound reaches the listener, in microseconds after the clap, and how loud it is there.
+pub data Arrival { micros: Size, decibels: F64 }
+
+// The corners are the clap, then each reflection, and then the listener.
+pub type Path {
+  pub readonly route: Route,
+  pub readonly corners: List<Corner>,
+  pub readonly millimeters: u32,
+  pub readonly arrival: Arrival,
+}
+  claim @corners.size == @route.reflectors.size + 2
+  claim @millimeters == measure(@corners)
+  // It arrives when sound at 343 m/s has gone that far, rounded down to a microsecond.
+  claim @arrival.micros * 343 <= @millimeters * 1000 < (@arrival.micros + 1) * 343
+
+pub fn Path.new(take route: Route, take corners: List<Corner>, decibels: F64) -> Path {
+  require corners.size == route.reflectors.size + 2
+
+  millimeters = measure(corners)
+  arrival = Arrival { micros: Int(millimeters) * 1000 / speed_of_sound, decibels }
+  Path { route, corners, millimeters, arrival }
+}
+
+// The length of the straight lines from corner to corner, in millimeters.
+fn measure(corners: [Corner]) -> u32 {
+  var meters = 0.0
+  for i in 1..corners.size {
+    (from, to) = (corners[i - 1], corners[i])
+    meters += from.place.distance_to(to.place).hypot(to.height - from.height)
+  }
+
+  u32((meters * 1000.0).round().to_int_clamped(0, u32.max_value()))
+}
