@@ -26,6 +26,8 @@ pub fn Route.then(self, reflector: Reflector) -> Route? {
   Route { reflectors: @reflectors + [reflector] }
 }
 
+pub fn Route.has_step(self) -> Bool { @reflectors.any(reflector => reflector is :step(_)) }
+
 pub fn Route.has_curved_wall(self) -> Bool {
   @reflectors.any(reflector => reflector is :wall(_, :curved))
 }
