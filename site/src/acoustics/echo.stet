@@ -1,7 +1,7 @@
 // All that a listener hears of one clap.
 import ./path { Arrival, Path }
 
-// Two paths by a curved wall are told apart if they're ever this many meters from each other.
+// Two paths by the same reflectors differ if, laid out straight, they end a listener's width apart.
 const least_separation = 1.0
 
 pub type Echo { pub readonly paths: List<Path> }
@@ -12,22 +12,32 @@ pub type Echo { pub readonly paths: List<Path> }
   // They're in order of arrival.
   claim every i in 1..@paths.size { @paths[i - 1].arrival.micros <= @paths[i].arrival.micros }
 
+// One path can be found in several pieces, if a corner or an obstacle has cut its rays apart. The
+// loudest piece stands for it, and gets the energy of the others.
 pub fn Echo.new(found: [Path]) -> Echo {
   // No path is made up, and none is left out unless it's already there.
-  claim every path in result.paths {
-    any other in found { identical(path, other) }
+  claim every kept in result.paths {
+    any path in found { has_course_of(kept, path) }
   }
 
   claim every path in found {
-    any kept in result.paths { identical(kept, path) or are_same(kept, path) }
+    any kept in result.paths { has_course_of(kept, path) or are_same(kept, path) }
   }
 
   var paths = List<Path>()
-  for path in found.sorted_by(each => each.arrival.micros) {
-    if not paths.any(kept => are_same(kept, path)) { paths.push(path) }
+  for path in found.sorted_by(piece => -piece.arrival.decibels) {
+    match paths.find_where(kept => are_same(kept, path)) {
+      some(index) => paths[index].add_energy(path.arrival.decibels)
+      none => paths.push(path)
+    }
   }
 
+  paths.sort_by(path => path.arrival.micros)
   Echo { paths }
+}
+
+spec fn has_course_of(a: Path, b: Path) -> Bool {
+  identical(a.route, b.route) and identical(a.corners, b.corners)
 }
 
 // This is all that the sound is made from, and all that a challenge is judged by.
@@ -38,19 +48,19 @@ pub fn Echo.arrivals(self) -> List<Arrival> {
   @paths.map(path => path.arrival)
 }
 
-// There's only one way to go by a given row of flat walls, columns and steps. A curved wall can
-// gather sound from several places along it, so there the corners have to agree too.
+// There's only one way to go by a given row of flat walls, columns and steps, but a curved wall can
+// offer several. A path into a square corner may also be found with its two walls in either order.
 fn are_same(a: Path, b: Path) -> Bool {
-  claim if a.route != b.route { not result }
   claim if a.route == b.route and not a.route.has_curved_wall() { result }
-
-  a.route == b.route and (not a.route.has_curved_wall() or stay_together(a, b))
-}
-
-fn stay_together(a: Path, b: Path) -> Bool {
-  for i in 0..min(a.corners.size, b.corners.size) {
-    if a.corners[i].place.distance_to(b.corners[i].place) > least_separation { return false }
+  claim if result {
+    every reflector in a.route.reflectors { b.route.reflectors.has(reflector) }
   }
 
-  true
+  (a.route == b.route and not a.route.has_curved_wall()) or (shadows(a, b) and shadows(b, a))
+}
+
+// Whether `a` leaves the same way as `b`, goes as far, and meets nothing that `b` doesn't.
+fn shadows(a: Path, b: Path) -> Bool {
+  a.route.reflectors.all(reflector => b.route.reflectors.has(reflector))
+    and a.unfolded().distance_to(b.unfolded()) <= least_separation
 }

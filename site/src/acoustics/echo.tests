@@ -30,3 +30,9 @@ test "paths are put in order of arrival" {
   expect lengths([by(:step(2), 9.0, 0.0), by(:step(1), 8.0, 0.0)]) == [16_000, 18_000]
   expect lengths([]) == []
 }
+
+test "two equal pieces of one path are 3 dB louder together" {
+  [arrival] =
+    Echo([by(:step(1), 8.0, 0.0), by(:step(1), 8.0, 0.1)]).arrivals() else panic("not one")
+  expect arrival.decibels.is_near(63.01, 0.01)
+}

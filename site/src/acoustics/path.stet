@@ -58,6 +58,20 @@ pub fn Path.new(take route: Route, take corners: List<Corner>, decibels: F64) ->
   Path { route, corners, millimeters, arrival }
 }
 
+pub fn Path.add_energy(edit self, decibels: F64) {
+  @arrival.decibels = combined_decibels([@arrival.decibels, decibels])
+}
+
+// Where the path would end, from its start, if it went straight on through every reflector.
+pub fn Path.unfolded(self) -> Vector {
+  (@corners[1].place - @corners[0].place).unit() * (F64(@millimeters) / 1000.0)
+}
+
+// How loud several sounds are together. It's their energies that add up.
+pub fn combined_decibels(levels: [F64]) -> F64 {
+  10.0 * levels.sum(level => 10.0.pow(level / 10.0)).log10()
+}
+
 // The length of the straight lines from corner to corner, in millimeters.
 fn measure(corners: [Corner]) -> u32 {
   var meters = 0.0

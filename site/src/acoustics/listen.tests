@@ -1,0 +1,148 @@
+import math { pi }
+import ./beam { spread }
+import ./plaza { column, curved_wall, flat_wall, hedge }
+import ./shape { Arc }
+import ./stairway { Stairway }
+
+const here = Vector(20.0, 20.0)
+
+fn paths(plaza: Plaza, from: Vector, bearing: F64, ear: Vector) -> List<Path> {
+  clap = Clap { from, bearing }
+  listen(plaza, clap, spread(plaza, clap), ear).paths
+}
+
+test "an empty plaza returns nothing" { expect paths(Plaza([]), here, 90.0, here).is_empty() }
+
+test "a friend ten meters off hears the clap once, 20 dB down, and only if it's aimed their way" {
+  friend = Vector(30.0, 20.0)
+  [path] = paths(Plaza([]), here, 90.0, friend) else panic("expected one path")
+  expect path.arrival.micros == 29_154
+  expect path.arrival.decibels.is_near(80.0, 0.2)
+  expect paths(Plaza([]), here, each(110.0, 270.0), friend).is_empty()
+}
+
+test "a wall 17.15 m away answers once, after a tenth of a second" {
+  plaza = Plaza([flat_wall(37.15, 0.0, 37.15, 40.0)])
+  [path] = paths(plaza, here, 90.0, here) else panic("expected one path")
+  expect path.arrival.micros == 100_000
+
+  // It loses 30.7 dB over 34.3 m, and 0.5 dB at the wall.
+  expect path.arrival.decibels.is_near(68.8, 0.1)
+}
+
+test "a hedge in the way silences it" {
+  plaza = Plaza([flat_wall(40.0, 0.0, 40.0, 40.0), hedge(30.0, 18.0, 30.0, 22.0)])
+  expect paths(plaza, here, 90.0, each(here, Vector(35.0, 20.0))).is_empty()
+}
+
+test "a sliver of hedge that cuts a path's rays in two doesn't make two echoes of it" {
+  plaza = Plaza([flat_wall(40.0, 0.0, 40.0, 40.0), hedge(30.0, 19.97, 30.0, 20.03)])
+  expect paths(plaza, here, 90.0, here).size == 1
+}
+
+test "a square corner returns one echo at full strength, whichever of its walls a ray meets first" {
+  plaza = Plaza([flat_wall(28.0, 0.0, 28.0, 26.0), flat_wall(28.0, 26.0, 0.0, 26.0)])
+  [path] = paths(plaza, here, 126.9, here) else panic("expected one path")
+  expect path.millimeters == 20_000
+  expect path.arrival.decibels.is_near(73.1, 0.3)
+}
+
+test "a column's echo is weaker than a wall's by its curvature" {
+  [path] = paths(Plaza([column(Vector(30.4, 20.0))]), here, 90.0, here) else panic("expected one")
+  expect path.millimeters == 20_000
+
+  // A wall would give 73.5 dB, and the column spreads that 1 + 10 / 0.4 times as wide.
+  expect path.arrival.decibels.is_near(59.4, 0.1)
+}
+
+test "at the center of a round wall every ray comes back at once, as one echo for each reflection" {
+  plaza = Plaza([curved_wall(Arc { center: here, radius: 10.0 })])
+  found = paths(plaza, here, each(0.0, 37.0), here)
+  expect found.map(path => path.millimeters) == [20_000, 40_000, 60_000, 80_000, 100_000, 120_000]
+}
+
+test "each step answers once, after the time that it takes to climb there and back" {
+  stairway = Stairway { foot: Vector(32.0, 20.0), uphill: Vector(1.0, 0.0), width: 8.0, steps: 30 }
+  found = paths(Plaza([], stairway: stairway), here, 93.0, here)
+  expect found.size == 30
+  for i, path in found {
+    meters = 2.0 * (12.0 + 0.3 * F64(i)).hypot(0.3 * F64(i + 1) - 1.5)
+    expect path.route.reflectors == [:step(i + 1)]
+    expect F64(path.arrival.micros).is_near(meters / 343.0 * 1e6, 3.0)
+  }
+}
+
+test "a path by a wall and a step is as long as the straight one that it unfolds to" {
+  stairway = Stairway { foot: Vector(32.0, 20.0), uphill: Vector(1.0, 0.0), width: 8.0, steps: 30 }
+  found = paths(Plaza([flat_wall(15.0, 0.0, 15.0, 40.0)], stairway: stairway), here, 270.0, here)
+  path = found.first_where(it => it.route.reflectors == [:wall(0, :flat), :step(30)])
+    else panic("the top step is missing")
+  expect F64(path.millimeters).is_near(1000.0 * (30.7.hypot(7.5) + 20.7.hypot(7.5)), 1.0)
+}
+
+type Decimeters = Int where 10 <= it <= 110
+type Degrees = Int where 0 <= it < 360
+
+// Where a point seems to be, in the mirror image of a room that's this many rooms along.
+fn mirrored(position: F64, size: F64, rooms: Int) -> F64 {
+  F64(rooms) * size + (if rooms % 2 == 0 { position } else { size - position })
+}
+
+// In a rectangular room, each path is a straight line to a mirror image of the listener. That gives
+// the answer with no rays at all.
+test "a room's echoes are those of its mirror images" (
+  x1: Decimeters,
+  y1: Decimeters,
+  x2: Decimeters,
+  y2: Decimeters,
+  degrees: Degrees,
+) {
+  corner = Vector(5.0, 5.0)
+  room = Plaza([
+    flat_wall(5.0, 5.0, 22.0, 5.0),
+    flat_wall(22.0, 5.0, 22.0, 17.0),
+    flat_wall(22.0, 17.0, 5.0, 17.0),
+    flat_wall(5.0, 17.0, 5.0, 5.0),
+  ])
+  (from, ear) = (Vector(F64(x1), F64(y1)) / 10.0, Vector(F64(x2), F64(y2)) / 10.0)
+  found = paths(room, corner + from, F64(degrees), corner + ear)
+
+  var explained = 0
+  for across in -6..=6 {
+    for down in (across.abs() - 6)..=(6 - across.abs()) {
+      image = Vector(mirrored(ear.x, 17.0, across), mirrored(ear.y, 12.0, down)) - from
+      matches = found.filter(path => path.unfolded().distance_to(image) <= reach + 0.01)
+      explained += matches.size
+      expect matches.size <= 1
+
+      // Close up, or at the clap's edge, the listener's width blurs the answer.
+      off_aim = image.unit().dot(Vector.toward(F64(degrees))).clamp(-1.0, 1.0).acos().to_degrees()
+      if off_aim > 10.0 or image.length() < 10.0 { continue }
+      energy = (pi * off_aim / 30.0).cos().powi(2) * 0.9.powi(across.abs() + down.abs())
+      expect matches.size == 1
+      expect F64(matches[0].millimeters).is_near(image.length() * 1000.0, 2.0)
+
+      // A strip of sound whose two rays fall on either side of a corner is in neither beam.
+      strip_width = image.length() * degrees_per_ray.to_radians()
+      kept = 1.0 - F64(corners_passed(from, image)) * strip_width
+      excess = matches[0].arrival.decibels - 100.0 - 10.0 * (energy / image.dot(image)).log10()
+      expect 10.0 * kept.log10() - 0.3 <= excess <= 0.3
+    }
+  }
+
+  expect explained == found.size
+}
+
+// How many corners of the mirrored rooms are in the way of the rays to an image of the listener.
+fn corners_passed(from: Vector, image: Vector) -> Int {
+  var count = 0
+  for across in -6..=7 {
+    for down in -6..=7 {
+      offset = Vector(17.0 * F64(across), 12.0 * F64(down)) - from
+      fraction = offset.dot(image) / image.dot(image)
+      if fraction < 1.0 and image.unit().cross(offset).abs() < 1.5 * reach * fraction { count += 1 }
+    }
+  }
+
+  count
+}
