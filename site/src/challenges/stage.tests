@@ -1,0 +1,88 @@
+import ../acoustics/beam { spread }
+import ../acoustics/echo { Echo }
+import ../acoustics/listen { listen }
+import ../acoustics/path { Path, Reflector }
+import ../acoustics/plaza { Plaza }
+import ../acoustics/shape { Ray, Shape }
+
+fn echo_of(level: Level, clap: Clap) -> Echo {
+  listen(level.plaza, clap, spread(level.plaza, clap), level.friend else clap.from)
+}
+
+fn wins(stage: Stage, x: F64, y: F64, bearing: F64) -> Bool {
+  level = stage.level()
+  clap = Clap { from: Vector(x, y), bearing }
+  if level.footing(clap.from, level.friend) != clap.from { panic("nobody can stand there") }
+  (level.goal else panic("it has no goal")).judge(echo_of(level, clap).arrivals()).is_won()
+}
+
+test "no challenge is won without moving" {
+  for stage in Stage.all.filter(it => it.level().goal is not none) {
+    start = stage.level().start
+    expect not wins(stage, start.from.x, start.from.y, start.bearing)
+  }
+}
+
+test "each challenge is won by following its hint, even a little carelessly" {
+  (slip, turn) = (each(-0.3, 0.0, 0.3), each(-2.0, 0.0, 2.0))
+  expect wins(:chirp, 32.0 + slip, 20.0, 90.0 + turn)
+  expect wins(:flutter, 44.0 + slip, 21.0, 120.0 + turn)
+  expect wins(:whisper, 7.0 + slip, 28.0, 355.0 + turn)
+  expect wins(:arcade, 19.0 + slip, 20.0, 106.0 + turn)
+  expect wins(:corner, 25.0 + slip, 7.0, 192.0 + turn)
+  expect wins(:mirrors, 11.0 + slip, 20.0, 295.0 + turn)
+  expect wins(:long_way, 18.0, 15.4 + slip, 90.0 + turn)
+}
+
+test "a clap that follows only half of a hint loses" {
+  expect not wins(:flutter, 47.0, 22.7, 120.0)
+  expect not wins(:flutter, 16.0, 20.0, 98.0)
+  expect not wins(:whisper, 16.0, 28.0, 0.0)
+  expect not wins(:arcade, 19.0, 20.0, 90.0)
+  expect not wins(:mirrors, 11.0, 20.0, 270.0)
+  expect not wins(:long_way, 32.0, 15.4, 90.0)
+}
+
+type Across = Int where 0 <= it <= 640
+type Down = Int where 0 <= it <= 400
+type Degrees = Int where 0 <= it < 360
+
+test "every path runs from the clap to the ear, by true reflections and through nothing" (
+  stage: Stage,
+  x: Across,
+  y: Down,
+  degrees: Degrees,
+) {
+  set_time_limit(120s)
+  level = stage.level()
+  from = level.footing(Vector(F64(x), F64(y)) / 10.0, level.friend) else level.start.from
+  for path in echo_of(level, Clap { from, bearing: F64(degrees) }).paths {
+    expect path.corners[0].place == from
+    expect leg(path, 0).direction.dot(Vector.toward(F64(degrees))) >= 15.01.to_radians().cos()
+    expect path.corners[path.corners.size - 1].place.distance_to(level.friend else from) < 0.501
+    for i in 1..path.corners.size {
+      length = path.corners[i].place.distance_to(path.corners[i - 1].place)
+      expect level.plaza.stop(leg(path, i - 1)).distance > length - 1e-4
+    }
+
+    for i, reflector in path.route.reflectors {
+      (before, after) = (leg(path, i), leg(path, i + 1))
+      mirror = outline(level.plaza, reflector)
+      expect mirror.distance_to(after.from) < 1e-6
+      bounced = mirror.reflect(before, before.from.distance_to(after.from))
+      expect bounced.direction.distance_to(after.direction) < 1e-6
+    }
+  }
+}
+
+fn leg(path: Path, index: Int) -> Ray {
+  from = path.corners[index].place
+  Ray { from, direction: (path.corners[index + 1].place - from).unit() }
+}
+
+fn outline(plaza: Plaza, reflector: Reflector) -> Shape {
+  match reflector {
+    :wall(index, _) => plaza.walls[index].shape
+    :step(number) => :line((plaza.stairway else panic("there's no stairway")).edge(number))
+  }
+}
