@@ -1,0 +1,59 @@
+/* The page is only as wide as lets the map and the chart below it fit the window's height. */
+main {
+  box-sizing: border-box;
+  max-width: max(60rem, (100dvh - 17.5rem) * 1.6 + 24.5rem);
+  margin: 0 auto;
+  padding: 0.75rem 1.25rem;
+}
+
+header {
+  display: flex;
+  flex-wrap: wrap;
+  align-items: center;
+  justify-content: space-between;
+  gap: 0.25rem 1.5rem;
+}
+
+h1 {
+  margin: 0;
+  color: var(--stone);
+  font-size: 1.7rem;
+  font-weight: 500;
+}
+
+header :global([role="tablist"]) {
+  max-width: 100%;
+  margin: 0;
+}
+
+.board {
+  display: grid;
+  grid-template-columns: minmax(0, 1fr) 21rem;
+  gap: 1rem;
+  margin-top: 0.75rem;
+  padding: 0;
+}
+
+.field,
+.sidebar {
+  display: flex;
+  flex-direction: column;
+  gap: 0.75rem;
+}
+
+/* In one column, each part's own `order` puts the controls right under the map. */
+@media (max-width: 56rem) {
+  main {
+    padding-inline: 0.6rem;
+  }
+
+  .board {
+    grid-template-columns: minmax(0, 1fr);
+    gap: 0.6rem;
+  }
+
+  .field,
+  .sidebar {
+    display: contents;
+  }
+}

@@ -1,0 +1,20 @@
+.map {
+  position: relative;
+  aspect-ratio: 64 / 40;
+  overflow: hidden;
+  border-radius: var(--radius);
+  box-shadow: 0 0 0 1px var(--rule);
+  user-select: none;
+}
+
+.map > :global(*) {
+  position: absolute;
+  width: 100%;
+  height: 100%;
+}
+
+@media (max-width: 56rem) {
+  .map {
+    order: -2;
+  }
+}
