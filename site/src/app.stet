@@ -2,6 +2,8 @@ import widgets/tabs
 import ./challenges/stage { Stage }
 import ./game
 import ./views/challenge { Challenge }
+import ./views/controls { Controls }
+import ./views/help { Help }
 import ./views/plaza_map { PlazaMap }
 
 view Page() {
@@ -24,6 +26,8 @@ view Page() {
       </div>
       <div class="sidebar">
         <Challenge key={game.stage.name}/>
+        <Controls/>
+        <Help/>
       </div>
     </tabs.Panel>
   </main>

@@ -13,6 +13,26 @@
   height: 100%;
 }
 
+#plaza {
+  border-radius: inherit;
+  outline-offset: -2px;
+  cursor: crosshair;
+  touch-action: none;
+}
+
+#plaza:focus:not(:focus-visible) {
+  outline: none;
+}
+
+.player {
+  color: var(--clap);
+  cursor: grab;
+}
+
+.friend {
+  color: var(--friend);
+}
+
 @media (max-width: 56rem) {
   .map {
     order: -2;

@@ -1,13 +1,81 @@
-// The plaza, seen from above.
+// The plaza, seen from above. Dragging the player moves them, and pressing anywhere else aims.
 import ../acoustics/plaza { height, width }
+import ../acoustics/vector { Vector }
 import ../game
+import ./keys
+import ./people { Aim, Person }
 import ./scenery { Ground, Walls }
 
+// A person can be picked up from this near, in meters or in pixels, whichever is more.
+const grab_meters = 1.8
+const grab_pixels = 24.0
+
+// `offset` is from the pointer to the person, so that they don't jump when they're picked up.
+type Hold = aim | player(offset: Vector)
+
+data Drag { pointer: Int, hold: Hold }
+
+fn place_of(event: PointerEvent) -> Vector { Vector(event.x, event.y) * (width / event.width) }
+
+fn hold_for(event: PointerEvent) -> Hold {
+  offset = game.stance.from - place_of(event)
+  reach = max(grab_meters, grab_pixels * width / event.width)
+  if offset.length() <= reach { :player(offset) } else { :aim }
+}
+
+fn description() -> Text {
+  (from, bearing) = (game.stance.from, game.stance.bearing)
+  "The plaza. You're {from.x.to_fixed(1)} m east and {from.y.to_fixed(1)} m south, facing {bearing.to_fixed(0)}°."
+}
+
 pub view PlazaMap() {
+  var drag: Drag? = none
+
+  fn begin(event: PointerEvent) {
+    if event.button != 0 { return }
+    if @drag is some(drag) and drag.pointer != event.id { return }
+    @drag = Drag { pointer: event.id, hold: hold_for(event) }
+    if hold_for(event) is :aim { follow(event) }
+  }
+
+  fn follow(event: PointerEvent) {
+    if @drag is some(drag) and drag.pointer == event.id {
+      match drag.hold {
+        :aim => game.aim((place_of(event) - game.stance.from).bearing())
+        :player(offset) => game.stand_at(place_of(event) + offset)
+      }
+    }
+  }
+
+  fn end(event: PointerEvent) {
+    if @drag?.pointer == event.id { @drag = none }
+  }
+
   <div class="map">
     <svg viewBox="0 0 {width} {height}" aria-hidden="true"><Ground level={game.level}/></svg>
-    <svg id="plaza" viewBox="0 0 {width} {height}" role="img" aria-label="The plaza, from above">
+    <svg
+      id="plaza"
+      viewBox="0 0 {width} {height}"
+      role="application"
+      aria-label={description()}
+      tabindex="0"
+      on.keydown={keys.press(event)}
+      on.pointerdown={begin(event)}
+      on.pointermove={follow(event)}
+      on.pointerup={end(event)}
+      on.pointercancel={end(event)}
+    >
+      <Aim plaza={game.level.plaza} clap={game.stance}/>
       <Walls plaza={game.level.plaza}/>
+      if game.level.friend is some(friend) {
+        <Person
+          class="friend"
+          name="Friend"
+          place={friend}
+          bearing={(game.stance.from - friend).bearing()}
+        />
+      }
+      <Person class="player" name="You" place={game.stance.from} bearing={game.stance.bearing}/>
     </svg>
   </div>
 }

@@ -1,0 +1,25 @@
+section {
+  display: grid;
+  gap: 0.5rem;
+}
+
+p {
+  margin: 0;
+  color: var(--quiet);
+  font-size: 0.85rem;
+}
+
+.aim {
+  display: grid;
+  grid-template-columns: auto 1fr 2.3rem;
+  align-items: center;
+  gap: 0.6rem;
+  text-align: end;
+  font-variant-numeric: tabular-nums;
+}
+
+@media (max-width: 56rem) {
+  section {
+    order: -1;
+  }
+}
