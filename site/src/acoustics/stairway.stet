@@ -40,6 +40,14 @@ pub fn Stairway.covers(self, point: Vector, margin: F64) -> Bool {
     and @uphill.cross(offset).abs() <= @width / 2.0 + bank_width + margin
 }
 
+// The height of a smooth ramp that touches every step's edge.
+pub fn Stairway.height_at(self, point: Vector) -> F64 {
+  offset = point - @foot
+  inward = @uphill.dot(offset)
+  is_on_steps = 0.0 <= inward <= @depth() and @uphill.cross(offset).abs() <= @width / 2.0
+  if is_on_steps { rise + inward * rise / tread } else { 0.0 }
+}
+
 fn Stairway.place(self, inward: F64, across: F64) -> Vector {
   @foot + @uphill * inward + @uphill.turned_right() * across
 }
