@@ -1,10 +1,13 @@
 import widgets/tabs
 import ./challenges/stage { Stage }
 import ./game
+import ./speaker { BrowserSpeaker, Speaker }
 import ./views/challenge { Challenge }
 import ./views/controls { Controls }
 import ./views/help { Help }
 import ./views/plaza_map { PlazaMap }
+
+with Speaker = BrowserSpeaker {}
 
 view Page() {
   <main class="dark">

@@ -1,7 +1,12 @@
 // The state of play.
 import ./acoustics/beam { Clap }
 import ./acoustics/vector { Vector }
+import ./challenges/attempt { Attempt }
 import ./challenges/stage { Stage }
+import ./speaker { Speaker }
+
+// The wavefront is shown this many times slower than life.
+pub const slowdown = 15.0
 
 // A key moves someone by this many meters.
 const stride = 0.5
@@ -9,15 +14,29 @@ const stride = 0.5
 // It can carry them this many strides, to get past a wall.
 const longest_hop = 6
 
+pub type Phase = aiming | spreading | sounding | heard
+
 pub var stage = Stage.chirp
 pub var stance: Clap = Stage.chirp.level().start
+pub var phase = Phase.aiming
+
+// The last clap. Moving drops it, so it always belongs to the stance that's on the map.
+pub var attempt: Frozen<Attempt>? = none
+pub var clap_count = 0
+
+// The moment that's being shown or played, in milliseconds after the clap.
+pub var elapsed = 0.0
 
 pub live level = @stage.level()
+
+// How many milliseconds of the clap have been shown so far.
+pub live revealed = if @phase == :spreading { @elapsed } else { @attempt?.milliseconds else 0.0 }
 
 pub fn enter(chosen: Stage) {
   if chosen == @stage { return }
   @stage = chosen
-  take_stance(@level.start)
+  @stance = @level.start
+  drop_attempt()
 }
 
 pub fn stand_at(target: Vector) {
@@ -36,4 +55,55 @@ pub fn aim(bearing: F64) {
   take_stance(Clap { ..@stance, bearing: bearing.round().floor_mod(360.0) })
 }
 
-fn take_stance(next: Clap) { @stance = next }
+fn take_stance(next: Clap) {
+  if next == @stance { return }
+  @stance = next
+  drop_attempt()
+}
+
+fn drop_attempt() {
+  perform.stop()
+  Speaker.hush()
+  @attempt = none
+  @phase = :aiming
+}
+
+pub fn clap() {
+  if @attempt is none {
+    @attempt = Frozen.of(Attempt(@level, @stance, @level.friend))
+  }
+
+  @clap_count += 1
+  perform(:spreading)
+}
+
+// This skips the slow motion, or plays the sound once more.
+pub fn hear() { perform(:sounding) }
+
+action perform(first: Phase) {
+  restart if running
+
+  current = @attempt else return
+  Speaker.wake()
+  if first == :spreading {
+    @phase = :spreading
+    await run_clock(current.milliseconds, slowdown)
+  }
+
+  @phase = :sounding
+  Speaker.play(current.sound)
+  await run_clock(current.milliseconds, 1.0)
+  @phase = :heard
+}
+
+fn run_clock(milliseconds: F64, times_slower: F64) {
+  @elapsed = 0.0
+  var last_frame = await Window.next_frame()
+  while @elapsed < milliseconds {
+    now = await Window.next_frame()
+
+    // A hidden tab gets no frames, so a long gap counts as a short one.
+    @elapsed = min(@elapsed + min(now - last_frame, 250.0) / times_slower, milliseconds)
+    last_frame = now
+  }
+}

@@ -6,7 +6,8 @@ import ./vector { Vector }
 pub const most_reflections = 6
 
 // In meters a second, which is also millimeters a millisecond.
-pub const speed_of_sound = 343
+const speed_of_sound = 343
+pub const meters_per_millisecond: F64 = F64(speed_of_sound) / 1000.0
 
 // `index` is the wall's place in its plaza's list.
 pub type Reflector = wall(index: Int, kind: Kind) | step(number: Int)

@@ -18,6 +18,21 @@ p {
   font-variant-numeric: tabular-nums;
 }
 
+.buttons {
+  display: grid;
+  grid-template-columns: 1fr 1fr;
+  gap: 0.5rem;
+}
+
+.buttons button {
+  height: 2.9rem;
+}
+
+.primary {
+  font-size: 1.15rem;
+  font-weight: 700;
+}
+
 @media (max-width: 56rem) {
   section {
     order: -1;

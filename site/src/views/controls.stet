@@ -1,3 +1,4 @@
+import icons { Icon }
 import ../game
 
 pub view Controls() {
@@ -14,6 +15,13 @@ pub view Controls() {
         on.input={game.aim(value)}
       />
       <span>"{game.stance.bearing.to_fixed(0)}°"</span>
+    </div>
+    <div class="buttons">
+      <button class="primary" on.click={game.clap()}><Icon name={icons.hand}/>"Clap"</button>
+      <button disabled={game.phase == :aiming} on.click={game.hear()}>
+        <Icon name={icons.volume_2}/>
+        if game.phase == :spreading { "Skip to sound" } else { "Hear it again" }
+      </button>
     </div>
   </section>
 }

@@ -5,6 +5,7 @@ import ../game
 import ./keys
 import ./people { Aim, Person }
 import ./scenery { Ground, Walls }
+import ./wave { Wave }
 
 // A person can be picked up from this near, in meters or in pixels, whichever is more.
 const grab_meters = 1.8
@@ -53,19 +54,21 @@ pub view PlazaMap() {
 
   <div class="map">
     <svg viewBox="0 0 {width} {height}" aria-hidden="true"><Ground level={game.level}/></svg>
+    if game.attempt is not none { <Wave key={game.clap_count}/> }
     <svg
       id="plaza"
       viewBox="0 0 {width} {height}"
       role="application"
       aria-label={description()}
       tabindex="0"
+      autofocus
       on.keydown={keys.press(event)}
       on.pointerdown={begin(event)}
       on.pointermove={follow(event)}
       on.pointerup={end(event)}
       on.pointercancel={end(event)}
     >
-      <Aim plaza={game.level.plaza} clap={game.stance}/>
+      if game.phase == :aiming { <Aim plaza={game.level.plaza} clap={game.stance}/> }
       <Walls plaza={game.level.plaza}/>
       if game.level.friend is some(friend) {
         <Person

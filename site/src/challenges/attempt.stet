@@ -1,0 +1,33 @@
+// Everything that comes of one clap. It's worked out once, so what's seen and heard can't disagree.
+import ../acoustics/beam { Beam, Clap, spread }
+import ../acoustics/echo { Echo }
+import ../acoustics/listen { listen }
+import ../acoustics/path { meters_per_millisecond }
+import ../acoustics/sound { Sound, render }
+import ../acoustics/vector { Vector }
+import ../acoustics/wavefront { lifetime }
+import ./level { Level }
+
+// A clap is shown for this many milliseconds after its last echo.
+const afterglow = 15.0
+
+// A front that brings no more echoes is still shown until this many milliseconds after the clap.
+const patience = 220.0
+
+// `milliseconds` is how long it lasts at full speed.
+pub data Attempt { beams: List<Beam>, echo: Echo, sound: Sound, milliseconds: F64 }
+
+// The friend listens if there is one, and otherwise the player does.
+pub fn Attempt.new(level: Level, clap: Clap, friend: Vector?) -> Attempt {
+  beams = spread(level.plaza, clap)
+  echo = listen(level.plaza, clap, beams, friend else clap.from)
+  arrivals = echo.arrivals()
+  last_echo = F64(arrivals.last()?.micros else 0) / 1000.0
+  last_front = lifetime(level.plaza, beams) / meters_per_millisecond
+  Attempt {
+    beams,
+    echo,
+    sound: render(arrivals, friend is none),
+    milliseconds: max(last_echo, min(last_front, patience)) + afterglow,
+  }
+}
