@@ -26,6 +26,10 @@ header :global([role="tablist"]) {
   margin: 0;
 }
 
+.tick {
+  color: var(--step);
+}
+
 .board {
   display: grid;
   grid-template-columns: minmax(0, 1fr) 21rem;

@@ -1,3 +1,4 @@
+import icons { Icon }
 import widgets/tabs
 import ./challenges/stage { Stage }
 import ./game
@@ -6,6 +7,7 @@ import ./views/challenge { Challenge }
 import ./views/controls { Controls }
 import ./views/help { Help }
 import ./views/plaza_map { PlazaMap }
+import ./views/verdict { Verdict }
 
 with Speaker = BrowserSpeaker {}
 
@@ -20,7 +22,12 @@ view Page() {
         selected={game.stage}
         on.select={game.enter(value)}
       >
-        view label(choice) { {choice.label} }
+        view label(choice) {
+          {choice.label}
+          if game.stages_won.has(choice) {
+            <Icon class="tick" name={icons.check} aria-label="won"/>
+          }
+        }
       </tabs.Tabs>
     </header>
     <tabs.Panel id="stages" class="board">
@@ -30,6 +37,7 @@ view Page() {
       <div class="sidebar">
         <Challenge key={game.stage.name}/>
         <Controls/>
+        if game.level.goal is some(goal) { <Verdict goal={goal}/> }
         <Help/>
       </div>
     </tabs.Panel>

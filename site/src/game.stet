@@ -1,7 +1,10 @@
 // The state of play.
+import json { Json }
+import storage
 import ./acoustics/beam { Clap }
 import ./acoustics/vector { Vector }
 import ./challenges/attempt { Attempt }
+import ./challenges/goal { Verdict }
 import ./challenges/stage { Stage }
 import ./speaker { Speaker }
 
@@ -16,6 +19,11 @@ const longest_hop = 6
 
 pub type Phase = aiming | spreading | sounding | heard
 
+data Progress { won: List<Stage> = [] }
+Progress is Json
+
+live progress = storage.slot("progress", Progress {})
+
 pub var stage = Stage.chirp
 pub var stance: Clap = Stage.chirp.level().start
 pub var phase = Phase.aiming
@@ -24,10 +32,15 @@ pub var phase = Phase.aiming
 pub var attempt: Frozen<Attempt>? = none
 pub var clap_count = 0
 
+// A clap isn't judged until it's heard.
+pub var verdict: Verdict? = none
+
 // The moment that's being shown or played, in milliseconds after the clap.
 pub var elapsed = 0.0
 
 pub live level = @stage.level()
+pub live is_won = @verdict is some(verdict) and verdict.is_won()
+pub live stages_won = @progress.value.won
 
 // How many milliseconds of the clap have been shown so far.
 pub live revealed = if @phase == :spreading { @elapsed } else { @attempt?.milliseconds else 0.0 }
@@ -65,6 +78,7 @@ fn drop_attempt() {
   perform.stop()
   Speaker.hush()
   @attempt = none
+  @verdict = none
   @phase = :aiming
 }
 
@@ -74,6 +88,7 @@ pub fn clap() {
   }
 
   @clap_count += 1
+  @verdict = none
   perform(:spreading)
 }
 
@@ -92,8 +107,18 @@ action perform(first: Phase) {
 
   @phase = :sounding
   Speaker.play(current.sound)
+  judge(current)
   await run_clock(current.milliseconds, 1.0)
   @phase = :heard
+}
+
+fn judge(heard: Attempt) {
+  goal = @level.goal else return
+  @verdict = goal.judge(heard.echo.arrivals())
+  played = @stage
+  if @is_won {
+    @progress.change(it => if not it.won.has(played) { it.won.push(played) })
+  }
 }
 
 fn run_clock(milliseconds: F64, times_slower: F64) {

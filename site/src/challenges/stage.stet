@@ -1,4 +1,5 @@
 // The levels, in the order that they're played.
+import json { Json }
 import ../acoustics/beam { Clap }
 import ../acoustics/vector { Vector }
 import ./level { Level, Zone }
@@ -14,6 +15,8 @@ pub table Stage | label: Str {
   mirrors       | "Mirrors"
   long_way      | "Long way"
 }
+
+pub Stage is Json
 
 pub fn Stage.next(self) -> Stage? { Stage.all.get(Int(self) + 1) }
 

@@ -1,0 +1,64 @@
+import test_tabs { css, open_tab, wait }
+import ../helpers { clap_and_hear, map, walk }
+
+with test_tabs
+
+const readings = css("[aria-label=Verdict] b")
+const won_tabs = css("[role=tab]:has(.tick)")
+
+test "from far off, the chirp doesn't fall enough" {
+  tab = open_tab("/")
+  expect tab.texts(readings) == ["–", "–", "–"]
+  expect tab.texts(css("[aria-label=Verdict] small")) == ["/ 40+", "/ 7.0+ semitones", "/ 62+ dB"]
+  clap_and_hear(tab)
+
+  // The paths grow by 0.579 m at the bottom and 0.777 m at the top.
+  expect tab.texts(readings) == ["72", "5.0", "68"]
+  expect tab.texts(css(".met > :first-child")) == ["Echoes in a row", "Loudness"]
+  expect tab.has_text(css("#outcome"), "Not yet") and tab.count(won_tabs) == 0
+}
+
+test "walking closer wins, once the echo is heard, and the win is remembered" {
+  tab = open_tab("/")
+  walk(tab, "right", 42)
+  tab.click("Clap")
+  expect tab.count(won_tabs) == 0
+  tab.click("Skip to sound")
+  wait(1s)
+  tab.click("Hear it again")
+  expect tab.has_text(css("#outcome"), "You did it.")
+  expect tab.stored(:local, "progress") == `{"won":["chirp"]}`
+
+  tab.click("Next: Flutter")
+  expect tab.is_visible("The stuttering court") and tab.is_focused(map)
+  expect tab.texts(readings) == ["–", "–"]
+  tab.reload()
+  expect tab.texts(won_tabs) == ["Chirp"]
+}
+
+test "a whisper is judged at the friend's ear" {
+  tab = open_tab("/")
+  tab.click("Whisper")
+  clap_and_hear(tab)
+  expect tab.has_text(css("#outcome"), "No path reached the listener.")
+  walk(tab, "left", 18)
+  walk(tab, "up", 4)
+  tab.type("Aim", "0")
+  clap_and_hear(tab)
+  expect tab.texts(won_tabs) == ["Whisper"]
+}
+
+test "wins in two tabs at once are both kept" {
+  (first, second) = (open_tab("/"), open_tab("/"))
+  walk(first, "right", 42)
+  second.click("Arcade")
+  walk(second, "left", 26)
+  second.type("Aim", "110")
+  for tab in [first, second] {
+    tab.set_frame_rate(4)
+    tab.click("Clap")
+  }
+
+  wait(10s)
+  expect first.texts(won_tabs) == ["Chirp", "Arcade"]
+}
