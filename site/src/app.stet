@@ -7,6 +7,7 @@ import ./views/challenge { Challenge }
 import ./views/controls { Controls }
 import ./views/help { Help }
 import ./views/plaza_map { PlazaMap }
+import ./views/timeline { Timeline }
 import ./views/verdict { Verdict }
 
 with Speaker = BrowserSpeaker {}
@@ -33,6 +34,7 @@ view Page() {
     <tabs.Panel id="stages" class="board">
       <div class="field">
         <PlazaMap/>
+        <Timeline/>
       </div>
       <div class="sidebar">
         <Challenge key={game.stage.name}/>

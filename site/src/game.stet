@@ -2,6 +2,7 @@
 import json { Json }
 import storage
 import ./acoustics/beam { Clap }
+import ./acoustics/path { Arrival }
 import ./acoustics/vector { Vector }
 import ./challenges/attempt { Attempt }
 import ./challenges/goal { Verdict }
@@ -44,6 +45,14 @@ pub live stages_won = @progress.value.won
 
 // How many milliseconds of the clap have been shown so far.
 pub live revealed = if @phase == :spreading { @elapsed } else { @attempt?.milliseconds else 0.0 }
+
+pub live arrived = if @attempt is some(attempt) { attempt.echo.arrived_by(@revealed) } else { 0 }
+
+// The echoes whose spacing was judged.
+pub live pitched_echoes: List<Arrival> = match (@level.goal, @verdict) {
+  (some(:from_afar(_, _)), _) | (_, none) => []
+  (_, some(verdict)) => verdict.echoes
+}
 
 pub fn enter(chosen: Stage) {
   if chosen == @stage { return }

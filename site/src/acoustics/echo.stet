@@ -48,6 +48,10 @@ pub fn Echo.arrivals(self) -> List<Arrival> {
   @paths.map(path => path.arrival)
 }
 
+pub fn Echo.arrived_by(self, milliseconds: F64) -> Int {
+  @paths.count(path => F64(path.arrival.micros) <= milliseconds * 1000.0)
+}
+
 // There's only one way to go by a given row of flat walls, columns and steps, but a curved wall can
 // offer several. A path into a square corner may also be found with its two walls in either order.
 fn are_same(a: Path, b: Path) -> Bool {

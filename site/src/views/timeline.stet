@@ -1,0 +1,96 @@
+// A chart of the echo. Each arrival is a stem, at its time and as tall as it's loud.
+import ../acoustics/listen { faintest_decibels }
+import ../acoustics/path { Arrival, Path }
+import ../challenges/rhythm { gap_before }
+import ../game
+
+// Heights are in pixels from the top, and widths are percentages, so that text is never stretched.
+const baseline = 108.0
+const pixels_per_decibel = 1.2
+const highest_pitch = 14.0
+const lowest_pitch = 38.0
+
+live span = game.attempt?.milliseconds else 300.0
+
+fn percent_at(micros: Int) -> F64 { (F64(micros) / 10.0 / @span).round_to(2) }
+
+fn top_of(decibels: F64) -> F64 {
+  (baseline - (decibels - faintest_decibels) * pixels_per_decibel).round_to(1)
+}
+
+pub view Timeline() {
+  <section aria-label="Echoes">
+    <header>
+      <h3>
+        if game.level.friend is none { "What you hear" } else { "What your friend hears" }
+      </h3>
+      if game.phase != :aiming {
+        <span id="tally">{game.arrived.with_noun("path", "paths")}</span>
+      }
+    </header>
+    <div class="plot">
+      <svg id="timeline" role="img" aria-label="Each arrival's loudness, by its time">
+        <Axes/>
+        if game.attempt is some(attempt) {
+          for i, path in attempt.echo.paths key i {
+            if i < game.arrived { <Stem path={path}/> }
+          }
+          if game.pitched_echoes.size >= 3 { <Pitch echoes={game.pitched_echoes}/> }
+          if game.phase != :heard {
+            x = 100.0 * game.elapsed / @span
+            <line class="playhead" x1="{x}%" x2="{x}%" y1="0" y2={baseline}/>
+          }
+        } else {
+          <text class="prompt" x="50%" y="26">"Turn your sound on, and clap."</text>
+        }
+      </svg>
+    </div>
+  </section>
+}
+
+view Axes() {
+  live tick = if @span < 250.0 { 50 } else if @span < 600.0 { 100 } else { 200 }
+
+  for decibels in [40, 60, 80] {
+    y = top_of(F64(decibels))
+    <line class="grid" x1="0" x2="100%" y1={y} y2={y}/>
+    <text class="level" x="-6" y={y + 4.0}>"{decibels} dB"</text>
+  }
+  <line class="axis" x1="0" x2="100%" y1={baseline} y2={baseline}/>
+  for milliseconds in 0..=@span.to_int_clamped(0, 5000) by @tick {
+    x = percent_at(milliseconds * 1000)
+    <line class="axis" x1="{x}%" x2="{x}%" y1={baseline} y2={baseline + 4.0}/>
+    <text class="time" x="{x}%" y={baseline + 16.0}>"{milliseconds} ms"</text>
+  }
+}
+
+view Stem(path: Path) {
+  live x = percent_at(path.arrival.micros)
+
+  <line
+    class="stem"
+    class.from-step={path.route.has_step()}
+    x1="{@x}%"
+    x2="{@x}%"
+    y1={baseline}
+    y2={top_of(path.arrival.decibels)}
+  />
+}
+
+// There's a dot for each gap between two echoes, as high as the pitch that it makes.
+view Pitch(echoes: [Arrival]) {
+  live pitches = List.filled_by(echoes.size - 1, i => 1e6 / F64(gap_before(echoes, i + 1)))
+  live highest = @pitches.max() else 1.0
+
+  // The scale covers half an octave at least, so that a steady beat looks steady.
+  live octaves = max((@highest / (@pitches.min() else 1.0)).log2(), 0.5)
+
+  for i, hertz in @pitches key i {
+    x = percent_at((echoes[i].micros + echoes[i + 1].micros) / 2)
+    y = highest_pitch + (lowest_pitch - highest_pitch) * (@highest / hertz).log2() / @octaves
+    <circle class="pitch" cx="{x}%" cy={y.round_to(1)} r="2"/>
+    if i == 0 or i == @pitches.size - 1 {
+      <text class="hertz" x="{x}%" y={y - 6.0}>"{hertz.to_fixed(0)} Hz"</text>
+    }
+  }
+}

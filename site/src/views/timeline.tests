@@ -1,0 +1,41 @@
+import test_tabs { css, open_tab, wait }
+import ../helpers { clap_and_hear }
+
+with test_tabs
+
+test "stems appear as their echoes arrive" {
+  tab = open_tab("/")
+  tab.set_frame_rate(5)
+  tab.click("Clap")
+
+  // The first step's echo takes 175 ms, which is 2.6 s in slow motion.
+  wait(2500ms)
+  expect tab.count(css(".stem")) == 0 and tab.texts(css("#tally")) == ["0 paths"]
+  wait(1s)
+  expect 0 < tab.count(css(".stem")) < 72
+  wait(3s)
+  expect tab.count(css(".stem.from-step")) == 72 and tab.texts(css("#tally")) == ["72 paths"]
+}
+
+test "a stem stands at its echo's time, and is as tall as it's loud" {
+  tab = open_tab("/")
+  tab.click("Long way")
+  clap_and_hear(tab)
+
+  // The wall is 18 m off, so its echo comes after 105 ms, at 68.4 dB.
+  stem = tab.bounding_boxes(css(".stem"))[0]
+  [_, zero, hundred, ..] = tab.bounding_boxes(css(".axis")) else panic("there are no ticks")
+  [_, sixty, eighty] = tab.bounding_boxes(css(".grid")) else panic("there's no grid")
+  expect (100.0 * (stem.x - zero.x) / (hundred.x - zero.x)).is_near(105.0, 0.5)
+  expect (60.0 + 20.0 * (stem.y - sixty.y) / (eighty.y - sixty.y)).is_near(68.4, 0.5)
+}
+
+test "the chirp's pitch is drawn falling, from the first gap to the last" {
+  tab = open_tab("/")
+  clap_and_hear(tab)
+
+  // The paths grow by 0.579 m at the bottom and 0.776 m at the top.
+  expect tab.texts(css(".hertz")) == ["592 Hz", "442 Hz"]
+  dots = tab.bounding_boxes(css(".pitch"))
+  expect dots.size == 71 and dots[0].y < dots[35].y < dots[70].y
+}
