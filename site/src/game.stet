@@ -2,7 +2,7 @@
 import json { Json }
 import storage
 import ./acoustics/beam { Clap }
-import ./acoustics/path { Arrival }
+import ./acoustics/path { Arrival, Path }
 import ./acoustics/vector { Vector }
 import ./challenges/attempt { Attempt }
 import ./challenges/goal { Verdict }
@@ -39,6 +39,9 @@ pub var verdict: Verdict? = none
 // The moment that's being shown or played, in milliseconds after the clap.
 pub var elapsed = 0.0
 
+// The index of the path that the player has chosen to look at.
+var picked: Int? = none
+
 pub live level = @stage.level()
 pub live is_won = @verdict is some(verdict) and verdict.is_won()
 pub live stages_won = @progress.value.won
@@ -48,10 +51,20 @@ pub live revealed = if @phase == :spreading { @elapsed } else { @attempt?.millis
 
 pub live arrived = if @attempt is some(attempt) { attempt.echo.arrived_by(@revealed) } else { 0 }
 
+// Unless the player has picked one, this is the latest path to arrive, and at the end the loudest.
+pub live shown = @picked else (if @phase == :spreading { @arrived - 1 } else { loudest() })
+pub live shown_path: Path? = @attempt?.echo.paths.get(@shown)
+
 // The echoes whose spacing was judged.
 pub live pitched_echoes: List<Arrival> = match (@level.goal, @verdict) {
   (some(:from_afar(_, _)), _) | (_, none) => []
   (_, some(verdict)) => verdict.echoes
+}
+
+fn loudest() -> Int { @attempt?.echo.loudest() else 0 }
+
+pub fn pick(index: Int) {
+  if @phase != :spreading and 0 <= index < @arrived { @picked = index }
 }
 
 pub fn enter(chosen: Stage) {
@@ -87,6 +100,7 @@ fn drop_attempt() {
   perform.stop()
   Speaker.hush()
   @attempt = none
+  @picked = none
   @verdict = none
   @phase = :aiming
 }
@@ -97,6 +111,7 @@ pub fn clap() {
   }
 
   @clap_count += 1
+  @picked = none
   @verdict = none
   perform(:spreading)
 }

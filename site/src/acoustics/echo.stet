@@ -52,6 +52,15 @@ pub fn Echo.arrived_by(self, milliseconds: F64) -> Int {
   @paths.count(path => F64(path.arrival.micros) <= milliseconds * 1000.0)
 }
 
+// These two give an index into `paths`.
+pub fn Echo.loudest(self) -> Int? { @indexes().max_by(i => @paths[i].arrival.decibels) }
+
+pub fn Echo.nearest(self, milliseconds: F64) -> Int? {
+  @indexes().min_by(i => (F64(@paths[i].arrival.micros) - milliseconds * 1000.0).abs())
+}
+
+fn Echo.indexes(self) -> List<Int> { List.filled_by(@paths.size, i => i) }
+
 // There's only one way to go by a given row of flat walls, columns and steps, but a curved wall can
 // offer several. A path into a square corner may also be found with its two walls in either order.
 fn are_same(a: Path, b: Path) -> Bool {

@@ -103,10 +103,15 @@ fn Scene.follow(self, route: Route, ray: F64) -> Pass? {
   Pass { flights, along: flight.ray.direction.dot(@ear - flight.ray.from), miss: try @miss(flight) }
 }
 
-// The rays show how the sound thins out across the map. It thins out upward too, with its distance.
 fn join(beam: Beam, row: [Catch]) -> Path {
   pass = (row.min_by(caught => caught.closest.miss.abs()) else panic("a row is empty")).closest
+  course = corners(pass.flights, pass.along)
   meters = pass.last_flight().traveled(pass.along, ear_height)
-  intensity = row.sum(caught => caught.energy) * beam.strength() / (2.0 * reach) / meters
-  Path(beam.route, corners(pass.flights, pass.along), clap_decibels + 10.0 * intensity.log10())
+  var on_map = 0.0
+  for i in 1..course.size { on_map += course[i - 1].place.distance_to(course[i].place) }
+
+  // The rays show how the sound thins out sideways, over its distance on the map. A path that
+  // climbs is longer than that, and every path thins out upward too.
+  sideways = row.sum(caught => caught.energy) / (2.0 * reach) * (on_map / meters)
+  Path(beam.route, course, clap_decibels + 10.0 * (beam.strength() * sideways / meters).log10())
 }

@@ -69,6 +69,9 @@ test "each step answers once, after the time that it takes to climb there and ba
     meters = 2.0 * (12.0 + 0.3 * F64(i)).hypot(0.3 * F64(i + 1) - 1.5)
     expect path.route.reflectors == [:step(i + 1)]
     expect F64(path.arrival.micros).is_near(meters / 343.0 * 1e6, 3.0)
+
+    // A step returns 6%, and 3° from its middle the clap has 90% of its energy.
+    expect path.arrival.decibels.is_near(87.3 - 20.0 * meters.log10(), 0.1)
   }
 }
 

@@ -10,12 +10,12 @@ pub const height = 40.0
 pub const elbow_room = 0.9
 
 // `returns` is the share of a sound's energy that comes back off it.
-pub table Kind | label: Str    | returns: F64 {
-  flat         | "wall"        | 0.9
-  curved       | "curved wall" | 0.9
-  column       | "column"      | 0.9
-  hedge        | "hedge"       | 0.0
-  bank         | "bank"        | 0.0
+pub table Kind | label: Str | returns: F64 {
+  flat         | "wall"     | 0.9
+  curved       | "curve"    | 0.9
+  column       | "column"   | 0.9
+  hedge        | "hedge"    | 0.0
+  bank         | "bank"     | 0.0
 }
 
 pub data Wall { kind: Kind, shape: Shape }

@@ -13,6 +13,20 @@
   height: 100%;
 }
 
+.map > .clock {
+  inset: auto 0.5rem 0.5rem auto;
+  width: auto;
+  height: auto;
+  margin: 0;
+  padding: 0.15rem 0.7rem;
+  border-radius: 1rem;
+  background: #0d111cd0;
+  color: var(--stone);
+  font-size: 0.8rem;
+  font-variant-numeric: tabular-nums;
+  pointer-events: none;
+}
+
 #plaza {
   border-radius: inherit;
   outline-offset: -2px;

@@ -4,6 +4,7 @@ import ../acoustics/vector { Vector }
 import ../game
 import ./keys
 import ./people { Aim, Person }
+import ./routes { Routes }
 import ./scenery { Ground, Walls }
 import ./wave { Wave }
 
@@ -70,6 +71,7 @@ pub view PlazaMap() {
     >
       if game.phase == :aiming { <Aim plaza={game.level.plaza} clap={game.stance}/> }
       <Walls plaza={game.level.plaza}/>
+      <Routes/>
       if game.level.friend is some(friend) {
         <Person
           class="friend"
@@ -80,5 +82,12 @@ pub view PlazaMap() {
       }
       <Person class="player" name="You" place={game.stance.from} bearing={game.stance.bearing}/>
     </svg>
+    match game.phase {
+      :spreading => <p class="clock">
+        "{game.slowdown.to_fixed(0)}× slower · {game.elapsed.to_fixed(0)} ms"
+      </p>
+      :sounding => <p class="clock">"Full speed"</p>
+      else => {}
+    }
   </div>
 }

@@ -5,12 +5,25 @@ section {
   background: var(--surface);
 }
 
-header {
+header,
+footer {
   display: flex;
   align-items: baseline;
   gap: 0.6rem;
   color: var(--quiet);
   font-size: 0.85rem;
+}
+
+footer {
+  align-items: center;
+  justify-content: space-between;
+  min-height: 1.6rem;
+  font-variant-numeric: tabular-nums;
+}
+
+input {
+  flex: none;
+  width: 25%;
 }
 
 h3 {
@@ -28,6 +41,7 @@ svg {
   width: 100%;
   height: 126px;
   overflow: visible;
+  touch-action: pan-y;
   user-select: none;
 }
 
@@ -62,6 +76,7 @@ text {
   stroke: var(--step);
 }
 
+.shown,
 .playhead {
   stroke: white;
 }

@@ -3,6 +3,7 @@ import ../acoustics/listen { faintest_decibels }
 import ../acoustics/path { Arrival, Path }
 import ../challenges/rhythm { gap_before }
 import ../game
+import ./routes { describe }
 
 // Heights are in pixels from the top, and widths are percentages, so that text is never stretched.
 const baseline = 108.0
@@ -18,6 +19,10 @@ fn top_of(decibels: F64) -> F64 {
   (baseline - (decibels - faintest_decibels) * pixels_per_decibel).round_to(1)
 }
 
+fn pick_under(event: PointerEvent) {
+  if game.attempt?.echo.nearest(@span * event.x / event.width) is some(index) { game.pick(index) }
+}
+
 pub view Timeline() {
   <section aria-label="Echoes">
     <header>
@@ -29,11 +34,17 @@ pub view Timeline() {
       }
     </header>
     <div class="plot">
-      <svg id="timeline" role="img" aria-label="Each arrival's loudness, by its time">
+      <svg
+        id="timeline"
+        role="img"
+        aria-label="Each arrival's loudness, by its time"
+        on.pointerdown={pick_under(event)}
+        on.pointermove={pick_under(event)}
+      >
         <Axes/>
         if game.attempt is some(attempt) {
           for i, path in attempt.echo.paths key i {
-            if i < game.arrived { <Stem path={path}/> }
+            if i < game.arrived { <Stem path={path} is_shown={i == game.shown}/> }
           }
           if game.pitched_echoes.size >= 3 { <Pitch echoes={game.pitched_echoes}/> }
           if game.phase != :heard {
@@ -45,7 +56,25 @@ pub view Timeline() {
         }
       </svg>
     </div>
+    <footer><PathPicker/></footer>
   </section>
+}
+
+view PathPicker() {
+  path = game.shown_path else return
+
+  <span id="path">"Path {game.shown + 1}: {describe(path)}"</span>
+  if game.phase != :spreading and game.arrived > 1 {
+    <input
+      type="range"
+      aria-label="Path"
+      aria-valuetext={describe(path)}
+      min="1"
+      max={game.arrived}
+      value={game.shown + 1}
+      on.input={game.pick(value - 1)}
+    />
+  }
 }
 
 view Axes() {
@@ -64,11 +93,12 @@ view Axes() {
   }
 }
 
-view Stem(path: Path) {
+view Stem(path: Path, is_shown: Bool) {
   live x = percent_at(path.arrival.micros)
 
   <line
     class="stem"
+    class.shown={is_shown}
     class.from-step={path.route.has_step()}
     x1="{@x}%"
     x2="{@x}%"
