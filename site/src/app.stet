@@ -7,6 +7,7 @@ import ./views/challenge { Challenge }
 import ./views/controls { Controls }
 import ./views/help { Help }
 import ./views/plaza_map { PlazaMap }
+import ./views/side_view { SideView }
 import ./views/timeline { Timeline }
 import ./views/verdict { Verdict }
 
@@ -40,6 +41,7 @@ view Page() {
         <Challenge key={game.stage.name}/>
         <Controls/>
         if game.level.goal is some(goal) { <Verdict goal={goal}/> }
+        if game.level.plaza.stairway is some(stairs) { <SideView stairs={stairs}/> }
         <Help/>
       </div>
     </tabs.Panel>

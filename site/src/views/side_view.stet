@@ -1,0 +1,59 @@
+// The stairway from the side, which shows what the map can't: why its chirp falls.
+import ../acoustics/flight { ear_height }
+import ../acoustics/path { Path }
+import ../acoustics/stairway { Stairway, rise, step_height, tread }
+import ../acoustics/vector { Vector }
+import ../game
+import ./scenery { spot }
+
+// The lines to every step would run together.
+const steps_per_line = 5
+
+// The drawing's origin is the foot of the stairs, and one unit is one meter.
+fn project(stairs: Stairway, place: Vector, height: F64) -> Vector {
+  Vector(stairs.uphill.dot(place - stairs.foot), -height)
+}
+
+fn course(stairs: Stairway, path: Path) -> Text {
+  "M " + path.corners.map(corner => spot(project(stairs, corner.place, corner.height))).join(" L ")
+}
+
+fn is_drawn(path: Path) -> Bool {
+  path.route.reflectors.last() is some(:step(number)) and number % steps_per_line == 0
+}
+
+pub view SideView(stairs: Stairway) {
+  live player = project(stairs, game.stance.from, ear_height)
+  live listener = project(stairs, game.level.friend else game.stance.from, ear_height)
+  live left = min(min(@player.x, @listener.x) - 2.0, -34.0)
+  live top = step_height(stairs.steps) + 0.5
+  live steps = "v -{rise} h {tread} ".repeat(stairs.steps)
+
+  <figure>
+    <figcaption>"From the side"</figcaption>
+    <svg
+      viewBox="{@left} {-@top} {stairs.depth() - @left} {@top + 0.3}"
+      role="img"
+      aria-label="The paths to the steps"
+    >
+      <path class="stairs" d="M {@left} 0 H 0 {@steps} V 0.3 H {@left} Z"/>
+      if game.attempt is some(attempt) {
+        for i, path in attempt.echo.paths key i {
+          if i < game.arrived and is_drawn(path) { <path class="climb" d={course(stairs, path)}/> }
+        }
+      }
+      if game.shown_path is some(path) and path.route.has_step() {
+        <path class="shown-climb" d={course(stairs, path)}/>
+      }
+      if game.level.friend is not none { <Figure class="friend" head={@listener}/> }
+      <Figure class="player" head={@player}/>
+    </svg>
+  </figure>
+}
+
+view Figure(head: Vector, ...g) {
+  <g ...>
+    <circle cx={head.x} cy={head.y} r="0.45"/>
+    <path d="M {spot(head)} L {head.x + 0.5} 0 h -1 Z"/>
+  </g>
+}
