@@ -29,6 +29,13 @@ h2 {
   font-family: var(--font-heading);
 }
 
+.panel {
+  padding: 0.7rem 0.9rem;
+  border: 1px solid var(--rule);
+  border-radius: var(--radius);
+  background: var(--surface);
+}
+
 @media (max-width: 36rem) {
   :root {
     --map-text: 1.8px;

@@ -5,6 +5,7 @@ import ./game
 import ./speaker { BrowserSpeaker, Speaker }
 import ./views/challenge { Challenge }
 import ./views/controls { Controls }
+import ./views/free_play { FreePlay }
 import ./views/help { Help }
 import ./views/plaza_map { PlazaMap }
 import ./views/side_view { SideView }
@@ -40,7 +41,7 @@ view Page() {
       <div class="sidebar">
         <Challenge key={game.stage.name}/>
         <Controls/>
-        if game.level.goal is some(goal) { <Verdict goal={goal}/> }
+        if game.level.goal is some(goal) { <Verdict goal={goal}/> } else { <FreePlay/> }
         if game.level.plaza.stairway is some(stairs) { <SideView stairs={stairs}/> }
         <Help/>
       </div>

@@ -5,6 +5,7 @@ import ./acoustics/beam { Clap }
 import ./acoustics/path { Arrival, Path }
 import ./acoustics/vector { Vector }
 import ./challenges/attempt { Attempt }
+import ./challenges/effect { Effect, recognize }
 import ./challenges/goal { Verdict }
 import ./challenges/stage { Stage }
 import ./speaker { Speaker }
@@ -18,6 +19,9 @@ const stride = 0.5
 // It can carry them this many strides, to get past a wall.
 const longest_hop = 6
 
+// A friend who's invited to free play takes the first of these that the player isn't in.
+const guest_places: List<Vector> = [Vector(10.0, 18.0), Vector(16.0, 18.0)]
+
 pub type Phase = aiming | spreading | sounding | heard
 
 data Progress { won: List<Stage> = [] }
@@ -27,6 +31,7 @@ live progress = storage.slot("progress", Progress {})
 
 pub var stage = Stage.chirp
 pub var stance: Clap = Stage.chirp.level().start
+pub var friend: Vector? = none
 pub var phase = Phase.aiming
 
 // The last clap. Moving drops it, so it always belongs to the stance that's on the map.
@@ -35,6 +40,7 @@ pub var clap_count = 0
 
 // A clap isn't judged until it's heard.
 pub var verdict: Verdict? = none
+pub var effect: Effect? = none
 
 // The moment that's being shown or played, in milliseconds after the clap.
 pub var elapsed = 0.0
@@ -43,7 +49,8 @@ pub var elapsed = 0.0
 var picked: Int? = none
 
 pub live level = @stage.level()
-pub live is_won = @verdict is some(verdict) and verdict.is_won()
+pub live is_free_play = @level.goal is none
+pub live is_won = not @is_free_play and @verdict is some(verdict) and verdict.is_won()
 pub live stages_won = @progress.value.won
 
 // How many milliseconds of the clap have been shown so far.
@@ -71,18 +78,19 @@ pub fn enter(chosen: Stage) {
   if chosen == @stage { return }
   @stage = chosen
   @stance = @level.start
+  @friend = @level.friend
   drop_attempt()
 }
 
 pub fn stand_at(target: Vector) {
-  from = @level.footing(target, @level.friend) else return
+  from = @level.footing(target, @friend) else return
   take_stance(Clap { ..@stance, from })
 }
 
 pub fn walk(direction: Vector) {
   for strides in 1..=longest_hop {
     target = @stance.from + direction * (stride * F64(strides))
-    if @level.footing(target, @level.friend) is not none { return stand_at(target) }
+    if @level.footing(target, @friend) is not none { return stand_at(target) }
   }
 }
 
@@ -96,23 +104,38 @@ fn take_stance(next: Clap) {
   drop_attempt()
 }
 
+pub fn invite_friend(is_invited: Bool) {
+  seat = guest_places.first_where(place => @level.footing(place, @stance.from) == place)
+  @friend = if is_invited { seat } else { none }
+  drop_attempt()
+}
+
+pub fn move_friend(target: Vector) {
+  place = @level.footing(target, @stance.from) else return
+  if not @is_free_play or place == @friend { return }
+  @friend = place
+  drop_attempt()
+}
+
 fn drop_attempt() {
   perform.stop()
   Speaker.hush()
   @attempt = none
-  @picked = none
-  @verdict = none
+  forget_hearing()
   @phase = :aiming
 }
 
-pub fn clap() {
-  if @attempt is none {
-    @attempt = Frozen.of(Attempt(@level, @stance, @level.friend))
-  }
-
-  @clap_count += 1
+fn forget_hearing() {
   @picked = none
   @verdict = none
+  @effect = none
+}
+
+pub fn clap() {
+  if @attempt is none { @attempt = Frozen.of(Attempt(@level, @stance, @friend)) }
+
+  @clap_count += 1
+  forget_hearing()
   perform(:spreading)
 }
 
@@ -137,8 +160,10 @@ action perform(first: Phase) {
 }
 
 fn judge(heard: Attempt) {
-  goal = @level.goal else return
-  @verdict = goal.judge(heard.echo.arrivals())
+  arrivals = heard.echo.arrivals()
+  if @is_free_play { @effect = recognize(arrivals) }
+  goal = if @is_free_play { @effect?.goal } else { @level.goal }
+  @verdict = goal?.judge(arrivals)
   played = @stage
   if @is_won {
     @progress.change(it => if not it.won.has(played) { it.won.push(played) })

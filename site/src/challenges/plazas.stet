@@ -80,6 +80,25 @@ pub fn five_stones() -> Plaza {
   Plaza(walls)
 }
 
+pub fn grand_plaza() -> Plaza {
+  var walls: List<Wall> = [
+    curved_wall(Arc { center: Vector(17.0, 18.0), radius: 15.0, start: 195.0, sweep: 160.0 }),
+    flat_wall(46.0, 27.0, 46.0, 37.0),
+    flat_wall(60.0, 27.0, 60.0, 37.0),
+  ]
+  walls.append(arcade(Vector(20.0, 3.0), Vector(42.0, 3.0), 14))
+  for i in 0..15 {
+    walls.push(column(Vector(30.0, 24.0) + Vector.toward(131.0 + 7.0 * F64(i)) * 13.0))
+  }
+
+  Plaza(walls, stairway: Stairway {
+    foot: Vector(46.0, 13.0),
+    uphill: east,
+    width: 11.0,
+    steps: 55,
+  })
+}
+
 fn arcade(from: Vector, to: Vector, columns: Int) -> List<Wall> {
   List.filled_by(columns, i => column(from + (to - from) * (F64(i) / F64(columns - 1))))
 }

@@ -14,6 +14,7 @@ pub table Stage | label: Str {
   corner        | "Corner"
   mirrors       | "Mirrors"
   long_way      | "Long way"
+  free_play     | "Free play"
 }
 
 pub Stage is Json
@@ -29,6 +30,7 @@ pub fn Stage.level(self) -> Level {
     :corner => corner()
     :mirrors => mirrors()
     :long_way => long_way()
+    :free_play => free_play()
   }
 }
 
@@ -132,5 +134,16 @@ fn long_way() -> Level {
     plaza: plazas.five_stones(),
     start: Clap { from: Vector(32.0, 21.0), bearing: 0.0 },
     goal: :from_afar(450, 45),
+  }
+}
+
+fn free_play() -> Level {
+  Level {
+    title: "The grand plaza",
+    task: "There's nothing to win here. Wander about, and see what you can get the stones to say.",
+    hint: "There's a flutter here, and both kinds of chirp. The curved wall can also hand the "
+      + "stairway's chirp back to you a second time.",
+    plaza: plazas.grand_plaza(),
+    start: Clap { from: Vector(34.0, 15.0), bearing: 90.0 },
   }
 }

@@ -4,6 +4,7 @@ import ../acoustics/listen { listen }
 import ../acoustics/path { Path, Reflector }
 import ../acoustics/plaza { Plaza }
 import ../acoustics/shape { Ray, Shape }
+import ./effect { Effect, recognize }
 
 fn echo_of(level: Level, clap: Clap) -> Echo {
   listen(level.plaza, clap, spread(level.plaza, clap), level.friend else clap.from)
@@ -41,6 +42,21 @@ test "a clap that follows only half of a hint loses" {
   expect not wins(:arcade, 19.0, 20.0, 90.0)
   expect not wins(:mirrors, 11.0, 20.0, 270.0)
   expect not wins(:long_way, 32.0, 15.4, 90.0)
+}
+
+fn effect_at(x: F64, y: F64, bearing: F64) -> Effect? {
+  recognize(echo_of(Stage.free_play.level(), Clap { from: Vector(x, y), bearing }).arrivals())
+}
+
+test "the grand plaza has all that its hint promises" {
+  expect effect_at(34.0, 15.0, 90.0) == :falling_chirp
+  expect effect_at(36.0, 16.0, 190.0) == :rising_chirp
+  expect effect_at(53.0, 32.0, 90.0) == :flutter
+  expect effect_at(49.0, 32.0, 90.0) is none
+
+  level = Stage.free_play.level()
+  paths = echo_of(level, level.start).paths
+  expect paths.count(path => path.route.reflectors is [:step(_), :wall(_, :curved)]) >= 55
 }
 
 type Across = Int where 0 <= it <= 640

@@ -13,7 +13,7 @@ const grab_meters = 1.8
 const grab_pixels = 24.0
 
 // `offset` is from the pointer to the person, so that they don't jump when they're picked up.
-type Hold = aim | player(offset: Vector)
+type Hold = aim | player(offset: Vector) | friend(offset: Vector)
 
 data Drag { pointer: Int, hold: Hold }
 
@@ -22,6 +22,11 @@ fn place_of(event: PointerEvent) -> Vector { Vector(event.x, event.y) * (width /
 fn hold_for(event: PointerEvent) -> Hold {
   offset = game.stance.from - place_of(event)
   reach = max(grab_meters, grab_pixels * width / event.width)
+  if game.is_free_play and game.friend is some(friend) {
+    to_friend = friend - place_of(event)
+    if to_friend.length() <= min(reach, offset.length()) { return :friend(to_friend) }
+  }
+
   if offset.length() <= reach { :player(offset) } else { :aim }
 }
 
@@ -45,6 +50,7 @@ pub view PlazaMap() {
       match drag.hold {
         :aim => game.aim((place_of(event) - game.stance.from).bearing())
         :player(offset) => game.stand_at(place_of(event) + offset)
+        :friend(offset) => game.move_friend(place_of(event) + offset)
       }
     }
   }
@@ -72,7 +78,7 @@ pub view PlazaMap() {
       if game.phase == :aiming { <Aim plaza={game.level.plaza} clap={game.stance}/> }
       <Walls plaza={game.level.plaza}/>
       <Routes/>
-      if game.level.friend is some(friend) {
+      if game.friend is some(friend) {
         <Person
           class="friend"
           name="Friend"

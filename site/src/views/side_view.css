@@ -1,10 +1,6 @@
 figure {
   position: relative;
   margin: 0;
-  padding: 0.6rem 0.9rem;
-  border: 1px solid var(--rule);
-  border-radius: var(--radius);
-  background: var(--surface);
 }
 
 figcaption {

@@ -24,12 +24,12 @@ fn is_drawn(path: Path) -> Bool {
 
 pub view SideView(stairs: Stairway) {
   live player = project(stairs, game.stance.from, ear_height)
-  live listener = project(stairs, game.level.friend else game.stance.from, ear_height)
+  live listener = project(stairs, game.friend else game.stance.from, ear_height)
   live left = min(min(@player.x, @listener.x) - 2.0, -34.0)
   live top = step_height(stairs.steps) + 0.5
   live steps = "v -{rise} h {tread} ".repeat(stairs.steps)
 
-  <figure>
+  <figure class="panel">
     <figcaption>"From the side"</figcaption>
     <svg
       viewBox="{@left} {-@top} {stairs.depth() - @left} {@top + 0.3}"
@@ -45,7 +45,7 @@ pub view SideView(stairs: Stairway) {
       if game.shown_path is some(path) and path.route.has_step() {
         <path class="shown-climb" d={course(stairs, path)}/>
       }
-      if game.level.friend is not none { <Figure class="friend" head={@listener}/> }
+      if game.friend is not none { <Figure class="friend" head={@listener}/> }
       <Figure class="player" head={@player}/>
     </svg>
   </figure>

@@ -1,8 +1,5 @@
-section {
+.panel {
   padding: 0.5rem 0.9rem;
-  border: 1px solid var(--rule);
-  border-radius: var(--radius);
-  background: var(--surface);
 }
 
 header,

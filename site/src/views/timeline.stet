@@ -24,10 +24,10 @@ fn pick_under(event: PointerEvent) {
 }
 
 pub view Timeline() {
-  <section aria-label="Echoes">
+  <section class="panel" aria-label="Echoes">
     <header>
       <h3>
-        if game.level.friend is none { "What you hear" } else { "What your friend hears" }
+        if game.friend is none { "What you hear" } else { "What your friend hears" }
       </h3>
       if game.phase != :aiming {
         <span id="tally">{game.arrived.with_noun("path", "paths")}</span>

@@ -1,8 +1,4 @@
 section {
-  padding: 0.8rem 0.9rem;
-  border: 1px solid var(--rule);
-  border-radius: var(--radius);
-  background: var(--surface);
   transition: border-color 0.4s, box-shadow 0.4s;
 }
 

@@ -1,0 +1,40 @@
+import test_tabs { BrowserTab, css, open_tab }
+import ../helpers { clap_and_hear, map }
+
+with test_tabs
+
+fn drag(tab: BrowserTab, from: (F64, F64), to: (F64, F64)) {
+  tab.point_at(map, from.0, from.1)
+  tab.pointer_down()
+  tab.point_at(map, to.0, to.1)
+  tab.pointer_up()
+}
+
+test "free play names a chirp, but gives no win for it" {
+  tab = open_tab("/")
+  tab.click("Free play")
+  clap_and_hear(tab)
+  expect tab.is_visible("That's a falling chirp.") and tab.count(css(".tick")) == 0
+  tab.click("Let a friend listen")
+  expect not tab.is_visible("That's a falling chirp.") and tab.is_disabled("Hear it again")
+}
+
+test "a friend comes to a free spot, and listens wherever they're dragged" {
+  tab = open_tab("/")
+  tab.click("Free play")
+  drag(tab, (34.0, 15.0), (10.0, 18.0))
+  tab.click("Let a friend listen")
+  drag(tab, (16.0, 18.0), (30.0, 18.0))
+  clap_and_hear(tab)
+  expect tab.is_visible("What your friend hears")
+  expect tab.texts(css("#path")) == ["Path 1: 20.0 m · 58.3 ms · 73 dB · direct"]
+  tab.click("Chirp")
+  expect tab.is_visible("What you hear")
+}
+
+test "in a challenge, the friend stays put" {
+  tab = open_tab("/")
+  tab.click("Whisper")
+  drag(tab, (57.0, 29.0), (20.0, 29.0))
+  expect tab.attribute(css("#plaza .friend"), "transform") == "translate(57.00 29.00)"
+}
