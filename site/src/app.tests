@@ -1,4 +1,5 @@
 import test_tabs { css, open_tab }
+import ./helpers { clap_and_hear }
 
 with test_tabs
 
@@ -10,4 +11,36 @@ test "each tab shows its own challenge and plaza" {
   expect tab.texts(css("h2")) == ["The whispering gallery"]
   expect tab.count(css(".tread")) == 0
   expect tab.attribute(css(".stone path"), "d") == "M 5.59 35.61 A 27 27 0 1 1 58.41 35.61"
+}
+
+test "a hint stays hidden until it's asked for, in each plaza" {
+  tab = open_tab("/")
+  tab.click("Hint")
+  expect tab.is_visible(css("details p"))
+  tab.click("Flutter")
+  expect not tab.is_visible(css("details p"))
+}
+
+test "the help opens and closes" {
+  tab = open_tab("/")
+  tab.click("How it works, and keys")
+  expect tab.is_visible("Walk north")
+  tab.click("Close")
+  expect not tab.is_visible("Walk north")
+}
+
+test "on a phone the page fits, with the map and the Clap button on one screen" {
+  tab = open_tab("/")
+  tab.resize(360, 680)
+  expect tab.bounding_box("Clap").y + tab.bounding_box("Clap").height < 680.0
+  clap_and_hear(tab)
+  expect not tab.overflows_horizontally(css("html"))
+}
+
+test "random use breaks nothing" {
+  set_time_limit(180s)
+  tab = open_tab("/")
+  tab.set_frame_rate(4)
+  tab.run_random_steps(60)
+  expect tab.count(css("h1")) == 1
 }

@@ -38,13 +38,15 @@ pub fn lifetime(plaza: Plaza, beams: [Beam]) -> F64 {
 
 fn pieces_of(plaza: Plaza, beam: Beam, meters: F64) -> List<Piece> {
   var pieces = List<Piece>()
-  stride = beam.flights.size / pieces_per_beam + 1
-  var previous: Vector? = none
-  for i in 0..beam.flights.size by stride {
-    place = position(plaza, beam.flights[i], meters)
+  last = beam.flights.size - 1
+  stride = last / pieces_per_beam + 1
+  var previous = position(plaza, beam.flights[0], meters)
+  for start in 0..last by stride {
+    rays = min(stride, last - start)
+    place = position(plaza, beam.flights[start + rays], meters)
     if (previous, place) is (some(from), some(to)) and from.distance_to(to) < longest_piece {
-      ray = F64(beam.first_ray + i) - F64(stride) / 2.0
-      energy = beam.strength() * ray_energy(ray) * F64(stride) * degrees_per_ray.to_radians()
+      ray = F64(beam.first_ray + start) + F64(rays) / 2.0
+      energy = beam.strength() * ray_energy(ray) * F64(rays) * degrees_per_ray.to_radians()
       decibels = clap_decibels + 10.0 * (energy / from.distance_to(to) / meters).log10()
       if decibels >= faintest_decibels {
         pieces.push(Piece { from, to, decibels, is_from_step: beam.route.has_step() })

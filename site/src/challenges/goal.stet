@@ -71,7 +71,12 @@ fn judge_from_afar(arrivals: [Arrival], milliseconds: Least, decibels: Least) ->
   echoes = loudest_moment(arrivals)
   silence = (arrivals.map(arrival => arrival.micros).min() else 0) / 1000
   checks: List<Check> = [
-    Check { label: "First arrival", unit: :milliseconds, reading: silence, least: milliseconds },
+    Check {
+      label: "Wait for first sound",
+      unit: :milliseconds,
+      reading: silence,
+      least: milliseconds,
+    },
     Check { label: "Loudness", unit: :decibels, reading: whole(loudness(echoes)), least: decibels },
   ]
   Verdict { echoes, checks }

@@ -45,7 +45,7 @@ pub fn gallery() -> Plaza {
 
 pub fn cloister() -> Plaza {
   var walls = List.filled_by(72, i => column(middle + Vector.toward(5.0 * F64(i)) * 18.0))
-  for x in [7.0, 57.0] { walls.append([tree(x, 7.0, 3.0), tree(x, 33.0, 3.0)]) }
+  for x in [7.0, 57.0] { walls.append([tree(x, 9.0, 3.0), tree(x, 31.0, 3.0)]) }
   Plaza(walls)
 }
 

@@ -29,13 +29,14 @@
 
 #plaza {
   border-radius: inherit;
-  outline-offset: -2px;
+  outline: none;
   cursor: crosshair;
   touch-action: none;
 }
 
-#plaza:focus:not(:focus-visible) {
-  outline: none;
+#plaza:focus-visible {
+  outline: 2px solid #6b7899;
+  outline-offset: -2px;
 }
 
 .player {

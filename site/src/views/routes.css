@@ -7,8 +7,9 @@ path,
 }
 
 .routes {
-  stroke-width: 0.06;
-  opacity: 0.22;
+  stroke: #b9c6ea;
+  stroke-width: 0.1;
+  opacity: 0.25;
 }
 
 .bounce {

@@ -7,9 +7,15 @@ fn course(path: Path) -> Text {
   "M " + path.corners.map(corner => spot(corner.place)).join(" L ")
 }
 
+// Hundreds of faint paths would bury the few that matter, so those are drawn only when picked.
+fn main_courses(paths: [Path]) -> Text {
+  loudest = paths.map(path => path.arrival.decibels).max() else 0.0
+  paths.filter(path => path.arrival.decibels > loudest - 20.0).map(course).join(" ")
+}
+
 pub view Routes() {
   if game.phase != :spreading and game.attempt is some(attempt) {
-    <path class="routes" d={attempt.echo.paths.map(course).join(" ")}/>
+    <path class="routes" d={main_courses(attempt.echo.paths)}/>
   }
   if game.shown_path is some(path) {
     ear = path.corners[path.corners.size - 1].place

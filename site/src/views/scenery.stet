@@ -62,7 +62,7 @@ view Stairs(stairs: Stairway) {
         y={-stairs.width / 2.0}
         width={tread}
         height={stairs.width}
-        fill="hsl(32 16% {27.0 + 25.0 * share}%)"
+        fill="hsl(32 16% {22.0 + 22.0 * share}%)"
       />
     }
   </g>

@@ -82,3 +82,10 @@ text {
 .hertz {
   fill: var(--stone);
 }
+
+/* A path's description may take two lines here, and mustn't shake the page as it changes. */
+@media (max-width: 36rem) {
+  footer {
+    min-height: 2.7rem;
+  }
+}

@@ -11,7 +11,7 @@ const pixels_per_decibel = 1.2
 const highest_pitch = 14.0
 const lowest_pitch = 38.0
 
-live span = game.attempt?.milliseconds else 300.0
+live span = game.attempt?.milliseconds else 330.0
 
 fn percent_at(micros: Int) -> F64 { (F64(micros) / 10.0 / @span).round_to(2) }
 
@@ -115,6 +115,7 @@ view Pitch(echoes: [Arrival]) {
   // The scale covers half an octave at least, so that a steady beat looks steady.
   live octaves = max((@highest / (@pitches.min() else 1.0)).log2(), 0.5)
 
+  <text class="level" x="-6" y={highest_pitch + 8.0}>"pitch"</text>
   for i, hertz in @pitches key i {
     x = percent_at((echoes[i].micros + echoes[i + 1].micros) / 2)
     y = highest_pitch + (lowest_pitch - highest_pitch) * (@highest / hertz).log2() / @octaves

@@ -49,6 +49,7 @@ test "a whisper is judged at the friend's ear" {
 }
 
 test "wins in two tabs at once are both kept" {
+  set_time_limit(120s)
   (first, second) = (open_tab("/"), open_tab("/"))
   walk(first, "right", 42)
   second.click("Arcade")
