@@ -65,6 +65,7 @@ fn Echo.indexes(self) -> List<Int> { List.filled_by(@paths.size, i => i) }
 // offer several. A path into a square corner may also be found with its two walls in either order.
 fn are_same(a: Path, b: Path) -> Bool {
   claim if a.route == b.route and not a.route.has_curved_wall() { result }
+  claim if result { a.route.reflectors.size == b.route.reflectors.size }
   claim if result {
     every reflector in a.route.reflectors { b.route.reflectors.has(reflector) }
   }
@@ -72,8 +73,10 @@ fn are_same(a: Path, b: Path) -> Bool {
   (a.route == b.route and not a.route.has_curved_wall()) or (shadows(a, b) and shadows(b, a))
 }
 
-// Whether `a` leaves the same way as `b`, goes as far, and meets nothing that `b` doesn't.
+// Whether `a` leaves the same way as `b`, goes as far, bounces as often, and meets nothing that `b`
+// doesn't.
 fn shadows(a: Path, b: Path) -> Bool {
-  a.route.reflectors.all(reflector => b.route.reflectors.has(reflector))
+  a.route.reflectors.size == b.route.reflectors.size
+    and a.route.reflectors.all(reflector => b.route.reflectors.has(reflector))
     and a.unfolded().distance_to(b.unfolded()) <= least_separation
 }

@@ -36,3 +36,11 @@ test "two equal pieces of one path are 3 dB louder together" {
     Echo([by(:step(1), 8.0, 0.0), by(:step(1), 8.0, 0.1)]).arrivals() else panic("not one")
   expect arrival.decibels.is_near(63.01, 0.01)
 }
+
+test "paths that graze a curved wall once and twice both count, however close they run" {
+  once = by(:wall(0, :curved), 10.0, 0.0)
+  route = once.route.then(:wall(0, :curved)) else panic("the route has room")
+  [home, first, _] = once.corners else panic("it has three corners")
+  twice = Path(route, [home, first, Corner { ..first, place: Vector(10.0, 0.2) }, home], 60.0)
+  expect lengths([once, twice]) == [20_000, 20_202]
+}
