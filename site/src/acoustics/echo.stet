@@ -20,12 +20,13 @@ pub fn Echo.new(found: [Path]) -> Echo {
     any path in found { has_course_of(kept, path) }
   }
 
-  claim every path in found {
-    any kept in result.paths { has_course_of(kept, path) or are_same(kept, path) }
-  }
+  claim every path in found { is_counted(path, result.paths) }
 
   var paths = List<Path>()
-  for path in found.sorted_by(piece => -piece.arrival.decibels) {
+  pieces = found.sorted_by(piece => -piece.arrival.decibels)
+  for done, path in pieces {
+    invariant every piece in pieces[..done] { is_counted(piece, paths) }
+
     match paths.find_where(kept => are_same(kept, path)) {
       some(index) => paths[index].add_energy(path.arrival.decibels)
       none => paths.push(path)
@@ -34,6 +35,10 @@ pub fn Echo.new(found: [Path]) -> Echo {
 
   paths.sort_by(path => path.arrival.micros)
   Echo { paths }
+}
+
+spec fn is_counted(path: Path, paths: [Path]) -> Bool {
+  any kept in paths { has_course_of(kept, path) or are_same(kept, path) }
 }
 
 spec fn has_course_of(a: Path, b: Path) -> Bool {
