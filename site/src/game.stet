@@ -112,7 +112,7 @@ pub fn invite_friend(is_invited: Bool) {
 
 pub fn move_friend(target: Vector) {
   place = @level.footing(target, @stance.from) else return
-  if not @is_free_play or place == @friend { return }
+  if not @is_free_play or @friend is none or place == @friend { return }
   @friend = place
   drop_attempt()
 }

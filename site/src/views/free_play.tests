@@ -38,3 +38,16 @@ test "in a challenge, the friend stays put" {
   drag(tab, (57.0, 29.0), (20.0, 29.0))
   expect tab.attribute(css("#plaza .friend"), "transform") == "translate(57.00 29.00)"
 }
+
+test "a friend who's sent away in the middle of a drag doesn't come back" {
+  tab = open_tab("/")
+  tab.click("Free play")
+  tab.click("Let a friend listen")
+  tab.finger_down(map, 10.0, 18.0)
+  tab.press_in("Let a friend listen", "space")
+  tab.finger_move(map, 20.0, 18.0)
+  expect not tab.is_checked("Let a friend listen")
+  tab.finger_up()
+  tab.finger_down(map, 34.0, 25.0)
+  expect tab.value("Aim") == "180"
+}
