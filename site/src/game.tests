@@ -53,8 +53,11 @@ test "moving, turning or leaving in the slow motion calls the clap off" {
   expect tab.is_disabled("Hear it again") and tab.count(css("canvas")) == 0
 }
 
-test "the front is painted where the sound has got to, and nowhere else" {
+test "each clap paints its front where the sound has got to, and its wake only behind that" {
   tab = open_tab("/")
+  tab.click("Clap")
+  tab.click("Skip to sound")
+  wait(100ms)
   tab.click("Clap")
   wait(900ms)
 
@@ -62,5 +65,9 @@ test "the front is painted where the sound has got to, and nowhere else" {
   scale = tab.bounding_box(map).width / 64.0
   for x in [20.0, 29.0, 31.0, 33.0] {
     expect (tab.color_at(css("#front"), x * scale, 20.0 * scale).a > 0) == (x == 31.0)
+  }
+
+  for x in [20.0, 35.0] {
+    expect (tab.color_at(css("#wake"), x * scale, 20.0 * scale).a > 0) == (x == 20.0)
   }
 }

@@ -1,5 +1,5 @@
 import test_tabs { css, open_tab }
-import ../helpers { clap_and_hear }
+import ../helpers { clap_and_hear, walk }
 
 with test_tabs
 
@@ -25,4 +25,18 @@ test "a pick doesn't outlast its clap" {
   expect tab.count(css("#path")) == 0 and tab.count(css(".route")) == 0
   clap_and_hear(tab)
   expect tab.texts(css("#path")) == ["Path 1: 36.0 m · 105.0 ms · 68 dB · wall"]
+  routes = tab.attribute(css(".routes"), "d") else ""
+  expect routes.starts_with("M 32.00 21.00 L 32.00 3.00 L 32.00 21.00 M ")
+}
+
+test "the loudest path is the one that's shown, even if a faint one comes first" {
+  tab = open_tab("/")
+  tab.click("Whisper")
+  walk(tab, "left", 18)
+  walk(tab, "up", 4)
+  tab.type("Aim", "0")
+  clap_and_hear(tab)
+  expect tab.value("Path") == "2" and tab.count(css(".bounce")) == 4
+  [faint, loud] = tab.bounding_boxes(css(".stem")) else panic("expected two paths")
+  expect faint.height < loud.height and tab.bounding_boxes(css(".stem.shown")) == [loud]
 }

@@ -15,6 +15,8 @@ test "from far off, the chirp doesn't fall enough" {
   // The paths grow by 0.579 m at the bottom and 0.777 m at the top.
   expect tab.texts(readings) == ["72", "5.0", "68"]
   expect tab.texts(css(".met > :first-child")) == ["Echoes in a row", "Loudness"]
+  bars = tab.bounding_boxes(css(".bar div"))
+  expect (bars[1].width / bars[0].width).is_near(5.09 / 7.0, 0.01)
   expect tab.has_text(css("#outcome"), "Not yet") and tab.count(won_tabs) == 0
 }
 
