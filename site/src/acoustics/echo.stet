@@ -72,6 +72,10 @@ fn are_same(a: Path, b: Path) -> Bool {
   claim if a.route == b.route and not a.route.has_curved_wall() { result }
   claim if result { a.route.reflectors.size == b.route.reflectors.size }
   claim if result {
+    every reflector in b.route.reflectors { a.route.reflectors.has(reflector) }
+  }
+
+  claim if result {
     every reflector in a.route.reflectors { b.route.reflectors.has(reflector) }
   }
 
