@@ -1,6 +1,6 @@
 import math { pi }
 import ./beam { spread }
-import ./plaza { column, curved_wall, flat_wall, hedge }
+import ./plaza { column, curved_wall, flat_wall, hedge, tree }
 import ./shape { Arc }
 import ./stairway { Stairway }
 
@@ -59,6 +59,47 @@ test "at the center of a round wall every ray comes back at once, as one echo fo
   plaza = Plaza([curved_wall(Arc { center: here, radius: 10.0 })])
   found = paths(plaza, here, each(0.0, 37.0), here)
   expect found.map(path => path.millimeters) == [20_000, 40_000, 60_000, 80_000, 100_000, 120_000]
+}
+
+test "a curved wall returns 90% at each reflection" {
+  found = paths(Plaza([curved_wall(Arc { center: here, radius: 10.0 })]), here, 0.0, here)
+
+  // The whole fan comes back. It has half of full energy over 30°, which is 94.18 dB, and thins
+  // out only upward.
+  levels = found.map(path => path.arrival.decibels.round_to(1))
+  expect levels == [80.7, 77.2, 75.0, 73.3, 71.9, 70.6]
+}
+
+test "a path is heard at 25 dB, and no fainter" {
+  (plaza, west) = (Plaza([column(Vector(60.4, 20.0))]), Vector(10.0, 20.0))
+
+  // Head on, the column gives 38.5 dB. Turning away takes off 13.2 dB, and then 13.9.
+  [path] = paths(plaza, west, 102.9, west) else panic("expected one path")
+  expect path.arrival.decibels.is_near(25.3, 0.2)
+  expect paths(plaza, west, 103.05, west).is_empty()
+}
+
+test "a listener hears what passes within half a meter, and no farther" {
+  // The hedge's shadow is all that's south of the clap's middle.
+  plaza = Plaza([hedge(25.0, 20.0, 25.0, 30.0)])
+  expect paths(plaza, here, 90.0, Vector(30.0, 20.47)).size == 1
+  expect paths(plaza, here, 90.0, Vector(30.0, 20.51)).is_empty()
+}
+
+test "nothing green returns any sound" {
+  stairway = Stairway { foot: Vector(30.0, 20.0), uphill: Vector(-1.0, 0.0), width: 8.0, steps: 3 }
+  plaza = each(
+    Plaza([hedge(30.0, 0.0, 30.0, 40.0)]),
+    Plaza([tree(30.0, 20.0, 3.0)]),
+    Plaza([], stairway: stairway),
+  )
+  expect paths(plaza, here, 90.0, here).is_empty()
+}
+
+test "a wall hands a step's echo back, but it isn't followed to a second step" {
+  stairway = Stairway { foot: Vector(22.0, 20.0), uphill: Vector(1.0, 0.0), width: 8.0, steps: 1 }
+  found = paths(Plaza([flat_wall(18.0, 0.0, 18.0, 40.0)], stairway: stairway), here, 90.0, here)
+  expect found.map(path => path.route.reflectors) == [[:step(1)], [:step(1), :wall(0, :flat)]]
 }
 
 test "each step answers once, after the time that it takes to climb there and back" {
