@@ -17,7 +17,14 @@ pub data Arc { center: Vector, radius: F64, start: F64 = 0.0, sweep: F64 = 360.0
 
 pub type Shape = line(Line) | arc(Arc)
 
+// A ray just grazes a shape when `point` is ahead of it, and `aside` meters to its right.
+pub data Brink { point: Vector, aside: F64 = 0.0 }
+
 pub fn Ray.at(self, distance: F64) -> Vector { @from + @direction * distance }
+
+// How far a point is ahead of the ray's start, and how far to the ray's right.
+pub fn Ray.ahead(self, point: Vector) -> F64 { @direction.dot(point - @from) }
+pub fn Ray.aside(self, point: Vector) -> F64 { @direction.cross(point - @from) }
 
 pub fn Arc.at(self, bearing: F64) -> Vector { @center + Vector.toward(bearing) * @radius }
 pub fn Arc.is_closed(self) -> Bool { @sweep >= 360.0 }
@@ -39,6 +46,14 @@ pub fn Shape.reflect(self, ray: Ray, distance: F64) -> Ray {
   }
 
   Ray { from, direction: ray.direction - normal * (2.0 * ray.direction.dot(normal)) }
+}
+
+// As a ray sweeps past, it's only at these that it can start or stop meeting the shape.
+pub fn Shape.brinks(self) -> List<Brink> {
+  match self {
+    :line(line) => [Brink { point: line.from }, Brink { point: line.to }]
+    :arc(arc) => arc.brinks()
+  }
 }
 
 // A closed circle is solid, so a point inside it is no distance away.
@@ -72,6 +87,12 @@ fn Arc.hit_by(self, ray: Ray) -> F64? {
   }
 
   none
+}
+
+fn Arc.brinks(self) -> List<Brink> {
+  sides = [-@radius, @radius].map(aside => Brink { point: @center, aside })
+  if @is_closed() { return sides }
+  sides + [@start, @start + @sweep].map(bearing => Brink { point: @at(bearing) })
 }
 
 // Whether the point lies in one of the arc's directions, as seen from its center.

@@ -1,0 +1,48 @@
+import ./plaza { Wall, column, curved_wall, flat_wall }
+import ./shape { Arc }
+
+const eastward = Clap { from: Vector(10.0, 20.0), bearing: 90.0 }
+
+fn by_way_of(walls: [Wall]) -> List<Sheaf> {
+  var sheaves: List<Sheaf> = [Sheaf(eastward)]
+  for index, wall in walls {
+    sheaves = sheaves.flat_map(sheaf => sheaf.off(:wall(index, wall.kind), wall.shape))
+  }
+
+  sheaves
+}
+
+// The bearings at which each sheaf's first and last rays left the clap.
+fn bearings(sheaves: [Sheaf]) -> List<(F64, F64)> {
+  sheaves.map(sheaf => {
+    all = sheaf.probes.map(probe => eastward.bearing_of(probe.number).round_to(4))
+    (all[0], all[all.size - 1])
+  })
+}
+
+test "a sheaf ends where its wall does, or where the clap does" {
+  expect bearings(by_way_of([flat_wall(20.0, 19.0, 20.0, 40.0)])) == [(84.2894, 105.0)]
+  expect by_way_of([flat_wall(5.0, 19.0, 5.0, 21.0)]).is_empty()
+}
+
+test "a column takes the rays from one side of it to the other, and sends them all round" {
+  sheaves = by_way_of([column(Vector(30.0, 20.0))])
+  expect bearings(sheaves) == [(88.854, 91.146)]
+
+  directions = sheaves[0].probes.map(probe => probe.ray.direction)
+  for bearing in 0..360 by 10 {
+    expect directions.any(direction => direction.dot(Vector.toward(F64(bearing))) > 0.92)
+  }
+}
+
+test "a second column is found, though it falls between two rays of the fan" {
+  [sheaf] =
+    by_way_of([column(Vector(50.0, 20.0)), column(Vector(10.0, 26.0))]) else panic("not one")
+  expect sheaf.probes.all(probe => 180.4 < probe.number < 180.6)
+}
+
+test "rays that meet the back and the front of a curved wall are separate sheaves" {
+  // The bowl opens northward, and the clap looks into it over its near rim.
+  bowl = Arc { center: Vector(30.0, 21.0), radius: 2.0, start: 90.0, sweep: 180.0 }
+  expect bearings(by_way_of([curved_wall(bowl)])) == [(92.6026, 93.1798), (93.1798, 98.5944)]
+}
