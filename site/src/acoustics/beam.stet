@@ -1,4 +1,5 @@
-// Spreads a clap through a plaza. It starts as one fan of rays, which splits at each reflection.
+// Spreads a clap through a plaza, for its wavefront to be drawn. It starts as one fan of rays,
+// which splits at each reflection.
 import math { pi }
 import ./flight { Flight }
 import ./path { Reflector, Route }
@@ -9,9 +10,6 @@ import ./vector { Vector }
 pub const clap_width = 30.0
 pub const ray_count = 361
 pub const degrees_per_ray: F64 = clap_width / F64(ray_count - 1)
-
-// The share of the energy that one step sends back.
-const step_returns = 0.06
 
 pub data Clap { from: Vector, bearing: F64 }
 
@@ -27,17 +25,9 @@ pub fn Clap.bearing_of(self, ray: F64) -> F64 {
 // A clap has its full energy in the middle, and fades to nothing at its edges.
 pub fn ray_energy(ray: F64) -> F64 { (pi * ray / F64(ray_count - 1)).sin().powi(2) }
 
-// The share of the energy that's left after the beam's reflections.
-pub fn Beam.strength(self) -> F64 {
-  var share = 1.0
-  for reflector in @route.reflectors {
-    share *= match reflector {
-      :wall(_, kind) => kind.returns
-      :step(_) => step_returns
-    }
-  }
-
-  share
+// The energy between two rays that are close together.
+pub fn strip_energy(first: F64, last: F64) -> F64 {
+  ray_energy((first + last) / 2.0) * (last - first) * degrees_per_ray.to_radians()
 }
 
 pub fn spread(plaza: Plaza, clap: Clap) -> List<Beam> {

@@ -8,7 +8,7 @@ test "a clap between two walls is followed for six reflections" {
   beams = spread(plaza, eastward)
   expect beams.map(beam => beam.route.reflectors.size) == [0, 1, 2, 3, 4, 5, 6]
   expect beams.all(beam => beam.flights.size == ray_count)
-  expect beams[2].strength().is_near(0.81, 1e-9)
+  expect beams[2].route.strength().is_near(0.81, 1e-9)
 }
 
 test "a hedge returns nothing, and its shadow splits the beam behind it" {

@@ -1,12 +1,16 @@
-// Finds the paths by which a clap's beams reach a listener.
+// Finds the paths by which a clap reaches a listener.
 //
-// Many neighboring rays can pass one listener, and they aren't many echoes. So each unbroken row of
-// them becomes one path, which has all their energy and follows the ray that passes closest.
-import ./beam { Beam, Clap, degrees_per_ray, ray_energy }
+// It tries each route that could be loud enough, finds the rays that would pass the ear by that
+// route, and traces those from the clap to see which get through. They aren't many echoes, so each
+// unbroken row of them becomes one path, which has all their energy and follows the closest.
+import ./beam { Clap, strip_energy }
 import ./echo { Echo }
 import ./flight { Flight, corners, ear_height }
-import ./path { Path, Route }
+import ./glare { Glare }
+import ./path { Path, Reflector, Route, most_reflections }
 import ./plaza { Plaza }
+import ./shape { Arc, Brink, Shape }
+import ./sheaf { Sheaf, Span, hair }
 import ./vector { Vector }
 
 // A listener hears what passes within this many meters.
@@ -18,93 +22,147 @@ pub const clap_decibels = 100.0
 // Anything fainter is lost in the hush of the plaza.
 pub const faintest_decibels = 25.0
 
-const halvings = 20
+// A route is tried unless it looks too faint by this many decibels.
+const allowance = 1.0
+
+// The rays that pass the ear are traced in at least this many strips, and none wider than the
+// fan's.
+const least_strips = 4
 
 data Scene { plaza: Plaza, clap: Clap, ear: Vector }
+
+// Something that returns sound, and the least distance from there to the ear.
+data Target { reflector: Reflector, shape: Shape, onward: F64 }
 
 // A ray that has been traced all the way from the clap, and passes `miss` meters from the ear.
 data Pass { flights: List<Flight>, along: F64, miss: F64 }
 
 fn Pass.last_flight(self) -> Flight { @flights[@flights.size - 1] }
 
-// What the ear catches of the strip of sound between two rays.
-data Catch { closest: Pass, energy: F64 }
+// A ray is lost if a wall, or else the plaza's edge, stops one of its flights short.
+type Fate = heard(Pass) | lost(flight: Int, wall: Int?)
 
-// `beams` are what `spread` made of this clap.
-pub fn listen(plaza: Plaza, clap: Clap, beams: [Beam], ear: Vector) -> Echo {
+data Trace { number: F64, fate: Fate }
+
+fn Trace.ends_like(self, other: Trace) -> Bool {
+  if @fate is :heard(_) { other.fate is :heard(_) } else { @fate == other.fate }
+}
+
+// An unbroken row of rays that the ear catches.
+data Row { closest: Pass, energy: F64 = 0.0 }
+
+pub fn listen(plaza: Plaza, clap: Clap, ear: Vector) -> Echo {
   scene = Scene { plaza, clap, ear }
-  found = beams.flat_map(beam => scene.paths(beam))
+  targets = scene.targets()
+  least_energy = 10.0.pow((faintest_decibels - allowance - clap_decibels) / 10.0)
+
+  var found = List<Path>(), waiting: List<Glare> = [Glare(Sheaf(clap))]
+  while waiting.pop() is some(glare) {
+    found.append(scene.paths(glare.sheaf))
+    if glare.sheaf.route.reflectors.size == most_reflections { continue }
+    for target in targets {
+      if not can_follow(glare.sheaf.route, target.reflector) { continue }
+      if glare.most_by(target.reflector, target.shape, target.onward) < least_energy { continue }
+      waiting.append(glare.off(plaza, target.reflector, target.shape))
+    }
+  }
+
   Echo(found.filter(path => path.arrival.decibels >= faintest_decibels))
 }
 
-fn Scene.paths(self, beam: Beam) -> List<Path> {
-  var rows = List<List<Catch>>(), is_in_row = false
-  for strip in 1..beam.flights.size {
-    caught = @catch_strip(beam, strip - 1) else {
+// A path meets only one step, and only a curved wall can send sound back to itself.
+fn can_follow(route: Route, reflector: Reflector) -> Bool {
+  match reflector {
+    :step(_) => not route.has_step()
+    :wall(_, kind) => kind == :curved or route.reflectors.last() != reflector
+  }
+}
+
+fn Scene.targets(self) -> List<Target> {
+  var targets = List<Target>()
+  for index, wall in @plaza.walls {
+    if wall.kind.returns > 0.0 { targets.push(@target(:wall(index, wall.kind), wall.shape)) }
+  }
+
+  if @plaza.stairway is some(stairs) {
+    for number in 1..=stairs.steps {
+      targets.push(@target(:step(number), :line(stairs.edge(number))))
+    }
+  }
+
+  targets
+}
+
+fn Scene.target(self, reflector: Reflector, shape: Shape) -> Target {
+  Target { reflector, shape, onward: max(shape.distance_to(@ear) - reach, 0.0) }
+}
+
+fn Scene.paths(self, sheaf: Sheaf) -> List<Path> {
+  spans = sheaf.spans_meeting(:arc(Arc(@ear, reach)))
+  spans.flat_map(span => rows(@survey(sheaf, span))).map(row => join(sheaf.route, row))
+}
+
+// Traces a few of a span's rays, and any that goes through the middle of the ear. Between two that
+// end differently, it goes on halving until it has found the edge of each shadow.
+fn Scene.survey(self, sheaf: Sheaf, span: Span) -> List<Trace> {
+  (first, last) = (span.first + hair, span.last - hair)
+  strips = (last - first).ceil().to_int_clamped(least_strips)
+  var numbers = List.filled_by(strips + 1, i => first + (last - first) * F64(i) / F64(strips))
+  numbers.append(sheaf.crossings(Brink { point: @ear }).filter(number => first < number < last))
+
+  var traces = List<Trace>()
+  var waiting = numbers.sorted().reversed().map(number => @trace(sheaf.route, number))
+  while waiting.pop() is some(right) {
+    if traces.last() is some(left)
+        and not left.ends_like(right)
+        and right.number - left.number > hair {
+      between = @trace(sheaf.route, (left.number + right.number) / 2.0)
+      waiting.append([right, between])
+    } else {
+      traces.push(right)
+    }
+  }
+
+  traces
+}
+
+fn Scene.trace(self, route: Route, number: F64) -> Trace {
+  Trace { number, fate: @follow(route, @clap.bearing_of(number)) }
+}
+
+fn Scene.follow(self, route: Route, bearing: F64) -> Fate {
+  var flight = Flight(@plaza, @clap.from, bearing)
+  var flights: List<Flight> = [flight]
+  for reflector in route.reflectors {
+    flight = flight.off(@plaza, reflector) else return :lost(flights.size, flight.stop.wall)
+    flights.push(flight)
+  }
+
+  along = flight.ray.ahead(@ear)
+  if not (0.0 < along <= flight.stop.distance) { return :lost(flights.size, flight.stop.wall) }
+  :heard(Pass { flights, along, miss: flight.ray.aside(@ear).abs() })
+}
+
+fn rows(traces: [Trace]) -> List<Row> {
+  var found = List<Row>(), is_in_row = false
+  for i in 1..traces.size {
+    (:heard(left), :heard(right)) = (traces[i - 1].fate, traces[i].fate) else {
       is_in_row = false
       continue
     }
 
-    if not is_in_row { rows.push([]) }
+    if not is_in_row { found.push(Row { closest: left }) }
     is_in_row = true
-    rows[rows.size - 1].push(caught)
+    edit row = found[found.size - 1]
+    row.energy += strip_energy(traces[i - 1].number, traces[i].number)
+    if right.miss < row.closest.miss { row.closest = right }
   }
 
-  rows.map(row => join(beam, row))
+  found
 }
 
-// A strip's energy is spread evenly across it, so the ear gets the share that it covers.
-fn Scene.catch_strip(self, beam: Beam, strip: Int) -> Catch? {
-  left = try @miss(beam.flights[strip])
-  right = try @miss(beam.flights[strip + 1])
-  (low, high) = (min(left, right), max(left, right))
-  if low >= reach or high <= -reach { return none }
-
-  share = if low == high { 1.0 } else { (min(high, reach) - max(low, -reach)) / (high - low) }
-  ray = F64(beam.first_ray + strip)
-  closest = if low < 0.0 < high {
-    try @home_in(beam.route, ray, left < 0.0)
-  } else {
-    try @follow(beam.route, if left.abs() <= right.abs() { ray } else { ray + 1.0 })
-  }
-
-  is_blocked = closest.along > closest.last_flight().stop.distance
-  if is_blocked or closest.miss.abs() > reach { return none }
-  Catch { closest, energy: share * ray_energy(ray + 0.5) * degrees_per_ray.to_radians() }
-}
-
-// How far the ear is to the right of a flight, or none if it's behind the flight's start.
-fn Scene.miss(self, flight: Flight) -> F64? {
-  offset = @ear - flight.ray.from
-  if flight.ray.direction.dot(offset) > 0.0 { flight.ray.direction.cross(offset) } else { none }
-}
-
-// The ear is between this ray and the next, so halving the gap finds the ray that goes through it.
-fn Scene.home_in(self, route: Route, ray: F64, starts_negative: Bool) -> Pass? {
-  var first = ray, last = ray + 1.0
-  for _ in 0..halvings {
-    middle = (first + last) / 2.0
-    is_negative = (try @follow(route, middle)).miss < 0.0
-    if is_negative == starts_negative { first = middle } else { last = middle }
-  }
-
-  @follow(route, first)
-}
-
-// Traces one ray from the clap, and gives none if it strays from the route.
-fn Scene.follow(self, route: Route, ray: F64) -> Pass? {
-  var flight = Flight(@plaza, @clap.from, @clap.bearing_of(ray))
-  var flights: List<Flight> = [flight]
-  for reflector in route.reflectors {
-    flight = try flight.off(@plaza, reflector)
-    flights.push(flight)
-  }
-
-  Pass { flights, along: flight.ray.direction.dot(@ear - flight.ray.from), miss: try @miss(flight) }
-}
-
-fn join(beam: Beam, row: [Catch]) -> Path {
-  pass = (row.min_by(caught => caught.closest.miss.abs()) else panic("a row is empty")).closest
+fn join(route: Route, row: Row) -> Path {
+  pass = row.closest
   course = corners(pass.flights, pass.along)
   meters = pass.last_flight().traveled(pass.along, ear_height)
   var on_map = 0.0
@@ -112,6 +170,6 @@ fn join(beam: Beam, row: [Catch]) -> Path {
 
   // The rays show how the sound thins out sideways, over its distance on the map. A path that
   // climbs is longer than that, and every path thins out upward too.
-  sideways = row.sum(caught => caught.energy) / (2.0 * reach) * (on_map / meters)
-  Path(beam.route, course, clap_decibels + 10.0 * (beam.strength() * sideways / meters).log10())
+  sideways = row.energy / (2.0 * reach) * (on_map / meters)
+  Path(route, course, clap_decibels + 10.0 * (route.strength() * sideways / meters).log10())
 }

@@ -1,5 +1,4 @@
 import math { pi }
-import ./beam { spread }
 import ./plaza { column, curved_wall, flat_wall, hedge, tree }
 import ./shape { Arc }
 import ./stairway { Stairway }
@@ -7,8 +6,7 @@ import ./stairway { Stairway }
 const here = Vector(20.0, 20.0)
 
 fn paths(plaza: Plaza, from: Vector, bearing: F64, ear: Vector) -> List<Path> {
-  clap = Clap { from, bearing }
-  listen(plaza, clap, spread(plaza, clap), ear).paths
+  listen(plaza, Clap { from, bearing }, ear).paths
 }
 
 test "an empty plaza returns nothing" { expect paths(Plaza([]), here, 90.0, here).is_empty() }
@@ -56,13 +54,13 @@ test "a column's echo is weaker than a wall's by its curvature" {
 }
 
 test "at the center of a round wall every ray comes back at once, as one echo for each reflection" {
-  plaza = Plaza([curved_wall(Arc { center: here, radius: 10.0 })])
+  plaza = Plaza([curved_wall(Arc(here, 10.0))])
   found = paths(plaza, here, each(0.0, 37.0), here)
   expect found.map(path => path.millimeters) == [20_000, 40_000, 60_000, 80_000, 100_000, 120_000]
 }
 
 test "a curved wall returns 90% at each reflection" {
-  found = paths(Plaza([curved_wall(Arc { center: here, radius: 10.0 })]), here, 0.0, here)
+  found = paths(Plaza([curved_wall(Arc(here, 10.0))]), here, 0.0, here)
 
   // The whole fan comes back. It has half of full energy over 30°, which is 94.18 dB, and thins
   // out only upward.
@@ -165,28 +163,10 @@ test "a room's echoes are those of its mirror images" (
       energy = (pi * off_aim / 30.0).cos().powi(2) * 0.9.powi(across.abs() + down.abs())
       expect matches.size == 1
       expect F64(matches[0].millimeters).is_near(image.length() * 1000.0, 2.0)
-
-      // A strip of sound whose two rays fall on either side of a corner is in neither beam.
-      strip_width = image.length() * degrees_per_ray.to_radians()
-      kept = 1.0 - F64(corners_passed(from, image)) * strip_width
-      excess = matches[0].arrival.decibels - 100.0 - 10.0 * (energy / image.dot(image)).log10()
-      expect 10.0 * kept.log10() - 0.3 <= excess <= 0.3
+      decibels = 100.0 + 10.0 * (energy / image.dot(image)).log10()
+      expect matches[0].arrival.decibels.is_near(decibels, 0.3)
     }
   }
 
   expect explained == found.size
-}
-
-// How many corners of the mirrored rooms are in the way of the rays to an image of the listener.
-fn corners_passed(from: Vector, image: Vector) -> Int {
-  var count = 0
-  for across in -6..=7 {
-    for down in -6..=7 {
-      offset = Vector(17.0 * F64(across), 12.0 * F64(down)) - from
-      fraction = offset.dot(image) / image.dot(image)
-      if fraction < 1.0 and image.unit().cross(offset).abs() < 1.5 * reach * fraction { count += 1 }
-    }
-  }
-
-  count
 }

@@ -12,6 +12,14 @@ pub const meters_per_millisecond: F64 = F64(speed_of_sound) / 1000.0
 // `index` is the wall's place in its plaza's list.
 pub type Reflector = wall(index: Int, kind: Kind) | step(number: Int)
 
+// The share of a sound's energy that comes back off it.
+pub fn Reflector.returns(self) -> F64 {
+  match self {
+    :wall(_, kind) => kind.returns
+    :step(_) => 0.06
+  }
+}
+
 // What a sound has bounced off, in order.
 pub type Route { pub readonly reflectors: List<Reflector> }
   claim @reflectors.size <= 6
@@ -27,7 +35,18 @@ pub fn Route.then(self, reflector: Reflector) -> Route? {
   Route { reflectors: @reflectors + [reflector] }
 }
 
+// The share of the energy that's left after all of the reflections.
+pub fn Route.strength(self) -> F64 {
+  var share = 1.0
+  for reflector in @reflectors { share *= reflector.returns() }
+  share
+}
+
 pub fn Route.has_step(self) -> Bool { @reflectors.any(reflector => reflector is :step(_)) }
+
+pub fn Route.has_column(self) -> Bool {
+  @reflectors.any(reflector => reflector is :wall(_, :column))
+}
 
 pub fn Route.has_curved_wall(self) -> Bool {
   @reflectors.any(reflector => reflector is :wall(_, :curved))

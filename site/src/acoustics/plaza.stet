@@ -71,10 +71,8 @@ pub fn hedge(x1: F64, y1: F64, x2: F64, y2: F64) -> Wall {
 
 pub fn curved_wall(arc: Arc) -> Wall { Wall { kind: :curved, shape: :arc(arc) } }
 
-pub fn column(center: Vector) -> Wall {
-  Wall { kind: :column, shape: :arc(Arc { center, radius: 0.4 }) }
-}
+pub fn column(center: Vector) -> Wall { Wall { kind: :column, shape: :arc(Arc(center, 0.4)) } }
 
 pub fn tree(x: F64, y: F64, radius: F64) -> Wall {
-  Wall { kind: :hedge, shape: :arc(Arc { center: Vector(x, y), radius }) }
+  Wall { kind: :hedge, shape: :arc(Arc(Vector(x, y), radius)) }
 }

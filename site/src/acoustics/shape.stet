@@ -13,7 +13,16 @@ pub data Ray { from: Vector, direction: Vector }
 pub data Line { from: Vector, to: Vector }
 
 // The part of a circle that runs clockwise for `sweep` degrees from the bearing `start`.
-pub data Arc { center: Vector, radius: F64, start: F64 = 0.0, sweep: F64 = 360.0 }
+pub type Arc {
+  pub readonly center: Vector,
+  pub readonly radius: F64,
+  pub readonly start: F64,
+  pub readonly sweep: F64,
+  // These save an arctangent for each ray. The arc is all of its circle that's at least `chord`
+  // meters from the center in the direction `middle`.
+  middle: Vector,
+  chord: F64,
+}
 
 pub type Shape = line(Line) | arc(Arc)
 
@@ -25,6 +34,14 @@ pub fn Ray.at(self, distance: F64) -> Vector { @from + @direction * distance }
 // How far a point is ahead of the ray's start, and how far to the ray's right.
 pub fn Ray.ahead(self, point: Vector) -> F64 { @direction.dot(point - @from) }
 pub fn Ray.aside(self, point: Vector) -> F64 { @direction.cross(point - @from) }
+
+// This changes its sign as a ray sweeps over the brink.
+pub fn Brink.miss(self, ray: Ray) -> F64 { ray.aside(@point) - @aside }
+
+pub fn Arc.new(center: Vector, radius: F64, start: F64 = 0.0, sweep: F64 = 360.0) -> Arc {
+  middle = Vector.toward(start + sweep / 2.0)
+  Arc { center, radius, start, sweep, middle, chord: radius * (sweep / 2.0).to_radians().cos() }
+}
 
 pub fn Arc.at(self, bearing: F64) -> Vector { @center + Vector.toward(bearing) * @radius }
 pub fn Arc.is_closed(self) -> Bool { @sweep >= 360.0 }
@@ -95,9 +112,9 @@ fn Arc.brinks(self) -> List<Brink> {
   sides + [@start, @start + @sweep].map(bearing => Brink { point: @at(bearing) })
 }
 
-// Whether the point lies in one of the arc's directions, as seen from its center.
+// Whether a point of the circle is on the arc.
 fn Arc.spans(self, point: Vector) -> Bool {
-  @is_closed() or ((point - @center).bearing() - @start).floor_mod(360.0) <= @sweep
+  @is_closed() or (point - @center).dot(@middle) >= @chord
 }
 
 fn Line.distance_to(self, point: Vector) -> F64 {
@@ -109,6 +126,6 @@ fn Line.distance_to(self, point: Vector) -> F64 {
 fn Arc.distance_to(self, point: Vector) -> F64 {
   outside = point.distance_to(@center) - @radius
   if @is_closed() { return max(outside, 0.0) }
-  if @spans(point) { return outside.abs() }
+  if @spans(@center + (point - @center).unit() * @radius) { return outside.abs() }
   min(point.distance_to(@at(@start)), point.distance_to(@at(@start + @sweep)))
 }

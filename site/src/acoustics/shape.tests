@@ -25,24 +25,25 @@ test "a slanted wall turns a ray through a right angle, and isn't met again" {
 }
 
 test "a ray meets the near side of a column, and the far side of a bowl that's open to it" {
-  circle = Arc { center: Vector(10.0, 0.0), radius: 2.0 }
+  circle = Arc(Vector(10.0, 0.0), 2.0)
   expect Shape.arc(circle).hit_by(eastward) == 8.0
-  expect Shape.arc(Arc { ..circle, sweep: 180.0 }).hit_by(eastward) == 12.0
-  expect Shape.arc(Arc { ..circle, start: 330.0, sweep: 60.0 }).hit_by(eastward) is none
+  expect Shape.arc(Arc(circle.center, circle.radius, sweep: 180.0)).hit_by(eastward) == 12.0
+  expect Shape.arc(Arc(circle.center, circle.radius, start: 330.0, sweep: 60.0)).hit_by(eastward)
+    is none
 }
 
 test "a round wall sends a ray from its center straight back" (bearing: u8) {
   ray = Ray { from: Vector(3.0, 4.0), direction: Vector.toward(F64(bearing)) }
-  bounced = Shape.arc(Arc { center: ray.from, radius: 7.0 }).reflect(ray, 7.0)
+  bounced = Shape.arc(Arc(ray.from, 7.0)).reflect(ray, 7.0)
   expect bounced.at(7.0).distance_to(ray.from) < 1e-9
 }
 
 test "a distance is to the nearest part of a shape" {
   expect line(3.0, 4.0, 3.0, 9.0).distance_to(Vector(0.0, 0.0)) == 5.0
-  circle = Arc { center: Vector(0.0, 0.0), radius: 4.0 }
+  circle = Arc(Vector(0.0, 0.0), 4.0)
   expect Shape.arc(circle).distance_to(Vector(1.0, 0.0)) == 0.0
 
-  bowl = Shape.arc(Arc { ..circle, sweep: 180.0 })
+  bowl = Shape.arc(Arc(circle.center, circle.radius, sweep: 180.0))
   expect bowl.distance_to(Vector(1.0, 0.0)) == 3.0
   expect bowl.distance_to(Vector(-3.0, 0.0)).is_near(5.0, 1e-9)
 }

@@ -4,18 +4,18 @@
 // falls between two of them. So a sheaf finds its own edges, and picks its own rays between them.
 import ./beam { Clap, ray_count }
 import ./path { Reflector, Route }
+import ./plaza { Plaza }
 import ./shape { Brink, Ray, Shape }
 import ./vector { Vector }
 
 // Rays are told apart down to this much of the gap between two of the fan's.
 pub const hair = 1e-6
 
-// A sheaf's neighboring probes have to be close enough that the rays between them cross a brink
-// only once. They point less than 45° apart, and since a curved wall can fold rays back over each
-// other, after one of those they're also no more than a few of the fan's rays apart.
-const least_strips = 4.0
-const least_agreement = 0.71
-const widest_curved_strip = 4.0
+// No two neighboring probes have more than this share of their sheaf between them.
+const widest_strip = 0.3
+
+// Homing in on a brink usually takes only a few rounds.
+const most_rounds = 60
 
 // One ray, as it leaves the last reflector. `number` is its place in the clap's fan, and `meters`
 // is how far it has come on the map.
@@ -33,23 +33,53 @@ pub type Sheaf {
 }
 
 pub fn Sheaf.new(clap: Clap) -> Sheaf {
-  whole = Span { first: 0.0, last: F64(ray_count - 1) }
-  Sheaf { clap, route: Route(), mirrors: [] }.across(whole) else panic("there's nothing to miss")
+  sheaf = Sheaf { clap, route: Route(), mirrors: [] }
+  sheaf.filled_in([0.0, F64(ray_count - 1)].filter_map(number => sheaf.probe(number)))
 }
 
 // There's one new sheaf for each unbroken span of rays that meet the reflector.
-pub fn Sheaf.off(self, reflector: Reflector, shape: Shape) -> List<Sheaf> {
-  route = @route.then(reflector) else return []
+pub fn Sheaf.off(self, plaza: Plaza, reflector: Reflector, shape: Shape) -> List<Sheaf> {
   @spans_meeting(shape).filter_map(span => {
-    Sheaf { clap: @clap, route, mirrors: @mirrors + [shape] }.across(span)
+    if @is_hidden(plaza, shape, span) { return none }
+    next = Sheaf { clap: @clap, route: try @route.then(reflector), mirrors: @mirrors + [shape] }
+    middle = (span.first + span.last) / 2.0
+    first = try next.probe_inside(span.first, middle)
+    last = try next.probe_inside(span.last, middle)
+    var known: List<Probe> = [first]
+    for probe in @probes {
+      if first.number < probe.number < last.number and probe.off(shape) is some(bounced) {
+        known.push(bounced)
+      }
+    }
+
+    known.push(last)
+    next.filled_in(known)
   })
+}
+
+// Whether one wall keeps the whole span from the shape. Part of a shadow is left for the listener
+// to find, since few sheaves get that far.
+fn Sheaf.is_hidden(self, plaza: Plaza, shape: Shape, span: Span) -> Bool {
+  first = @probe(span.first + hair) else return false
+  screen = plaza.walls[plaza.stop(first.ray).wall else return false].shape
+  if not comes_first(screen, shape, first.ray) { return false }
+  last = @probe(span.last - hair) else return false
+  inner = @probes.filter(probe => first.number < probe.number < last.number)
+  comes_first(screen, shape, last.ray) and inner.all(probe => comes_first(screen, shape, probe.ray))
+}
+
+fn comes_first(screen: Shape, shape: Shape, ray: Ray) -> Bool {
+  (screen.hit_by(ray), shape.hit_by(ray)) is (some(near), some(far)) and near < far
 }
 
 pub fn Sheaf.spans_meeting(self, shape: Shape) -> List<Span> {
   var cuts: List<F64> = [@probes[0].number, @probes[@probes.size - 1].number]
   for brink in shape.brinks() { cuts.append(@crossings(brink)) }
-  cuts.sort()
 
+  // Most shapes are missed altogether, which any probe can tell.
+  if cuts.size == 2 and shape.hit_by(@probes[@probes.size / 2].ray) is none { return [] }
+
+  cuts.sort()
   var spans = List<Span>()
   for i in 1..cuts.size {
     middle = @probe((cuts[i - 1] + cuts[i]) / 2.0) else continue
@@ -66,7 +96,7 @@ pub fn Sheaf.crossings(self, brink: Brink) -> List<F64> {
   var numbers = List<F64>()
   for i in 1..@probes.size {
     (left, right) = (@probes[i - 1], @probes[i])
-    if is_past(left.ray, brink) == is_past(right.ray, brink) { continue }
+    if (brink.miss(left.ray) < 0.0) == (brink.miss(right.ray) < 0.0) { continue }
     if left.ray.ahead(brink.point) < 0.0 and right.ray.ahead(brink.point) < 0.0 { continue }
     numbers.push(@home_in(brink, left, right))
   }
@@ -74,37 +104,33 @@ pub fn Sheaf.crossings(self, brink: Brink) -> List<F64> {
   numbers
 }
 
-fn is_past(ray: Ray, brink: Brink) -> Bool { ray.aside(brink.point) < brink.aside }
-
-// The brink is between these two probes, so halving the gap finds the ray that's on it.
+// The brink is between these two probes. Each round tries the ray where it would be if they swept
+// evenly, and gives less weight to an end that has stayed put, so that both ends close in.
 fn Sheaf.home_in(self, brink: Brink, left: Probe, right: Probe) -> F64 {
-  starts_past = is_past(left.ray, brink)
-  var first = left.number, last = right.number
-  while last - first > hair {
-    middle = @probe((first + last) / 2.0) else break
-    if is_past(middle.ray, brink) == starts_past {
-      first = middle.number
-    } else {
-      last = middle.number
-    }
+  var far = left.number, far_miss = brink.miss(left.ray)
+  var near = right.number, near_miss = brink.miss(right.ray)
+  for _ in 0..most_rounds {
+    shift = (far - near) * near_miss / (near_miss - far_miss)
+    if shift.abs() < hair / 10.0 { break }
+    next = @probe(near + shift) else break
+    miss = brink.miss(next.ray)
+    if miss * near_miss < 0.0 { (far, far_miss) = (near, near_miss) } else { far_miss /= 2.0 }
+    (near, near_miss) = (next.number, miss)
   }
 
-  (first + last) / 2.0
+  near
 }
 
-// Fills in the probes, unless the span is too thin to have two.
-fn Sheaf.across(take self, span: Span) -> Sheaf? {
-  middle = (span.first + span.last) / 2.0
-  first = try @probe_inside(span.first, middle)
-  last = try @probe_inside(span.last, middle)
-  even = (span.last - span.first) / least_strips
-  widest = if @route.has_curved_wall() { min(even, widest_curved_strip) } else { even }
+// Adds probes between the known ones, wherever those are too far apart.
+fn Sheaf.filled_in(take self, known: [Probe]) -> Sheaf {
+  is_curved = @route.has_curved_wall()
+  widest = (known[known.size - 1].number - known[0].number) * widest_strip
 
-  var probes: List<Probe> = [first], waiting: List<Probe> = [last]
+  var probes: List<Probe> = [known[0]], waiting = known[1..].reversed()
   while waiting.pop() is some(right) {
     left = probes[probes.size - 1]
     gap = right.number - left.number
-    is_wide = gap > widest or left.ray.direction.dot(right.ray.direction) < least_agreement
+    is_wide = gap > widest or not are_close(left.ray, right.ray, is_curved)
     if is_wide and gap > hair and @probe(left.number + gap / 2.0) is some(between) {
       waiting.append([right, between])
     } else {
@@ -113,6 +139,18 @@ fn Sheaf.across(take self, span: Span) -> Sheaf? {
   }
 
   Sheaf { ..self, probes }
+}
+
+// Neighboring probes have to be so close that the rays between them cross a brink only once. So
+// they point within 45° of each other, or after a curved wall, which can fold rays back over each
+// other, within 14° and from less than two meters apart.
+fn are_close(left: Ray, right: Ray, is_curved: Bool) -> Bool {
+  agreement = left.direction.dot(right.direction)
+  if is_curved {
+    agreement > 0.97 and left.from.distance_to(right.from) < 2.0
+  } else {
+    agreement > 0.71
+  }
 }
 
 // A ray that's on the very brink may miss, so this takes the nearest that doesn't.
@@ -128,13 +166,13 @@ fn Sheaf.probe_inside(self, edge: F64, middle: F64) -> Probe? {
 
 // This is none if the ray misses one of the mirrors.
 fn Sheaf.probe(self, number: F64) -> Probe? {
-  var ray = Ray { from: @clap.from, direction: Vector.toward(@clap.bearing_of(number)) }
-  var meters = 0.0
-  for mirror in @mirrors {
-    distance = try mirror.hit_by(ray)
-    ray = mirror.reflect(ray, distance)
-    meters += distance
-  }
+  ray = Ray { from: @clap.from, direction: Vector.toward(@clap.bearing_of(number)) }
+  var probe = Probe { number, ray, meters: 0.0 }
+  for mirror in @mirrors { probe = try probe.off(mirror) }
+  probe
+}
 
-  Probe { number, ray, meters }
+fn Probe.off(self, mirror: Shape) -> Probe? {
+  distance = try mirror.hit_by(@ray)
+  Probe { number: @number, ray: mirror.reflect(@ray, distance), meters: @meters + distance }
 }

@@ -1,12 +1,13 @@
-import ./plaza { Wall, column, curved_wall, flat_wall }
+import ./plaza { Wall, column, curved_wall, flat_wall, hedge }
 import ./shape { Arc }
 
 const eastward = Clap { from: Vector(10.0, 20.0), bearing: 90.0 }
 
-fn by_way_of(walls: [Wall]) -> List<Sheaf> {
+fn by_way_of(walls: [Wall], past: [Wall] = []) -> List<Sheaf> {
+  plaza = Plaza(walls + past)
   var sheaves: List<Sheaf> = [Sheaf(eastward)]
   for index, wall in walls {
-    sheaves = sheaves.flat_map(sheaf => sheaf.off(:wall(index, wall.kind), wall.shape))
+    sheaves = sheaves.flat_map(sheaf => sheaf.off(plaza, :wall(index, wall.kind), wall.shape))
   }
 
   sheaves
@@ -23,6 +24,13 @@ fn bearings(sheaves: [Sheaf]) -> List<(F64, F64)> {
 test "a sheaf ends where its wall does, or where the clap does" {
   expect bearings(by_way_of([flat_wall(20.0, 19.0, 20.0, 40.0)])) == [(84.2894, 105.0)]
   expect by_way_of([flat_wall(5.0, 19.0, 5.0, 21.0)]).is_empty()
+}
+
+test "a sheaf is dropped only if all of it is hidden" {
+  wall = flat_wall(30.0, 19.0, 30.0, 21.0)
+  expect by_way_of([wall], past: [hedge(20.0, 19.4, 20.0, 20.6)]).is_empty()
+  (north, south) = each((19.51, 20.6), (19.4, 20.49))
+  expect by_way_of([wall], past: [hedge(20.0, north, 20.0, south)]).size == 1
 }
 
 test "a column takes the rays from one side of it to the other, and sends them all round" {
@@ -43,6 +51,6 @@ test "a second column is found, though it falls between two rays of the fan" {
 
 test "rays that meet the back and the front of a curved wall are separate sheaves" {
   // The bowl opens northward, and the clap looks into it over its near rim.
-  bowl = Arc { center: Vector(30.0, 21.0), radius: 2.0, start: 90.0, sweep: 180.0 }
+  bowl = Arc(Vector(30.0, 21.0), 2.0, start: 90.0, sweep: 180.0)
   expect bearings(by_way_of([curved_wall(bowl)])) == [(92.6026, 93.1798), (93.1798, 98.5944)]
 }

@@ -1,4 +1,4 @@
-import ./beam { Clap, spread }
+import ./beam { Clap }
 import ./listen { listen }
 import ./plaza { Plaza }
 import ./stairway { Stairway }
@@ -43,7 +43,7 @@ test "the sound of a stairway really falls in pitch" {
   stairway = Stairway { foot: Vector(30.0, 20.0), uphill: Vector(1.0, 0.0), width: 8.0, steps: 60 }
   plaza = Plaza([], stairway: stairway)
   clap = Clap { from: Vector(20.0, 20.0), bearing: 90.0 }
-  samples = render(listen(plaza, clap, spread(plaza, clap), clap.from).arrivals(), false).samples
+  samples = render(listen(plaza, clap, clap.from).arrivals(), false).samples
 
   // At ear height, each path is 0.6 m longer than the last, which is 572 Hz. At the top it's 0.81
   // m.

@@ -1,4 +1,4 @@
-// Where a clap's sound has got to. It's read from the same beams as the echo is.
+// Where a clap's sound has got to.
 import ./beam { Beam, degrees_per_ray, ray_energy }
 import ./flight { Flight, ear_height }
 import ./listen { clap_decibels, faintest_decibels }
@@ -46,7 +46,7 @@ fn pieces_of(plaza: Plaza, beam: Beam, meters: F64) -> List<Piece> {
     place = position(plaza, beam.flights[start + rays], meters)
     if (previous, place) is (some(from), some(to)) and from.distance_to(to) < longest_piece {
       ray = F64(beam.first_ray + start) + F64(rays) / 2.0
-      energy = beam.strength() * ray_energy(ray) * F64(rays) * degrees_per_ray.to_radians()
+      energy = beam.route.strength() * ray_energy(ray) * F64(rays) * degrees_per_ray.to_radians()
       decibels = clap_decibels + 10.0 * (energy / from.distance_to(to) / meters).log10()
       if decibels >= faintest_decibels {
         pieces.push(Piece { from, to, decibels, is_from_step: beam.route.has_step() })

@@ -24,7 +24,7 @@ test "a front crosses the listener just as each step's echo arrives" {
   stairway = Stairway { foot: Vector(26.0, 20.0), uphill: Vector(1.0, 0.0), width: 8.0, steps: 40 }
   plaza = Plaza([], stairway: stairway)
   beams = spread(plaza, clap)
-  paths = listen(plaza, clap, beams, clap.from).paths
+  paths = listen(plaza, clap, clap.from).paths
   expect paths.size == 40
   for path in paths {
     own_beams = beams.filter(beam => beam.route == path.route)

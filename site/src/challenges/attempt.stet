@@ -20,7 +20,7 @@ pub data Attempt { beams: List<Beam>, echo: Echo, sound: Sound, milliseconds: F6
 // The friend listens if there is one, and otherwise the player does.
 pub fn Attempt.new(level: Level, clap: Clap, friend: Vector?) -> Attempt {
   beams = spread(level.plaza, clap)
-  echo = listen(level.plaza, clap, beams, friend else clap.from)
+  echo = listen(level.plaza, clap, friend else clap.from)
   arrivals = echo.arrivals()
   last_echo = F64(arrivals.last()?.micros else 0) / 1000.0
   last_front = lifetime(level.plaza, beams) / meters_per_millisecond

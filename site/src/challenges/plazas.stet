@@ -35,7 +35,7 @@ pub fn ruined_court() -> Plaza {
 
 pub fn gallery() -> Plaza {
   Plaza([
-    curved_wall(Arc { center: Vector(32.0, 30.0), radius: 27.0, start: 258.0, sweep: 204.0 }),
+    curved_wall(Arc(Vector(32.0, 30.0), 27.0, start: 258.0, sweep: 204.0)),
     hedge(32.0, 6.5, 32.0, 40.0),
     tree(37.0, 17.0, 3.0),
     tree(40.0, 25.0, 3.6),
@@ -66,8 +66,8 @@ pub fn garden() -> Plaza {
 
 pub fn mirrors() -> Plaza {
   Plaza([
-    curved_wall(Arc { center: Vector(19.0, 20.0), radius: 16.0, start: 235.0, sweep: 70.0 }),
-    curved_wall(Arc { center: Vector(45.0, 20.0), radius: 16.0, start: 55.0, sweep: 70.0 }),
+    curved_wall(Arc(Vector(19.0, 20.0), 16.0, start: 235.0, sweep: 70.0)),
+    curved_wall(Arc(Vector(45.0, 20.0), 16.0, start: 55.0, sweep: 70.0)),
     tree(32.0, 20.0, 1.7),
     tree(30.0, 4.5, 2.8),
     tree(35.0, 35.5, 2.8),
@@ -82,7 +82,7 @@ pub fn five_stones() -> Plaza {
 
 pub fn grand_plaza() -> Plaza {
   var walls: List<Wall> = [
-    curved_wall(Arc { center: Vector(17.0, 18.0), radius: 15.0, start: 195.0, sweep: 160.0 }),
+    curved_wall(Arc(Vector(17.0, 18.0), 15.0, start: 195.0, sweep: 160.0)),
     flat_wall(46.0, 27.0, 46.0, 37.0),
     flat_wall(60.0, 27.0, 60.0, 37.0),
   ]

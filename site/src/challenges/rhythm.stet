@@ -131,9 +131,10 @@ fn standing_out(arrivals: [Arrival], rhythm: Rhythm) -> List<Arrival> {
   echoes
 }
 
-// The closer together two sounds come, the less it takes for one to hide the other.
+// The closer together two sounds come, the less it takes for one to hide the other. In the round
+// arcade, paths by two columns come about 12 dB under the chirp, and mustn't break it up.
 fn hides(loud: Arrival, faint: Arrival, blur: Int) -> Bool {
   apart = (Int(loud.micros) - faint.micros).abs()
-  margin = if apart <= blur { 0.0 } else if apart <= longest_pitch_gap { 12.0 } else { 30.0 }
+  margin = if apart <= blur { 0.0 } else if apart <= longest_pitch_gap { 10.5 } else { 30.0 }
   loud.decibels > faint.decibels + margin
 }

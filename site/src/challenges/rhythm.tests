@@ -28,8 +28,8 @@ test "a long steady tone doesn't hide a chirp that's long enough" {
 }
 
 test "a stray echo spoils a chirp only if it's loud enough to hear" {
-  expect best_row(with_extra(spaced(widening), 105_000, 45.0), :falling, 6).size == 6
-  expect best_row(with_extra(spaced(widening), 105_000, 55.0), :falling, 6).size == 3
+  expect best_row(with_extra(spaced(widening), 105_000, each(45.0, 49.4)), :falling, 6).size == 6
+  expect best_row(with_extra(spaced(widening), 105_000, each(49.6, 55.0)), :falling, 6).size == 3
 }
 
 test "a chirp is lost under a far louder sound" {

@@ -1,4 +1,3 @@
-import ../acoustics/beam { spread }
 import ../acoustics/echo { Echo }
 import ../acoustics/listen { listen }
 import ../acoustics/path { Path, Reflector }
@@ -7,7 +6,7 @@ import ../acoustics/shape { Ray, Shape }
 import ./effect { Effect, recognize }
 
 fn echo_of(level: Level, clap: Clap) -> Echo {
-  listen(level.plaza, clap, spread(level.plaza, clap), level.friend else clap.from)
+  listen(level.plaza, clap, level.friend else clap.from)
 }
 
 fn wins(stage: Stage, x: F64, y: F64, bearing: F64) -> Bool {
@@ -29,10 +28,22 @@ test "each challenge is won by following its hint, even a little carelessly" {
   expect wins(:chirp, 32.0 + slip, 20.0, 90.0 + turn)
   expect wins(:flutter, 44.0 + slip, 21.0, 120.0 + turn)
   expect wins(:whisper, 7.0 + slip, 28.0, 355.0 + turn)
-  expect wins(:arcade, 19.0 + slip, 20.0, 106.0 + turn)
+  expect wins(:arcade, 19.0 + slip, 20.0, 107.0 + turn)
   expect wins(:corner, 25.0 + slip, 7.0, 192.0 + turn)
   expect wins(:mirrors, 11.0 + slip, 20.0, 295.0 + turn)
   expect wins(:long_way, 18.0, 15.4 + slip, 90.0 + turn)
+}
+
+test "the arcade is won all along its hint, and not by luck" {
+  expect wins(:arcade, each(17.0, 19.0, 20.5, 21.0, 21.5, 22.5), 20.0, each(109.0, 114.0, 118.0))
+}
+
+test "the arcade's faint paths by two columns are all heard" {
+  paths = echo_of(Stage.arcade.level(), Clap { from: Vector(19.0, 20.0), bearing: 114.0 }).paths
+
+  // A fan of 20 million rays finds as many.
+  expect paths.size == 138
+  expect paths.count(path => path.route.reflectors.size == 1) == 9
 }
 
 test "a clap that follows only half of a hint loses" {
