@@ -37,6 +37,12 @@ pub fn Echo.new(found: [Path]) -> Echo {
   Echo { paths }
 }
 
+pub fn Echo.drop_fainter_than(edit self, decibels: F64) {
+  claim identical(@paths, (old @paths).filter(path => path.arrival.decibels >= decibels))
+
+  @paths.retain(path => path.arrival.decibels >= decibels)
+}
+
 spec fn is_counted(path: Path, paths: [Path]) -> Bool {
   any kept in paths { has_course_of(kept, path) or are_same(kept, path) }
 }
@@ -79,13 +85,30 @@ fn are_same(a: Path, b: Path) -> Bool {
     every reflector in a.route.reflectors { b.route.reflectors.has(reflector) }
   }
 
+  // Only flat walls may change places. A path by two columns isn't its own reverse.
+  claim if result {
+    every i, reflector in a.route.reflectors {
+      reflector is :wall(_, :flat) or reflector == b.route.reflectors[i]
+    }
+  }
+
   (a.route == b.route and not a.route.has_curved_wall()) or (shadows(a, b) and shadows(b, a))
 }
 
 // Whether `a` leaves the same way as `b`, goes as far, bounces as often, and meets nothing that `b`
-// doesn't.
+// doesn't, or that `b` meets at another turn unless it's a flat wall.
 fn shadows(a: Path, b: Path) -> Bool {
-  a.route.reflectors.size == b.route.reflectors.size
-    and a.route.reflectors.all(reflector => b.route.reflectors.has(reflector))
-    and a.unfolded().distance_to(b.unfolded()) <= least_separation
+  others = b.route.reflectors
+  if a.route.reflectors.size != others.size { return false }
+  for i, reflector in a.route.reflectors {
+    is_shared = if reflector is :wall(_, :flat) {
+      others.has(reflector)
+    } else {
+      others[i] == reflector
+    }
+
+    if not is_shared { return false }
+  }
+
+  a.unfolded().distance_to(b.unfolded()) <= least_separation
 }

@@ -52,6 +52,8 @@ fn Trace.ends_like(self, other: Trace) -> Bool {
 data Row { closest: Pass, energy: F64 = 0.0 }
 
 pub fn listen(plaza: Plaza, clap: Clap, ear: Vector) -> Echo {
+  claim every path in result.paths { path.arrival.decibels >= 25.0 }
+
   scene = Scene { plaza, clap, ear }
   targets = scene.targets()
   least_energy = 10.0.pow((faintest_decibels - allowance - clap_decibels) / 10.0)
@@ -67,7 +69,10 @@ pub fn listen(plaza: Plaza, clap: Clap, ear: Vector) -> Echo {
     }
   }
 
-  Echo(found.filter(path => path.arrival.decibels >= faintest_decibels))
+  // A path's pieces are joined first, since it can be loud enough when none of them is.
+  var echo = Echo(found)
+  echo.drop_fainter_than(faintest_decibels)
+  echo
 }
 
 // A path meets only one step, and only a curved wall can send sound back to itself.

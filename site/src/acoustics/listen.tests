@@ -53,6 +53,13 @@ test "a column's echo is weaker than a wall's by its curvature" {
   expect path.arrival.decibels.is_near(59.4, 0.1)
 }
 
+test "a path by two columns and its reverse both count, however close they run" {
+  plaza = Plaza([column(Vector(23.0, 20.0)), column(Vector(25.0, 20.9))])
+  routes = paths(plaza, here, 96.0, here).map(path => path.route.reflectors)
+  (near, far) = (Reflector.wall(0, :column), Reflector.wall(1, :column))
+  expect routes.has([near, far]) and routes.has([far, near])
+}
+
 test "at the center of a round wall every ray comes back at once, as one echo for each reflection" {
   plaza = Plaza([curved_wall(Arc(here, 10.0))])
   found = paths(plaza, here, each(0.0, 37.0), here)
@@ -75,6 +82,15 @@ test "a path is heard at 25 dB, and no fainter" {
   [path] = paths(plaza, west, 102.9, west) else panic("expected one path")
   expect path.arrival.decibels.is_near(25.3, 0.2)
   expect paths(plaza, west, 103.05, west).is_empty()
+}
+
+test "a path that's cut in two is heard if its halves come to 25 dB together" {
+  plaza = Plaza([column(Vector(60.4, 20.0)), hedge(11.0, 20.955, 11.0, 21.005)])
+
+  // It would be 26.3 dB, and the hedge takes a twentieth of that on the way back.
+  [path] =
+    paths(plaza, Vector(10.0, 20.0), 102.63, Vector(10.0, 21.0)) else panic("expected one path")
+  expect path.arrival.decibels.is_near(26.1, 0.1)
 }
 
 test "a listener hears what passes within half a meter, and no farther" {
