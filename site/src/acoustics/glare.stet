@@ -13,6 +13,9 @@ import ./vector { Vector }
 // A curved wall is taken to bring an ear up to this many times what a flat one would.
 const gathering = 10.0
 
+// Rays that fold back between two probes are taken to go up to this many meters past them.
+const deepest_fold = 0.5
+
 // Once sound has come `meters`, a radian of the clap is at least `width` meters wide, and it gains
 // `widening` with each meter after that.
 data Spread { meters: F64, width: F64, widening: F64 }
@@ -78,13 +81,13 @@ pub fn Glare.most_by(self, reflector: Reflector, shape: Shape, onward: F64) -> F
 
 fn Glare.is_closing(self) -> Bool { @spread.widening == 0.0 }
 
-// The most energy to a meter, in any of the strips that meet the column.
+// The most energy to a meter, in any of the strips that may meet the column.
 fn Glare.densest_on(self, column: Arc) -> F64 {
   var densest = 0.0
   for i in 1..@sheaf.probes.size {
     (left, right) = (@sheaf.probes[i - 1], @sheaf.probes[i])
     (from, to) = (left.ray.aside(column.center), right.ray.aside(column.center))
-    if min(from, to) > column.radius or max(from, to) < -column.radius { continue }
+    if max(min(from, to), -max(from, to)) > column.radius + deepest_fold { continue }
     densest =
       max(densest, most_energy(left, right) * radians_between(left, right) / (to - from).abs())
   }

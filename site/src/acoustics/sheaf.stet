@@ -12,9 +12,9 @@ import ./vector { Vector }
 pub const hair = 1e-6
 
 // No two neighboring probes have more than this share of their sheaf between them.
-const widest_strip = 0.3
+const widest_strip = 0.15
 
-// Homing in on a brink usually takes only a few rounds.
+// Homing in on a brink usually takes fewer than ten rounds.
 const most_rounds = 60
 
 // One ray, as it leaves the last reflector. `number` is its place in the clap's fan, and `meters`
@@ -93,15 +93,39 @@ pub fn Sheaf.spans_meeting(self, shape: Shape) -> List<Span> {
 
 // The numbers of the rays that are on this brink.
 pub fn Sheaf.crossings(self, brink: Brink) -> List<F64> {
+  is_curved = @route.has_curved_wall()
   var numbers = List<F64>()
   for i in 1..@probes.size {
     (left, right) = (@probes[i - 1], @probes[i])
-    if (brink.miss(left.ray) < 0.0) == (brink.miss(right.ray) < 0.0) { continue }
     if left.ray.ahead(brink.point) < 0.0 and right.ray.ahead(brink.point) < 0.0 { continue }
-    numbers.push(@home_in(brink, left, right))
+    if straddle(left, right, brink) {
+      numbers.push(@home_in(brink, left, right))
+    } else if is_curved and @fold_before(i, brink) is some(fold) and straddle(left, fold, brink) {
+      numbers.append([@home_in(brink, left, fold), @home_in(brink, right, fold)])
+    }
   }
 
   numbers
+}
+
+fn straddle(left: Probe, right: Probe, brink: Brink) -> Bool {
+  (brink.miss(left.ray) < 0.0) != (brink.miss(right.ray) < 0.0)
+}
+
+// After a curved wall, rays can sweep over a brink and back between one probe and the next. This is
+// the ray at which they turn, going by a parabola through those two and a third.
+fn Sheaf.fold_before(self, index: Int, brink: Brink) -> Probe? {
+  (left, right) = (@probes[index - 1], @probes[index])
+  third = try @probes.get(if index > 1 { index - 2 } else { 2 })
+  slope = sweep(left, right, brink)
+  bend = (sweep(right, third, brink) - slope) / (third.number - left.number)
+  number = (left.number + right.number - slope / bend) / 2.0
+  if left.number < number < right.number { @probe(number) } else { none }
+}
+
+// In meters for each ray of the fan.
+fn sweep(from: Probe, to: Probe, brink: Brink) -> F64 {
+  (brink.miss(to.ray) - brink.miss(from.ray)) / (to.number - from.number)
 }
 
 // The brink is between these two probes. Each round tries the ray where it would be if they swept
@@ -110,9 +134,8 @@ fn Sheaf.home_in(self, brink: Brink, left: Probe, right: Probe) -> F64 {
   var far = left.number, far_miss = brink.miss(left.ray)
   var near = right.number, near_miss = brink.miss(right.ray)
   for _ in 0..most_rounds {
-    shift = (far - near) * near_miss / (near_miss - far_miss)
-    if shift.abs() < hair / 10.0 { break }
-    next = @probe(near + shift) else break
+    if near_miss == 0.0 or (far - near).abs() < hair { break }
+    next = @probe(near + (far - near) * near_miss / (near_miss - far_miss)) else break
     miss = brink.miss(next.ray)
     if miss * near_miss < 0.0 { (far, far_miss) = (near, near_miss) } else { far_miss /= 2.0 }
     (near, near_miss) = (next.number, miss)
@@ -141,9 +164,8 @@ fn Sheaf.filled_in(take self, known: [Probe]) -> Sheaf {
   Sheaf { ..self, probes }
 }
 
-// Neighboring probes have to be so close that the rays between them cross a brink only once. So
-// they point within 45° of each other, or after a curved wall, which can fold rays back over each
-// other, within 14° and from less than two meters apart.
+// Neighboring probes have to be close enough to tell what the rays between them do. So they point
+// within 45° of each other, or after a curved wall, within 14° and from under two meters apart.
 fn are_close(left: Ray, right: Ray, is_curved: Bool) -> Bool {
   agreement = left.direction.dot(right.direction)
   if is_curved {

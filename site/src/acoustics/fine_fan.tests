@@ -1,0 +1,148 @@
+// A slow model of listening. It traces a great many evenly spaced rays, one at a time, and adds up
+// those that pass the ear. Its figures are README.md's, and all that it shares with the real
+// listener is how a ray meets a shape.
+import math { pi }
+import ./beam { Clap }
+import ./path { Path, Reflector }
+import ./plaza { Plaza }
+import ./shape { Ray, Shape }
+import ./vector { Vector }
+
+// `climb` is how far the ray had gone on the map when it met a step, and the step's height over the
+// ear.
+data Trip {
+  ray: Ray,
+  energy: F64,
+  route: List<Reflector> = [],
+  gone: F64 = 0.0,
+  climb: (F64, F64)? = none,
+}
+
+// Neighboring rays that passed the ear by one route. `grain` is the most energy that one of them
+// brought.
+data Run { last_ray: Int, energy: F64 = 0.0, grain: F64 = 0.0, shortest: F64, longest: F64 }
+
+// A run's true energy is within one ray's of its count. Its path thins out over one length, which
+// could be any of its rays'.
+fn Run.least(self) -> F64 { (@energy - @grain) * @shortest / @longest }
+fn Run.most(self) -> F64 { (@energy + @grain) * @longest / @shortest }
+
+type Fan { plaza: Plaza, ear: Vector, runs: Map<List<Reflector>, List<Run>> = Map() }
+
+fn Fan.trace(edit self, number: Int, trip: Trip) {
+  stop = @plaza.stop(trip.ray)
+  offset = @ear - trip.ray.from
+  along = trip.ray.direction.dot(offset)
+  if 0.0 < along <= stop.distance and trip.ray.direction.cross(offset).abs() <= 0.5 {
+    @hear(number, trip, trip.gone + along)
+  }
+
+  if trip.route.size == 6 { return }
+
+  if stop.wall is some(index) and @plaza.walls[index].kind is :flat | :curved | :column {
+    wall = @plaza.walls[index]
+    @trace(number, trip.bounced(:wall(index, wall.kind), wall.shape, stop.distance, 0.9))
+  }
+
+  if trip.climb is none and @plaza.stairway is some(stairs) {
+    for step in 1..=stairs.steps {
+      edge = Shape.line(stairs.edge(step))
+      if edge.hit_by(trip.ray) is some(distance) and distance < stop.distance {
+        down = trip.bounced(:step(step), edge, distance, 0.06)
+        @trace(number, Trip { ..down, climb: (down.gone, 0.3 * F64(step) - 1.5) })
+      }
+    }
+  }
+}
+
+fn Trip.bounced(self, reflector: Reflector, shape: Shape, distance: F64, share: F64) -> Trip {
+  Trip {
+    ..self,
+    ray: shape.reflect(@ray, distance),
+    energy: @energy * share,
+    route: @route + [reflector],
+    gone: @gone + distance,
+  }
+}
+
+fn Fan.hear(edit self, number: Int, trip: Trip, on_map: F64) {
+  (to_step, height) = trip.climb else (0.0, 0.0)
+  meters = to_step.hypot(height) + (on_map - to_step).hypot(height)
+  energy = trip.energy * on_map / (meters * meters)
+
+  edit runs = @runs.get_or_insert(trip.route, [])
+  if runs.last()?.last_ray != number - 1 {
+    runs.push(Run { last_ray: number, shortest: meters, longest: meters })
+  }
+
+  edit run = runs[runs.size - 1]
+  run = Run {
+    last_ray: number,
+    energy: run.energy + energy,
+    grain: max(run.grain, energy),
+    shortest: min(run.shortest, meters),
+    longest: max(run.longest, meters),
+  }
+}
+
+fn decibels(energy: F64) -> F64 { 100.0 + 10.0 * energy.log10() }
+fn energy_of(path: Path) -> F64 { 10.0.pow(path.arrival.decibels / 10.0 - 10.0) }
+
+// Says where these paths differ from the model's, by more than its rays are too few to tell.
+pub fn differences(paths: [Path], plaza: Plaza, clap: Clap, ear: Vector, rays: Int) -> List<Text> {
+  var fan = Fan { plaza, ear }
+  radians_per_ray = pi / 6.0 / F64(rays)
+  for number in 0..rays {
+    share = (F64(number) + 0.5) / F64(rays)
+    ray = Ray { from: clap.from, direction: Vector.toward(clap.bearing - 15.0 + 30.0 * share) }
+    fan.trace(number, Trip { ray, energy: (pi * share).sin().powi(2) * radians_per_ray })
+  }
+
+  for path in paths { _ = fan.runs.get_or_insert(path.route.reflectors, []) }
+  var found = List<Text>()
+  for route, runs in fan.runs {
+    same_way = paths.filter(path => path.route.reflectors == route)
+    if difference(route, same_way, runs, radians_per_ray) is some(why) {
+      found.push("{route.map(name).join(", ")}: {why}")
+    }
+  }
+
+  found
+}
+
+fn difference(route: [Reflector], paths: [Path], runs: [Run], radians_per_ray: F64) -> Text? {
+  heard = decibels(paths.sum(energy_of))
+
+  // A faint path can fall between two of the model's rays.
+  unseen = paths.sum(path => radians_per_ray / (F64(path.millimeters) / 1000.0))
+  most = decibels(runs.sum(run => run.most()) + unseen)
+  if heard > most + 0.1 { return "{heard} dB, and should be at most {most}" }
+
+  // A curved wall's runs can be separate paths, so there each has to be loud enough by itself.
+  last_curve = route.find_last_where(it => it is :wall(_, :curved))
+  sure =
+    runs.map(run => run.least()).filter(energy => last_curve is none or decibels(energy) >= 25.1)
+
+  // The listener only estimates what a curved wall gathers from a column, and may miss 40 dB of it.
+  is_gathered = route[..last_curve else 0].any(it => it is :wall(_, :column))
+  least = decibels(max(sure.sum() - (if is_gathered { 1e-6 } else { 0.0 }), 0.0))
+  if least >= 25.1 and heard < least - 0.1 { return "{heard} dB, and should be at least {least}" }
+
+  seen = paths.filter(path => energy_of(path) > unseen)
+  if seen.size > runs.size { return "{seen.size} paths, of only {runs.size} runs" }
+  for path in seen {
+    meters = F64(path.millimeters) / 1000.0
+    if not runs.any(run => run.shortest - 0.15 < meters < run.longest + 0.15) {
+      return "no ray went {meters} m"
+    }
+  }
+
+  none
+}
+
+fn name(reflector: Reflector) -> Text {
+  match reflector {
+    :wall(index, kind) => "{kind.label} {index}"
+    :step(number) => "step {number}"
+  }
+}

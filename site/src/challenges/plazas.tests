@@ -1,0 +1,54 @@
+import ../acoustics/beam { Clap }
+import ../acoustics/fine_fan { differences }
+import ../acoustics/listen { listen }
+import ./stage { Stage }
+
+// Each step adds as much work for the model as all the walls do, so this keeps only the lowest few.
+fn with_few_steps(plaza: Plaza) -> Plaza {
+  stairway = plaza.stairway.map(stairs => Stairway { ..stairs, steps: 2 })
+  Plaza(plaza.walls.filter(wall => wall.kind != :bank), stairway: stairway)
+}
+
+test "in each plaza, the listener hears what a fan of 200,000 rays does" {
+  set_time_limit(180s)
+  (stage, x, y, bearing, ear) = each(
+    (Stage.chirp, 15.0, 9.0, 301.0, Vector(15.0, 9.0)),
+    (Stage.chirp, 25.0, 9.0, 75.0, Vector(36.0, 12.0)),
+    (Stage.flutter, 52.0, 11.0, 353.0, Vector(52.0, 11.0)),
+    (Stage.whisper, 7.0, 28.0, 355.0, Vector(57.0, 29.0)),
+    (Stage.arcade, 19.0, 20.0, 114.0, Vector(19.0, 20.0)),
+    (Stage.arcade, 21.0, 20.0, 114.0, Vector(21.0, 20.0)),
+    (Stage.corner, 25.0, 7.0, 192.0, Vector(39.0, 29.0)),
+    (Stage.mirrors, 11.0, 20.0, 295.0, Vector(53.3, 20.0)),
+    (Stage.long_way, 18.0, 15.4, 90.0, Vector(18.0, 15.4)),
+    (Stage.free_play, 34.0, 15.0, 90.0, Vector(34.0, 15.0)),
+    (Stage.free_play, 28.0, 35.0, 282.0, Vector(28.0, 35.0)),
+    // In these, a curved wall's rays just reach the ear or a column, and then turn back.
+    (Stage.mirrors, 17.1, 12.7, 99.0, Vector(53.3, 20.0)),
+    (Stage.free_play, 6.4, 10.3, 218.0, Vector(27.6, 24.3)),
+    // The clap's middle ray exactly grazes the ear.
+    (Stage.mirrors, 5.2, 23.3, 0.0, Vector(5.7, 15.4)),
+  )
+  (plaza, clap) = (with_few_steps(stage.level().plaza), Clap { from: Vector(x, y), bearing })
+  paths = listen(plaza, clap, ear).paths
+  expect not paths.is_empty()
+  expect differences(paths, plaza, clap, ear, 200_000) == []
+}
+
+type Across = Int where 0 <= it <= 640
+type Down = Int where 0 <= it <= 400
+type Degrees = Int where 0 <= it < 360
+
+test "wherever two people stand, the listener hears what a finer fan does" (
+  stage: Stage,
+  player: (Across, Down),
+  friend: (Across, Down),
+  degrees: Degrees,
+) {
+  set_time_limit(180s)
+  level = stage.level()
+  from = level.footing(Vector(F64(player.0), F64(player.1)) / 10.0, none) else level.start.from
+  ear = level.friend else level.footing(Vector(F64(friend.0), F64(friend.1)) / 10.0, from) else from
+  (plaza, clap) = (with_few_steps(level.plaza), Clap { from, bearing: F64(degrees) })
+  expect differences(listen(plaza, clap, ear).paths, plaza, clap, ear, 10_000) == []
+}
