@@ -1,4 +1,5 @@
 import icons { Icon }
+import site
 import widgets/tabs
 import ./challenges/stage { Stage }
 import ./game
@@ -11,6 +12,9 @@ import ./views/plaza_map { PlazaMap }
 import ./views/side_view { SideView }
 import ./views/timeline { Timeline }
 import ./views/verdict { Verdict }
+
+// The search for paths is several times as fast in Wasm as in JavaScript.
+const config = site.Config { wasm: ["site/src/acoustics/listen"] }
 
 with Speaker = BrowserSpeaker {}
 

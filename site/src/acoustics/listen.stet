@@ -7,7 +7,7 @@ import ./beam { Clap, strip_energy }
 import ./echo { Echo }
 import ./flight { Flight, corners, ear_height }
 import ./glare { Glare }
-import ./path { Path, Reflector, Route, most_reflections }
+import ./path { Corner, Path, Reflector, Route, most_reflections }
 import ./plaza { Plaza }
 import ./shape { Arc, Brink, Shape }
 import ./sheaf { Sheaf, Span, hair }
@@ -51,16 +51,36 @@ fn Trace.ends_like(self, other: Trace) -> Bool {
 // An unbroken row of rays that the ear catches.
 data Row { closest: Pass, energy: F64 = 0.0 }
 
+// A path or a piece of one, as the plain data that can come out of Wasm.
+pub data Find { reflectors: List<Reflector>, corners: List<Corner>, decibels: F64 }
+
+fn Find.path(self) -> Path {
+  var route = Route()
+  for reflector in @reflectors {
+    route = route.then(reflector) else panic("it was a route before")
+  }
+
+  Path(route, @corners, @decibels)
+}
+
 pub fn listen(plaza: Plaza, clap: Clap, ear: Vector) -> Echo {
   claim every path in result.paths { path.arrival.decibels >= 25.0 }
 
+  // A path's pieces are joined first, since it can be loud enough when none of them is.
+  var echo = Echo(search(plaza, clap, ear).map(find => find.path()))
+  echo.drop_fainter_than(faintest_decibels)
+  echo
+}
+
+// The page runs this as Wasm.
+export fn search(plaza: Plaza, clap: Clap, ear: Vector) -> List<Find> {
   scene = Scene { plaza, clap, ear }
   targets = scene.targets()
   least_energy = 10.0.pow((faintest_decibels - allowance - clap_decibels) / 10.0)
 
-  var found = List<Path>(), waiting: List<Glare> = [Glare(Sheaf(clap))]
+  var found = List<Find>(), waiting: List<Glare> = [Glare(Sheaf(clap))]
   while waiting.pop() is some(glare) {
-    found.append(scene.paths(glare.sheaf))
+    found.append(scene.finds(glare.sheaf))
     if glare.sheaf.route.reflectors.size == most_reflections { continue }
     for target in targets {
       if not can_follow(glare.sheaf.route, target.reflector) { continue }
@@ -69,10 +89,7 @@ pub fn listen(plaza: Plaza, clap: Clap, ear: Vector) -> Echo {
     }
   }
 
-  // A path's pieces are joined first, since it can be loud enough when none of them is.
-  var echo = Echo(found)
-  echo.drop_fainter_than(faintest_decibels)
-  echo
+  found
 }
 
 // A path meets only one step, and only a curved wall can send sound back to itself.
@@ -102,7 +119,7 @@ fn Scene.target(self, reflector: Reflector, shape: Shape) -> Target {
   Target { reflector, shape, onward: max(shape.distance_to(@ear) - reach, 0.0) }
 }
 
-fn Scene.paths(self, sheaf: Sheaf) -> List<Path> {
+fn Scene.finds(self, sheaf: Sheaf) -> List<Find> {
   spans = sheaf.spans_meeting(:arc(Arc(@ear, reach)))
   spans.flat_map(span => rows(@survey(sheaf, span))).map(row => join(sheaf.route, row))
 }
@@ -166,7 +183,7 @@ fn rows(traces: [Trace]) -> List<Row> {
   found
 }
 
-fn join(route: Route, row: Row) -> Path {
+fn join(route: Route, row: Row) -> Find {
   pass = row.closest
   course = corners(pass.flights, pass.along)
   meters = pass.last_flight().traveled(pass.along, ear_height)
@@ -176,5 +193,6 @@ fn join(route: Route, row: Row) -> Path {
   // The rays show how the sound thins out sideways, over its distance on the map. A path that
   // climbs is longer than that, and every path thins out upward too.
   sideways = row.energy / (2.0 * reach) * (on_map / meters)
-  Path(route, course, clap_decibels + 10.0 * (route.strength() * sideways / meters).log10())
+  decibels = clap_decibels + 10.0 * (route.strength() * sideways / meters).log10()
+  Find { reflectors: route.reflectors, corners: course, decibels }
 }

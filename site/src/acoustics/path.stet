@@ -32,7 +32,7 @@ pub fn Route.then(self, reflector: Reflector) -> Route? {
   claim if result is some(longer) { longer.reflectors == @reflectors + [reflector] }
 
   if @reflectors.size >= most_reflections { return none }
-  Route { reflectors: @reflectors + [reflector] }
+  Route { reflectors: (copy @reflectors) + [reflector] }
 }
 
 // The share of the energy that's left after all of the reflections.

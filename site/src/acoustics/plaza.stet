@@ -20,7 +20,8 @@ pub table Kind | label: Str | returns: F64 {
 
 pub data Wall { kind: Kind, shape: Shape }
 
-pub type Plaza { pub readonly walls: List<Wall>, pub readonly stairway: Stairway? }
+// `Plaza(…)` makes one, and adds the stairway's banks to its walls.
+pub data Plaza { walls: List<Wall>, stairway: Stairway? }
 
 // Where a ray stops: at the wall with this index, or else at the plaza's edge.
 pub data Stop { distance: F64, wall: Int? }

@@ -13,13 +13,13 @@ pub data Ray { from: Vector, direction: Vector }
 pub data Line { from: Vector, to: Vector }
 
 // The part of a circle that runs clockwise for `sweep` degrees from the bearing `start`.
-pub type Arc {
-  pub readonly center: Vector,
-  pub readonly radius: F64,
-  pub readonly start: F64,
-  pub readonly sweep: F64,
-  // These save an arctangent for each ray. The arc is all of its circle that's at least `chord`
-  // meters from the center in the direction `middle`.
+pub data Arc {
+  center: Vector,
+  radius: F64,
+  start: F64,
+  sweep: F64,
+  // `Arc(…)` works these out, to save an arctangent for each ray. The arc is all of its circle
+  // that's at least `chord` meters from the center in the direction `middle`.
   middle: Vector,
   chord: F64,
 }
