@@ -1,6 +1,6 @@
 // Judges a challenge. It's given the arrivals alone, so where someone stood can't sway it.
 import ../acoustics/path { Arrival }
-import ./rhythm { Rhythm, best_row, glide_cents, loudness }
+import ./rhythm { Rhythm, best_row, gap_before, glide_cents, has_row, loudness }
 
 // The ear adds up what comes within this many microseconds.
 const moment = 50_000
@@ -33,12 +33,69 @@ pub fn Goal.judge(self, arrivals: [Arrival]) -> Verdict {
   claim if result.is_won() and self is :chirp(_, least, _, _) { result.echoes.size >= least }
   claim if result.is_won() and self is :flutter(least, _) { result.echoes.size >= least }
 
+  // A win has all that was asked for.
+  claim if result.is_won() { loudness(result.echoes) >= @decibels() }
+  claim if result.is_won() and self is :chirp(rhythm, _, cents, _) {
+    is_chirp(result.echoes, rhythm) and glide_cents(result.echoes, rhythm) >= cents
+  }
+
+  claim if result.is_won() and self is :flutter(_, _) { is_flutter(result.echoes) }
+  claim if result.is_won() and self is :from_afar(milliseconds, _) {
+    every arrival in arrivals { arrival.micros >= milliseconds * 1000 }
+  }
+
+  // A clap that has all that was asked for wins.
+  claim if self is :chirp(rhythm, least, cents, decibels)
+      and has_row(arrivals, rhythm, least, cents, decibels) {
+    result.is_won()
+  }
+
+  claim if self is :flutter(least, decibels) and has_row(arrivals, :even, least, 0, decibels) {
+    result.is_won()
+  }
+
+  claim if self is :from_afar(milliseconds, decibels) {
+    result.is_won() == is_whisper(arrivals, milliseconds, decibels)
+  }
+
   match self {
     :chirp(rhythm, echoes, cents, decibels) =>
       judge_chirp(arrivals, rhythm, echoes, cents, decibels)
     :flutter(echoes, decibels) => judge_flutter(arrivals, echoes, decibels)
     :from_afar(milliseconds, decibels) => judge_from_afar(arrivals, milliseconds, decibels)
   }
+}
+
+spec fn Goal.decibels(self) -> Int {
+  match self {
+    :chirp(_, _, _, decibels) | :flutter(_, decibels) | :from_afar(_, decibels) => decibels
+  }
+}
+
+// Its echoes are close enough to make a pitch, which ends lower or higher than it began, and on the
+// way never turns back by more than rounding can explain.
+spec fn is_chirp(echoes: [Arrival], rhythm: Rhythm) -> Bool {
+  sign = if rhythm == :falling { 1 } else { -1 }
+  echoes.size >= 3
+    and sign * gap_before(echoes, echoes.size - 1) > sign * gap_before(echoes, 1)
+    and every i in 1..echoes.size { 490 <= gap_before(echoes, i) <= 20_010 }
+    and every i in 2..echoes.size {
+      sign * (gap_before(echoes, i) - gap_before(echoes, i - 1)) >= -10
+    }
+}
+
+// Its beats are from 20 to 150 ms apart, and no gap is over a fifth longer than another.
+spec fn is_flutter(echoes: [Arrival]) -> Bool {
+  every i in 1..echoes.size {
+    20_000 < gap_before(echoes, i) <= 150_000
+      and every j in 1..echoes.size { 5 * gap_before(echoes, i) <= 6 * gap_before(echoes, j) }
+  }
+}
+
+// Nothing comes early, and what comes in some twentieth of a second is loud enough.
+spec fn is_whisper(arrivals: [Arrival], milliseconds: Int, decibels: Int) -> Bool {
+  every arrival in arrivals { arrival.micros >= milliseconds * 1000 }
+    and any first in arrivals { loudness(moment_from(first, arrivals)) >= decibels }
 }
 
 fn judge_chirp(
@@ -53,7 +110,7 @@ fn judge_chirp(
   checks: List<Check> = [
     Check { label: "Echoes in a row", unit: :count, reading: echoes.size, least: count },
     Check { label: glide, unit: :cents, reading: glide_cents(echoes, rhythm), least: cents },
-    Check { label: "Loudness", unit: :decibels, reading: whole(loudness(echoes)), least: decibels },
+    Check { label: "Loudness", unit: :decibels, reading: loudness(echoes), least: decibels },
   ]
   Verdict { echoes, checks }
 }
@@ -62,7 +119,7 @@ fn judge_flutter(arrivals: [Arrival], count: Least, decibels: Least) -> Verdict 
   echoes = best_row(arrivals, :even, count, loud_enough: decibels)
   checks: List<Check> = [
     Check { label: "Even beats", unit: :count, reading: echoes.size, least: count },
-    Check { label: "Loudness", unit: :decibels, reading: whole(loudness(echoes)), least: decibels },
+    Check { label: "Loudness", unit: :decibels, reading: loudness(echoes), least: decibels },
   ]
   Verdict { echoes, checks }
 }
@@ -77,7 +134,7 @@ fn judge_from_afar(arrivals: [Arrival], milliseconds: Least, decibels: Least) ->
       reading: silence,
       least: milliseconds,
     },
-    Check { label: "Loudness", unit: :decibels, reading: whole(loudness(echoes)), least: decibels },
+    Check { label: "Loudness", unit: :decibels, reading: loudness(echoes), least: decibels },
   ]
   Verdict { echoes, checks }
 }
@@ -87,14 +144,21 @@ fn loudest_moment(arrivals: [Arrival]) -> List<Arrival> {
     any arrival in arrivals { identical(echo, arrival) }
   }
 
+  claim result.is_empty()
+    or any first in arrivals { identical(result, moment_from(first, arrivals)) }
+  claim every first in arrivals { loudness(moment_from(first, arrivals)) <= loudness(result) }
+
   var best = List<Arrival>()
   for first in arrivals {
-    group = arrivals.filter(arrival => first.micros <= arrival.micros < first.micros + moment)
+    group = moment_from(first, arrivals)
     if loudness(group) > loudness(best) { best = group }
   }
 
   best
 }
 
-// Readings are rounded down, so that one which looks like enough is enough.
-fn whole(decibels: F64) -> Int { decibels.floor().to_int_clamped(0) }
+fn moment_from(first: Arrival, arrivals: [Arrival]) -> List<Arrival> {
+  claim identical(result, arrivals.filter(it => first.micros <= it.micros < first.micros + 50_000))
+
+  arrivals.filter(arrival => first.micros <= arrival.micros < first.micros + moment)
+}

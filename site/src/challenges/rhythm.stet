@@ -22,7 +22,8 @@ pub fn best_row(
   enough: Int,
   loud_enough: Int = 0,
 ) -> List<Arrival> {
-  claim result.is_empty() or has_rhythm(result, rhythm)
+  proved require enough >= 1
+  claim result.is_empty() or keeps_time(result, rhythm)
 
   // A chirp's pitch never turns back, and a flutter never limps.
   claim every i in 2..result.size {
@@ -41,14 +42,45 @@ pub fn best_row(
     any arrival in arrivals { identical(echo, arrival) }
   }
 
+  // No row that's long and loud enough is passed over for a worse one.
+  claim every cents: Int {
+    if has_row(arrivals, rhythm, enough, cents, loud_enough) {
+      suffices(result, rhythm, enough, cents, loud_enough)
+    }
+  }
+
   echoes = standing_out(arrivals, rhythm)
-  var best = List<Arrival>(), best_merit = (0, false, 0, 0)
+  var best = List<Arrival>(), best_merit = merit_of([], rhythm, enough, loud_enough)
   for start in 0..echoes.size {
+    invariant best_merit == merit_of(best, rhythm, enough, loud_enough)
+    invariant every from in 0..start {
+      every to in (from + 1)..=echoes.size {
+        if keeps_time(echoes[from..to], rhythm) {
+          merit_of(echoes[from..to], rhythm, enough, loud_enough) <= best_merit
+        }
+      }
+    }
+
     for end in (start + 1)..=echoes.size {
+      invariant best_merit == merit_of(best, rhythm, enough, loud_enough)
+      invariant every from in 0..=start {
+        every to in (from + 1)..=echoes.size {
+          if (from < start or to < end) and keeps_time(echoes[from..to], rhythm) {
+            merit_of(echoes[from..to], rhythm, enough, loud_enough) <= best_merit
+          }
+        }
+      }
+
       row = echoes[start..end]
-      if not has_rhythm(row, rhythm) { break }
-      is_loud = loudness(row) >= F64(loud_enough)
-      merit = (min(Int(row.size), enough), is_loud, glide_cents(row, rhythm), Int(row.size))
+      if not has_rhythm(row, rhythm) {
+        prove every to in end..=echoes.size { not keeps_time(echoes[start..to], rhythm) } by {
+          stays_broken(row, echoes[start..to], rhythm)
+        }
+
+        break
+      }
+
+      merit = merit_of(row, rhythm, enough, loud_enough)
       if merit > best_merit {
         best = row
         best_merit = merit
@@ -59,24 +91,84 @@ pub fn best_row(
   best
 }
 
-// In decibels, for all of the echoes together.
-pub fn loudness(echoes: [Arrival]) -> F64 {
-  if echoes.is_empty() { 0.0 } else { combined_decibels(echoes.map(echo => echo.decibels)) }
+fn merit_of(
+  row: [Arrival],
+  rhythm: Rhythm,
+  enough: Int,
+  loud_enough: Int,
+) -> (Int, Bool, Int, Int) {
+  (min(Int(row.size), enough), loudness(row) >= loud_enough, glide_cents(row, rhythm), row.size)
+}
+
+// More echoes can't mend a row whose rhythm has broken.
+proof fn stays_broken(row: [Arrival], longer: [Arrival], rhythm: Rhythm) {
+  require row.size <= longer.size and every i in 0..row.size { row[i].micros == longer[i].micros }
+  claim keeps_time(row, rhythm) or not keeps_time(longer, rhythm)
+}
+
+// Some unbroken row of the echoes that stand out keeps the rhythm, and has all that's asked for.
+pub spec fn has_row(
+  arrivals: [Arrival],
+  rhythm: Rhythm,
+  count: Int,
+  cents: Int,
+  decibels: Int,
+) -> Bool {
+  echoes = standing_out(arrivals, rhythm)
+  any start in 0..echoes.size {
+    any end in (start + 1)..=echoes.size {
+      keeps_time(echoes[start..end], rhythm)
+        and suffices(echoes[start..end], rhythm, count, cents, decibels)
+    }
+  }
+}
+
+spec fn suffices(row: [Arrival], rhythm: Rhythm, count: Int, cents: Int, decibels: Int) -> Bool {
+  row.size >= count and glide_cents(row, rhythm) >= cents and loudness(row) >= decibels
+}
+
+// In decibels, for all of the echoes together. It's rounded down, so that a reading which looks
+// like enough is enough.
+pub fn loudness(echoes: [Arrival]) -> Int {
+  if echoes.is_empty() { return 0 }
+  combined_decibels(echoes.map(echo => echo.decibels)).floor().to_int_clamped(0)
 }
 
 // How far a row's pitch moves in the rhythm's direction, in hundredths of a semitone.
 pub fn glide_cents(row: [Arrival], rhythm: Rhythm) -> Int {
   if row.size < 3 or rhythm == :even { return 0 }
-  fall = 1200.0 * (F64(gap_before(row, row.size - 1)) / F64(gap_before(row, 1))).log2()
-  (if rhythm == :falling { fall } else { -fall }).floor().to_int_clamped(0)
+  (first, last) = (gap_before(row, 1), gap_before(row, row.size - 1))
+  (narrower, wider) = if rhythm == :falling { (first, last) } else { (last, first) }
+  if wider <= narrower { return 0 }
+  (1200.0 * (F64(wider) / F64(narrower)).log2()).floor().to_int_clamped(0)
 }
 
 pub fn gap_before(row: [Arrival], index: Int) -> Int {
   Int(row[index].micros) - row[index - 1].micros
 }
 
+// The three rhythms, in README.md's figures.
+spec fn keeps_time(row: [Arrival], rhythm: Rhythm) -> Bool {
+  every i in 1..row.size { is_on_time(row, i, rhythm) }
+}
+
+spec fn is_on_time(row: [Arrival], i: Int, rhythm: Rhythm) -> Bool {
+  require 1 <= i < row.size
+
+  gap = row[i].micros - row[i - 1].micros
+  before = if i == 1 { gap } else { row[i - 1].micros - row[i - 2].micros }
+  match rhythm {
+    :falling => 500 <= before <= gap + 10 and gap <= 20_000 and 4 * gap <= 5 * before
+    :rising => 500 <= gap <= before + 10 and before <= 20_000 and 4 * before <= 5 * gap
+    :even => 20_000 < gap <= 150_000 and every j in 1..i {
+      other = row[j].micros - row[j - 1].micros
+      5 * gap <= 6 * other and 5 * other <= 6 * gap
+    }
+  }
+}
+
 fn has_rhythm(row: [Arrival], rhythm: Rhythm) -> Bool {
-  claim result == every i in 1..row.size { continues(row, i, rhythm) }
+  claim result == keeps_time(row, rhythm)
 
   for i in 1..row.size {
     if not continues(row, i, rhythm) { return false }
@@ -120,6 +212,19 @@ fn standing_out(arrivals: [Arrival], rhythm: Rhythm) -> List<Arrival> {
     any arrival in arrivals { identical(echo, arrival) }
   }
 
+  // An arrival is left out only if another hides it, or if one that's kept comes at the same
+  // instant.
+  spec instant = if rhythm == :even { 10_000 } else { 250 }
+  claim every echo in result { not arrivals.any(other => hides(other, echo, instant)) }
+  claim if every j in 0..arrivals.size {
+    every i in 0..j { arrivals[i].micros <= arrivals[j].micros }
+  } {
+    every arrival in arrivals {
+      arrivals.any(other => hides(other, arrival, instant))
+        or any echo in result { 0 <= arrival.micros - echo.micros <= instant }
+    }
+  }
+
   blur = if rhythm == :even { longest_pitch_gap / 2 } else { shortest_pitch_gap / 2 }
   var echoes = List<Arrival>()
   for arrival in arrivals {
@@ -134,6 +239,8 @@ fn standing_out(arrivals: [Arrival], rhythm: Rhythm) -> List<Arrival> {
 // The closer together two sounds come, the less it takes for one to hide the other. In the round
 // arcade, paths by two columns come about 12 dB under the chirp, and mustn't break it up.
 fn hides(loud: Arrival, faint: Arrival, blur: Int) -> Bool {
+  claim if result { loud.decibels > faint.decibels }
+
   apart = (Int(loud.micros) - faint.micros).abs()
   margin = if apart <= blur { 0.0 } else if apart <= longest_pitch_gap { 10.5 } else { 30.0 }
   loud.decibels > faint.decibels + margin

@@ -16,6 +16,19 @@ test "gaps that halve are a rise of an octave, and no fall" {
   expect best_row(spaced(widening.reversed()), :falling, 6).size == 2
 }
 
+test "readings are rounded down" {
+  // A fifth is 701.96 cents, and five echoes of 60 dB come to 66.99.
+  expect glide_cents(spaced([2000, 3000]), :falling) == 701
+  expect glide_cents(spaced([3000, 2000]), :rising) == 701
+  expect loudness(spaced([1, 1, 1, 1])) == 66
+}
+
+test "a sound hides a much fainter one within 20 ms of it, before or after" {
+  faint = spaced([], decibels: 40.0)
+  expect standing_out(with_extra(faint, each(80_000, 120_000), 60.0), :falling).size == 1
+  expect standing_out(with_extra(faint, each(79_999, 120_001), 60.0), :falling).size == 2
+}
+
 test "a steady tone, two notes and slow claps aren't chirps" {
   gaps = each([2000, 2000, 2000, 2000], [2000, 2000, 4000, 4000], [21_000, 24_000, 27_000, 30_000])
   expect glide_cents(best_row(spaced(gaps), :falling, 3), :falling) == 0
