@@ -14,14 +14,48 @@ pub data Sound { samples: List<F64>, volume: F64 }
 // Someone who listens to their own clap hears the clap itself first. It would drown its echoes at
 // its true strength, so it's played only a little louder than the loudest of them.
 pub fn render(arrivals: [Arrival], with_own_clap: Bool) -> Sound {
-  loudest = arrivals.map(arrival => arrival.decibels).max() else 70.0
+  // It's the mix of the arrivals, after at most one clap at the very start.
+  claim if not with_own_clap { is_mix(result.samples, arrivals, dry_clap) }
+  claim if with_own_clap {
+    is_mix(result.samples, [own_clap(arrivals)] + arrivals, dry_clap)
+  }
+
   var heard = List<Arrival>()
-  if with_own_clap { heard.push(Arrival { micros: 0, decibels: loudest + 3.0 }) }
+  if with_own_clap { heard.push(own_clap(arrivals)) }
   samples = mix(heard + arrivals, dry_clap)
   Sound { volume: volume_for(samples), samples }
 }
 
+fn own_clap(arrivals: [Arrival]) -> Arrival {
+  claim result.micros == 0
+
+  loudest = arrivals.map(arrival => arrival.decibels).max() else 70.0
+  Arrival { micros: 0, decibels: loudest + 3.0 }
+}
+
+// Each arrival adds one whole copy of the clap, at its own time and strength, and that's all there
+// is.
+spec fn is_mix(samples: [F64], arrivals: [Arrival], clap: [F64]) -> Bool {
+  every arrival in arrivals { nearest_sample(arrival) + clap.size <= samples.size }
+    and every i in 0..samples.size { identical(samples[i], sum_at(i, arrivals, clap)) }
+}
+
+spec fn sum_at(sample: Int, arrivals: [Arrival], clap: [F64]) -> F64 {
+  last = arrivals.last() else return 0.0
+  earlier = sum_at(sample, arrivals[..arrivals.size - 1], clap)
+  age = sample - nearest_sample(last)
+  if 0 <= age < clap.size {
+    earlier + 10.0.pow((last.decibels - 100.0) / 20.0) * clap[age]
+  } else {
+    earlier
+  }
+}
+
+spec fn nearest_sample(arrival: Arrival) -> Int { (arrival.micros * 48 + 500) / 1000 }
+
 fn mix(arrivals: [Arrival], clap: [F64]) -> List<F64> {
+  claim is_mix(result, arrivals, clap)
+
   // There's silence except while some arrival's copy of the clap is sounding.
   claim every i in 0..result.size {
     result[i] == 0.0 or any arrival in arrivals { 0 <= i - first_sample(arrival) < clap.size }
@@ -29,10 +63,21 @@ fn mix(arrivals: [Arrival], clap: [F64]) -> List<F64> {
 
   size = arrivals.map(arrival => first_sample(arrival) + clap.size).max() else 0
   var samples = List.filled(size, 0.0)
-  for arrival in arrivals {
+  for done, arrival in arrivals {
+    invariant every k in 0..size { identical(samples[k], sum_at(k, arrivals[..done], clap)) }
+
     start = first_sample(arrival)
     pressure = 10.0.pow((arrival.decibels - clap_decibels) / 20.0)
-    for i, value in clap { samples[start + i] += pressure * value }
+    for i, value in clap {
+      invariant every k in 0..size {
+        identical(
+          samples[k],
+          sum_at(k, arrivals[..if k < start + i { done + 1 } else { done }], clap),
+        )
+      }
+
+      samples[start + i] += pressure * value
+    }
   }
 
   samples
