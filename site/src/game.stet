@@ -48,6 +48,13 @@ pub var elapsed = 0.0
 // The index of the path that the player has chosen to look at.
 var picked: Int? = none
 
+tested claim if @attempt is some(attempt) { attempt.clap == @stance and attempt.friend == @friend }
+
+// A challenge's verdict is its own goal's, on the last clap's arrivals.
+tested claim if @verdict is some(verdict) and @level.goal is some(goal) {
+  @attempt is some(attempt) and verdict == goal.judge(attempt.echo.arrivals())
+}
+
 pub live level = @stage.level()
 pub live is_free_play = @level.goal is none
 pub live is_won = not @is_free_play and @verdict is some(verdict) and verdict.is_won()

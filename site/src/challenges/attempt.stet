@@ -15,7 +15,16 @@ const afterglow = 15.0
 const patience = 220.0
 
 // `milliseconds` is how long it lasts at full speed.
-pub data Attempt { beams: List<Beam>, echo: Echo, sound: Sound, milliseconds: F64 }
+pub type Attempt {
+  pub readonly clap: Clap,
+  pub readonly friend: Vector?,
+  pub readonly beams: List<Beam>,
+  pub readonly echo: Echo,
+  pub readonly sound: Sound,
+  pub readonly milliseconds: F64,
+}
+  // The sound is that of the echo which is shown and judged.
+  claim identical(@sound, render(@echo.arrivals(), @friend is none))
 
 // The friend listens if there is one, and otherwise the player does.
 pub fn Attempt.new(level: Level, clap: Clap, friend: Vector?) -> Attempt {
@@ -25,6 +34,8 @@ pub fn Attempt.new(level: Level, clap: Clap, friend: Vector?) -> Attempt {
   last_echo = F64(arrivals.last()?.micros else 0) / 1000.0
   last_front = lifetime(level.plaza, beams) / meters_per_millisecond
   Attempt {
+    clap,
+    friend,
     beams,
     echo,
     sound: render(arrivals, friend is none),

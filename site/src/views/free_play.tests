@@ -28,6 +28,9 @@ test "a friend comes to a free spot, and listens wherever they're dragged" {
   clap_and_hear(tab)
   expect tab.is_visible("What your friend hears")
   expect tab.texts(css("#path")) == ["Path 1: 20.0 m · 58.3 ms · 73 dB · direct"]
+  drag(tab, (30.0, 18.0), (20.0, 18.0))
+  clap_and_hear(tab)
+  expect tab.texts(css("#path")) == ["Path 1: 10.0 m · 29.2 ms · 79 dB · direct"]
   tab.click("Chirp")
   expect tab.is_visible("What you hear")
 }
