@@ -38,6 +38,21 @@ test "a sliver of hedge that cuts a path's rays in two doesn't make two echoes o
   expect paths(plaza, here, 90.0, here).size == 1
 }
 
+test "a slit that's narrower than the gap between two rays still lets a path through" {
+  plaza = Plaza([hedge(25.0, 10.0, 25.0, 20.052), hedge(26.0, 20.0684, 26.0, 30.0)])
+  [path] = paths(plaza, here, 90.0, Vector(30.0, 20.0)) else panic("expected one path")
+
+  // It's a thousandth of a radian, and the whole ear would get 80 dB from a tenth.
+  expect path.arrival.decibels.is_near(60.0, 0.1)
+}
+
+test "a hedge that hides three tenths of the ear takes that much of a column's echo" {
+  plaza = Plaza([column(Vector(60.4, 20.0)), hedge(10.6, 20.1, 10.6, 20.4)])
+  west = Vector(10.0, 20.0)
+  [path] = paths(plaza, west, 90.0, west) else panic("expected one path")
+  expect path.arrival.decibels.is_near(38.54 - 1.55, 0.1)
+}
+
 test "a square corner returns one echo at full strength, whichever of its walls a ray meets first" {
   plaza = Plaza([flat_wall(28.0, 0.0, 28.0, 26.0), flat_wall(28.0, 26.0, 0.0, 26.0)])
   [path] = paths(plaza, here, 126.9, here) else panic("expected one path")

@@ -29,6 +29,11 @@ test "a sound hides a much fainter one within 20 ms of it, before or after" {
   expect standing_out(with_extra(faint, each(79_999, 120_001), 60.0), :falling).size == 2
 }
 
+test "of two echoes at the same instant, it's the louder that stands out" {
+  arrivals = with_extra(spaced([]), each(99_800, 100_200), 61.0)
+  expect standing_out(arrivals, :falling).map(echo => echo.decibels) == [61.0]
+}
+
 test "a steady tone, two notes and slow claps aren't chirps" {
   gaps = each([2000, 2000, 2000, 2000], [2000, 2000, 4000, 4000], [21_000, 24_000, 27_000, 30_000])
   expect glide_cents(best_row(spaced(gaps), :falling, 3), :falling) == 0

@@ -16,6 +16,14 @@ fn wins(stage: Stage, x: F64, y: F64, bearing: F64) -> Bool {
   (level.goal else panic("it has no goal")).judge(echo_of(level, clap).arrivals()).is_won()
 }
 
+test "a goal asks for the figure that its task names" {
+  expect Stage.chirp.level().goal is some(:chirp(:falling, _, 700, _))
+  expect Stage.flutter.level().goal is some(:flutter(5, _))
+
+  // Its lesson says that the clap went over 150 m, which takes 437.3 ms.
+  expect Stage.long_way.level().goal is some(:from_afar(438..=499, _))
+}
+
 test "no challenge is won without moving" {
   for stage in Stage.all.filter(it => it.level().goal is not none) {
     start = stage.level().start
