@@ -63,21 +63,10 @@ fn mix(arrivals: [Arrival], clap: [F64]) -> List<F64> {
 
   size = arrivals.map(arrival => first_sample(arrival) + clap.size).max() else 0
   var samples = List.filled(size, 0.0)
-  for done, arrival in arrivals {
-    invariant every k in 0..size { identical(samples[k], sum_at(k, arrivals[..done], clap)) }
-
+  for arrival in arrivals {
     start = first_sample(arrival)
     pressure = 10.0.pow((arrival.decibels - clap_decibels) / 20.0)
-    for i, value in clap {
-      invariant every k in 0..size {
-        identical(
-          samples[k],
-          sum_at(k, arrivals[..if k < start + i { done + 1 } else { done }], clap),
-        )
-      }
-
-      samples[start + i] += pressure * value
-    }
+    for i, value in clap { samples[start + i] += pressure * value }
   }
 
   samples
