@@ -30,5 +30,6 @@ test "the ceiling allows for a bowl that brings the clap to a point on a column"
 }
 
 test "the ceiling allows for a bowl that gathers some of a column's sound up again" {
-  expect headroom([column(Vector(30.0, 18.0)), bowl], eastward, Vector(26.0, 22.5)) > 0.0
+  westward = Clap { from: Vector(40.0, 18.0), bearing: 270.0 }
+  expect headroom([column(Vector(30.0, 18.0)), bowl], westward, Vector(28.0, 22.2)) > 0.0
 }

@@ -39,7 +39,7 @@ test "a sliver of hedge that cuts a path's rays in two doesn't make two echoes o
 }
 
 test "a slit that's narrower than the gap between two rays still lets a path through" {
-  plaza = Plaza([hedge(25.0, 10.0, 25.0, 20.052), hedge(26.0, 20.0684, 26.0, 30.0)])
+  plaza = Plaza([hedge(25.0, 10.0, 25.0, 20.0555), hedge(26.0, 20.0726, 26.0, 30.0)])
   [path] = paths(plaza, here, 90.0, Vector(30.0, 20.0)) else panic("expected one path")
 
   // It's a thousandth of a radian, and the whole ear would get 80 dB from a tenth.
