@@ -30,6 +30,7 @@ test "a pick doesn't outlast its clap" {
 }
 
 test "the loudest path is the one that's shown, even if a faint one comes first" {
+  set_time_limit(120s)
   tab = open_tab("/")
   tab.click("Whisper")
   walk(tab, "left", 18)

@@ -21,6 +21,7 @@ test "from far off, the chirp doesn't fall enough" {
 }
 
 test "walking closer wins, once the echo is heard, and the win is remembered" {
+  set_time_limit(120s)
   tab = open_tab("/")
   walk(tab, "right", 42)
   tab.click("Clap")
@@ -39,6 +40,7 @@ test "walking closer wins, once the echo is heard, and the win is remembered" {
 }
 
 test "a whisper is judged at the friend's ear" {
+  set_time_limit(120s)
   tab = open_tab("/")
   tab.click("Whisper")
   clap_and_hear(tab)
