@@ -78,6 +78,16 @@ test "the grand plaza has all that its hint promises" {
   expect paths.count(path => path.route.reflectors is [:step(_), :wall(_, :curved)]) >= 55
 }
 
+test "a column's echoes by two parts of the curved wall are both heard" {
+  clap = Clap { from: Vector(35.0, 29.0), bearing: 260.0 }
+  paths = listen(Stage.free_play.level().plaza, clap, Vector(15.0, 11.5)).paths
+    .filter(path => path.route.reflectors == [:wall(31, :column), :wall(0, :curved)])
+
+  // They leave the clap side by side, but meet the wall 11 m apart and come 1.4 ms apart.
+  expect paths.map(path => path.corners[2].place.x.round()) == [11.0, 3.0]
+  expect paths.map(path => path.arrival.micros / 1000) == [153, 155]
+}
+
 type Across = Int where 0 <= it <= 640
 type Down = Int where 0 <= it <= 400
 type Degrees = Int where 0 <= it < 360
