@@ -92,6 +92,14 @@ fn are_same(a: Path, b: Path) -> Bool {
     }
   }
 
+  // Echoes from different parts of a curved wall are never taken for one.
+  claim if result {
+    every i, reflector in a.route.reflectors {
+      reflector is not :wall(_, :curved)
+        or a.corners[i + 1].place.distance_to(b.corners[i + 1].place) <= 1.0
+    }
+  }
+
   (a.route == b.route and not a.route.has_curved_wall()) or (shadows(a, b) and shadows(b, a))
 }
 

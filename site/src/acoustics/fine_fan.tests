@@ -27,6 +27,10 @@ data Run { last_ray: Int, energy: F64 = 0.0, grain: F64 = 0.0, shortest: F64, lo
 fn Run.least(self) -> F64 { (@energy - @grain) * @shortest / @longest }
 fn Run.most(self) -> F64 { (@energy + @grain) * @longest / @shortest }
 
+fn Run.is_as_long_as(self, path: Path) -> Bool {
+  @shortest - 0.15 < F64(path.millimeters) / 1000.0 < @longest + 0.15
+}
+
 type Fan { plaza: Plaza, ear: Vector, runs: Map<List<Reflector>, List<Run>> = Map() }
 
 fn Fan.trace(edit self, number: Int, trip: Trip) {
@@ -131,9 +135,15 @@ fn difference(route: [Reflector], paths: [Path], runs: [Run], radians_per_ray: F
   seen = paths.filter(path => energy_of(path) > unseen)
   if seen.size > runs.size { return "{seen.size} paths, of only {runs.size} runs" }
   for path in seen {
-    meters = F64(path.millimeters) / 1000.0
-    if not runs.any(run => run.shortest - 0.15 < meters < run.longest + 0.15) {
-      return "no ray went {meters} m"
+    if not runs.any(run => run.is_as_long_as(path)) {
+      return "no ray went {path.millimeters} mm"
+    }
+  }
+
+  for run in runs {
+    is_sure = decibels(run.least()) >= (if is_gathered { 40.0 } else { 25.1 })
+    if is_sure and not paths.any(path => run.is_as_long_as(path)) {
+      return "no path went {run.shortest} m"
     }
   }
 

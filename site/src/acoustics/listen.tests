@@ -1,4 +1,5 @@
 import math { pi }
+import ./fine_fan { differences }
 import ./plaza { column, curved_wall, flat_wall, hedge, tree }
 import ./shape { Arc }
 import ./stairway { Stairway }
@@ -200,4 +201,18 @@ test "a room's echoes are those of its mirror images" (
   }
 
   expect explained == found.size
+}
+
+// An ear inside the bowl often gets the column's sound from two or three parts of it.
+test "each echo by a column and a bowl comes at its own time" (
+  x: Decimeters,
+  y: Decimeters,
+  degrees: Degrees,
+) {
+  set_time_limit(120s)
+  post = Vector(30.0, 12.0)
+  plaza = Plaza([column(post), curved_wall(Arc(here, 15.0, start: 190.0, sweep: 160.0))])
+  clap = Clap { from: post - Vector.toward(F64(degrees)) * 6.0, bearing: F64(degrees) }
+  ear = Vector(7.0, 14.0) + Vector(F64(x), F64(y)) / 10.0
+  expect differences(listen(plaza, clap, ear).paths, plaza, clap, ear, 10_000) == []
 }
