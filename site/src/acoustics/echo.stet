@@ -1,7 +1,8 @@
 // All that a listener hears of one clap.
 import ./path { Arrival, Path }
 
-// Two paths by the same reflectors differ if, laid out straight, they end a listener's width apart.
+// Two paths by the same reflectors differ if they're a listener's width apart on a curved wall, or
+// at their ends once they're laid out straight.
 const least_separation = 1.0
 
 pub type Echo { pub readonly paths: List<Path> }
@@ -103,20 +104,27 @@ fn are_same(a: Path, b: Path) -> Bool {
   (a.route == b.route and not a.route.has_curved_wall()) or (shadows(a, b) and shadows(b, a))
 }
 
-// Whether `a` leaves the same way as `b`, goes as far, bounces as often, and meets nothing that `b`
-// doesn't, or that `b` meets at another turn unless it's a flat wall.
+// Whether `a` leaves the same way as `b`, goes as far, bounces as often, and has no bounce that `b`
+// doesn't.
 fn shadows(a: Path, b: Path) -> Bool {
-  others = b.route.reflectors
-  if a.route.reflectors.size != others.size { return false }
-  for i, reflector in a.route.reflectors {
-    is_shared = if reflector is :wall(_, :flat) {
-      others.has(reflector)
-    } else {
-      others[i] == reflector
-    }
+  claim if result {
+    a.route.reflectors.size == b.route.reflectors.size
+      and every i in 0..a.route.reflectors.size { shares_bounce(a, b, i) }
+  }
 
-    if not is_shared { return false }
+  if a.route.reflectors.size != b.route.reflectors.size { return false }
+  for i in 0..a.route.reflectors.size {
+    if not shares_bounce(a, b, i) { return false }
   }
 
   a.unfolded().distance_to(b.unfolded()) <= least_separation
+}
+
+// Paths that leave side by side can be scattered far apart, so on a curved wall the place matters.
+fn shares_bounce(a: Path, b: Path, index: Int) -> Bool {
+  reflector = a.route.reflectors[index]
+  if reflector is :wall(_, :flat) { return b.route.reflectors.has(reflector) }
+  if reflector != b.route.reflectors[index] { return false }
+  reflector is not :wall(_, :curved)
+    or a.corners[index + 1].place.distance_to(b.corners[index + 1].place) <= least_separation
 }
