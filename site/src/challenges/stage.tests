@@ -63,6 +63,10 @@ test "a clap that follows only half of a hint loses" {
   expect not wins(:long_way, 32.0, 15.4, 90.0)
 }
 
+test "the hedge keeps a clap that's aimed straight at the steps from winning the corner" {
+  expect not wins(:corner, 3.5, 12.0, 110.0)
+}
+
 fn effect_at(x: F64, y: F64, bearing: F64) -> Effect? {
   recognize(echo_of(Stage.free_play.level(), Clap { from: Vector(x, y), bearing }).arrivals())
 }
