@@ -67,6 +67,68 @@ test "the hedge keeps a clap that's aimed straight at the steps from winning the
   expect not wins(:corner, 3.5, 12.0, 110.0)
 }
 
+// Whether a path goes the way that a challenge's task and lesson say.
+fn is_as_told(stage: Stage, path: Path) -> Bool {
+  route = path.route.reflectors
+  match stage {
+    :chirp => route is [:step(_)]
+    :flutter => route.all(it => it is :wall(2 | 3, :flat))
+    :whisper => path.route.has_curved_wall()
+    :arcade => path.route.has_column()
+    :corner => route is [:wall(_, :flat), ..] and path.route.has_step()
+    :mirrors => route.has(:wall(0, :curved)) and route.has(:wall(1, :curved))
+    :long_way => path.millimeters > 150_000
+    :free_play => false
+  }
+}
+
+fn claps_all_over(level: Level, parts: Int) -> List<Clap> {
+  zone = level.zone
+  var claps = List<Clap>()
+  for across in 0..=parts {
+    for down in 0..=parts {
+      x = zone.west + (zone.east - zone.west) * F64(across) / F64(parts)
+      y = zone.north + (zone.south - zone.north) * F64(down) / F64(parts)
+      from = level.footing(Vector(x, y), level.friend) else continue
+      for degrees in 0..360 by 10 { claps.push(Clap { from, bearing: F64(degrees) }) }
+    }
+  }
+
+  claps
+}
+
+// The judge can't see where a sound has been, so it's the plaza that has to leave no shortcut.
+test "wherever a challenge is won, it's in the way that the player is told" {
+  set_time_limit(180s)
+
+  // The zone is cut into this many parts each way, and into fewer where a clap is more work.
+  (stage, parts) = each(
+    (Stage.chirp, 4),
+    (Stage.flutter, 26),
+    (Stage.whisper, 10),
+    (Stage.arcade, 3),
+    (Stage.corner, 10),
+    (Stage.mirrors, 20),
+    (Stage.long_way, 10),
+  )
+  level = stage.level()
+  goal = level.goal else panic("it has no goal")
+  var win_count = 0, shortcuts = List<Clap>()
+  for clap in claps_all_over(level, parts) {
+    echo = echo_of(level, clap)
+    verdict = goal.judge(echo.arrivals())
+    if not verdict.is_won() { continue }
+    win_count += 1
+
+    // A stray echo may happen to fall on a beat, so it's enough that most of them are as told.
+    judged = echo.paths.filter(path => verdict.echoes.has(path.arrival))
+    if 2 * judged.count(path => is_as_told(stage, path)) <= judged.size { shortcuts.push(clap) }
+  }
+
+  expect shortcuts == []
+  expect win_count > 0
+}
+
 fn effect_at(x: F64, y: F64, bearing: F64) -> Effect? {
   recognize(echo_of(Stage.free_play.level(), Clap { from: Vector(x, y), bearing }).arrivals())
 }
