@@ -135,9 +135,7 @@ fn difference(route: [Reflector], paths: [Path], runs: [Run], radians_per_ray: F
   seen = paths.filter(path => energy_of(path) > unseen)
   if seen.size > runs.size { return "{seen.size} paths, of only {runs.size} runs" }
   for path in seen {
-    if not runs.any(run => run.is_as_long_as(path)) {
-      return "no ray went {path.millimeters} mm"
-    }
+    if not runs.any(run => run.is_as_long_as(path)) { return "no ray went {path.millimeters} mm" }
   }
 
   for run in runs {

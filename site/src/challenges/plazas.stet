@@ -53,8 +53,8 @@ pub fn garden() -> Plaza {
   Plaza(
     [
       hedge(31.0, 13.0, 64.0, 13.0),
-      hedge(31.0, 0.0, 31.0, 13.0),
-      hedge(31.0, 13.0, 33.0, 19.0),
+      // It's just so long that the friend hears no step, unless a wall has turned the clap.
+      hedge(31.0, 0.0, 31.0, 22.5),
       flat_wall(19.0, 21.0, 28.0, 33.0),
       flat_wall(4.0, 31.0, 13.0, 34.0),
       tree(40.0, 6.0, 3.0),
