@@ -54,3 +54,11 @@ test "a friend who's sent away in the middle of a drag doesn't come back" {
   tab.finger_down(map, 34.0, 25.0)
   expect tab.value("Aim") == "180"
 }
+
+test "a friend can be moved with only a keyboard" {
+  tab = open_tab("/")
+  tab.click("Free play")
+  tab.press_in("Let a friend listen", "space")
+  tab.press_in(map, "shift+right")
+  expect tab.attribute(css("#plaza .friend"), "transform") == "translate(10.50 18.00)"
+}
