@@ -62,3 +62,29 @@ test "a friend can be moved with only a keyboard" {
   tab.press_in(map, "shift+right")
   expect tab.attribute(css("#plaza .friend"), "transform") == "translate(10.50 18.00)"
 }
+
+fn places(tab: BrowserTab) -> List<Text?> {
+  ["player", "friend"].map(person => tab.attribute(css("#plaza .{person}"), "transform"))
+}
+
+test "the keys move just those whom a drag does, and to the same place" {
+  set_time_limit(180s)
+  (stage, x, y, held) = each(
+    ("Free play", 34.0, 15.0, ""),
+    ("Free play", 10.0, 18.0, "shift+"),
+    ("Corner", 39.0, 29.0, "shift+"),
+  )
+  (by_mouse, by_keys) = (open_tab("/"), open_tab("/"))
+  for tab in [by_mouse, by_keys] {
+    tab.click(stage)
+    if stage == "Free play" { tab.click("Let a friend listen") }
+  }
+
+  // They go round a square.
+  corners = [(x, y), (x + 0.5, y), (x + 0.5, y + 0.5), (x, y + 0.5), (x, y)]
+  for i, key in ["right", "down", "left", "up"] {
+    drag(by_mouse, corners[i], corners[i + 1])
+    by_keys.press_in(map, "{held}{key}")
+    expect places(by_keys) == places(by_mouse)
+  }
+}
