@@ -10,7 +10,7 @@ It's a web page written in Stet, and it synthesizes its own sound. Stet's pages 
 
 ## Playing
 
-Drag yourself to move, press anywhere else on the map to aim, and press **Clap**. While the map has the focus, the arrows walk, A and D turn, Space claps, and Enter skips to the sound or plays it again.
+Drag yourself to move, press anywhere else on the map to aim, and press **Clap**. While the map has the focus, the arrows walk, A and D turn, Space claps, and Enter skips to the sound or plays it again. In free play you can invite a friend to listen, and move them by dragging, or with Shift and the arrows.
 
 The chart has a stem for each path that reached the listener. Point at one, or use the slider, to see where it went. Wins are kept in the browser.
 

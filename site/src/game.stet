@@ -60,6 +60,9 @@ pub live is_free_play = @level.goal is none
 pub live is_won = not @is_free_play and @verdict is some(verdict) and verdict.is_won()
 pub live stages_won = @progress.value.won
 
+// Only a friend who has been invited to free play can be moved.
+pub live has_guest = @is_free_play and @friend is not none
+
 // How many milliseconds of the clap have been shown so far.
 pub live revealed = if @phase == :spreading { @elapsed } else { @attempt?.milliseconds else 0.0 }
 
@@ -94,11 +97,16 @@ pub fn stand_at(target: Vector) {
   take_stance(Clap { ..@stance, from })
 }
 
-pub fn walk(direction: Vector) {
+pub fn walk(direction: Vector) { stand_at(after_stride(@stance.from, direction, @friend)) }
+
+// Someone who finds no room within a hop stays where they are.
+fn after_stride(from: Vector, direction: Vector, other_person: Vector?) -> Vector {
   for strides in 1..=longest_hop {
-    target = @stance.from + direction * (stride * F64(strides))
-    if @level.footing(target, @friend) is not none { return stand_at(target) }
+    target = from + direction * (stride * F64(strides))
+    if @level.footing(target, other_person) is some(place) { return place }
   }
+
+  from
 }
 
 pub fn aim(bearing: F64) {
@@ -119,9 +127,13 @@ pub fn invite_friend(is_invited: Bool) {
 
 pub fn move_friend(target: Vector) {
   place = @level.footing(target, @stance.from) else return
-  if not @is_free_play or @friend is none or place == @friend { return }
+  if not @has_guest or place == @friend { return }
   @friend = place
   drop_attempt()
+}
+
+pub fn walk_friend(direction: Vector) {
+  if @friend is some(friend) { move_friend(after_stride(friend, direction, @stance.from)) }
 }
 
 fn drop_attempt() {

@@ -15,7 +15,7 @@ pub view FreePlay() {
       if game.effect is some(effect) {
         <strong>"That's {effect.label}."</strong>
       } else if game.friend is not none {
-        "Drag your friend to wherever you'd like to listen from."
+        "Drag your friend to wherever you'd like to listen from. Shift and the arrows move them too."
       } else {
         "If you make a chirp or a flutter, it will be named here."
       }

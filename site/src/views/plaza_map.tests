@@ -52,6 +52,15 @@ test "the keys walk and turn, and a held key repeats" {
   expect stands(tab) == "11.5 m east and 19.5 m south, facing 359°."
 }
 
+test "a stride carries the player past a wall" {
+  tab = open_tab("/")
+  tab.click("Flutter")
+
+  // The wall is 7.8 m east, and there's no room within 0.9 m of it.
+  for _ in 0..11 { tab.press_in(map, "left") }
+  expect stands(tab) == "6.5 m east and 20.0 m south, facing 98°."
+}
+
 test "the line of sight ends at the first thing in the way" {
   tab = open_tab("/")
   tab.click("Long way")
