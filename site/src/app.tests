@@ -29,6 +29,14 @@ test "the help opens and closes" {
   expect not tab.is_visible("Walk north")
 }
 
+test "the help opens at its top, even if it's taller than the screen" {
+  tab = open_tab("/")
+  (width, height) = each((360, 680), (680, 360))
+  tab.resize(width, height)
+  tab.click("How it works, and keys")
+  expect tab.bounding_box(css("dialog h2")).y > tab.bounding_box(css("dialog")).y
+}
+
 test "on a phone the page fits, with the map and the Clap button on one screen" {
   tab = open_tab("/")
   tab.resize(360, 680)
