@@ -8,7 +8,8 @@ pub view Help() {
   if @is_open {
     <dialog.Dialog aria-label="How it works" on.close={@is_open = false}>
       <div class="stack">
-        <h2>"How it works"</h2>
+        // The focus would otherwise go to Close, and scroll a small screen down to it.
+        <h2 tabindex="-1" autofocus>"How it works"</h2>
         <p>
           "Your clap is a fan of sound, 30° wide. Stone reflects it, each step sends a little of it "
           "back, and anything green soaks it up. It's followed for up to six reflections."
