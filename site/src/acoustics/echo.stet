@@ -76,7 +76,10 @@ fn Echo.indexes(self) -> List<Int> { List.filled_by(@paths.size, i => i) }
 // There's only one way to go by a given row of flat walls, columns and steps, but a curved wall can
 // offer several. A path into a square corner may also be found with its two walls in either order.
 fn are_same(a: Path, b: Path) -> Bool {
-  claim if a.route == b.route and not a.route.has_curved_wall() { result }
+  claim if a.route == b.route and a.route.reflectors.all(it => it is not :wall(_, :curved)) {
+    result
+  }
+
   claim if result { a.route.reflectors.size == b.route.reflectors.size }
   claim if result {
     every reflector in b.route.reflectors { a.route.reflectors.has(reflector) }

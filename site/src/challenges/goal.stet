@@ -44,14 +44,13 @@ pub fn Goal.judge(self, arrivals: [Arrival]) -> Verdict {
     every arrival in arrivals { arrival.micros >= milliseconds * 1000 }
   }
 
-  // A clap that has all that was asked for wins.
-  claim if self is :chirp(rhythm, least, cents, decibels)
-      and has_row(arrivals, rhythm, least, cents, decibels) {
-    result.is_won()
+  // A clap wins just when it has all that was asked for, so a rhythm can't be picked out of a din.
+  claim if self is :chirp(rhythm, least, cents, decibels) {
+    result.is_won() == has_row(arrivals, rhythm, least, cents, decibels)
   }
 
-  claim if self is :flutter(least, decibels) and has_row(arrivals, :even, least, 0, decibels) {
-    result.is_won()
+  claim if self is :flutter(least, decibels) {
+    result.is_won() == has_row(arrivals, :even, least, 0, decibels)
   }
 
   claim if self is :from_afar(milliseconds, decibels) {

@@ -42,6 +42,9 @@ pub fn best_row(
     any arrival in arrivals { identical(echo, arrival) }
   }
 
+  // It skips no echo that stands out.
+  claim result.is_empty() or is_row_of(result, standing_out(arrivals, rhythm))
+
   // No row that's long and loud enough is passed over for a worse one.
   claim every cents: Int {
     if has_row(arrivals, rhythm, enough, cents, loud_enough) {
@@ -120,6 +123,12 @@ pub spec fn has_row(
       keeps_time(echoes[start..end], rhythm)
         and suffices(echoes[start..end], rhythm, count, cents, decibels)
     }
+  }
+}
+
+spec fn is_row_of(row: [Arrival], echoes: [Arrival]) -> Bool {
+  any start in 0..echoes.size {
+    any end in (start + 1)..=echoes.size { identical(row, echoes[start..end]) }
   }
 }
 
