@@ -31,7 +31,23 @@ fn Run.is_as_long_as(self, path: Path) -> Bool {
   @shortest - 0.15 < F64(path.millimeters) / 1000.0 < @longest + 0.15
 }
 
-type Fan { plaza: Plaza, ear: Vector, runs: Map<List<Reflector>, List<Run>> = Map() }
+type Fan {
+  plaza: Plaza,
+  ear: Vector,
+  radians_per_ray: F64,
+  runs: Map<List<Reflector>, List<Run>> = Map(),
+}
+
+fn Fan.new(plaza: Plaza, clap: Clap, ear: Vector, rays: Int) -> Fan {
+  var fan = Fan { plaza, ear, radians_per_ray: pi / 6.0 / F64(rays) }
+  for number in 0..rays {
+    share = (F64(number) + 0.5) / F64(rays)
+    ray = Ray { from: clap.from, direction: Vector.toward(clap.bearing - 15.0 + 30.0 * share) }
+    fan.trace(number, Trip { ray, energy: (pi * share).sin().powi(2) * fan.radians_per_ray })
+  }
+
+  fan
+}
 
 fn Fan.trace(edit self, number: Int, trip: Trip) {
   stop = @plaza.stop(trip.ray)
@@ -94,52 +110,60 @@ fn energy_of(path: Path) -> F64 { 10.0.pow(path.arrival.decibels / 10.0 - 10.0) 
 
 // Says where these paths differ from the model's, by more than its rays are too few to tell.
 pub fn differences(paths: [Path], plaza: Plaza, clap: Clap, ear: Vector, rays: Int) -> List<Text> {
-  var fan = Fan { plaza, ear }
-  radians_per_ray = pi / 6.0 / F64(rays)
-  for number in 0..rays {
-    share = (F64(number) + 0.5) / F64(rays)
-    ray = Ray { from: clap.from, direction: Vector.toward(clap.bearing - 15.0 + 30.0 * share) }
-    fan.trace(number, Trip { ray, energy: (pi * share).sin().powi(2) * radians_per_ray })
-  }
-
+  var fan = Fan(plaza, clap, ear, rays)
   for path in paths { _ = fan.runs.get_or_insert(path.route.reflectors, []) }
   var found = List<Text>()
-  for route, runs in fan.runs {
+  for route, _ in fan.runs {
     same_way = paths.filter(path => path.route.reflectors == route)
-    if difference(route, same_way, runs, radians_per_ray) is some(why) {
-      found.push("{route.map(name).join(", ")}: {why}")
+    var complaint = fan.strength_difference(route, same_way)
+    if complaint is none and fan.length_difference(route, same_way) is not none {
+      // A run of a ray or two doesn't show how far the rays beside it go, so look with more.
+      complaint = Fan(plaza, clap, ear, 200_000).length_difference(route, same_way)
     }
+
+    if complaint is some(why) { found.push("{route.map(name).join(", ")}: {why}") }
   }
 
   found
 }
 
-fn difference(route: [Reflector], paths: [Path], runs: [Run], radians_per_ray: F64) -> Text? {
-  heard = decibels(paths.sum(energy_of))
+// Faint paths can fall between the model's rays, and bring this much energy that it doesn't see.
+fn Fan.unseen(self, paths: [Path]) -> F64 {
+  paths.sum(path => @radians_per_ray / (F64(path.millimeters) / 1000.0))
+}
 
-  // A faint path can fall between two of the model's rays.
-  unseen = paths.sum(path => radians_per_ray / (F64(path.millimeters) / 1000.0))
-  most = decibels(runs.sum(run => run.most()) + unseen)
+// The listener only estimates what a curved wall gathers from a column, and may miss 40 dB of it.
+fn missable(route: [Reflector]) -> F64 {
+  last_curve = route.find_last_where(it => it is :wall(_, :curved)) else 0
+  if route[..last_curve].any(it => it is :wall(_, :column)) { 1e-6 } else { 0.0 }
+}
+
+fn Fan.strength_difference(self, route: [Reflector], paths: [Path]) -> Text? {
+  runs = @runs.get(route) else []
+  heard = decibels(paths.sum(energy_of))
+  most = decibels(runs.sum(run => run.most()) + @unseen(paths))
   if heard > most + 0.1 { return "{heard} dB, and should be at most {most}" }
 
   // A curved wall's runs can be separate paths, so there each has to be loud enough by itself.
-  last_curve = route.find_last_where(it => it is :wall(_, :curved))
-  sure =
-    runs.map(run => run.least()).filter(energy => last_curve is none or decibels(energy) >= 25.1)
-
-  // The listener only estimates what a curved wall gathers from a column, and may miss 40 dB of it.
-  is_gathered = route[..last_curve else 0].any(it => it is :wall(_, :column))
-  least = decibels(max(sure.sum() - (if is_gathered { 1e-6 } else { 0.0 }), 0.0))
+  is_curved = route.any(it => it is :wall(_, :curved))
+  sure = runs.map(run => run.least()).filter(energy => not is_curved or decibels(energy) >= 25.1)
+  least = decibels(max(sure.sum() - missable(route), 0.0))
   if least >= 25.1 and heard < least - 0.1 { return "{heard} dB, and should be at least {least}" }
 
-  seen = paths.filter(path => energy_of(path) > unseen)
-  if seen.size > runs.size { return "{seen.size} paths, of only {runs.size} runs" }
-  for path in seen {
-    if not runs.any(run => run.is_as_long_as(path)) { return "no ray went {path.millimeters} mm" }
+  seen = paths.count(path => energy_of(path) > @unseen(paths))
+  if seen > runs.size { "{seen} paths, of only {runs.size} runs" } else { none }
+}
+
+fn Fan.length_difference(self, route: [Reflector], paths: [Path]) -> Text? {
+  runs = @runs.get(route) else []
+  for path in paths {
+    if energy_of(path) > @unseen(paths) and not runs.any(run => run.is_as_long_as(path)) {
+      return "no ray went {path.millimeters} mm"
+    }
   }
 
   for run in runs {
-    is_sure = decibels(run.least()) >= (if is_gathered { 40.0 } else { 25.1 })
+    is_sure = decibels(run.least()) >= 25.1 and run.least() >= missable(route)
     if is_sure and not paths.any(path => run.is_as_long_as(path)) {
       return "no path went {run.shortest} m"
     }

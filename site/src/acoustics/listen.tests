@@ -204,15 +204,22 @@ test "a room's echoes are those of its mirror images" (
 }
 
 // An ear inside the bowl often gets the column's sound from two or three parts of it.
+fn differences_in_bowl(bearing: F64, ear: Vector) -> List<Text> {
+  post = Vector(30.0, 12.0)
+  plaza = Plaza([column(post), curved_wall(Arc(here, 15.0, start: 190.0, sweep: 160.0))])
+  clap = Clap { from: post - Vector.toward(bearing) * 6.0, bearing }
+  differences(listen(plaza, clap, ear).paths, plaza, clap, ear, 10_000)
+}
+
 test "each echo by a column and a bowl comes at its own time" (
   x: Decimeters,
   y: Decimeters,
   degrees: Degrees,
 ) {
   set_time_limit(120s)
-  post = Vector(30.0, 12.0)
-  plaza = Plaza([column(post), curved_wall(Arc(here, 15.0, start: 190.0, sweep: 160.0))])
-  clap = Clap { from: post - Vector.toward(F64(degrees)) * 6.0, bearing: F64(degrees) }
-  ear = Vector(7.0, 14.0) + Vector(F64(x), F64(y)) / 10.0
-  expect differences(listen(plaza, clap, ear).paths, plaza, clap, ear, 10_000) == []
+  expect differences_in_bowl(F64(degrees), Vector(7.0, 14.0) + Vector(F64(x), F64(y)) / 10.0) == []
+}
+
+test "a path may be longer than the only two of the fan's rays that go its way" {
+  expect differences_in_bowl(54.0, Vector(15.7, 23.0)) == []
 }
