@@ -8,6 +8,12 @@ It's a web page written in Stet, and it synthesizes its own sound. Stet's pages 
     stet test --scripts # needs Chromium too
     stet prove
 
+## Open questions
+
+- **Should free play search harder?** It can miss faint paths by a column and then the curved wall, as described below. Raising `allowance` in listen.stet from 1 to 8 dB tries more of them, and makes a clap there take over three times as long.
+- **Should a clap that misses be shown to its end?** The slow motion stops after the last echo, or at 235 ms if that's later, even if the front is still crossing the plaza. That cuts short about a quarter of the claps in Long way. Showing it all would add several seconds to each.
+- **Should every path have a front?** Most paths by two or more columns have none. Drawing them would take far more rays, or a piece of front for each path that's heard.
+
 ## Playing
 
 Drag yourself to move, press anywhere else on the map to aim, and press **Clap**. While the map has the focus, the arrows walk, A and D turn, Space claps, and Enter skips to the sound or plays it again. In free play you can invite a friend to listen, and move them by dragging, or with Shift and the arrows.
@@ -20,22 +26,22 @@ The chart has a stem for each path that reached the listener. Point at one, or u
 |-|-|-|
 | Every audible echo comes from a traced path | An echo has only paths that it was given, and one arrival for each. A clap's sound is made from its own echo. Each sample is the sum of one whole dry clap for each arrival, at its time and strength, and of your own clap if you're the listener. | That the paths obey the law of reflection and pass through nothing. The volume, and that the browser plays those samples once, at the right speed. For that, test/speaker.mjs records the built page in Chromium. |
 | It's delayed according to its length | A path's delay is its measured length at 343 m/s, to the microsecond, and is rounded to the nearest sample. | Measuring that length from the path's corners. |
-| Each path is counted once | An echo never has two paths by the same flat walls, columns and steps in the same order. Two finds are joined only if they bounce equally often, off the same things, and only flat walls change places. A path is then dropped just if it's too faint, and none under 25 dB is heard. | Telling whether two finds are one path, on a curved wall or in a square corner. Finding the paths and their strengths, as below. |
+| Each path is counted once | An echo never has two paths by the same flat walls, columns and steps in the same order. Two finds are joined only if they bounce equally often, off the same things, and within a meter of each other on any curved wall. Only flat walls may change places. No path under 25 dB is heard. | That a path's pieces are joined, on a curved wall or in a square corner. Finding every path of 25 dB or more, and its strength, as below. |
 | At most six reflections | No route has more than six, and one with fewer can always take another. | That the search goes on to the sixth. |
-| Challenges are judged from arrival times and strengths | The judge is given only the arrivals, and counts no others. Silence never wins. A whisper wins just when nothing comes earlier than was asked, and some 50 ms is loud enough. A won chirp or flutter has its rhythm, and the echoes, loudness and glide that were asked for, and a chirp ends lower or higher than it began. If an unbroken row of the echoes that stand out has all that, it wins. Given arrivals in order, one fails to stand out only if a louder one hides it, or one that's kept comes at the same instant. | Adding up decibels, turning gaps into semitones, and how much louder an echo has to be to hide another. The claims share those three with the code. That the page judges the clap that's on the map by its own plaza's goal, and that each challenge can be won by following its hint. |
+| Challenges are judged from arrival times and strengths | The judge is given only the arrivals, and counts no others. Silence never wins. A whisper wins just when nothing comes earlier than was asked, and some 50 ms is loud enough. A won chirp or flutter has its rhythm, and the echoes, loudness and glide that were asked for, and a chirp ends lower or higher than it began. It wins just when an unbroken row of the echoes that stand out has all that. Given arrivals in order, one fails to stand out only if a louder one hides it, or one that's kept comes at the same instant. | Adding up decibels, turning gaps into semitones, and how much louder an echo has to be to hide another. The claims share those three with the code. That the page judges the clap that's on the map by its own plaza's goal, that each challenge can be won by following its hint, and that a grid of stances finds no shortcut. |
 
 The proofs are about calls that return, and don't say that the search ends or never panics. All that the page draws, and all of its controls, are only tested. A test measures the falling pitch in the stairway's samples, but nobody has yet judged the sound by ear.
 
 ### Finding all the paths
 
-Tests compare the paths with two models. One is the mirror images of a rectangular room. The other is a fine fan of rays in each of the eight plazas, with stairways cut to two steps: 200,000 rays at chosen spots, and 10,000 at generated ones. Each route's strength has to agree to 0.1 dB, give or take what one ray carries.
+Tests compare the paths with two models. One is the mirror images of a rectangular room. The other is a fine fan of rays in each of the eight plazas, with stairways cut to two steps: 200,000 rays at chosen spots, and 10,000 at generated ones. Each route's strength has to agree to 0.1 dB, give or take what one ray carries, and each path's length to 0.15 m.
 
 The search has these limits.
 
-- **A column and then a curved wall.** The search skips routes that would be too faint, and can only estimate what a curve gathers up from a column. Only free play has both. There it missed under 1% of the paths that a far slower search found. The loudest miss that has been seen was about 37 dB, and the tests allow 40.
+- **A column and then a curved wall.** The search skips routes that would be too faint, and can only estimate what a curve gathers up from a column. Only free play has both. There it missed under 1% of the paths that a far slower search found, or 2.5% for a listener inside the curve. The loudest miss that has been seen was about 37 dB, and the tests allow 40. Rarely, that leaves a faint chirp unnamed.
 - **Folds.** A curved wall folds rays back over each other, and the search estimates where. It can miss a fold that only just reaches the ear or a column.
-- **Slivers.** Something that hides less than a quarter of a path's rays, such as a wall that's seen edge on, may not dim it.
-- **The picture.** The wavefront is drawn from just 361 rays, so a faint path can arrive with no front to show for it.
+- **Slivers.** Something that hides less than a quarter of a path's rays, and less than a twelfth of a degree of the clap, such as a wall that's seen edge on, may not dim it.
+- **The picture.** The wavefront is drawn from just 361 rays, so a path can arrive with no front to show for it. Most by two or more columns do, and so has one of 63 dB that came through a narrow gap.
 
 ## The model
 
@@ -44,7 +50,7 @@ The brief leaves these open.
 - A clap is a fan of sound, 30° wide, that fades toward its edges. Sound doesn't bend round corners, and neither the air nor the ground changes it.
 - Stone returns 90% of the energy, and is as tall as it needs to be. Anything green, and the plaza's edge, returns none.
 - Each step is 0.3 m deep and high, and returns 6%. A path climbs to its step's true height, which is what makes the chirp fall. One path meets at most one step.
-- A listener hears what passes within half a meter and is at least 25 dB, where the clap is 100 dB at one meter.
+- A listener hears what passes within half a meter and is at least 25 dB, where the clap is 100 dB at one meter. Rays that pass side by side are one path, even where a curved wall has gathered them from several meters of its length.
 - The sound is one dry clap for each path. When you're the listener, your own clap comes first, turned down so that it doesn't drown its echoes. A faint sound is turned up as a whole, so its echoes stay in proportion.
 - A chirp's echoes are 0.5 to 20 ms apart. Its gaps widen if it falls and narrow if it rises, and never turn back by more than 10 µs at a time. No gap is over a quarter longer than its neighbor. A flutter's beats are 20 to 150 ms apart, and no gap is over a fifth longer than another.
 - For a chirp or a flutter, an echo is hidden by any louder one at the same instant, which is 0.25 ms for a chirp and 10 ms for a flutter. It's also hidden by one within 20 ms that's over 10.5 dB louder, and by any that's over 30 dB louder.
