@@ -1,6 +1,6 @@
 import ../acoustics/echo { Echo }
 import ../acoustics/listen { listen }
-import ../acoustics/path { Path, Reflector }
+import ../acoustics/path { Path, Reflector, combined_decibels }
 import ../acoustics/plaza { Plaza }
 import ../acoustics/shape { Ray, Shape }
 import ./effect { Effect, recognize }
@@ -152,6 +152,47 @@ test "a column's echoes by two parts of the curved wall are both heard" {
   // They leave the clap side by side, but meet the wall 11 m apart and come 1.4 ms apart.
   expect paths.map(path => path.corners[2].place.x.round()) == [11.0, 3.0]
   expect paths.map(path => path.arrival.micros / 1000) == [153, 155]
+}
+
+fn free_play_paths(x: F64, y: F64, bearing: F64, ear: Vector) -> List<Path> {
+  listen(Stage.free_play.level().plaza, Clap { from: Vector(x, y), bearing }, ear).paths
+}
+
+// When the first and the last of them arrive, in milliseconds.
+fn duration(paths: [Path]) -> (Int, Int) {
+  times = paths.map(path => (Int(path.arrival.micros) + 500) / 1000)
+  (times[0], times[times.size - 1])
+}
+
+test "a faint chirp that the curved wall gathers from a column is heard, from every step" {
+  paths = free_play_paths(15.0, 10.0, 92.0, Vector(13.0, 11.0))
+  expect paths.count(path => path.arrival.micros < 296_000) == 72
+
+  // This is the column at (20.2, 32.5).
+  (curve, column) = (Reflector.wall(0, :curved), Reflector.wall(31, :column))
+  chirp = paths.filter(path => path.route.reflectors[1..] == [curve, column, curve])
+  expect chirp.map(path => path.route.reflectors[0])
+    == List.filled_by(55, i => Reflector.step(i + 1))
+  expect duration(chirp) == (396, 500) and chirp.all(path => 28.0 < path.arrival.decibels < 31.5)
+
+  fainter = paths.filter(
+    path => path.route.reflectors
+      is [:step(_), :wall(_, :curved), :wall(_, :curved), :wall(_, :column), :wall(_, :curved)]
+  )
+  expect fainter.size == 49 and duration(fainter) == (414, 506)
+  expect fainter.all(path => path.arrival.decibels < 27.2)
+}
+
+test "a faint chirp that goes by a column, the steps and then the curved wall is heard" {
+  paths = free_play_paths(19.0, 11.0, 194.0, Vector(9.0, 20.0))
+  expect paths.size == 209 and duration(paths).1 == 478
+  expect combined_decibels(paths.map(path => path.arrival.decibels)).is_near(53.0, 0.1)
+
+  // This is the column at (25.1, 3).
+  expect paths.count(
+    path => path.route.reflectors
+      is [:wall(_, :curved), :wall(6, :column), :step(_), :wall(_, :curved)]
+  ) == 54
 }
 
 type Across = Int where 0 <= it <= 640
