@@ -8,6 +8,10 @@ import ./plaza { Plaza }
 import ./shape { Ray, Shape }
 import ./vector { Vector }
 
+// The listener only estimates what comes by a curved wall and columns. All that one clap loses, by
+// every route together, may come to this many decibels.
+const most_missed = 37.0
+
 // `climb` is how far the ray had gone on the map when it met a step, and the step's height over the
 // ear.
 data Trip {
@@ -124,6 +128,10 @@ pub fn differences(paths: [Path], plaza: Plaza, clap: Clap, ear: Vector, rays: I
     if complaint is some(why) { found.push("{route.map(name).join(", ")}: {why}") }
   }
 
+  // Two neighboring rays can pass the ear by different parts of a curve, and seem to be a loud run.
+  var missed = fan.missed_in_all(paths)
+  if missed > most_missed { missed = Fan(plaza, clap, ear, 200_000).missed_in_all(paths) }
+  if missed > most_missed { found.push("{missed} dB are missing in all") }
   found
 }
 
@@ -132,10 +140,29 @@ fn Fan.unseen(self, paths: [Path]) -> F64 {
   paths.sum(path => @radians_per_ray / (F64(path.millimeters) / 1000.0))
 }
 
-// The listener only estimates what a curved wall gathers from a column, and may miss 40 dB of it.
-fn missable(route: [Reflector]) -> F64 {
-  last_curve = route.find_last_where(it => it is :wall(_, :curved)) else 0
-  if route[..last_curve].any(it => it is :wall(_, :column)) { 1e-6 } else { 0.0 }
+// The curve gathers up a column's sound, or folds its own onto one column on the way to another.
+fn is_estimated(route: [Reflector]) -> Bool {
+  last_curve = route.find_last_where(it => it is :wall(_, :curved)) else return false
+  route[..last_curve].any(it => it is :wall(_, :column))
+    or route[last_curve..].count(it => it is :wall(_, :column)) >= 2
+}
+
+// In decibels.
+fn Fan.missed_in_all(self, paths: [Path]) -> F64 {
+  decibels(
+    @runs.keys().sum(route => @missed(route, paths.filter(it => it.route.reflectors == route)))
+  )
+}
+
+// The energy by which a route's paths surely fall short, if that's by over 0.1 dB.
+fn Fan.missed(self, route: [Reflector], paths: [Path]) -> F64 {
+  runs = @runs.get(route) else []
+
+  // A curved wall's runs can be separate paths, so there each has to be loud enough by itself.
+  is_curved = route.any(it => it is :wall(_, :curved))
+  sure = runs.map(run => run.least()).filter(energy => not is_curved or decibels(energy) >= 25.1)
+  (least, heard) = (decibels(sure.sum()), decibels(paths.sum(energy_of)))
+  if least >= 25.1 and heard < least - 0.1 { sure.sum() - paths.sum(energy_of) } else { 0.0 }
 }
 
 fn Fan.strength_difference(self, route: [Reflector], paths: [Path]) -> Text? {
@@ -144,11 +171,8 @@ fn Fan.strength_difference(self, route: [Reflector], paths: [Path]) -> Text? {
   most = decibels(runs.sum(run => run.most()) + @unseen(paths))
   if heard > most + 0.1 { return "{heard} dB, and should be at most {most}" }
 
-  // A curved wall's runs can be separate paths, so there each has to be loud enough by itself.
-  is_curved = route.any(it => it is :wall(_, :curved))
-  sure = runs.map(run => run.least()).filter(energy => not is_curved or decibels(energy) >= 25.1)
-  least = decibels(max(sure.sum() - missable(route), 0.0))
-  if least >= 25.1 and heard < least - 0.1 { return "{heard} dB, and should be at least {least}" }
+  missed = @missed(route, paths)
+  if missed > 0.0 and not is_estimated(route) { return "{heard} dB, and lacks {decibels(missed)}" }
 
   seen = paths.count(path => energy_of(path) > @unseen(paths))
   if seen > runs.size { "{seen} paths, of only {runs.size} runs" } else { none }
@@ -163,7 +187,7 @@ fn Fan.length_difference(self, route: [Reflector], paths: [Path]) -> Text? {
   }
 
   for run in runs {
-    is_sure = decibels(run.least()) >= 25.1 and run.least() >= missable(route)
+    is_sure = decibels(run.least()) >= (if is_estimated(route) { most_missed } else { 25.1 })
     if is_sure and not paths.any(path => run.is_as_long_as(path)) {
       return "no path went {run.shortest} m"
     }

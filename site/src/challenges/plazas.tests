@@ -53,3 +53,38 @@ test "wherever two people stand, the listener hears what a finer fan does" (
   (plaza, clap) = (with_few_steps(level.plaza), Clap { from, bearing: F64(degrees) })
   expect differences(listen(plaza, clap, ear).paths, plaza, clap, ear, 10_000) == []
 }
+
+fn differences_in_free_play(clap: Clap, ear: Vector) -> List<Text> {
+  plaza = Stage.free_play.level().plaza
+  differences(listen(plaza, clap, ear).paths, plaza, clap, ear, 10_000)
+}
+
+// Each of these has its own kind of route, by which every step sends a path that's barely heard.
+test "with the whole stairway, a listener inside the curve misses little in all" {
+  set_time_limit(180s)
+  (x, y, bearing, ear) = each(
+    (15.0, 10.0, 92.0, Vector(13.0, 11.0)),
+    (11.2, 21.6, 333.0, Vector(11.2, 21.6)),
+    (19.0, 11.0, 194.0, Vector(9.0, 20.0)),
+    (41.2, 25.9, 310.0, Vector(11.1, 19.4)),
+    (21.0, 27.8, 249.0, Vector(8.9, 22.3)),
+    (18.9, 10.0, 54.0, Vector(18.9, 10.0)),
+    (20.5, 12.9, 1.0, Vector(15.1, 28.2)),
+  )
+  expect differences_in_free_play(Clap { from: Vector(x, y), bearing }, ear) == []
+}
+
+type Decimeters = Int where 10 <= it <= 140
+
+test "wherever a listener is inside the curve, they miss little of the whole stairway" (
+  player: (Across, Down),
+  degrees: Degrees,
+  from_center: (Degrees, Decimeters),
+) {
+  set_time_limit(180s)
+  level = Stage.free_play.level()
+  place = Vector(17.0, 18.0) + Vector.toward(F64(from_center.0)) * (F64(from_center.1) / 10.0)
+  ear = level.footing(place, none) else Vector(10.0, 18.0)
+  from = level.footing(Vector(F64(player.0), F64(player.1)) / 10.0, ear) else ear
+  expect differences_in_free_play(Clap { from, bearing: F64(degrees) }, ear) == []
+}
