@@ -10,7 +10,6 @@ It's a web page written in Stet, and it synthesizes its own sound. Stet's pages 
 
 ## Open questions
 
-- **Should free play search harder?** It can miss faint paths by a column and then the curved wall, as described below. Raising `allowance` in listen.stet from 1 to 8 dB tries more of them, and makes a clap there take over three times as long.
 - **Should a clap that misses be shown to its end?** The slow motion stops after the last echo, or at 235 ms if that's later, even if the front is still crossing the plaza. That cuts short about a quarter of the claps in Long way. Showing it all would add several seconds to each.
 - **Should every path have a front?** Most paths by two or more columns have none. Drawing them would take far more rays, or a piece of front for each path that's heard.
 
@@ -59,7 +58,7 @@ The brief leaves these open.
 
 It's all in site/src.
 
-- acoustics/ finds a clap's paths (`listen`), by following the rays of each route (`sheaf`) that could be loud enough (`glare`). That search runs as Wasm. It then holds the paths to the rules (`path`, `echo`) and mixes them (`sound`). `beam` and `wavefront` make the picture.
+- acoustics/ finds a clap's paths (`listen`), by following the rays of each route (`sheaf`) that could be loud enough (`glare`), or that the curved wall could make so (`focus`). That search runs as Wasm. It then holds the paths to the rules (`path`, `echo`) and mixes them (`sound`). `beam` and `wavefront` make the picture.
 - challenges/ has the judge (`rhythm`, `goal`) and the levels (`stage`, `plazas`).
 - game.stet has the state of play, speaker.stet plays the sound, and views/ draws the page.
 

@@ -2,7 +2,7 @@
 // to try them all, and this rules out those that would be too faint.
 //
 // Flat walls, steps and columns only thin sound out, so among those it's a ceiling. A curved wall
-// can gather up what a column has scattered, and for that it's an estimate.
+// can gather up what a column has scattered, and for that it's an estimate, which `focus` widens.
 import ./beam { degrees_per_ray, ray_count, ray_energy }
 import ./path { Reflector }
 import ./plaza { Plaza }

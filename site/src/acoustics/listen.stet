@@ -6,6 +6,7 @@
 import ./beam { Clap, strip_energy }
 import ./echo { Echo }
 import ./flight { Flight, corners, ear_height }
+import ./focus { Focus }
 import ./glare { Glare }
 import ./path { Corner, Path, Reflector, Route, most_reflections }
 import ./plaza { Plaza }
@@ -24,6 +25,11 @@ pub const faintest_decibels = 25.0
 
 // A route is tried unless it looks too faint by this many decibels.
 const allowance = 1.0
+const least_energy: F64 = 10.0.pow((faintest_decibels - allowance - clap_decibels) / 10.0)
+
+// A curved wall may bring an ear this many times as much of a column's sound as its glare says,
+// since it can gather again what it has gathered once.
+const regathering = 3.0
 
 // The rays that pass the ear are traced in at least this many strips, and none wider than the
 // fan's.
@@ -31,8 +37,9 @@ const least_strips = 4
 
 data Scene { plaza: Plaza, clap: Clap, ear: Vector }
 
-// Something that returns sound, and the least distance from there to the ear.
-data Target { reflector: Reflector, shape: Shape, onward: F64 }
+// Something that returns sound, and the least distance from there to the ear. `gains` says how many
+// times as much the ear may get, once a column's sound has gone on to a curved wall 0, 1, 2… times.
+data Target { reflector: Reflector, shape: Shape, onward: F64, gains: List<F64> }
 
 // A ray that has been traced all the way from the clap, and passes `miss` meters from the ear.
 data Pass { flights: List<Flight>, along: F64, miss: F64 }
@@ -76,7 +83,7 @@ pub fn listen(plaza: Plaza, clap: Clap, ear: Vector) -> Echo {
 export fn search(plaza: Plaza, clap: Clap, ear: Vector) -> List<Find> {
   scene = Scene { plaza, clap, ear }
   targets = scene.targets()
-  least_energy = 10.0.pow((faintest_decibels - allowance - clap_decibels) / 10.0)
+  curves = targets.filter(target => target.reflector is :wall(_, :curved))
 
   var found = List<Find>(), waiting: List<Glare> = [Glare(Sheaf(clap))]
   while waiting.pop() is some(glare) {
@@ -84,8 +91,13 @@ export fn search(plaza: Plaza, clap: Clap, ear: Vector) -> List<Find> {
     if glare.sheaf.route.reflectors.size == most_reflections { continue }
     for target in targets {
       if not can_follow(glare.sheaf.route, target.reflector) { continue }
-      if glare.most_by(target.reflector, target.shape, target.onward) < least_energy { continue }
-      waiting.append(glare.off(plaza, target.reflector, target.shape))
+      most = glare.most_by(target.reflector, target.shape, target.onward)
+      if most < least_energy {
+        bounces = target.bounces_to_try(glare.sheaf.route, most) else continue
+        found.append(scene.gathered(glare.sheaf, target, curves, bounces))
+      } else {
+        waiting.append(glare.off(plaza, target.reflector, target.shape))
+      }
     }
   }
 
@@ -100,27 +112,81 @@ fn can_follow(route: Route, reflector: Reflector) -> Bool {
   }
 }
 
+// A column's sound may be too faint to go straight from this target to the ear, and yet be loud
+// enough by way of a curved wall. This is the most bounces there that could make it so.
+fn Target.bounces_to_try(self, route: Route, most: F64) -> Int? {
+  bounces = try @gains.find_last_where(gain => gain * most >= least_energy)
+  if @reflector is :wall(_, :column) or route.has_column() { bounces } else { none }
+}
+
+// The paths that go to the target, and then only to curved walls, up to `bounces` more times. Few
+// of these sheaves are heard, so their rays are traced only if enough of them pass the ear.
+fn Scene.gathered(
+  self,
+  sheaf: Sheaf,
+  target: Target,
+  curves: [Target],
+  bounces: Int,
+) -> List<Find> {
+  var found = List<Find>()
+  for next in sheaf.off(@plaza, target.reflector, target.shape) {
+    if @is_faint(next, [next.span()]) { continue }
+    if target.reflector is :wall(_, :curved) and not @is_faint(next, @spans_at_ear(next)) {
+      found.append(@finds(next))
+    }
+
+    if bounces == 0 { continue }
+    for curve in curves { found.append(@gathered(next, curve, curves, bounces - 1)) }
+  }
+
+  found
+}
+
+// Whether these rays of a sheaf would be too faint, even if they all got to the ear.
+fn Scene.is_faint(self, sheaf: Sheaf, spans: [Span]) -> Bool {
+  meters = sheaf.probes.map(probe => probe.meters + probe.ray.from.distance_to(@ear)).min() else 0.0
+  energy = spans.sum(span => strip_energy(span.first, span.last)) * sheaf.route.strength()
+  energy / meters < least_energy
+}
+
 fn Scene.targets(self) -> List<Target> {
+  // Only a column's sound needs a focus, so a plaza that has none is spared the work.
+  has_columns = @plaza.walls.any(wall => wall.kind == :column)
+  focus = Focus(@plaza.walls.filter(wall => has_columns and wall.kind == :curved), @ear)
+
   var targets = List<Target>()
   for index, wall in @plaza.walls {
-    if wall.kind.returns > 0.0 { targets.push(@target(:wall(index, wall.kind), wall.shape)) }
+    if wall.kind.returns > 0.0 {
+      targets.push(@target(:wall(index, wall.kind), wall.shape, focus))
+    }
   }
 
   if @plaza.stairway is some(stairs) {
     for number in 1..=stairs.steps {
-      targets.push(@target(:step(number), :line(stairs.edge(number))))
+      targets.push(@target(:step(number), :line(stairs.edge(number)), focus))
     }
   }
 
   targets
 }
 
-fn Scene.target(self, reflector: Reflector, shape: Shape) -> Target {
-  Target { reflector, shape, onward: max(shape.distance_to(@ear) - reach, 0.0) }
+fn Scene.target(self, reflector: Reflector, shape: Shape, focus: Focus) -> Target {
+  onward = max(shape.distance_to(@ear) - reach, 0.0)
+  gains: List<F64> = if reflector is :wall(_, :curved) {
+    [regathering]
+  } else {
+    focus.gains(shape, onward)
+  }
+
+  Target { reflector, shape, onward, gains }
+}
+
+fn Scene.spans_at_ear(self, sheaf: Sheaf) -> List<Span> {
+  sheaf.spans_meeting(:arc(Arc(@ear, reach)))
 }
 
 fn Scene.finds(self, sheaf: Sheaf) -> List<Find> {
-  spans = sheaf.spans_meeting(:arc(Arc(@ear, reach)))
+  spans = @spans_at_ear(sheaf)
   spans.flat_map(span => rows(@survey(sheaf, span))).map(row => join(sheaf.route, row))
 }
 

@@ -37,6 +37,10 @@ pub fn Sheaf.new(clap: Clap) -> Sheaf {
   sheaf.filled_in([0.0, F64(ray_count - 1)].filter_map(number => sheaf.probe(number)))
 }
 
+pub fn Sheaf.span(self) -> Span {
+  Span { first: @probes[0].number, last: @probes[@probes.size - 1].number }
+}
+
 // There's one new sheaf for each unbroken span of rays that meet the reflector.
 pub fn Sheaf.off(self, plaza: Plaza, reflector: Reflector, shape: Shape) -> List<Sheaf> {
   @spans_meeting(shape).filter_map(span => {
