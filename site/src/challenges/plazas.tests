@@ -27,6 +27,8 @@ test "in each plaza, the listener hears what a fan of 200,000 rays does" {
     (Stage.mirrors, 17.1, 12.7, 99.0, Vector(53.3, 20.0)),
     (Stage.free_play, 6.4, 10.3, 218.0, Vector(27.6, 24.3)),
     (Stage.free_play, 5.5, 16.9, 189.0, Vector(25.1, 33.3)),
+    // Here they turn just past the ear, after a column.
+    (Stage.free_play, 9.8, 12.0, 357.0, Vector(9.8, 12.0)),
     // The clap's middle ray exactly grazes the ear.
     (Stage.mirrors, 5.2, 23.3, 0.0, Vector(5.7, 15.4)),
   )
