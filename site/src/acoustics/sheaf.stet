@@ -97,14 +97,16 @@ pub fn Sheaf.spans_meeting(self, shape: Shape) -> List<Span> {
 
 // The numbers of the rays that are on this brink.
 pub fn Sheaf.crossings(self, brink: Brink) -> List<F64> {
-  is_curved = @route.has_curved_wall()
+  (is_curved, is_scattered) = (@route.has_curved_wall(), @route.has_column())
   var numbers = List<F64>()
   for i in 1..@probes.size {
     (left, right) = (@probes[i - 1], @probes[i])
     if left.ray.ahead(brink.point) < 0.0 and right.ray.ahead(brink.point) < 0.0 { continue }
     if straddle(left, right, brink) {
       numbers.push(@home_in(brink, left, right))
-    } else if is_curved and @fold_before(i, brink) is some(fold) and straddle(left, fold, brink) {
+    } else if is_curved
+        and @fold_before(i, brink, is_scattered) is some(fold)
+        and straddle(left, fold, brink) {
       numbers.append([@home_in(brink, left, fold), @home_in(brink, right, fold)])
     }
   }
@@ -118,13 +120,21 @@ fn straddle(left: Probe, right: Probe, brink: Brink) -> Bool {
 
 // After a curved wall, rays can sweep over a brink and back between one probe and the next. This is
 // the ray at which they turn, going by a parabola through those two and a third.
-fn Sheaf.fold_before(self, index: Int, brink: Brink) -> Probe? {
+fn Sheaf.fold_before(self, index: Int, brink: Brink, is_scattered: Bool) -> Probe? {
   (left, right) = (@probes[index - 1], @probes[index])
   third = try @probes.get(if index > 1 { index - 2 } else { 2 })
+  if turn_between(left, right, third, brink) is some(number) { return @probe(number) }
+
+  // A column bends the sweep so far from a parabola that each side's can put the turn in the other.
+  if not is_scattered { return none }
+  @probe(try turn_between(left, right, try @probes.get(index + 1), brink))
+}
+
+fn turn_between(left: Probe, right: Probe, third: Probe, brink: Brink) -> F64? {
   slope = sweep(left, right, brink)
   bend = (sweep(right, third, brink) - slope) / (third.number - left.number)
   number = (left.number + right.number - slope / bend) / 2.0
-  if left.number < number < right.number { @probe(number) } else { none }
+  if left.number < number < right.number { number } else { none }
 }
 
 // In meters for each ray of the fan.
