@@ -1,5 +1,5 @@
-import test_tabs { css, open_tab, wait }
-import ./helpers { SilentSpeaker, clap_and_hear, map }
+import test_tabs { BrowserTab, becomes_true, css, open_tab, wait }
+import ./helpers { SilentSpeaker, clap_and_hear, map, stand }
 
 with test_tabs, Speaker = SilentSpeaker {}
 
@@ -70,4 +70,60 @@ test "each clap paints its front where the sound has got to, and its wake only b
   for x in [20.0, 35.0] {
     expect (tab.color_at(css("#wake"), x * scale, 20.0 * scale).a > 0) == (x == 20.0)
   }
+}
+
+fn clock(tab: BrowserTab) -> Text { tab.texts(css(".clock")).join("") }
+
+test "a clap that misses is shown to its end, in at most two seconds more" {
+  set_time_limit(120s)
+  tab = open_tab("/")
+  tab.set_frame_rate(10)
+  stand(tab, :long_way, 39.0, 7.0, 170)
+  tab.click("Clap")
+
+  // The first 235 ms take 3.5 s, and the front goes on until 736 ms.
+  wait(3500ms)
+  expect clock(tab) == "15× slower · 233 ms"
+  wait(1800ms)
+  expect clock(tab).starts_with("3.6× slower · 7") and Speaker.play.calls.is_empty()
+  expect tab.attribute(css(".playhead"), "x1") == "100%"
+  expect tab.texts(css(".time")).last() == "200 ms"
+  wait(200ms)
+  expect Speaker.play.calls.size == 1 and tab.has_text(css("#outcome"), "No path reached")
+}
+
+// How thickly a canvas is painted, across the place where that clap's front is after 700 ms.
+fn paint_at_700_ms(tab: BrowserTab, canvas: Str) -> List<Int> {
+  scale = tab.bounding_box(map).width / 64.0
+  List.filled_by(5, i => tab.color_at(css(canvas), (13.16 + 0.05 * F64(i)) * scale, 7.38 * scale).a)
+}
+
+test "its front goes on, and leaves the same trail whether it's watched or skipped" {
+  set_time_limit(120s)
+  (watched, skipped) = (open_tab("/"), open_tab("/"))
+  for tab in [watched, skipped] {
+    tab.set_frame_rate(10)
+    stand(tab, :long_way, 39.0, 7.0, 170)
+    tab.click("Clap")
+  }
+
+  skipped.click("Skip to sound")
+  wait(5s)
+  expect paint_at_700_ms(watched, "#wake").sum() == 0
+    and paint_at_700_ms(skipped, "#wake").sum() > 0
+  watched.set_frame_rate(120)
+  expect becomes_true(500ms, () => paint_at_700_ms(watched, "#front").sum() > 0)
+  wait(1s)
+  expect paint_at_700_ms(watched, "#wake") == paint_at_700_ms(skipped, "#wake")
+}
+
+test "a clap that leaves the plaza at once isn't drawn out" {
+  tab = open_tab("/")
+  tab.set_frame_rate(20)
+  stand(tab, :long_way, 39.0, 7.0, 30)
+  tab.click("Clap")
+
+  // Its last ray leaves after 9.9 m. That's 29 ms, and with 15 more it takes 0.66 s to show.
+  wait(800ms)
+  expect Speaker.play.calls.size == 1
 }

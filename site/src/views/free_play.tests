@@ -1,14 +1,7 @@
 import test_tabs { BrowserTab, css, open_tab }
-import ../helpers { clap_and_hear, map }
+import ../helpers { clap_and_hear, drag, map }
 
 with test_tabs
-
-fn drag(tab: BrowserTab, from: (F64, F64), to: (F64, F64)) {
-  tab.point_at(map, from.0, from.1)
-  tab.pointer_down()
-  tab.point_at(map, to.0, to.1)
-  tab.pointer_up()
-}
 
 test "free play names a chirp, but gives no win for it" {
   tab = open_tab("/")
