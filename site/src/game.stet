@@ -10,9 +10,6 @@ import ./challenges/goal { Verdict }
 import ./challenges/stage { Stage }
 import ./speaker { Speaker }
 
-// The wavefront is shown this many times slower than life.
-pub const slowdown = 15.0
-
 // A key moves someone by this many meters.
 const stride = 0.5
 
@@ -64,7 +61,14 @@ pub live stages_won = @progress.value.won
 pub live has_guest = @is_free_play and @friend is not none
 
 // How many milliseconds of the clap have been shown so far.
-pub live revealed = if @phase == :spreading { @elapsed } else { @attempt?.milliseconds else 0.0 }
+pub live revealed = if @phase == :spreading { @elapsed } else { @attempt?.last_shown else 0.0 }
+
+// How many times slower than life the clap is going.
+pub live slowdown = if @phase == :spreading {
+  @attempt?.slowdown_at(@elapsed) else 1.0
+} else {
+  1.0
+}
 
 pub live arrived = if @attempt is some(attempt) { attempt.echo.arrived_by(@revealed) } else { 0 }
 
@@ -168,13 +172,13 @@ action perform(first: Phase) {
   Speaker.wake()
   if first == :spreading {
     @phase = :spreading
-    await run_clock(current.milliseconds, slowdown)
+    await run_clock(current.last_shown)
   }
 
   @phase = :sounding
   Speaker.play(current.sound)
   judge(current)
-  await run_clock(current.milliseconds, 1.0)
+  await run_clock(current.milliseconds)
   @phase = :heard
 }
 
@@ -189,14 +193,14 @@ fn judge(heard: Attempt) {
   }
 }
 
-fn run_clock(milliseconds: F64, times_slower: F64) {
+fn run_clock(milliseconds: F64) {
   @elapsed = 0.0
   var last_frame = await Window.next_frame()
   while @elapsed < milliseconds {
     now = await Window.next_frame()
 
     // A hidden tab gets no frames, so a long gap counts as a short one.
-    @elapsed = min(@elapsed + min(now - last_frame, 250.0) / times_slower, milliseconds)
+    @elapsed = min(@elapsed + min(now - last_frame, 250.0) / @slowdown, milliseconds)
     last_frame = now
   }
 }

@@ -28,35 +28,93 @@ pub fn wavefront(plaza: Plaza, beams: [Beam], meters: F64) -> List<Piece> {
 pub fn lifetime(plaza: Plaza, beams: [Beam]) -> F64 {
   var meters = 0.0
   for beam in beams {
-    for flight in beam.flights {
-      meters = max(meters, traveled(plaza, flight, flight.stop.distance - brink))
+    for flight in beam.flights { meters = max(meters, ending(plaza, flight)) }
+  }
+
+  meters
+}
+
+// How far sound has gone when the last piece of its front is drawn, or `least` if that's farther.
+// That can be long before its lifetime is over, since faint pieces and stray rays aren't drawn.
+pub fn last_drawn(plaza: Plaza, beams: [Beam], least: F64) -> F64 {
+  var meters = least
+  for beam in reverse beams {
+    for first in 0..beam.flights.size - 1 by stride(beam) {
+      meters = last_piece(plaza, beam, first, meters) else meters
     }
   }
 
   meters
 }
 
+// When the piece that starts at this ray is last drawn, if that's after sound has gone `least`.
+fn last_piece(plaza: Plaza, beam: Beam, first: Int, least: F64) -> F64? {
+  (left, right) = (beam.flights[first], beam.flights[next_ray(beam, first)])
+  end = min(ending(plaza, left), ending(plaza, right)) - brink
+  if end <= least { return none }
+  start = max(least, max(traveled(plaza, left, 0.0), traveled(plaza, right, 0.0)) + brink)
+
+  // A piece is loudest at its start, or where a curved wall brings its two rays closest.
+  closest = last_while(start, end, meters => are_closing(plaza, left, right, meters)) else start
+  last_while(closest, end, meters => is_drawn(plaza, beam, first, meters))
+    else last_while(start, closest, meters => is_drawn(plaza, beam, first, meters))
+}
+
+// The last distance at which something holds, if it does at the start and stops at most once.
+fn last_while(start: F64, end: F64, holds: fn(F64) -> Bool) -> F64? {
+  if not holds(start) { return none }
+  if holds(end) { return end }
+  var near = start, far = end
+  for _ in 0..halvings {
+    middle = (near + far) / 2.0
+    if holds(middle) { near = middle } else { far = middle }
+  }
+
+  near
+}
+
+fn are_closing(plaza: Plaza, left: Flight, right: Flight, meters: F64) -> Bool {
+  (position(plaza, left, meters), position(plaza, right, meters)) is (some(from), some(to))
+    and (to - from).dot(right.ray.direction - left.ray.direction) < 0.0
+}
+
+fn is_drawn(plaza: Plaza, beam: Beam, first: Int, meters: F64) -> Bool {
+  from = position(plaza, beam.flights[first], meters)
+  to = position(plaza, beam.flights[next_ray(beam, first)], meters)
+  piece(beam, first, from, to, meters) is not none
+}
+
 fn pieces_of(plaza: Plaza, beam: Beam, meters: F64) -> List<Piece> {
   var pieces = List<Piece>()
-  last = beam.flights.size - 1
-  stride = last / pieces_per_beam + 1
   var previous = position(plaza, beam.flights[0], meters)
-  for start in 0..last by stride {
-    rays = min(stride, last - start)
-    place = position(plaza, beam.flights[start + rays], meters)
-    if (previous, place) is (some(from), some(to)) and from.distance_to(to) < longest_piece {
-      ray = F64(beam.first_ray + start) + F64(rays) / 2.0
-      energy = beam.route.strength() * ray_energy(ray) * F64(rays) * degrees_per_ray.to_radians()
-      decibels = clap_decibels + 10.0 * (energy / from.distance_to(to) / meters).log10()
-      if decibels >= faintest_decibels {
-        pieces.push(Piece { from, to, decibels, is_from_step: beam.route.has_step() })
-      }
-    }
-
+  for first in 0..beam.flights.size - 1 by stride(beam) {
+    place = position(plaza, beam.flights[next_ray(beam, first)], meters)
+    if piece(beam, first, previous, place, meters) is some(drawn) { pieces.push(drawn) }
     previous = place
   }
 
   pieces
+}
+
+// Each piece spans this many of its beam's rays, except that the last may be cut short.
+fn stride(beam: Beam) -> Int { (beam.flights.size - 1) / pieces_per_beam + 1 }
+
+fn next_ray(beam: Beam, first: Int) -> Int { min(first + stride(beam), beam.flights.size - 1) }
+
+// The piece that starts at this ray and has these ends, unless it's too long or too faint to draw.
+fn piece(beam: Beam, first: Int, start: Vector?, end: Vector?, meters: F64) -> Piece? {
+  (from, to) = (try start, try end)
+  if from.distance_to(to) >= longest_piece { return none }
+  rays = F64(next_ray(beam, first) - first)
+  ray = F64(beam.first_ray + first) + rays / 2.0
+  energy = beam.route.strength() * ray_energy(ray) * rays * degrees_per_ray.to_radians()
+  decibels = clap_decibels + 10.0 * (energy / from.distance_to(to) / meters).log10()
+  if decibels < faintest_decibels { return none }
+  Piece { from, to, decibels, is_from_step: beam.route.has_step() }
+}
+
+fn ending(plaza: Plaza, flight: Flight) -> F64 {
+  traveled(plaza, flight, flight.stop.distance - brink)
 }
 
 // Where the front crosses a flight, or none if it hasn't got there or has gone by.

@@ -90,7 +90,7 @@ pub view PlazaMap() {
     </svg>
     match game.phase {
       :spreading => <p class="clock">
-        "{game.slowdown.to_fixed(0)}× slower · {game.elapsed.to_fixed(0)} ms"
+        "{game.slowdown.round_to(1)}× slower · {game.elapsed.to_fixed(0)} ms"
       </p>
       :sounding => <p class="clock">"Full speed"</p>
       else => {}

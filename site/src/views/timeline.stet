@@ -48,7 +48,8 @@ pub view Timeline() {
           }
           if game.pitched_echoes.size >= 3 { <Pitch echoes={game.pitched_echoes}/> }
           if game.phase != :heard {
-            x = 100.0 * game.elapsed / @span
+            // It waits at the end of the chart while the rest of the front is shown.
+            x = 100.0 * min(game.elapsed / @span, 1.0)
             <line class="playhead" x1="{x}%" x2="{x}%" y1="0" y2={baseline}/>
           }
         } else {

@@ -55,7 +55,7 @@ fn paint_wake(canvas: HTMLCanvasElement) {
   attempt = game.attempt else return
   beams = attempt.beams.filter(beam => not beam.route.has_step())
   var meters = print_spacing
-  while meters < attempt.milliseconds * meters_per_millisecond {
+  while meters < attempt.last_shown * meters_per_millisecond {
     while meters > game.revealed * meters_per_millisecond { _ = await Window.next_frame() }
     stroke(pen, wavefront(game.level.plaza, beams, meters), "#ffa03c58", 0.1)
     meters += print_spacing
