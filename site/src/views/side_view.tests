@@ -1,4 +1,4 @@
-import test_tabs { css, open_tab }
+import test_tabs { BrowserTab, css, open_tab }
 import ../helpers { clap_and_hear }
 
 with test_tabs
@@ -11,4 +11,33 @@ test "from the side, a path climbs from the ear to its step" {
   expect tab.count(css(".climb")) == 14 and tab.is_visible("From the side")
   tab.click("Flutter")
   expect not tab.is_visible("From the side")
+}
+
+fn numbers(tab: BrowserTab, target: Str, attribute: Str) -> List<F64> {
+  text = tab.attribute(target, attribute) else panic("it has no such attribute")
+  text.split(' ').list().filter_map(word => word.to_float())
+}
+
+// The corners of a path that aren't in the drawing.
+fn cut_off(tab: BrowserTab, path: Str) -> List<(F64, F64)> {
+  [left, top, width, height] = numbers(tab, css("figure svg"), "viewBox") else panic("no viewBox")
+  course = numbers(tab, path, "d")
+  List
+    .filled_by(course.size / 2, i => (course[2 * i], course[2 * i + 1]))
+    .filter(((x, y)) => not (left < x < left + width and top < y < top + height))
+}
+
+test "a path that goes back to the curved wall is shown whole, and so is the top step" {
+  tab = open_tab("/")
+  tab.click("Free play")
+  clap_and_hear(tab)
+  tab.type("Path", "56")
+  expect tab.has_text(css("#path"), "88.4 m · 257.8 ms")
+    and tab.has_text(css("#path"), "step 1 → curve")
+  expect numbers(tab, css(".shown-climb"), "d")[4].is_near(-44.0, 0.5)
+  expect cut_off(tab, css(".shown-climb")) == []
+
+  // The top step is 16.5 m up, and ends as far east.
+  [left, top, width, _] = numbers(tab, css("figure svg"), "viewBox") else panic("no viewBox")
+  expect top < -16.5 and left + width > 16.49
 }
