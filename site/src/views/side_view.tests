@@ -1,5 +1,6 @@
 import test_tabs { BrowserTab, css, open_tab }
-import ../helpers { clap_and_hear }
+import ../challenges/stage { Stage }
+import ../helpers { clap_and_hear, drag, stand }
 
 with test_tabs
 
@@ -40,4 +41,37 @@ test "a path that goes back to the curved wall is shown whole, and so is the top
   // The top step is 16.5 m up, and ends as far east.
   [left, top, width, _] = numbers(tab, css("figure svg"), "viewBox") else panic("no viewBox")
   expect top < -16.5 and left + width > 16.49
+}
+
+test "every path that the side view draws fits in it" {
+  set_time_limit(180s)
+
+  // These go west of both people by a column, a wall and the curve, and then east of the stairs.
+  (stage, x, y, bearing, guest) = each<(Stage, F64, F64, Int, (F64, F64)?)>(
+    (Stage.chirp, 11.7, 10.8, 190, none),
+    (Stage.corner, 25.0, 7.0, 192, none),
+    (Stage.free_play, 19.0, 11.0, 194, some((9.0, 20.0))),
+    (Stage.free_play, 34.0, 15.0, 100, some((62.5, 24.0))),
+  )
+  tab = open_tab("/")
+  stand(tab, stage, x, y, bearing)
+  if guest is some(place) {
+    tab.click("Let a friend listen")
+    drag(tab, (10.0, 18.0), place)
+  }
+
+  clap_and_hear(tab)
+  for line in 1..=tab.count(css(".climb")) {
+    expect cut_off(tab, css(":nth-child({line} of .climb)")) == []
+  }
+
+  var shown = 0
+  for number in 1..=(tab.attribute("Path", "max")?.to_int() else 0) by 9 {
+    tab.type("Path", "{number}")
+    if tab.count(css(".shown-climb")) == 0 { continue }
+    expect cut_off(tab, css(".shown-climb")) == []
+    shown += 1
+  }
+
+  expect shown > 0
 }
