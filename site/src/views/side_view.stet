@@ -1,6 +1,6 @@
 // The stairway from the side, which shows what the map can't: why its chirp falls.
 import ../acoustics/flight { ear_height }
-import ../acoustics/path { Path }
+import ../acoustics/path { Corner, Path }
 import ../acoustics/stairway { Stairway, rise, step_height, tread }
 import ../acoustics/vector { Vector }
 import ../game
@@ -22,17 +22,26 @@ fn is_drawn(path: Path) -> Bool {
   path.route.reflectors.last() is some(:step(number)) and number % steps_per_line == 0
 }
 
+// The corners of every path that can be drawn, so that picking another doesn't move the drawing.
+fn climbing_corners() -> List<Corner> {
+  attempt = game.attempt else return []
+  attempt.echo.paths.filter(path => path.route.has_step()).flat_map(path => path.corners)
+}
+
 pub view SideView(stairs: Stairway) {
   live player = project(stairs, game.stance.from, ear_height)
   live listener = project(stairs, game.friend else game.stance.from, ear_height)
-  live left = min(min(@player.x, @listener.x) - 2.0, -34.0)
+  live corners = climbing_corners().map(corner => project(stairs, corner.place, corner.height))
+  live across = (@corners + [@player, @listener]).map(point => point.x)
+  live left = min((@across.min() else 0.0) - 2.0, -34.0)
+  live right = max((@across.max() else 0.0) + tread, stairs.depth())
   live top = step_height(stairs.steps) + 0.5
   live steps = "v -{rise} h {tread} ".repeat(stairs.steps)
 
   <figure class="panel">
     <figcaption>"From the side"</figcaption>
     <svg
-      viewBox="{@left} {-@top} {stairs.depth() - @left} {@top + 0.3}"
+      viewBox="{@left} {-@top} {@right - @left} {@top + 0.3}"
       role="img"
       aria-label="The paths to the steps"
     >

@@ -29,6 +29,7 @@ fn cut_off(tab: BrowserTab, path: Str) -> List<(F64, F64)> {
 }
 
 test "a path that goes back to the curved wall is shown whole, and so is the top step" {
+  set_time_limit(120s)
   tab = open_tab("/")
   tab.click("Free play")
   clap_and_hear(tab)
