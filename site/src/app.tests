@@ -1,5 +1,5 @@
-import test_tabs { css, open_tab }
-import ./helpers { clap_and_hear }
+import test_tabs { BrowserTab, css, open_tab }
+import ./helpers { clap_and_hear, map, stand }
 
 with test_tabs
 
@@ -43,6 +43,28 @@ test "on a phone the page fits, with the map and the Clap button on one screen" 
   expect tab.bounding_box("Clap").y + tab.bounding_box("Clap").height < 680.0
   clap_and_hear(tab)
   expect not tab.overflows_horizontally(css("html"))
+}
+
+// Those of these that aren't wholly on a screen of 390 by 800.
+fn out_of_view(tab: BrowserTab, targets: [Text]) -> List<Text> {
+  targets.filter(target => {
+    box = tab.bounding_box(target)
+    box.x < 0.0 or box.y < 0.0 or box.x + box.width > 390.0 or box.y + box.height > 800.0
+  })
+}
+
+fn all_tabs() -> List<Text> { Stage.all.map(stage => css("[role=tab]", text: stage.label)) }
+
+test "on a phone, every tab shows, and so does a win, with the map and the Clap button" {
+  tab = open_tab("/")
+
+  // A phone's pixels are too coarse to drag to this very spot.
+  stand(tab, :chirp, 32.0, 20.0, 90)
+  tab.resize(390, 800)
+  clap_and_hear(tab)
+  expect tab.has_text(css("#outcome"), "You did it.")
+  expect tab.texts(css("[aria-label=Verdict] b")) == ["72", "7.8", "75"]
+  expect out_of_view(tab, all_tabs() + [map, "Clap", css("#outcome")]) == []
 }
 
 test "random use breaks nothing" {
