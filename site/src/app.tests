@@ -67,6 +67,41 @@ test "on a phone, every tab shows, and so does a win, with the map and the Clap 
   expect out_of_view(tab, all_tabs() + [map, "Clap", css("#outcome")]) == []
 }
 
+test "in every challenge, a phone shows whether a clap won, even under the hint" {
+  set_time_limit(180s)
+  (stage, x, y, bearing) = each(
+    (Stage.chirp, 32.0, 20.0, 90),
+    (Stage.flutter, 44.0, 21.0, 120),
+    (Stage.whisper, 7.0, 28.0, 355),
+    (Stage.arcade, 19.0, 20.0, 114),
+    (Stage.corner, 25.0, 7.0, 192),
+    (Stage.mirrors, 11.0, 20.0, 295),
+    (Stage.long_way, 18.0, 15.4, 90),
+  )
+  tab = open_tab("/")
+  tab.resize(390, 800)
+
+  // A tick makes a tab wider.
+  tab.store(
+    :local,
+    "progress",
+    `{"won":["chirp","flutter","whisper","arcade","corner","mirrors","long_way"]}`,
+  )
+  expect tab.count(css(".tick")) == 7
+  always_there = all_tabs() + [map, "Clap"]
+  tab.click(css("[role=tab]", text: stage.label))
+  tab.click("Hint")
+  clap_and_hear(tab)
+  expect tab.has_text(css("#outcome"), "No")
+    and out_of_view(tab, always_there + [css("#outcome")]) == []
+
+  stand(tab, stage, x, y, bearing)
+  clap_and_hear(tab)
+  expect out_of_view(tab, always_there + [css("#outcome strong")]) == []
+  tab.click("Hint")
+  expect out_of_view(tab, always_there + [css("#outcome")]) == []
+}
+
 test "random use breaks nothing" {
   set_time_limit(180s)
   tab = open_tab("/")

@@ -31,7 +31,7 @@ pub fn drag(tab: BrowserTab, from: (F64, F64), to: (F64, F64)) {
   tab.pointer_up()
 }
 
-// Goes to a plaza from another, and drags the player from its start.
+// Goes to a plaza, and drags the player from its start.
 pub fn stand(tab: BrowserTab, stage: Stage, x: F64, y: F64, bearing: Int) {
   tab.click(css("[role=tab]", text: stage.label))
   start = stage.level().start.from
