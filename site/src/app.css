@@ -45,7 +45,7 @@ header :global([role="tablist"]) {
   gap: 0.75rem;
 }
 
-/* In one column, each part's own `order` puts the controls right under the map. */
+/* In one column, each part's own `order` puts the controls and the verdict under the map. */
 @media (max-width: 56rem) {
   main {
     padding-inline: 0.6rem;
@@ -59,5 +59,37 @@ header :global([role="tablist"]) {
   .field,
   .sidebar {
     display: contents;
+  }
+}
+
+/* The tabs take two rows, and the rest gives way so that the verdict is on the first screen. */
+@media (max-width: 46rem) {
+  main {
+    padding-top: 0.4rem;
+  }
+
+  h1 {
+    font-size: 1.3rem;
+  }
+
+  header {
+    gap: 0;
+  }
+
+  header :global([role="tablist"]) {
+    display: grid;
+    grid-template-columns: repeat(4, auto);
+    gap: 0 0.5rem;
+    width: 100%;
+  }
+
+  header :global([role="tab"]) {
+    height: 2.2rem;
+    min-height: 0;
+    font-size: min(1rem, 3.9vw);
+  }
+
+  .board {
+    margin-top: 0.5rem;
   }
 }

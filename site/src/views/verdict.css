@@ -61,3 +61,17 @@ button {
   width: 100%;
   margin-top: 0.6rem;
 }
+
+/* In one column this follows the controls, and starts by saying whether the clap won. */
+@media (max-width: 56rem) {
+  section {
+    display: flex;
+    flex-direction: column;
+    order: -1;
+  }
+
+  p:not(:empty) {
+    order: -1;
+    margin: 0 0 0.5rem;
+  }
+}
