@@ -1,5 +1,5 @@
-import test_tabs { css, open_tab, wait }
-import ../helpers { clap_and_hear }
+import test_tabs { BrowserTab, css, open_tab, wait }
+import ../helpers { clap_and_hear, stand }
 
 with test_tabs
 
@@ -38,4 +38,29 @@ test "the chirp's pitch is drawn falling, from the first gap to the last" {
   expect tab.texts(css(".hertz")) == ["592 Hz", "442 Hz"]
   dots = tab.bounding_boxes(css(".pitch"))
   expect dots.size == 71 and dots[0].y < dots[35].y < dots[70].y
+}
+
+test "the arcade's pitch labels are clear of its dots" {
+  set_time_limit(120s)
+  tab = open_tab("/")
+  stand(tab, :arcade, 19.0, 20.0, 114)
+  clap_and_hear(tab)
+  expect tab.texts(css("#tally")) == ["138 paths"] and tab.has_text(css("#outcome"), "You did it.")
+  expect tab.texts(css("[aria-label=Verdict] b")) == ["8", "12.1", "52"]
+  expect tab.texts(css(".hertz")) == ["272 Hz", "548 Hz"]
+  expect_clear_labels(tab)
+}
+
+fn expect_clear_labels(tab: BrowserTab) {
+  for (width, height) in [(1366, 768), (390, 800)] {
+    tab.resize(width, height)
+    (chart, dots) = (tab.bounding_box(css("#timeline")), tab.bounding_boxes(css(".pitch")))
+    [first, last] = tab.bounding_boxes(css(".hertz")) else panic("expected two labels")
+    expect not first.overlaps(last)
+    for label in [first, last] {
+      expect dots.filter(dot => dot.overlaps(label)) == []
+      expect chart.x <= label.x and label.x + label.width <= chart.x + chart.width
+      expect chart.y <= label.y and label.y + label.height <= chart.y + chart.height
+    }
+  }
 }
