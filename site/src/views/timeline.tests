@@ -1,4 +1,5 @@
 import test_tabs { BrowserTab, css, open_tab, wait }
+import ../challenges/stage { Stage }
 import ../helpers { clap_and_hear, stand }
 
 with test_tabs
@@ -63,4 +64,24 @@ fn expect_clear_labels(tab: BrowserTab) {
       expect chart.y <= label.y and label.y + label.height <= chart.y + chart.height
     }
   }
+}
+
+test "a rise's, a fall's and a flutter's labels are clear, and inside the chart" {
+  set_time_limit(120s)
+  (stage, x, y, bearing) = each(
+    // Long rows that start by the chart's left edge, and that end by its right.
+    (Stage.chirp, 37.0, 18.0, 100),
+    (Stage.chirp, 22.0, 14.0, 220),
+    // Rows of just two dots, which are almost at one spot by either edge.
+    (Stage.chirp, 12.0, 10.0, 120),
+    (Stage.arcade, 17.0, 6.0, 140),
+    (Stage.arcade, 2.0, 14.0, 100),
+    // An even beat, and one that limps.
+    (Stage.flutter, 44.0, 21.0, 120),
+    (Stage.flutter, 44.5, 21.0, 120),
+  )
+  tab = open_tab("/")
+  stand(tab, stage, x, y, bearing)
+  clap_and_hear(tab)
+  expect_clear_labels(tab)
 }
