@@ -20,7 +20,7 @@ On a phone the tabs take two rows, and the verdict comes right under the Clap bu
 
 The slow motion is 15 times slower than life until the chart ends, which is 15 ms after the last echo, or at up to 235 ms if the front is still going. It then goes on until the drawn front has left, been soaked up, used up its reflections or faded under 25 dB, and speeds up if need be, so that this takes under two seconds. The playhead waits at the chart's end. The trail covers the whole course, even if you skip, though the fronts that come off the steps leave none.
 
-The chart has a stem for each path that reached the listener. Point at one, or use the slider, to see where it went. Wins are kept in the browser.
+The chart has a stem for each path that reached the listener. Point at one, or use the slider, to see where it went. The side view widens to fit every path by a step. A chirp or a flutter has its first and last pitch labeled, the higher above its dots and the lower below. Wins are kept in the browser.
 
 ## The rules that it keeps
 

@@ -52,7 +52,12 @@ text {
   font-size: 14px;
 }
 
-.level {
+.at-left {
+  text-anchor: start;
+}
+
+.level,
+.at-right {
   text-anchor: end;
 }
 

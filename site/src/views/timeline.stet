@@ -8,8 +8,11 @@ import ./routes { describe }
 // Heights are in pixels from the top, and widths are percentages, so that text is never stretched.
 const baseline = 108.0
 const pixels_per_decibel = 1.2
-const highest_pitch = 14.0
-const lowest_pitch = 38.0
+const highest_pitch = 19.0
+const lowest_pitch = 39.0
+
+// A label that's within this many percent of the chart's edge would stick out if it were centered.
+const label_margin = 15.0
 
 live span = game.attempt?.milliseconds else 330.0
 
@@ -108,6 +111,8 @@ view Stem(path: Path, is_shown: Bool) {
   />
 }
 
+data Dot { x: F64, y: F64, hertz: F64 }
+
 // There's a dot for each gap between two echoes, as high as the pitch that it makes.
 view Pitch(echoes: [Arrival]) {
   live pitches = List.filled_by(echoes.size - 1, i => 1e6 / F64(gap_before(echoes, i + 1)))
@@ -115,14 +120,34 @@ view Pitch(echoes: [Arrival]) {
 
   // The scale covers half an octave at least, so that a steady beat looks steady.
   live octaves = max((@highest / (@pitches.min() else 1.0)).log2(), 0.5)
+  live dots = List.filled_by(@pitches.size, i => Dot {
+    x: percent_at((echoes[i].micros + echoes[i + 1].micros) / 2),
+    y: highest_pitch + (lowest_pitch - highest_pitch) * (@highest / @pitches[i]).log2() / @octaves,
+    hertz: @pitches[i],
+  })
+
+  // The higher end's label goes above all the dots, and the other's below them all. So they're
+  // clear of the dots and of each other, however narrow the chart is.
+  (first, last) = (@dots[0], @dots[@dots.size - 1])
+  (above, below) = (highest_pitch - 6.0, (@dots.map(dot => dot.y).max() else lowest_pitch) + 15.0)
+  is_rising = first.hertz < last.hertz
 
   <text class="level" x="-6" y={highest_pitch + 8.0}>"pitch"</text>
-  for i, hertz in @pitches key i {
-    x = percent_at((echoes[i].micros + echoes[i + 1].micros) / 2)
-    y = highest_pitch + (lowest_pitch - highest_pitch) * (@highest / hertz).log2() / @octaves
-    <circle class="pitch" cx="{x}%" cy={y.round_to(1)} r="2"/>
-    if i == 0 or i == @pitches.size - 1 {
-      <text class="hertz" x="{x}%" y={y - 6.0}>"{hertz.to_fixed(0)} Hz"</text>
-    }
+  for i, dot in @dots key i {
+    <circle class="pitch" cx="{dot.x}%" cy={dot.y.round_to(1)} r="2"/>
   }
+  <Hertz dot={first} y={if is_rising { below } else { above }}/>
+  <Hertz dot={last} y={if is_rising { above } else { below }}/>
+}
+
+view Hertz(dot: Dot, y: F64) {
+  <text
+    class="hertz"
+    class.at-left={dot.x < label_margin}
+    class.at-right={dot.x > 100.0 - label_margin}
+    x="{dot.x}%"
+    y={y.round_to(1)}
+  >
+    "{dot.hertz.to_fixed(0)} Hz"
+  </text>
 }
