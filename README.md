@@ -8,15 +8,11 @@ It's a web page written in Stet, and it synthesizes its own sound. Stet's pages 
     stet test --scripts # needs Chromium too
     stet prove
 
-## Open questions
-
-- **Should every path have a front?** Most paths by two or more columns have none. Drawing them would take far more rays, or a piece of front for each path that's heard.
-
 ## Playing
 
 Drag yourself to move, press anywhere else on the map to aim, and press **Clap**. While the map has the focus, the arrows walk, A and D turn, Space claps, and Enter skips to the sound or plays it again. In free play you can invite a friend to listen, and move them by dragging, or with Shift and the arrows.
 
-On a phone the tabs take two rows, and the verdict comes right under the Clap button. At 390 by 800 they fit on one screen with the map, in every challenge.
+On a phone the tabs take two rows, and the verdict comes right under the Clap button. At 390 by 800 the tabs, the map, that button and whether you won are all on one screen, in every challenge.
 
 The slow motion is 15 times slower than life until the chart ends, which is 15 ms after the last echo, or at up to 235 ms if the front is still going. It then goes on until the drawn front has left, been soaked up, used up its reflections or faded under 25 dB, and speeds up if need be, so that this takes under two seconds. The playhead waits at the chart's end. The trail covers the whole course, even if you skip, though the fronts that come off the steps leave none.
 
@@ -36,14 +32,14 @@ The proofs are about calls that return, and don't say that the search ends or ne
 
 ### Finding all the paths
 
-Tests compare the paths with two models. One is the mirror images of a rectangular room. The other is a fine fan of rays in each of the eight plazas, with stairways cut to two steps: 200,000 rays at chosen spots, and 10,000 at generated ones. Each route's strength has to agree to 0.1 dB, give or take what one ray carries, and each path's length to 0.15 m.
+Tests compare the paths with two models. One is the mirror images of a rectangular room. The other is a fine fan of rays in each of the eight plazas, with stairways cut to two steps: 200,000 rays at chosen spots, and 10,000 at generated ones. Each route's strength has to agree to 0.1 dB, give or take what one ray carries, and each path's length to 0.15 m. In free play the fan also runs with the whole stairway and a listener inside the curve, with 10,000 rays. A route by a column and then the curve, or by the curve and then two columns, may fall short. But all that one clap misses, added together, has to be at most 37 dB. The faintest chirp from all 55 steps would be 42 dB.
 
 The search has these limits.
 
-- **A column and then a curved wall.** The search skips routes that would be too faint, and can only estimate what a curve gathers up from a column. Only free play has both. There it missed under 1% of the paths that a far slower search found, or 2.5% for a listener inside the curve. The loudest miss that has been seen was about 37 dB, and the tests allow 40. Rarely, that leaves a faint chirp unnamed.
-- **Folds.** A curved wall folds rays back over each other, and the search estimates where. It can miss a fold that only just reaches the ear or a column.
+- **Columns and a curved wall.** The search skips routes that would be too faint, and can only estimate what a curve gathers up from a column. Only free play has both. In 9,000 claps there, nine tenths of them heard inside the curve, it missed 127 of the 865,000 paths that a far slower search found. One clap in 160 missed any, and the most that one missed was 35 dB in all, in eight paths. Following a column's sound round the curve makes a clap there take a fifth longer on average, and the worst that were timed in Chromium took 3.2 times as long.
+- **Folds.** A curved wall folds rays back over each other, and the search estimates where. It can miss a fold that only just reaches the ear or a column. Against the fan, three of 31,000 claps in free play missed over 32 dB in all, each on a route that the curve folds. The worst was 39 dB, from (20.1, 10.7) at 318° with a friend at (18.4, 21.2), which is more than the tests allow. Only routes by a column get a second look at each fold, since the challenges have to keep their paths.
 - **Slivers.** Something that hides less than a quarter of a path's rays, and less than a twelfth of a degree of the clap, such as a wall that's seen edge on, may not dim it.
-- **The picture.** The wavefront is drawn from just 361 rays, so a path can arrive with no front to show for it. Most by two or more columns do, and so has one of 63 dB that came through a narrow gap.
+- **The picture.** The wavefront is drawn from just 361 rays, so a path can arrive with no front to show for it. Most by two or more columns do, and so has one of 63 dB that came through a narrow gap. Its route is still drawn when it arrives.
 
 ## The model
 
