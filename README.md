@@ -1,6 +1,6 @@
 # Clap at the Stairway
 
-Aim one clap into a plaza of steps and walls. Watch its wavefront spread in slow motion, and then hear, at full speed, the echo that its paths make. Seven challenges ask for falling and rising chirps, a flutter, and whispers for a distant friend. An eighth plaza is for free play.
+Aim one clap into a plaza of steps and walls. Watch its wavefront spread in slow motion, and then hear, at full speed, the echo that its paths make. Seven challenges ask for falling and rising chirps, a flutter, and whispers for a distant friend. An eighth plaza is for free play, and in the ninth, the Workshop, you build your own.
 
 It's a web page written in Stet, and it synthesizes its own sound. Stet's pages are experimental, and this one has been tried only in Chromium.
 
@@ -17,6 +17,30 @@ On a phone the tabs take two rows, and the verdict comes right under the Clap bu
 The slow motion is 15 times slower than life until the chart ends, which is 15 ms after the last echo, or at up to 235 ms if the front is still going. It then goes on until the drawn front has left, been soaked up, used up its reflections or faded under 25 dB, and speeds up if need be, so that this takes under two seconds. The playhead waits at the chart's end. The trail covers the whole course, even if you skip, though the fronts that come off the steps leave none.
 
 The chart has a stem for each path that reached the listener. Point at one, or use the slider, to see where it went. The side view widens to fit every path by a step. A chirp or a flutter has its first and last pitch labeled, the higher above its dots and the lower below. Wins are kept in the browser.
+
+## The Workshop
+
+It starts with Chirp's stairway alone, and you at (32, 20) facing 90°. Places are meters east and south.
+
+| Piece | How many | Its numbers |
+|-|-|-|
+| Wall or hedge | 12 together | Two ends, at least a meter apart |
+| Column | 16 | Its center. It's 0.8 m across |
+| Curved wall | 1 | Its center, a radius of 3 to 30 m, and two bearings, from 10° to 270° apart, clockwise |
+| Stairway, with its banks | 1 | Its foot, the way that it climbs, a width of 4 to 20 m, and 8 to 72 steps, each 0.2 to 0.6 m deep and 0.1 to 0.4 m high |
+
+Places, radius and width snap to half a meter, bearings to a degree, and a step's size to a centimeter. The plaza is always valid, which means that:
+
+- every piece is wholly on the map and within those limits, though a curved wall's center may be off the map;
+- nobody is on the stairway, or within 0.9 m of a piece;
+- no two walls or hedges run along the same stretch, though they may meet or cross each other and the curved wall;
+- nothing overlaps a column, or the stairway and its banks, though it may touch them.
+
+Any other edit is refused, says why, and changes nothing. An accepted edit drops the last clap. Building never aims or walks you.
+
+Undo and Redo cover at least 50 edits, and put people back where they stood when the edit was made. A whole drag is one edit, and so is **Start over**. The plaza and its people are kept in the browser. A saved plaza that's damaged or invalid gives way to the starting one, and wins stay.
+
+Clapping works as in free play, and gives no wins. Walls in one straight line sound as one wall, and a square corner returns one path, even where one side is a step. The effect is named with its echoes, its loudness and a chirp's semitones. If none is named, a row that lacks only the glide of a falling chirp is "a steady tone". Within three seconds a clap starts, or is refused as too intricate. Part of an echo is never played, and a plaza without columns is never refused.
 
 ## The rules that it keeps
 
