@@ -141,10 +141,12 @@ fn Fan.unseen(self, paths: [Path]) -> F64 {
 }
 
 // The curve gathers up a column's sound, or folds its own onto one column on the way to another.
-fn is_estimated(route: [Reflector]) -> Bool {
+// That second kind of route has to be exact too, where the stairway is cut to two steps.
+fn Fan.is_estimated(self, route: [Reflector]) -> Bool {
   last_curve = route.find_last_where(it => it is :wall(_, :curved)) else return false
+  is_cut = @plaza.stairway?.steps == 2
   route[..last_curve].any(it => it is :wall(_, :column))
-    or route[last_curve..].count(it => it is :wall(_, :column)) >= 2
+    or (not is_cut and route[last_curve..].count(it => it is :wall(_, :column)) >= 2)
 }
 
 // In decibels.
@@ -172,7 +174,7 @@ fn Fan.strength_difference(self, route: [Reflector], paths: [Path]) -> Text? {
   if heard > most + 0.1 { return "{heard} dB, and should be at most {most}" }
 
   missed = @missed(route, paths)
-  if missed > 0.0 and not is_estimated(route) { return "{heard} dB, and lacks {decibels(missed)}" }
+  if missed > 0.0 and not @is_estimated(route) { return "{heard} dB, and lacks {decibels(missed)}" }
 
   seen = paths.count(path => energy_of(path) > @unseen(paths))
   if seen > runs.size { "{seen} paths, of only {runs.size} runs" } else { none }
@@ -187,7 +189,7 @@ fn Fan.length_difference(self, route: [Reflector], paths: [Path]) -> Text? {
   }
 
   for run in runs {
-    is_sure = decibels(run.least()) >= (if is_estimated(route) { most_missed } else { 25.1 })
+    is_sure = decibels(run.least()) >= (if @is_estimated(route) { most_missed } else { 25.1 })
     if is_sure and not paths.any(path => run.is_as_long_as(path)) {
       return "no path went {run.shortest} m"
     }
