@@ -73,7 +73,7 @@ fn Fan.trace(edit self, number: Int, trip: Trip) {
       edge = Shape.line(stairs.edge(step))
       if edge.hit_by(trip.ray) is some(distance) and distance < stop.distance {
         down = trip.bounced(:step(step), edge, distance, 0.06)
-        @trace(number, Trip { ..down, climb: (down.gone, 0.3 * F64(step) - 1.5) })
+        @trace(number, Trip { ..down, climb: (down.gone, stairs.rise * F64(step) - 1.5) })
       }
     }
   }

@@ -2,7 +2,6 @@
 import ./path { Corner, Reflector }
 import ./plaza { Plaza, Stop }
 import ./shape { Ray, Shape }
-import ./stairway { step_height }
 import ./vector { Vector }
 
 // Hands and ears are both taken to be this many meters above the ground.
@@ -54,12 +53,13 @@ fn Flight.off_wall(self, plaza: Plaza, index: Int) -> Flight? {
 }
 
 fn Flight.off_step(self, plaza: Plaza, number: Int) -> Flight? {
-  edge = Shape.line((try plaza.stairway).edge(number))
+  stairs = try plaza.stairway
+  edge = Shape.line(stairs.edge(number))
   distance = try edge.hit_by(@ray)
   if distance >= @stop.distance { return none }
 
   ray = edge.reflect(@ray, distance)
-  height = step_height(number)
+  height = stairs.step_height(number)
   Flight { ray, stop: plaza.stop(ray), to_step: @traveled(distance, height), start_height: height }
 }
 

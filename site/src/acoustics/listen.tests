@@ -146,6 +146,19 @@ test "each step answers once, after the time that it takes to climb there and ba
   }
 }
 
+test "a step's echo follows its own depth and height" {
+  (tread, rise) = each((0.2, 0.4), (0.6, 0.1))
+  (foot, uphill) = (Vector(32.0, 20.0), Vector(1.0, 0.0))
+  stairway = Stairway { foot, uphill, width: 8.0, steps: 30, tread, rise }
+  found = paths(Plaza([], stairway: stairway), here, 90.0, here)
+  expect found.size == 30
+  for i, path in found {
+    meters = 2.0 * (12.0 + tread * F64(i)).hypot(rise * F64(i + 1) - 1.5)
+    expect F64(path.millimeters).is_near(meters * 1000.0, 1.0)
+    expect path.arrival.decibels.is_near(87.8 - 20.0 * meters.log10(), 0.1)
+  }
+}
+
 test "a path by a wall and a step is as long as the straight one that it unfolds to" {
   stairway = Stairway { foot: Vector(32.0, 20.0), uphill: Vector(1.0, 0.0), width: 8.0, steps: 30 }
   found = paths(Plaza([flat_wall(15.0, 0.0, 15.0, 40.0)], stairway: stairway), here, 270.0, here)

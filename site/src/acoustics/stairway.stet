@@ -2,20 +2,26 @@
 import ./shape { Line }
 import ./vector { Vector }
 
-pub const tread = 0.3
-pub const rise = 0.3
 pub const bank_width = 4.0
 
-// `foot` is the middle of the lowest step's edge, and `uphill` is one meter long.
-pub data Stairway { foot: Vector, uphill: Vector, width: F64, steps: Int }
+// `foot` is the middle of the lowest step's edge, and `uphill` is one meter long. Each step is
+// `tread` meters deep and `rise` meters high.
+pub data Stairway {
+  foot: Vector,
+  uphill: Vector,
+  width: F64,
+  steps: Int,
+  tread: F64 = 0.3,
+  rise: F64 = 0.3,
+}
 
 // Steps are numbered from 1, at the bottom.
-pub fn step_height(number: Int) -> F64 { F64(number) * rise }
+pub fn Stairway.step_height(self, number: Int) -> F64 { F64(number) * @rise }
 
-pub fn Stairway.depth(self) -> F64 { F64(@steps) * tread }
+pub fn Stairway.depth(self) -> F64 { F64(@steps) * @tread }
 
 pub fn Stairway.edge(self, number: Int) -> Line {
-  inward = F64(number - 1) * tread
+  inward = F64(number - 1) * @tread
   Line { from: @place(inward, -@width / 2.0), to: @place(inward, @width / 2.0) }
 }
 
@@ -45,7 +51,7 @@ pub fn Stairway.height_at(self, point: Vector) -> F64 {
   offset = point - @foot
   inward = @uphill.dot(offset)
   is_on_steps = 0.0 <= inward <= @depth() and @uphill.cross(offset).abs() <= @width / 2.0
-  if is_on_steps { rise + inward * rise / tread } else { 0.0 }
+  if is_on_steps { @rise + inward * @rise / @tread } else { 0.0 }
 }
 
 fn Stairway.place(self, inward: F64, across: F64) -> Vector {

@@ -1,7 +1,7 @@
 // The parts of the map that never move. One unit of the drawing is one meter.
 import ../acoustics/plaza { Plaza, height, width }
 import ../acoustics/shape { Arc, Shape }
-import ../acoustics/stairway { Stairway, bank_width, tread }
+import ../acoustics/stairway { Stairway, bank_width }
 import ../acoustics/vector { Vector }
 import ../challenges/level { Level, Zone }
 
@@ -45,7 +45,7 @@ view StandingRoom(zone: Zone) {
 view Stairs(stairs: Stairway) {
   <g transform="translate({spot(stairs.foot)}) rotate({stairs.uphill.bearing() - 90.0})">
     for step in 0..stairs.steps {
-      (x, share) = (F64(step) * tread, F64(step) / F64(stairs.steps))
+      (x, share) = (F64(step) * stairs.tread, F64(step) / F64(stairs.steps))
       if step % steps_per_terrace == 0 {
         <rect
           class="terrace"
@@ -60,7 +60,7 @@ view Stairs(stairs: Stairway) {
         class="tread"
         x={x}
         y={-stairs.width / 2.0}
-        width={tread}
+        width={stairs.tread}
         height={stairs.width}
         fill="hsl(32 16% {22.0 + 22.0 * share}%)"
       />

@@ -1,7 +1,7 @@
 // The stairway from the side, which shows what the map can't: why its chirp falls.
 import ../acoustics/flight { ear_height }
 import ../acoustics/path { Corner, Path }
-import ../acoustics/stairway { Stairway, rise, step_height, tread }
+import ../acoustics/stairway { Stairway }
 import ../acoustics/vector { Vector }
 import ../game
 import ./scenery { spot }
@@ -34,9 +34,9 @@ pub view SideView(stairs: Stairway) {
   live corners = climbing_corners().map(corner => project(stairs, corner.place, corner.height))
   live across = (@corners + [@player, @listener]).map(point => point.x)
   live left = min((@across.min() else 0.0) - 2.0, -34.0)
-  live right = max((@across.max() else 0.0) + tread, stairs.depth())
-  live top = step_height(stairs.steps) + 0.5
-  live steps = "v -{rise} h {tread} ".repeat(stairs.steps)
+  live right = max((@across.max() else 0.0) + stairs.tread, stairs.depth())
+  live top = max(stairs.step_height(stairs.steps), ear_height) + 0.5
+  live steps = "v -{stairs.rise} h {stairs.tread} ".repeat(stairs.steps)
 
   <figure class="panel">
     <figcaption>"From the side"</figcaption>
