@@ -71,7 +71,7 @@ fn Fan.trace(edit self, number: Int, trip: Trip) {
   if trip.climb is none and @plaza.stairway is some(stairs) {
     for step in 1..=stairs.steps {
       edge = Shape.line(stairs.edge(step))
-      if edge.hit_by(trip.ray) is some(distance) and distance < stop.distance {
+      if edge.hit_by(trip.ray) is some(distance) and distance < stop.distance - 1e-10 {
         down = trip.bounced(:step(step), edge, distance, 0.06)
         @trace(number, Trip { ..down, climb: (down.gone, stairs.rise * F64(step) - 1.5) })
       }

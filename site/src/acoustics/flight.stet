@@ -1,7 +1,7 @@
 // One ray of a clap, between two of its reflections.
 import ./path { Corner, Reflector }
 import ./plaza { Plaza, Stop }
-import ./shape { Ray, Shape }
+import ./shape { Ray, Shape, hairline }
 import ./vector { Vector }
 
 // Hands and ears are both taken to be this many meters above the ground.
@@ -56,7 +56,7 @@ fn Flight.off_step(self, plaza: Plaza, number: Int) -> Flight? {
   stairs = try plaza.stairway
   edge = Shape.line(stairs.edge(number))
   distance = try edge.hit_by(@ray)
-  if distance >= @stop.distance { return none }
+  if distance >= @stop.distance - hairline { return none }
 
   ray = edge.reflect(@ray, distance)
   height = stairs.step_height(number)

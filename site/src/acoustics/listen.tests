@@ -132,6 +132,13 @@ test "a wall hands a step's echo back, but it isn't followed to a second step" {
   expect found.map(path => path.route.reflectors) == [[:step(1)], [:step(1), :wall(0, :flat)]]
 }
 
+test "a wall along the first step hides the stairway" {
+  stairway = Stairway { foot: Vector(32.0, 20.0), uphill: Vector(1.0, 0.0), width: 8.0, steps: 8 }
+  plaza = Plaza([flat_wall(32.0, 13.5, 32.0, 27.0)], stairway: stairway)
+  found = paths(plaza, here, each(83.0, 90.0, 94.0), here)
+  expect found.map(path => path.route.reflectors) == [[:wall(0, :flat)]]
+}
+
 test "each step answers once, after the time that it takes to climb there and back" {
   stairway = Stairway { foot: Vector(32.0, 20.0), uphill: Vector(1.0, 0.0), width: 8.0, steps: 30 }
   found = paths(Plaza([], stairway: stairway), here, 93.0, here)

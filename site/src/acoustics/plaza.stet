@@ -1,5 +1,5 @@
 // What stands in a plaza. Its edges are open, so sound that reaches one is gone.
-import ./shape { Arc, Line, Ray, Shape }
+import ./shape { Arc, Line, Ray, Shape, hairline }
 import ./stairway { Stairway }
 import ./vector { Vector }
 
@@ -36,13 +36,14 @@ pub fn Plaza.new(take walls: List<Wall>, stairway: Stairway? = none) -> Plaza {
 
 // Steps don't stop a ray, since each catches only the slice of the sound that's at its own height.
 pub fn Plaza.stop(self, ray: Ray) -> Stop {
-  var nearest = Stop { distance: distance_to_edge(ray), wall: none }
+  edge = distance_to_edge(ray)
+  var nearest = Stop { distance: edge + hairline, wall: none }
   for index, wall in @walls {
     distance = wall.shape.hit_by(ray) else continue
     if distance < nearest.distance { nearest = Stop { distance, wall: index } }
   }
 
-  nearest
+  if nearest.wall is none { Stop { distance: edge, wall: none } } else { nearest }
 }
 
 pub fn Plaza.has_room_at(self, point: Vector) -> Bool {

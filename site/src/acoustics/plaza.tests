@@ -32,3 +32,25 @@ test "there's no room to stand in a wall, in a tree or on the stairway" {
     expect not plaza.has_room_at(point)
   }
 }
+
+fn walls_met(plaza: Plaza, from: Vector, bearing: Int) -> List<Kind?> {
+  List.filled_by(100, i => {
+    stop = plaza.stop(Ray { from, direction: Vector.toward(F64(bearing) + 0.1 * F64(i - 50)) })
+    stop.wall.map(index => plaza.walls[index].kind)
+  })
+}
+
+test "a wall along the plaza's edge, or along a bank, is met before them" {
+  (wall, from, bearing) = each(
+    (flat_wall(0.0, 0.0, 0.0, 40.0), Vector(7.3, 20.0), 270),
+    (flat_wall(40.0, 25.0, 40.0, 29.0), Vector(33.1, 27.0), 90),
+    (flat_wall(40.0, 29.0, 46.0, 29.0), Vector(43.0, 36.7), 0),
+    (flat_wall(46.0, 11.0, 46.0, 29.0), Vector(55.9, 20.0), 270),
+  )
+  expect walls_met(Plaza([wall], stairway: stairs), from, bearing).all(kind => kind == :flat)
+}
+
+test "a wall behind the stairway can't be reached through the steps" {
+  plaza = Plaza([flat_wall(46.0, 11.0, 46.0, 29.0)], stairway: stairs)
+  expect walls_met(plaza, Vector(33.1, 20.0), 90).all(kind => kind == :bank)
+}

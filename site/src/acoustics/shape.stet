@@ -7,6 +7,10 @@ const least_flight = 1e-6
 // Lines are longer by this fraction at each end, so that no ray slips through a corner.
 const overlap = 1e-9
 
+// Things that touch are taken to be this many meters apart, so that rounding doesn't decide which
+// of them a ray meets.
+pub const hairline = 1e-10
+
 // `direction` is one meter long.
 pub data Ray { from: Vector, direction: Vector }
 

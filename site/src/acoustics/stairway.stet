@@ -1,5 +1,5 @@
 // A flight of even steps between two planted banks. It's the only thing here that has a height.
-import ./shape { Line }
+import ./shape { Line, hairline }
 import ./vector { Vector }
 
 pub const bank_width = 4.0
@@ -25,14 +25,16 @@ pub fn Stairway.edge(self, number: Int) -> Line {
   Line { from: @place(inward, -@width / 2.0), to: @place(inward, @width / 2.0) }
 }
 
-// The outline of the banks and the top, which leaves the foot as the only way in.
+// The outline of the banks and the top, which leaves the foot as the only way in. It's drawn just
+// inside them, so a wall that runs along it is met from the plaza, and never from the steps.
 pub fn Stairway.border(self) -> List<Line> {
-  (inner, outer) = (@width / 2.0, @width / 2.0 + bank_width)
-  var lines: List<Line> = [Line { from: @place(@depth(), -outer), to: @place(@depth(), outer) }]
+  (inner, outer) = (@width / 2.0, @width / 2.0 + bank_width - hairline)
+  (front, back) = (hairline, @depth() - hairline)
+  var lines: List<Line> = [Line { from: @place(back, -outer), to: @place(back, outer) }]
   for side in [-1.0, 1.0] {
-    lines.push(Line { from: @place(0.0, side * inner), to: @place(0.0, side * outer) })
+    lines.push(Line { from: @place(front, side * inner), to: @place(front, side * outer) })
     for across in [side * inner, side * outer] {
-      lines.push(Line { from: @place(0.0, across), to: @place(@depth(), across) })
+      lines.push(Line { from: @place(front, across), to: @place(back, across) })
     }
   }
 
