@@ -5,7 +5,6 @@
 // can gather up what a column has scattered, and for that it's an estimate, which `focus` widens.
 import ./beam { degrees_per_ray, ray_count, ray_energy }
 import ./path { Reflector }
-import ./plaza { Plaza }
 import ./shape { Arc, Shape }
 import ./sheaf { Probe, Sheaf }
 import ./vector { Vector }
@@ -48,17 +47,15 @@ pub fn Glare.new(take sheaf: Sheaf) -> Glare {
   }
 }
 
-// What comes off a reflector. If a curved wall closes up a column's rays, they're still taken to
-// spread as they did before.
-pub fn Glare.off(self, plaza: Plaza, reflector: Reflector, shape: Shape) -> List<Glare> {
-  @sheaf.off(plaza, reflector, shape).map(sheaf => {
-    var glare = Glare(sheaf)
-    if glare.is_closing() and @sheaf.route.has_column() {
-      glare.spread = @spread.after(glare.spread.meters - @spread.meters)
-    }
+// The glare of a sheaf that comes off the next reflector. If a curved wall closes up a column's
+// rays, they're still taken to spread as they did before.
+pub fn Glare.then(self, take next: Sheaf) -> Glare {
+  var glare = Glare(next)
+  if glare.is_closing() and @sheaf.route.has_column() {
+    glare.spread = @spread.after(glare.spread.meters - @spread.meters)
+  }
 
-    glare
-  })
+  glare
 }
 
 // The most energy that a path could bring to an ear that's a meter wide, if it goes to this

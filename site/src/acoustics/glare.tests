@@ -1,6 +1,6 @@
 import ./beam { Clap }
 import ./listen { listen }
-import ./plaza { Wall, column, curved_wall, flat_wall }
+import ./plaza { Plaza, Wall, column, curved_wall, flat_wall }
 
 // By how many decibels the path that goes by each wall in turn is under its lowest ceiling.
 fn headroom(walls: [Wall], clap: Clap, ear: Vector) -> F64 {
@@ -9,7 +9,7 @@ fn headroom(walls: [Wall], clap: Clap, ear: Vector) -> F64 {
   for index, wall in walls {
     reflector = Reflector.wall(index, wall.kind)
     ceiling = min(ceiling, glare.most_by(reflector, wall.shape, wall.shape.distance_to(ear) - 0.5))
-    glare = glare.off(plaza, reflector, wall.shape)[0]
+    glare = glare.then(glare.sheaf.off(plaza, reflector, wall.shape)[0])
   }
 
   path = listen(plaza, clap, ear).paths.first_where(it => it.route == glare.sheaf.route)

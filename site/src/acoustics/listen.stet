@@ -8,6 +8,7 @@ import ./echo { Echo }
 import ./flight { Flight, corners, ear_height }
 import ./focus { Focus }
 import ./glare { Glare }
+import ./outlook { Landmark, Outlook, landmarks }
 import ./path { Corner, Path, Reflector, Route, most_reflections }
 import ./plaza { Plaza }
 import ./shape { Arc, Brink, Shape }
@@ -35,7 +36,8 @@ const regathering = 3.0
 // fan's.
 const least_strips = 4
 
-data Scene { plaza: Plaza, clap: Clap, ear: Vector }
+// Only a drawn plaza needs its landmarks.
+data Scene { plaza: Plaza, clap: Clap, ear: Vector, landmarks: List<Landmark> }
 
 // Something that returns sound, and the least distance from there to the ear. `gains` says how many
 // times as much the ear may get, once a column's sound has gone on to a curved wall 0, 1, 2… times.
@@ -81,28 +83,31 @@ pub fn listen(plaza: Plaza, clap: Clap, ear: Vector) -> Echo {
 
 // The page runs this as Wasm.
 export fn search(plaza: Plaza, clap: Clap, ear: Vector) -> List<Find> {
-  scene = Scene { plaza, clap, ear }
+  scene = Scene { plaza, clap, ear, landmarks: if plaza.is_drawn { landmarks(plaza) } else { [] } }
   targets = scene.targets()
   curves = targets.filter(target => target.reflector is :wall(_, :curved))
 
   var found = List<Find>(), waiting: List<Glare> = [Glare(Sheaf(clap))]
   while waiting.pop() is some(glare) {
-    found.append(scene.finds(glare.sheaf))
+    var outlook = scene.outlook(glare.sheaf)
+    found.append(scene.finds(edit outlook))
     if glare.sheaf.route.reflectors.size == most_reflections { continue }
     for target in targets {
       if not can_follow(glare.sheaf.route, target.reflector) { continue }
       most = glare.most_by(target.reflector, target.shape, target.onward)
       if most < least_energy {
         bounces = target.bounces_to_try(glare.sheaf.route, most) else continue
-        found.append(scene.gathered(glare.sheaf, target, curves, bounces))
+        found.append(scene.gathered(edit outlook, target, curves, bounces))
       } else {
-        waiting.append(glare.off(plaza, target.reflector, target.shape))
+        for next in take outlook.off(target.reflector, target.shape) { waiting.push(glare.then(next)) }
       }
     }
   }
 
   found
 }
+
+fn Scene.outlook(self, sheaf: Sheaf) -> Outlook { Outlook(sheaf, @plaza, @landmarks) }
 
 // A path meets only one step, and only a curved wall can send sound back to itself.
 fn can_follow(route: Route, reflector: Reflector) -> Bool {
@@ -123,20 +128,22 @@ fn Target.bounces_to_try(self, route: Route, most: F64) -> Int? {
 // of these sheaves are heard, so their rays are traced only if enough of them pass the ear.
 fn Scene.gathered(
   self,
-  sheaf: Sheaf,
+  edit outlook: Outlook,
   target: Target,
   curves: [Target],
   bounces: Int,
 ) -> List<Find> {
   var found = List<Find>()
-  for next in sheaf.off(@plaza, target.reflector, target.shape) {
+  for next in outlook.off(target.reflector, target.shape) {
     if @is_faint(next, [next.span()]) { continue }
-    if target.reflector is :wall(_, :curved) and not @is_faint(next, @spans_at_ear(next)) {
-      found.append(@finds(next))
+    var onward = @outlook(next)
+    if target.reflector is :wall(_, :curved)
+        and not @is_faint(next, next.spans_meeting(@earshot())) {
+      found.append(@finds(edit onward))
     }
 
     if bounces == 0 { continue }
-    for curve in curves { found.append(@gathered(next, curve, curves, bounces - 1)) }
+    for curve in curves { found.append(@gathered(edit onward, curve, curves, bounces - 1)) }
   }
 
   found
@@ -181,12 +188,11 @@ fn Scene.target(self, reflector: Reflector, shape: Shape, focus: Focus) -> Targe
   Target { reflector, shape, onward, gains }
 }
 
-fn Scene.spans_at_ear(self, sheaf: Sheaf) -> List<Span> {
-  sheaf.spans_meeting(:arc(Arc(@ear, reach)))
-}
+fn Scene.earshot(self) -> Shape { :arc(Arc(@ear, reach)) }
 
-fn Scene.finds(self, sheaf: Sheaf) -> List<Find> {
-  spans = @spans_at_ear(sheaf)
+fn Scene.finds(self, edit outlook: Outlook) -> List<Find> {
+  spans = outlook.spans_reaching(@earshot())
+  sheaf = outlook.sheaf
   spans.flat_map(span => rows(@survey(sheaf, span))).map(row => join(sheaf.route, row))
 }
 

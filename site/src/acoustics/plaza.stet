@@ -20,8 +20,9 @@ pub table Kind | label: Str | returns: F64 {
 
 pub data Wall { kind: Kind, shape: Shape }
 
-// `Plaza(…)` makes one, and adds the stairway's banks to its walls.
-pub data Plaza { walls: List<Wall>, stairway: Stairway? }
+// `Plaza(…)` makes one, and adds the stairway's banks to its walls. One that the player has drawn
+// may have walls that cross, and is searched more closely.
+pub data Plaza { walls: List<Wall>, stairway: Stairway?, is_drawn: Bool = false }
 
 // Where a ray stops: at the wall with this index, or else at the plaza's edge.
 pub data Stop { distance: F64, wall: Int? }
@@ -32,6 +33,15 @@ pub fn Plaza.new(take walls: List<Wall>, stairway: Stairway? = none) -> Plaza {
   }
 
   Plaza { walls, stairway }
+}
+
+// Its round walls are made a little smaller, so that a straight one which touches them lies outside.
+pub fn drawn_plaza(walls: [Wall], stairway: Stairway? = none) -> Plaza {
+  apart = walls.map(wall => {
+    :arc(arc) = wall.shape else return wall
+    Wall { ..wall, shape: :arc(Arc(arc.center, arc.radius - hairline, arc.start, arc.sweep)) }
+  })
+  Plaza { ..Plaza(apart, stairway: stairway), is_drawn: true }
 }
 
 // Steps don't stop a ray, since each catches only the slice of the sound that's at its own height.

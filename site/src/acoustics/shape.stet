@@ -85,6 +85,24 @@ pub fn Shape.distance_to(self, point: Vector) -> F64 {
   }
 }
 
+// The points at which two shapes cross, unless both are arcs.
+pub fn Shape.junctions(self, other: Shape) -> List<Vector> {
+  match (self, other) {
+    (:line(line), shape) | (shape, :line(line)) => line.junctions(shape)
+    else => []
+  }
+}
+
+fn Line.junctions(self, shape: Shape) -> List<Vector> {
+  var points = List<Vector>(), ray = Ray { from: @from, direction: (@to - @from).unit() }
+  while points.size < 2 and shape.hit_by(ray) is some(distance) and distance <= ray.ahead(@to) {
+    ray.from = ray.at(distance)
+    points.push(ray.from)
+  }
+
+  points
+}
+
 fn Line.hit_by(self, ray: Ray) -> F64? {
   span = @to - @from
   slant = ray.direction.cross(span)

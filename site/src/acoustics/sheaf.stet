@@ -43,8 +43,13 @@ pub fn Sheaf.span(self) -> Span {
 
 // There's one new sheaf for each unbroken span of rays that meet the reflector.
 pub fn Sheaf.off(self, plaza: Plaza, reflector: Reflector, shape: Shape) -> List<Sheaf> {
-  @spans_meeting(shape).filter_map(span => {
-    if @is_hidden(plaza, shape, span) { return none }
+  spans = @spans_meeting(shape).filter(span => not @is_hidden(plaza, shape, span))
+  @spans_off(spans, reflector, shape)
+}
+
+// Every ray of these spans has to meet the shape.
+pub fn Sheaf.spans_off(self, spans: [Span], reflector: Reflector, shape: Shape) -> List<Sheaf> {
+  spans.filter_map(span => {
     next = Sheaf { clap: @clap, route: try @route.then(reflector), mirrors: @mirrors + [shape] }
     middle = (span.first + span.last) / 2.0
     first = try next.probe_inside(span.first, middle)
@@ -95,13 +100,15 @@ pub fn Sheaf.spans_meeting(self, shape: Shape) -> List<Span> {
   spans
 }
 
-// The numbers of the rays that are on this brink.
-pub fn Sheaf.crossings(self, brink: Brink) -> List<F64> {
+// The numbers of the rays that are on this brink. One that's on the last reflector itself can be
+// behind the probes on both sides of it.
+pub fn Sheaf.crossings(self, brink: Brink, even_behind: Bool = false) -> List<F64> {
   (is_curved, is_scattered) = (@route.has_curved_wall(), @route.has_column())
   var numbers = List<F64>()
   for i in 1..@probes.size {
     (left, right) = (@probes[i - 1], @probes[i])
-    if left.ray.ahead(brink.point) < 0.0 and right.ray.ahead(brink.point) < 0.0 { continue }
+    is_behind = left.ray.ahead(brink.point) < 0.0 and right.ray.ahead(brink.point) < 0.0
+    if is_behind and not even_behind { continue }
     if straddle(left, right, brink) {
       numbers.push(@home_in(brink, left, right))
     } else if is_curved
@@ -201,7 +208,7 @@ fn Sheaf.probe_inside(self, edge: F64, middle: F64) -> Probe? {
 }
 
 // This is none if the ray misses one of the mirrors.
-fn Sheaf.probe(self, number: F64) -> Probe? {
+pub fn Sheaf.probe(self, number: F64) -> Probe? {
   ray = Ray { from: @clap.from, direction: Vector.toward(@clap.bearing_of(number)) }
   var probe = Probe { number, ray, meters: 0.0 }
   for mirror in @mirrors { probe = try probe.off(mirror) }

@@ -1,0 +1,114 @@
+// What each of a sheaf's rays meets first, in a plaza that the player has drawn.
+//
+// The other plazas are open enough for a sheaf to keep its hidden rays. Here walls can cross, or
+// close a room, so a sheaf is cut at the edge of every shadow, and only what's lit goes on.
+import ./path { Reflector }
+import ./plaza { Plaza }
+import ./shape { Brink, Ray, Shape, hairline }
+import ./sheaf { Sheaf, Span, hair }
+
+// Two cuts that are closer than this are the same one, found twice.
+const narrowest: F64 = 4.0 * hair
+
+// A brink at which rays can pass from one wall to another. It's the end or the side of the wall
+// with this index, or else a point where two walls cross.
+pub data Landmark { brink: Brink, wall: Int? }
+
+pub fn landmarks(plaza: Plaza) -> List<Landmark> {
+  var found = List<Landmark>()
+  for index, wall in plaza.walls {
+    for brink in wall.shape.brinks() { found.push(Landmark { brink, wall: index }) }
+    for earlier in plaza.walls[..index] {
+      for point in wall.shape.junctions(earlier.shape) {
+        found.push(Landmark { brink: Brink { point }, wall: none })
+      }
+    }
+  }
+
+  found
+}
+
+// Neighboring rays that all stop at one face of this wall, or else at the plaza's edge.
+data Stretch { span: Span, wall: Int? }
+
+// Most sheaves never need their stretches, so there are none until one is asked for.
+pub type Outlook {
+  pub readonly sheaf: read Sheaf,
+  plaza: read Plaza,
+  landmarks: [Landmark],
+  stretches: List<Stretch> = [],
+}
+
+pub fn Outlook.new(sheaf: Sheaf, plaza: Plaza, landmarks: [Landmark]) -> Outlook {
+  Outlook { sheaf, plaza, landmarks }
+}
+
+pub fn Outlook.off(edit self, reflector: Reflector, shape: Shape) -> List<Sheaf> {
+  if not @plaza.is_drawn { return @sheaf.off(@plaza, reflector, shape) }
+  spans = if reflector is :wall(index, _) { @spans_on(index) } else { @spans_reaching(shape) }
+  @sheaf.spans_off(spans, reflector, shape)
+}
+
+// The unbroken spans of rays that stop at this wall.
+fn Outlook.spans_on(edit self, wall: Int) -> List<Span> {
+  @look()
+  @stretches.filter(stretch => stretch.wall == wall).map(stretch => stretch.span)
+}
+
+// The rays that may get to a step or an ear. No wall crosses either of those.
+pub fn Outlook.spans_reaching(edit self, shape: Shape) -> List<Span> {
+  meeting = @sheaf.spans_meeting(shape)
+  if not @plaza.is_drawn or meeting.is_empty() { return meeting }
+
+  @look()
+  var spans = List<Span>()
+  for whole in meeting {
+    var is_in_row = false
+    for stretch in @stretches {
+      (first, last) = (max(whole.first, stretch.span.first), min(whole.last, stretch.span.last))
+      if last - first <= narrowest { continue }
+      is_lit = @sheaf.probe((first + last) / 2.0) is some(middle)
+        and stretch.lets_through(middle.ray, @plaza, shape)
+      if is_lit and not is_in_row { spans.push(Span { first, last }) }
+      if is_lit { spans[spans.size - 1].last = last }
+      is_in_row = is_lit
+    }
+  }
+
+  spans
+}
+
+fn Outlook.look(edit self) {
+  if not @stretches.is_empty() { return }
+
+  var cuts: List<(F64, Int?)> = [(@sheaf.span().last, none)]
+  for landmark in @landmarks {
+    for number in @sheaf.crossings(landmark.brink, even_behind: true) {
+      cuts.push((number, landmark.wall))
+    }
+  }
+
+  cuts.sort_by(cut => cut.0)
+  var first = @sheaf.span().first, is_new_face = true
+  for (last, owner) in cuts {
+    if last - first > narrowest and @sheaf.probe((first + last) / 2.0) is some(middle) {
+      wall = @plaza.stop(middle.ray).wall
+      if is_new_face or @stretches.last()?.wall != wall {
+        @stretches.push(Stretch { span: Span { first, last }, wall })
+      }
+
+      @stretches[@stretches.size - 1].span.last = last
+      is_new_face = false
+    }
+
+    // Past the end of a curved wall's back, rays can go on to meet its front.
+    if owner is not none and owner == @stretches.last()?.wall { is_new_face = true }
+    first = last
+  }
+}
+
+fn Stretch.lets_through(self, ray: Ray, plaza: Plaza, shape: Shape) -> Bool {
+  screen = plaza.walls[@wall else return true].shape
+  (some(near), some(far)) = (shape.hit_by(ray), screen.hit_by(ray)) else return true
+  near < far - hairline
+}
