@@ -1,5 +1,5 @@
 // All that a listener hears of one clap.
-import ./path { Arrival, Path }
+import ./path { Arrival, Path, are_alike }
 
 // Two paths by the same reflectors differ if they're a listener's width apart on a curved wall, or
 // at their ends once they're laid out straight.
@@ -73,61 +73,38 @@ pub fn Echo.nearest(self, milliseconds: F64) -> Int? {
 
 fn Echo.indexes(self) -> List<Int> { List.filled_by(@paths.size, i => i) }
 
-// There's only one way to go by a given row of flat walls, columns and steps, but a curved wall can
-// offer several. A path into a square corner may also be found with its two walls in either order.
+// There's only one path by a given row of flat walls, columns and steps, but a curved wall can
+// offer several. A path may also be found by either of two walls in line, or either way round a
+// corner.
 fn are_same(a: Path, b: Path) -> Bool {
-  claim if a.route == b.route and a.route.reflectors.all(it => it is not :wall(_, :curved)) {
-    result
+  claim if (a.route.reflectors + b.route.reflectors).all(it => it is not :wall(_, :curved)) {
+    result == (a.route == b.route or a.way == b.way)
   }
 
   claim if result { a.route.reflectors.size == b.route.reflectors.size }
-  claim if result {
-    every reflector in b.route.reflectors { a.route.reflectors.has(reflector) }
-  }
 
-  claim if result {
-    every reflector in a.route.reflectors { b.route.reflectors.has(reflector) }
-  }
-
-  // Only flat walls may change places. A path by two columns isn't its own reverse.
-  claim if result {
-    every i, reflector in a.route.reflectors {
-      reflector is :wall(_, :flat) or reflector == b.route.reflectors[i]
-    }
-  }
+  // A path by two columns isn't its own reverse, and each step has its own.
+  claim if result { are_alike(a.route.reflectors, b.route.reflectors) }
 
   // Echoes from different parts of a curved wall are never taken for one.
-  claim if result {
-    every i, reflector in a.route.reflectors {
-      reflector is not :wall(_, :curved)
-        or a.corners[i + 1].place.distance_to(b.corners[i + 1].place) <= 1.0
-    }
+  claim if result and a.route.has_curved_wall() {
+    a.places_on_curves().size == b.places_on_curves().size
+      and every i, place in a.places_on_curves() {
+        place.distance_to(b.places_on_curves()[i]) <= 1.0
+      }
   }
 
-  (a.route == b.route and not a.route.has_curved_wall()) or (shadows(a, b) and shadows(b, a))
-}
-
-// Whether `a` leaves the same way as `b`, goes as far, bounces as often, and has no bounce that `b`
-// doesn't.
-fn shadows(a: Path, b: Path) -> Bool {
-  claim if result {
-    a.route.reflectors.size == b.route.reflectors.size
-      and every i in 0..a.route.reflectors.size { shares_bounce(a, b, i) }
-  }
-
-  if a.route.reflectors.size != b.route.reflectors.size { return false }
-  for i in 0..a.route.reflectors.size {
-    if not shares_bounce(a, b, i) { return false }
-  }
-
-  a.unfolded().distance_to(b.unfolded()) <= least_separation
+  (a.way == b.way or a.route == b.route) and shadows(a, b) and shadows(b, a)
 }
 
 // Paths that leave side by side can be scattered far apart, so on a curved wall the place matters.
-fn shares_bounce(a: Path, b: Path, index: Int) -> Bool {
-  reflector = a.route.reflectors[index]
-  if reflector is :wall(_, :flat) { return b.route.reflectors.has(reflector) }
-  if reflector != b.route.reflectors[index] { return false }
-  reflector is not :wall(_, :curved)
-    or a.corners[index + 1].place.distance_to(b.corners[index + 1].place) <= least_separation
+fn shadows(a: Path, b: Path) -> Bool {
+  if not a.route.has_curved_wall() { return true }
+  (ours, theirs) = (a.places_on_curves(), b.places_on_curves())
+  if ours.size != theirs.size { return false }
+  for i, place in ours {
+    if not (place.distance_to(theirs[i]) <= least_separation) { return false }
+  }
+
+  a.unfolded().distance_to(b.unfolded()) <= least_separation
 }

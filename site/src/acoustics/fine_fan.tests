@@ -5,7 +5,7 @@ import math { pi }
 import ./beam { Clap }
 import ./path { Path, Reflector }
 import ./plaza { Plaza }
-import ./shape { Ray, Shape }
+import ./shape { Line, Ray, Shape }
 import ./vector { Vector }
 
 // The listener only estimates what comes by a curved wall and columns. All that one clap loses, by
@@ -40,14 +40,23 @@ type Fan {
   ear: Vector,
   radians_per_ray: F64,
   runs: Map<List<Reflector>, List<Run>> = Map(),
+  // The route that stands in for each other, and the first that was met with each unfolding.
+  stand_ins: Map<List<Reflector>, List<Reflector>> = Map(),
+  unfoldings: Map<List<Int>, List<Reflector>> = Map(),
 }
 
-fn Fan.new(plaza: Plaza, clap: Clap, ear: Vector, rays: Int) -> Fan {
+// It has an entry for the route of each of these paths, even if none of its own rays goes that way.
+fn Fan.new(plaza: Plaza, clap: Clap, ear: Vector, rays: Int, paths: [Path]) -> Fan {
   var fan = Fan { plaza, ear, radians_per_ray: pi / 6.0 / F64(rays) }
   for number in 0..rays {
     share = (F64(number) + 0.5) / F64(rays)
     ray = Ray { from: clap.from, direction: Vector.toward(clap.bearing - 15.0 + 30.0 * share) }
     fan.trace(number, Trip { ray, energy: (pi * share).sin().powi(2) * fan.radians_per_ray })
+  }
+
+  for path in paths {
+    route = fan.stand_in(path.route.reflectors)
+    _ = fan.runs.get_or_insert(route, [])
   }
 
   fan
@@ -94,7 +103,8 @@ fn Fan.hear(edit self, number: Int, trip: Trip, on_map: F64) {
   meters = to_step.hypot(height) + (on_map - to_step).hypot(height)
   energy = trip.energy * on_map / (meters * meters)
 
-  edit runs = @runs.get_or_insert(trip.route, [])
+  route = @stand_in(trip.route)
+  edit runs = @runs.get_or_insert(route, [])
   if runs.last()?.last_ray != number - 1 {
     runs.push(Run { last_ray: number, shortest: meters, longest: meters })
   }
@@ -109,20 +119,75 @@ fn Fan.hear(edit self, number: Int, trip: Trip, on_map: F64) {
   }
 }
 
+// In a drawn plaza, routes that unfold alike are taken together, under the first that was met.
+fn Fan.stand_in(edit self, route: [Reflector]) -> List<Reflector> {
+  if @stand_ins.get(route) is some(known) { return known }
+  var first: List<Reflector> = route
+  if @plaza.is_drawn { first = @unfoldings.get_or_insert(unfolding(@plaza, route), route) }
+  @stand_ins[route] = first
+  first
+}
+
+// What the clap sees in the straight mirrors of a route: where each round wall and step seems to
+// be, and then the map itself. Walls in line, and both ways into a square corner, show the same.
+fn unfolding(plaza: Plaza, route: [Reflector]) -> List<Int> {
+  var mirrors = List<Line>(), names: List<Int> = [route.size], places = List<Vector>()
+  var step_number = 0, step_image = Vector(0.0, 0.0)
+  for reflector in route {
+    match reflector {
+      :wall(index, _) => match plaza.walls[index].shape {
+        :line(line) => mirrors.push(line)
+        :arc(arc) => {
+          names.push(index)
+          places.push(seen_in(mirrors, arc.center))
+        }
+      }
+      :step(number) => {
+        edge = (plaza.stairway else panic("a step has its stairway")).edge(number)
+        seen = Line { from: seen_in(mirrors, edge.from), to: seen_in(mirrors, edge.to) }
+        (step_number, step_image) = (number, seen_in([seen], Vector(-1.1, -2.3)))
+        mirrors.push(edge)
+      }
+    }
+  }
+
+  places.append([step_image, seen_in(mirrors, Vector(0.0, 0.0)), seen_in(mirrors, Vector(7.0, 3.0))])
+  coordinates = places.flat_map(place => [place.x, place.y])
+  names + [step_number] + coordinates.map(meters => (meters * 1e4 + 0.37).floor().to_int_clamped())
+}
+
+fn seen_in(mirrors: [Line], point: Vector) -> Vector {
+  var image = point
+  for mirror in reverse mirrors {
+    normal = (mirror.to - mirror.from).turned_right().unit()
+    image = image - normal * (2.0 * normal.dot(image - mirror.from))
+  }
+
+  image
+}
+
+// The paths that go by this route, or by one that it stands in for.
+fn Fan.paths_by(self, route: [Reflector], paths: [Path]) -> List<Path> {
+  paths.filter(path => @stand_ins.get(path.route.reflectors) == route)
+}
+
 fn decibels(energy: F64) -> F64 { 100.0 + 10.0 * energy.log10() }
 fn energy_of(path: Path) -> F64 { 10.0.pow(path.arrival.decibels / 10.0 - 10.0) }
 
 // Says where these paths differ from the model's, by more than its rays are too few to tell.
 pub fn differences(paths: [Path], plaza: Plaza, clap: Clap, ear: Vector, rays: Int) -> List<Text> {
-  var fan = Fan(plaza, clap, ear, rays)
-  for path in paths { _ = fan.runs.get_or_insert(path.route.reflectors, []) }
-  var found = List<Text>()
+  fan = Fan(plaza, clap, ear, rays, paths)
+  var found = List<Text>(), finer: Fan? = none
   for route, _ in fan.runs {
-    same_way = paths.filter(path => path.route.reflectors == route)
+    same_way = fan.paths_by(route, paths)
     var complaint = fan.strength_difference(route, same_way)
     if complaint is none and fan.length_difference(route, same_way) is not none {
       // A run of a ray or two doesn't show how far the rays beside it go, so look with more.
-      complaint = Fan(plaza, clap, ear, 200_000).length_difference(route, same_way)
+      if finer is none { finer = Fan(plaza, clap, ear, 200_000, paths) }
+      if edit finer is some(closer) {
+        stand_in = closer.stand_in(route)
+        complaint = closer.length_difference(stand_in, same_way)
+      }
     }
 
     if complaint is some(why) { found.push("{route.map(name).join(", ")}: {why}") }
@@ -130,7 +195,7 @@ pub fn differences(paths: [Path], plaza: Plaza, clap: Clap, ear: Vector, rays: I
 
   // Two neighboring rays can pass the ear by different parts of a curve, and seem to be a loud run.
   var missed = fan.missed_in_all(paths)
-  if missed > most_missed { missed = Fan(plaza, clap, ear, 200_000).missed_in_all(paths) }
+  if missed > most_missed { missed = Fan(plaza, clap, ear, 200_000, paths).missed_in_all(paths) }
   if missed > most_missed { found.push("{missed} dB are missing in all") }
   found
 }
@@ -152,7 +217,7 @@ fn Fan.is_estimated(self, route: [Reflector]) -> Bool {
 // In decibels.
 fn Fan.missed_in_all(self, paths: [Path]) -> F64 {
   decibels(
-    @runs.keys().sum(route => @missed(route, paths.filter(it => it.route.reflectors == route)))
+    @runs.keys().sum(route => @missed(route, @paths_by(route, paths)))
   )
 }
 

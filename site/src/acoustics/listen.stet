@@ -5,15 +5,17 @@
 // unbroken row of them becomes one path, which has all their energy and follows the closest.
 import ./beam { Clap, strip_energy }
 import ./echo { Echo }
-import ./flight { Flight, corners, ear_height }
+import ./flight { Flight, corners }
 import ./focus { Focus }
 import ./glare { Glare }
 import ./outlook { Landmark, Outlook, landmarks }
 import ./path { Corner, Path, Reflector, Route, most_reflections }
 import ./plaza { Plaza }
+import ./row { Pass, Row, spliced }
 import ./shape { Arc, Brink, Shape }
 import ./sheaf { Sheaf, Span, hair }
 import ./vector { Vector }
+import ./way { way_of }
 
 // A listener hears what passes within this many meters.
 pub const reach = 0.5
@@ -43,11 +45,6 @@ data Scene { plaza: Plaza, clap: Clap, ear: Vector, landmarks: List<Landmark> }
 // times as much the ear may get, once a column's sound has gone on to a curved wall 0, 1, 2… times.
 data Target { reflector: Reflector, shape: Shape, onward: F64, gains: List<F64> }
 
-// A ray that has been traced all the way from the clap, and passes `miss` meters from the ear.
-data Pass { flights: List<Flight>, along: F64, miss: F64 }
-
-fn Pass.last_flight(self) -> Flight { @flights[@flights.size - 1] }
-
 // A ray is lost if a wall, or else the plaza's edge, stops one of its flights short.
 type Fate = heard(Pass) | lost(flight: Int, wall: Int?)
 
@@ -57,11 +54,13 @@ fn Trace.ends_like(self, other: Trace) -> Bool {
   if @fate is :heard(_) { other.fate is :heard(_) } else { @fate == other.fate }
 }
 
-// An unbroken row of rays that the ear catches.
-data Row { closest: Pass, energy: F64 = 0.0 }
-
 // A path or a piece of one, as the plain data that can come out of Wasm.
-pub data Find { reflectors: List<Reflector>, corners: List<Corner>, decibels: F64 }
+pub data Find {
+  reflectors: List<Reflector>,
+  way: List<Reflector>,
+  corners: List<Corner>,
+  decibels: F64,
+}
 
 fn Find.path(self) -> Path {
   var route = Route()
@@ -69,7 +68,7 @@ fn Find.path(self) -> Path {
     route = route.then(reflector) else panic("it was a route before")
   }
 
-  Path(route, @corners, @decibels)
+  Path(route, @way, @corners, @decibels)
 }
 
 pub fn listen(plaza: Plaza, clap: Clap, ear: Vector) -> Echo {
@@ -87,10 +86,10 @@ export fn search(plaza: Plaza, clap: Clap, ear: Vector) -> List<Find> {
   targets = scene.targets()
   curves = targets.filter(target => target.reflector is :wall(_, :curved))
 
-  var found = List<Find>(), waiting: List<Glare> = [Glare(Sheaf(clap))]
+  var found = List<Row>(), waiting: List<Glare> = [Glare(Sheaf(clap))]
   while waiting.pop() is some(glare) {
     var outlook = scene.outlook(glare.sheaf)
-    found.append(scene.finds(edit outlook))
+    found.append(scene.rows(edit outlook))
     if glare.sheaf.route.reflectors.size == most_reflections { continue }
     for target in targets {
       if not can_follow(glare.sheaf.route, target.reflector) { continue }
@@ -99,12 +98,15 @@ export fn search(plaza: Plaza, clap: Clap, ear: Vector) -> List<Find> {
         bounces = target.bounces_to_try(glare.sheaf.route, most) else continue
         found.append(scene.gathered(edit outlook, target, curves, bounces))
       } else {
-        for next in take outlook.off(target.reflector, target.shape) { waiting.push(glare.then(next)) }
+        for next in take outlook.off(target.reflector, target.shape) {
+          waiting.push(glare.then(next))
+        }
       }
     }
   }
 
-  found
+  if plaza.is_drawn { found = spliced(found) }
+  found.map(row => scene.find(row))
 }
 
 fn Scene.outlook(self, sheaf: Sheaf) -> Outlook { Outlook(sheaf, @plaza, @landmarks) }
@@ -132,18 +134,20 @@ fn Scene.gathered(
   target: Target,
   curves: [Target],
   bounces: Int,
-) -> List<Find> {
-  var found = List<Find>()
+) -> List<Row> {
+  var found = List<Row>()
   for next in outlook.off(target.reflector, target.shape) {
     if @is_faint(next, [next.span()]) { continue }
     var onward = @outlook(next)
     if target.reflector is :wall(_, :curved)
         and not @is_faint(next, next.spans_meeting(@earshot())) {
-      found.append(@finds(edit onward))
+      found.append(@rows(edit onward))
     }
 
     if bounces == 0 { continue }
-    for curve in curves { found.append(@gathered(edit onward, curve, curves, bounces - 1)) }
+    for curve in curves {
+      found.append(@gathered(edit onward, curve, curves, bounces - 1))
+    }
   }
 
   found
@@ -190,10 +194,10 @@ fn Scene.target(self, reflector: Reflector, shape: Shape, focus: Focus) -> Targe
 
 fn Scene.earshot(self) -> Shape { :arc(Arc(@ear, reach)) }
 
-fn Scene.finds(self, edit outlook: Outlook) -> List<Find> {
+fn Scene.rows(self, edit outlook: Outlook) -> List<Row> {
   spans = outlook.spans_reaching(@earshot())
   sheaf = outlook.sheaf
-  spans.flat_map(span => rows(@survey(sheaf, span))).map(row => join(sheaf.route, row))
+  spans.flat_map(span => rows_of(sheaf.route, @survey(sheaf, span)))
 }
 
 // Traces a few of a span's rays, and any that goes through the middle of the ear. Between two that
@@ -221,11 +225,11 @@ fn Scene.survey(self, sheaf: Sheaf, span: Span) -> List<Trace> {
 }
 
 fn Scene.trace(self, route: Route, number: F64) -> Trace {
-  Trace { number, fate: @follow(route, @clap.bearing_of(number)) }
+  Trace { number, fate: @follow(route, number) }
 }
 
-fn Scene.follow(self, route: Route, bearing: F64) -> Fate {
-  var flight = Flight(@plaza, @clap.from, bearing)
+fn Scene.follow(self, route: Route, number: F64) -> Fate {
+  var flight = Flight(@plaza, @clap.from, @clap.bearing_of(number))
   var flights: List<Flight> = [flight]
   for reflector in route.reflectors {
     flight = flight.off(@plaza, reflector) else return :lost(flights.size, flight.stop.wall)
@@ -234,31 +238,29 @@ fn Scene.follow(self, route: Route, bearing: F64) -> Fate {
 
   along = flight.ray.ahead(@ear)
   if not (0.0 < along <= flight.stop.distance) { return :lost(flights.size, flight.stop.wall) }
-  :heard(Pass { flights, along, miss: flight.ray.aside(@ear).abs() })
+  :heard(Pass { number, flights, along, miss: flight.ray.aside(@ear).abs() })
 }
 
-fn rows(traces: [Trace]) -> List<Row> {
-  var found = List<Row>(), is_in_row = false
-  for i in 1..traces.size {
-    (:heard(left), :heard(right)) = (traces[i - 1].fate, traces[i].fate) else {
-      is_in_row = false
+fn rows_of(route: Route, take traces: List<Trace>) -> List<Row> {
+  var rows = List<Row>(), passes = List<Pass>()
+  for trace in take traces {
+    if trace.fate is :heard(pass) {
+      passes.push(pass)
       continue
     }
 
-    if not is_in_row { found.push(Row { closest: left }) }
-    is_in_row = true
-    edit row = found[found.size - 1]
-    row.energy += strip_energy(traces[i - 1].number, traces[i].number)
-    if right.miss < row.closest.miss { row.closest = right }
+    if passes.size >= 2 { rows.push(Row(route, passes)) }
+    passes.clear()
   }
 
-  found
+  if passes.size >= 2 { rows.push(Row(route, passes)) }
+  rows
 }
 
-fn join(route: Route, row: Row) -> Find {
-  pass = row.closest
+fn Scene.find(self, row: Row) -> Find {
+  (route, pass) = (row.route, row.closest)
   course = corners(pass.flights, pass.along)
-  meters = pass.last_flight().traveled(pass.along, ear_height)
+  meters = pass.meters()
   var on_map = 0.0
   for i in 1..course.size { on_map += course[i - 1].place.distance_to(course[i].place) }
 
@@ -266,5 +268,5 @@ fn join(route: Route, row: Row) -> Find {
   // climbs is longer than that, and every path thins out upward too.
   sideways = row.energy / (2.0 * reach) * (on_map / meters)
   decibels = clap_decibels + 10.0 * (route.strength() * sideways / meters).log10()
-  Find { reflectors: route.reflectors, corners: course, decibels }
+  Find { reflectors: route.reflectors, way: way_of(@plaza, route), corners: course, decibels }
 }

@@ -52,30 +52,48 @@ pub fn Route.has_curved_wall(self) -> Bool {
   @reflectors.any(reflector => reflector is :wall(_, :curved))
 }
 
+// Whether two routes bounce equally often, off the same steps, and off the same columns and curved
+// walls in the same order.
+pub fn are_alike(a: [Reflector], b: [Reflector]) -> Bool {
+  a.size == b.size
+    and a.filter(it => it is :step(_)) == b.filter(it => it is :step(_))
+    and a.filter(it => it is :wall(_, :column | :curved))
+      == b.filter(it => it is :wall(_, :column | :curved))
+}
+
 // A point of a path. `height` is in meters above the ground.
 pub data Corner { place: Vector, height: F64 }
 
 // When a sound reaches the listener, in microseconds after the clap, and how loud it is there.
 pub data Arrival { micros: Size, decibels: F64 }
 
-// The corners are the clap, then each reflection, and then the listener.
+// The corners are the clap, then each reflection, and then the listener. `way` is the same for all
+// the routes that a seam or a corner can part the path's rays into.
 pub type Path {
   pub readonly route: Route,
+  pub readonly way: List<Reflector>,
   pub readonly corners: List<Corner>,
   pub readonly millimeters: u32,
   pub readonly arrival: Arrival,
 }
+  claim are_alike(@route.reflectors, @way)
   claim @corners.size == @route.reflectors.size + 2
   claim @millimeters == measure(@corners)
   // It arrives when sound at 343 m/s has gone that far, rounded down to a microsecond.
   claim @arrival.micros * 343 <= @millimeters * 1000 < (@arrival.micros + 1) * 343
 
-pub fn Path.new(take route: Route, take corners: List<Corner>, decibels: F64) -> Path {
+pub fn Path.new(
+  take route: Route,
+  take way: List<Reflector>,
+  take corners: List<Corner>,
+  decibels: F64,
+) -> Path {
+  require are_alike(route.reflectors, way)
   require corners.size == route.reflectors.size + 2
 
   millimeters = measure(corners)
   arrival = Arrival { micros: Int(millimeters) * 1000 / speed_of_sound, decibels }
-  Path { route, corners, millimeters, arrival }
+  Path { route, way, corners, millimeters, arrival }
 }
 
 pub fn Path.add_energy(edit self, decibels: F64) {
@@ -85,6 +103,16 @@ pub fn Path.add_energy(edit self, decibels: F64) {
 // Where the path would end, from its start, if it went straight on through every reflector.
 pub fn Path.unfolded(self) -> Vector {
   (@corners[1].place - @corners[0].place).unit() * (F64(@millimeters) / 1000.0)
+}
+
+// Where it meets a curved wall, in order.
+pub fn Path.places_on_curves(self) -> List<Vector> {
+  var places = List<Vector>()
+  for i, reflector in @route.reflectors {
+    if reflector is :wall(_, :curved) { places.push(@corners[i + 1].place) }
+  }
+
+  places
 }
 
 // How loud several sounds are together. It's their energies that add up.
