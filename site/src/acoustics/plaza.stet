@@ -9,6 +9,8 @@ pub const height = 40.0
 // Nobody can stand closer than this to a wall, in meters.
 pub const elbow_room = 0.9
 
+pub const column_radius = 0.4
+
 // `returns` is the share of a sound's energy that comes back off it.
 pub table Kind | label: Str | returns: F64 {
   flat         | "wall"     | 0.9
@@ -83,7 +85,7 @@ pub fn hedge(x1: F64, y1: F64, x2: F64, y2: F64) -> Wall {
 
 pub fn curved_wall(arc: Arc) -> Wall { Wall { kind: :curved, shape: :arc(arc) } }
 
-pub fn column(center: Vector) -> Wall { Wall { kind: :column, shape: :arc(Arc(center, 0.4)) } }
+pub fn column(center: Vector) -> Wall { Wall { kind: :column, shape: :arc(Arc(center, column_radius)) } }
 
 pub fn tree(x: F64, y: F64, radius: F64) -> Wall {
   Wall { kind: :hedge, shape: :arc(Arc(Vector(x, y), radius)) }

@@ -48,6 +48,12 @@ pub fn Stairway.covers(self, point: Vector, margin: F64) -> Bool {
     and @uphill.cross(offset).abs() <= @width / 2.0 + bank_width + margin
 }
 
+// The corners of the steps and their banks together, in order, each moved in by `inset`.
+pub fn Stairway.corners(self, inset: F64 = 0.0) -> List<Vector> {
+  (side, back) = (@width / 2.0 + bank_width - inset, @depth() - inset)
+  [@place(inset, -side), @place(inset, side), @place(back, side), @place(back, -side)]
+}
+
 // The height of a smooth ramp that touches every step's edge.
 pub fn Stairway.height_at(self, point: Vector) -> F64 {
   offset = point - @foot
@@ -56,6 +62,6 @@ pub fn Stairway.height_at(self, point: Vector) -> F64 {
   if is_on_steps { @rise + inward * @rise / @tread } else { 0.0 }
 }
 
-fn Stairway.place(self, inward: F64, across: F64) -> Vector {
+pub fn Stairway.place(self, inward: F64, across: F64) -> Vector {
   @foot + @uphill * inward + @uphill.turned_right() * across
 }
