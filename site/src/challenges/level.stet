@@ -5,7 +5,7 @@ import ../acoustics/vector { Vector }
 import ./goal { Goal }
 
 // Two people keep this many meters apart.
-const personal_space = 2.0
+pub const personal_space = 2.0
 
 // The part of the map in which the player may stand.
 pub data Zone {

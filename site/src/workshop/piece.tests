@@ -1,16 +1,10 @@
+import ./samples { curve, wall }
+
 const temple = Stairway {
   foot: Vector(41.0, 20.0),
   uphill: Vector(1.0, 0.0),
   width: 13.0,
   steps: 72,
-}
-
-fn wall(x1: F64, y1: F64, x2: F64, y2: F64) -> Piece {
-  :wall(Line { from: Vector(x1, y1), to: Vector(x2, y2) })
-}
-
-fn curve(x: F64, y: F64, radius: F64, from: F64, to: F64) -> Piece {
-  :curve(Curve { center: Vector(x, y), radius, from, to })
 }
 
 test "a piece may be at any of its limits, and touch the map's edge" {
