@@ -27,8 +27,16 @@ pub const clap_decibels = 100.0
 pub const faintest_decibels = 25.0
 
 // A route is tried unless it looks too faint by this many decibels.
-const allowance = 1.0
-const least_energy: F64 = 10.0.pow((faintest_decibels - allowance - clap_decibels) / 10.0)
+const least_energy: F64 = energy_under_faintest(1.0)
+
+// A drawn plaza's seams and shadows cut paths into pieces, so there fainter ones are followed. By
+// columns there are too many to go far.
+const least_piece: F64 = energy_under_faintest(21.0)
+const least_scattered_piece: F64 = energy_under_faintest(4.0)
+
+fn energy_under_faintest(decibels: F64) -> F64 {
+  10.0.pow((faintest_decibels - decibels - clap_decibels) / 10.0)
+}
 
 // A curved wall may bring an ear this many times as much of a column's sound as its glare says,
 // since it can gather again what it has gathered once.
@@ -94,8 +102,12 @@ export fn search(plaza: Plaza, clap: Clap, ear: Vector) -> List<Find> {
     for target in targets {
       if not can_follow(glare.sheaf.route, target.reflector) { continue }
       most = glare.most_by(target.reflector, target.shape, target.onward)
-      if most < least_energy {
-        bounces = target.bounces_to_try(glare.sheaf.route, most) else continue
+      is_scattered = target.reflector is :wall(_, :column) or glare.sheaf.route.has_column()
+      least = scene.least_to_try(is_scattered)
+      if most < least {
+        // A column's sound that's too faint to go straight to the ear may be heard by way of a curve.
+        if not is_scattered { continue }
+        bounces = target.gains.find_last_where(gain => gain * most >= least) else continue
         found.append(scene.gathered(edit outlook, target, curves, bounces))
       } else {
         for next in take outlook.off(target.reflector, target.shape) {
@@ -119,11 +131,9 @@ fn can_follow(route: Route, reflector: Reflector) -> Bool {
   }
 }
 
-// A column's sound may be too faint to go straight from this target to the ear, and yet be loud
-// enough by way of a curved wall. This is the most bounces there that could make it so.
-fn Target.bounces_to_try(self, route: Route, most: F64) -> Int? {
-  bounces = try @gains.find_last_where(gain => gain * most >= least_energy)
-  if @reflector is :wall(_, :column) or route.has_column() { bounces } else { none }
+fn Scene.least_to_try(self, is_scattered: Bool) -> F64 {
+  if not @plaza.is_drawn { return least_energy }
+  if is_scattered { least_scattered_piece } else { least_piece }
 }
 
 // The paths that go to the target, and then only to curved walls, up to `bounces` more times. Few
@@ -157,7 +167,7 @@ fn Scene.gathered(
 fn Scene.is_faint(self, sheaf: Sheaf, spans: [Span]) -> Bool {
   meters = sheaf.probes.map(probe => probe.meters + probe.ray.from.distance_to(@ear)).min() else 0.0
   energy = spans.sum(span => strip_energy(span.first, span.last)) * sheaf.route.strength()
-  energy / meters < least_energy
+  energy / meters < @least_to_try(is_scattered: true)
 }
 
 fn Scene.targets(self) -> List<Target> {
