@@ -2,6 +2,7 @@
 import json { Json }
 import storage
 import ./acoustics/beam { Clap }
+import ./acoustics/listen { TooIntricate }
 import ./acoustics/path { Arrival, Path }
 import ./acoustics/vector { Vector }
 import ./challenges/attempt { Attempt }
@@ -34,6 +35,9 @@ pub var phase = Phase.aiming
 // The last clap. Moving drops it, so it always belongs to the stance that's on the map.
 pub var attempt: Frozen<Attempt>? = none
 pub var clap_count = 0
+
+// Whether the last clap was refused, for having too many paths to find.
+pub var is_too_intricate = false
 
 // A clap isn't judged until it's heard.
 pub var verdict: Verdict? = none
@@ -144,6 +148,7 @@ fn drop_attempt() {
   perform.stop()
   Speaker.hush()
   @attempt = none
+  @is_too_intricate = false
   forget_hearing()
   @phase = :aiming
 }
@@ -155,7 +160,13 @@ fn forget_hearing() {
 }
 
 pub fn clap() {
-  if @attempt is none { @attempt = Frozen.of(Attempt(@level, @stance, @friend)) }
+  if @is_too_intricate { return }
+  if @attempt is none {
+    @attempt = Frozen.of(Attempt(@level, @stance, @friend) catch TooIntricate(_) {
+      @is_too_intricate = true
+      return
+    })
+  }
 
   @clap_count += 1
   forget_hearing()

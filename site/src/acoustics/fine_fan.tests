@@ -123,7 +123,10 @@ fn Fan.hear(edit self, number: Int, trip: Trip, on_map: F64) {
 fn Fan.stand_in(edit self, route: [Reflector]) -> List<Reflector> {
   if @stand_ins.get(route) is some(known) { return known }
   var first: List<Reflector> = route
-  if @plaza.is_drawn { first = @unfoldings.get_or_insert(unfolding(@plaza, route), route) }
+  if @plaza.is_drawn {
+    first = @unfoldings.get_or_insert(unfolding(@plaza, route), route)
+  }
+
   @stand_ins[route] = first
   first
 }
@@ -151,7 +154,11 @@ fn unfolding(plaza: Plaza, route: [Reflector]) -> List<Int> {
     }
   }
 
-  places.append([step_image, seen_in(mirrors, Vector(0.0, 0.0)), seen_in(mirrors, Vector(7.0, 3.0))])
+  places.append([
+    step_image,
+    seen_in(mirrors, Vector(0.0, 0.0)),
+    seen_in(mirrors, Vector(7.0, 3.0)),
+  ])
   coordinates = places.flat_map(place => [place.x, place.y])
   names + [step_number] + coordinates.map(meters => (meters * 1e4 + 0.37).floor().to_int_clamped())
 }
@@ -195,7 +202,10 @@ pub fn differences(paths: [Path], plaza: Plaza, clap: Clap, ear: Vector, rays: I
 
   // Two neighboring rays can pass the ear by different parts of a curve, and seem to be a loud run.
   var missed = fan.missed_in_all(paths)
-  if missed > most_missed { missed = Fan(plaza, clap, ear, 200_000, paths).missed_in_all(paths) }
+  if missed > most_missed {
+    missed = Fan(plaza, clap, ear, 200_000, paths).missed_in_all(paths)
+  }
+
   if missed > most_missed { found.push("{missed} dB are missing in all") }
   found
 }
@@ -216,9 +226,7 @@ fn Fan.is_estimated(self, route: [Reflector]) -> Bool {
 
 // In decibels.
 fn Fan.missed_in_all(self, paths: [Path]) -> F64 {
-  decibels(
-    @runs.keys().sum(route => @missed(route, @paths_by(route, paths)))
-  )
+  decibels(@runs.keys().sum(route => @missed(route, @paths_by(route, paths))))
 }
 
 // The energy by which a route's paths surely fall short, if that's by over 0.1 dB.

@@ -46,6 +46,12 @@ const regathering = 3.0
 // fan's.
 const least_strips = 4
 
+// Among a drawn plaza's columns, the search gives up after comparing a probe with a landmark this
+// many times. It counts work and not time, so that a clap is treated alike on every machine.
+const most_effort = 5_000_000
+
+pub data TooIntricate {}
+
 // Only a drawn plaza needs its landmarks.
 data Scene { plaza: Plaza, clap: Clap, ear: Vector, landmarks: List<Landmark> }
 
@@ -80,23 +86,38 @@ fn Find.path(self) -> Path {
 }
 
 pub fn listen(plaza: Plaza, clap: Clap, ear: Vector) -> Echo {
-  claim every path in result.paths { path.arrival.decibels >= 25.0 }
+  claim if succeeds {
+    every path in result.paths { path.arrival.decibels >= 25.0 }
+  }
+
+  // A plaza without columns is never refused, and nor is one that the player hasn't drawn.
+  claim if fails {
+    plaza.is_drawn and plaza.walls.any(wall => wall.kind == :column)
+  }
+
+  finds = search(plaza, clap, ear) else fail TooIntricate {}
 
   // A path's pieces are joined first, since it can be loud enough when none of them is.
-  var echo = Echo(search(plaza, clap, ear).map(find => find.path()))
+  var echo = Echo(finds.map(find => find.path()))
   echo.drop_fainter_than(faintest_decibels)
   echo
 }
 
-// The page runs this as Wasm.
-export fn search(plaza: Plaza, clap: Clap, ear: Vector) -> List<Find> {
+// The page runs this as Wasm. It gives none if it gave up, and never just some of the paths.
+export fn search(plaza: Plaza, clap: Clap, ear: Vector) -> List<Find>? {
+  claim if result is none {
+    plaza.is_drawn and plaza.walls.any(wall => wall.kind == :column)
+  }
+
+  may_give_up = plaza.is_drawn and plaza.has_columns()
   scene = Scene { plaza, clap, ear, landmarks: if plaza.is_drawn { landmarks(plaza) } else { [] } }
   targets = scene.targets()
   curves = targets.filter(target => target.reflector is :wall(_, :curved))
 
-  var found = List<Row>(), waiting: List<Glare> = [Glare(Sheaf(clap))]
+  var found = List<Row>(), waiting: List<Glare> = [Glare(Sheaf(clap))], effort = 0
   while waiting.pop() is some(glare) {
-    var outlook = scene.outlook(glare.sheaf)
+    if may_give_up and effort > most_effort { return none }
+    var outlook = scene.outlook(glare.sheaf, edit effort)
     found.append(scene.rows(edit outlook))
     if glare.sheaf.route.reflectors.size == most_reflections { continue }
     for target in targets {
@@ -105,10 +126,11 @@ export fn search(plaza: Plaza, clap: Clap, ear: Vector) -> List<Find> {
       is_scattered = target.reflector is :wall(_, :column) or glare.sheaf.route.has_column()
       least = scene.least_to_try(is_scattered)
       if most < least {
-        // A column's sound that's too faint to go straight to the ear may be heard by way of a curve.
+        // A column's sound that's too faint to go straight to the ear may be heard by way of a
+        // curve.
         if not is_scattered { continue }
         bounces = target.gains.find_last_where(gain => gain * most >= least) else continue
-        found.append(scene.gathered(edit outlook, target, curves, bounces))
+        found.append(scene.gathered(edit outlook, target, curves, bounces, edit effort))
       } else {
         for next in take outlook.off(target.reflector, target.shape) {
           waiting.push(glare.then(next))
@@ -121,7 +143,10 @@ export fn search(plaza: Plaza, clap: Clap, ear: Vector) -> List<Find> {
   found.map(row => scene.find(row))
 }
 
-fn Scene.outlook(self, sheaf: Sheaf) -> Outlook { Outlook(sheaf, @plaza, @landmarks) }
+fn Scene.outlook(self, sheaf: Sheaf, edit effort: Int) -> Outlook {
+  effort += sheaf.probes.size * @landmarks.size
+  Outlook(sheaf, @plaza, @landmarks)
+}
 
 // A path meets only one step, and only a curved wall can send sound back to itself.
 fn can_follow(route: Route, reflector: Reflector) -> Bool {
@@ -144,11 +169,12 @@ fn Scene.gathered(
   target: Target,
   curves: [Target],
   bounces: Int,
+  edit effort: Int,
 ) -> List<Row> {
   var found = List<Row>()
   for next in outlook.off(target.reflector, target.shape) {
     if @is_faint(next, [next.span()]) { continue }
-    var onward = @outlook(next)
+    var onward = @outlook(next, edit effort)
     if target.reflector is :wall(_, :curved)
         and not @is_faint(next, next.spans_meeting(@earshot())) {
       found.append(@rows(edit onward))
@@ -156,7 +182,7 @@ fn Scene.gathered(
 
     if bounces == 0 { continue }
     for curve in curves {
-      found.append(@gathered(edit onward, curve, curves, bounces - 1))
+      found.append(@gathered(edit onward, curve, curves, bounces - 1, edit effort))
     }
   }
 
@@ -172,7 +198,7 @@ fn Scene.is_faint(self, sheaf: Sheaf, spans: [Span]) -> Bool {
 
 fn Scene.targets(self) -> List<Target> {
   // Only a column's sound needs a focus, so a plaza that has none is spared the work.
-  has_columns = @plaza.walls.any(wall => wall.kind == :column)
+  has_columns = @plaza.has_columns()
   focus = Focus(@plaza.walls.filter(wall => has_columns and wall.kind == :curved), @ear)
 
   var targets = List<Target>()

@@ -37,12 +37,14 @@ pub fn Plaza.new(take walls: List<Wall>, stairway: Stairway? = none) -> Plaza {
   Plaza { walls, stairway }
 }
 
-// Its round walls are made a little smaller, so that a straight one which touches them lies outside.
+// Its round walls are made a little smaller, so that a straight one which touches them lies
+// outside.
 pub fn drawn_plaza(walls: [Wall], stairway: Stairway? = none) -> Plaza {
   apart = walls.map(wall => {
     :arc(arc) = wall.shape else return wall
     Wall { ..wall, shape: :arc(Arc(arc.center, arc.radius - hairline, arc.start, arc.sweep)) }
   })
+
   Plaza { ..Plaza(apart, stairway: stairway), is_drawn: true }
 }
 
@@ -57,6 +59,8 @@ pub fn Plaza.stop(self, ray: Ray) -> Stop {
 
   if nearest.wall is none { Stop { distance: edge, wall: none } } else { nearest }
 }
+
+pub fn Plaza.has_columns(self) -> Bool { @walls.any(wall => wall.kind == :column) }
 
 pub fn Plaza.has_room_at(self, point: Vector) -> Bool {
   if @stairway is some(stairs) and stairs.covers(point, elbow_room) { return false }
@@ -85,7 +89,9 @@ pub fn hedge(x1: F64, y1: F64, x2: F64, y2: F64) -> Wall {
 
 pub fn curved_wall(arc: Arc) -> Wall { Wall { kind: :curved, shape: :arc(arc) } }
 
-pub fn column(center: Vector) -> Wall { Wall { kind: :column, shape: :arc(Arc(center, column_radius)) } }
+pub fn column(center: Vector) -> Wall {
+  Wall { kind: :column, shape: :arc(Arc(center, column_radius)) }
+}
 
 pub fn tree(x: F64, y: F64, radius: F64) -> Wall {
   Wall { kind: :hedge, shape: :arc(Arc(Vector(x, y), radius)) }

@@ -26,7 +26,10 @@ pub data Row { route: Route, first: Pass, last: Pass, closest: Pass, energy: F64
 // `passes` are neighbors, and there are at least two.
 pub fn Row.new(route: Route, passes: [Pass]) -> Row {
   var energy = 0.0
-  for i in 1..passes.size { energy += strip_energy(passes[i - 1].number, passes[i].number) }
+  for i in 1..passes.size {
+    energy += strip_energy(passes[i - 1].number, passes[i].number)
+  }
+
   closest = passes.min_by(pass => pass.miss) else panic("a row has rays")
   Row { route, first: passes[0], last: passes[passes.size - 1], closest, energy }
 }

@@ -35,10 +35,11 @@ pub type Attempt {
   // The sound is that of the echo which is shown and judged.
   claim identical(@sound, render(@echo.arrivals(), @friend is none))
 
-// The friend listens if there is one, and otherwise the player does.
+// The friend listens if there is one, and otherwise the player does. It fails if the plaza is too
+// intricate to listen to.
 pub fn Attempt.new(level: Level, clap: Clap, friend: Vector?) -> Attempt {
-  beams = spread(level.plaza, clap)
   echo = listen(level.plaza, clap, friend else clap.from)
+  beams = spread(level.plaza, clap)
   arrivals = echo.arrivals()
   last_echo = F64(arrivals.last()?.micros else 0) / 1000.0
   last_front = lifetime(level.plaza, beams) / meters_per_millisecond

@@ -7,7 +7,12 @@ import ../acoustics/vector { Vector }
 const middle = Vector(32.0, 20.0)
 const east = Vector(1.0, 0.0)
 
-pub const temple_stairs = Stairway { foot: Vector(41.0, 20.0), uphill: east, width: 13.0, steps: 72 }
+pub const temple_stairs = Stairway {
+  foot: Vector(41.0, 20.0),
+  uphill: east,
+  width: 13.0,
+  steps: 72,
+}
 
 pub fn temple() -> Plaza {
   var walls: List<Wall> = [tree(46.0, 4.5, 2.6), tree(53.0, 5.0, 2.0), tree(56.0, 35.5, 2.6)]

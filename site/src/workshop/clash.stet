@@ -48,8 +48,9 @@ fn enters(shape: Shape, stairs: Stairway) -> Bool {
 
   corners = stairs.corners(inset: least_overlap)
   stairs.covers(end, -least_overlap)
-    or (lines_between(corners, 1) + lines_between(corners, 2))
-      .any(line => not line.junctions(shape).is_empty())
+    or (lines_between(corners, 1) + lines_between(corners, 2)).any(
+      line => not line.junctions(shape).is_empty()
+    )
 }
 
 // The ends are on the grid, so these sums are exact.

@@ -1,5 +1,9 @@
 import ../acoustics/fine_fan { differences }
-import ../acoustics/listen { listen }
+import ../acoustics/listen { TooIntricate, listen }
+import ../acoustics/beam { Clap }
+import ../acoustics/vector { Vector }
+import ./layout { Layout, Plan }
+import ./samples { crowded_room }
 import ./sketch { sketch }
 
 fn differences_in(seed: Int, most_columns: Int) -> List<Text> {
@@ -16,4 +20,13 @@ test "in drawn plazas, the listener hears what a fine fan does" {
 
 test "a path at the clap's edge keeps the faint piece that goes the other way round a corner" {
   expect differences_in(each(2419, 2659, 2842), most_columns: 0) == []
+}
+
+test "a room with a few columns is heard, and one that's crowded with them is too intricate" {
+  set_time_limit(120s)
+  (stance, friend) = (Clap { from: Vector(32.0, 20.0), bearing: 70.0 }, Vector(36.0, 20.5))
+  few = Layout(Plan { pieces: crowded_room(columns: 6), stance, friend })
+  expect listen(few.plaza(), stance, friend).paths.size > 500
+  crowded = Layout(Plan { pieces: crowded_room(columns: 16), stance, friend })
+  expect listen(crowded.plaza(), stance, friend) fails TooIntricate {}
 }

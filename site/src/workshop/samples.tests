@@ -13,6 +13,21 @@ pub fn hedge(x1: F64, y1: F64, x2: F64, y2: F64) -> Piece {
 
 pub fn post(x: F64, y: F64) -> Piece { :column(Vector(x, y)) }
 
+// Four walls round a square, and the first few of sixteen columns inside it.
+pub fn crowded_room(columns: Int) -> List<Piece> {
+  var pieces: List<Piece> = [
+    wall(30.0, 16.0, 38.0, 16.0),
+    wall(38.0, 16.0, 38.0, 24.0),
+    wall(38.0, 24.0, 30.0, 24.0),
+    wall(30.0, 24.0, 30.0, 16.0),
+  ]
+  for i in 0..columns {
+    pieces.push(post(31.0 + 2.0 * F64(i % 4), [17.0, 18.5, 22.0, 23.0][i / 4]))
+  }
+
+  pieces
+}
+
 pub fn curve(x: F64, y: F64, radius: F64, from: F64, to: F64) -> Piece {
   :curve(Curve { center: Vector(x, y), radius, from, to })
 }
