@@ -77,13 +77,13 @@ header :global([role="tablist"]) {
   }
 
   header :global([role="tablist"]) {
-    display: grid;
-    grid-template-columns: repeat(4, auto);
+    flex-wrap: wrap;
     gap: 0 0.5rem;
     width: 100%;
   }
 
   header :global([role="tab"]) {
+    flex: 1 0 3.9rem;
     height: 2.2rem;
     min-height: 0;
     font-size: min(1rem, 3.9vw);

@@ -4,11 +4,14 @@ import storage
 import ./acoustics/beam { Clap }
 import ./acoustics/listen { TooIntricate }
 import ./acoustics/path { Arrival, Path }
+import ./acoustics/plaza { height, width }
 import ./acoustics/vector { Vector }
 import ./challenges/attempt { Attempt }
-import ./challenges/effect { Effect, recognize }
+import ./challenges/effect { Effect, recognize, recognize_with_tone }
 import ./challenges/goal { Verdict }
+import ./challenges/level { Level }
 import ./challenges/stage { Stage }
+import ./editor
 import ./speaker { Speaker }
 
 // A key moves someone by this many meters.
@@ -28,9 +31,15 @@ Progress is Json
 live progress = storage.slot("progress", Progress {})
 
 pub var stage = Stage.chirp
-pub var stance: Clap = Stage.chirp.level().start
-pub var friend: Vector? = none
 pub var phase = Phase.aiming
+
+// The workshop's people are kept with its plaza, and these are everywhere else's.
+var passing_stance: Clap = Stage.chirp.level().start
+var passing_friend: Vector? = none
+
+pub live is_workshop = @stage == :workshop
+pub live stance = if @is_workshop { editor.layout.plan.stance } else { @passing_stance }
+pub live friend = if @is_workshop { editor.layout.plan.friend } else { @passing_friend }
 
 // The last clap. Moving drops it, so it always belongs to the stance that's on the map.
 pub var attempt: Frozen<Attempt>? = none
@@ -56,7 +65,12 @@ tested claim if @verdict is some(verdict) and @level.goal is some(goal) {
   @attempt is some(attempt) and verdict == goal.judge(attempt.echo.arrivals())
 }
 
-pub live level = @stage.level()
+pub live level = if @is_workshop {
+  Level { ..@stage.level(), plaza: editor.layout.plaza() }
+} else {
+  @stage.level()
+}
+
 pub live is_free_play = @level.goal is none
 pub live is_won = not @is_free_play and @verdict is some(verdict) and verdict.is_won()
 pub live stages_won = @progress.value.won
@@ -95,8 +109,8 @@ pub fn pick(index: Int) {
 pub fn enter(chosen: Stage) {
   if chosen == @stage { return }
   @stage = chosen
-  @stance = @level.start
-  @friend = @level.friend
+  @passing_stance = @level.start
+  @passing_friend = @level.friend
   drop_attempt()
 }
 
@@ -122,29 +136,42 @@ pub fn aim(bearing: F64) {
 }
 
 fn take_stance(next: Clap) {
-  if next == @stance { return }
-  @stance = next
+  if next != @stance { place_people(next, @friend) }
+}
+
+fn place_people(stance: Clap, friend: Vector?) {
+  if @is_workshop { return editor.place_people(stance, friend) }
+  (@passing_stance, @passing_friend) = (stance, friend)
   drop_attempt()
 }
 
 pub fn invite_friend(is_invited: Bool) {
-  seat = guest_places.first_where(place => @level.footing(place, @stance.from) == place)
-  @friend = if is_invited { seat } else { none }
-  drop_attempt()
+  place_people(@stance, if is_invited { guest_place() } else { none })
 }
+
+// In the workshop the usual places may be built on, so then it's the nearest that isn't.
+fn guest_place() -> Vector? {
+  if guest_places.first_where(place => is_free(place)) is some(place) { return place }
+  var places = List<Vector>()
+  for x in 0..=width.to_int_clamped() {
+    for y in 0..=height.to_int_clamped() { places.push(Vector(F64(x), F64(y))) }
+  }
+
+  places.filter(place => is_free(place)).min_by(place => place.distance_to(guest_places[0]))
+}
+
+fn is_free(place: Vector) -> Bool { @level.footing(place, @stance.from) == place }
 
 pub fn move_friend(target: Vector) {
   place = @level.footing(target, @stance.from) else return
-  if not @has_guest or place == @friend { return }
-  @friend = place
-  drop_attempt()
+  if @has_guest and place != @friend { place_people(@stance, place) }
 }
 
 pub fn walk_friend(direction: Vector) {
   if @friend is some(friend) { move_friend(after_stride(friend, direction, @stance.from)) }
 }
 
-fn drop_attempt() {
+pub fn drop_attempt() {
   perform.stop()
   Speaker.hush()
   @attempt = none
@@ -195,7 +222,10 @@ action perform(first: Phase) {
 
 fn judge(heard: Attempt) {
   arrivals = heard.echo.arrivals()
-  if @is_free_play { @effect = recognize(arrivals) }
+  if @is_free_play {
+    @effect = if @is_workshop { recognize_with_tone(arrivals) } else { recognize(arrivals) }
+  }
+
   goal = if @is_free_play { @effect?.goal } else { @level.goal }
   @verdict = goal?.judge(arrivals)
   played = @stage

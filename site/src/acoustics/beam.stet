@@ -1,5 +1,6 @@
 // Spreads a clap through a plaza, for its wavefront to be drawn. It starts as one fan of rays,
 // which splits at each reflection.
+import json { Json }
 import math { pi }
 import ./flight { Flight }
 import ./path { Reflector, Route }
@@ -12,6 +13,7 @@ pub const ray_count = 361
 pub const degrees_per_ray: F64 = clap_width / F64(ray_count - 1)
 
 pub data Clap { from: Vector, bearing: F64 }
+pub Clap is Json
 
 // Rays that lie side by side, and have all come by one route. `first_ray` numbers the first of them
 // within the clap.

@@ -1,4 +1,5 @@
 // The outlines that sound can meet, and how a ray bounces off them.
+import json { Json }
 import ./vector { Vector }
 
 // A ray that has just bounced starts on a surface, and mustn't meet it again at the same spot.
@@ -15,6 +16,7 @@ pub const hairline = 1e-10
 pub data Ray { from: Vector, direction: Vector }
 
 pub data Line { from: Vector, to: Vector }
+pub Line is Json
 
 // The part of a circle that runs clockwise for `sweep` degrees from the bearing `start`.
 pub data Arc {

@@ -1,4 +1,5 @@
 // A flight of even steps between two planted banks. It's the only thing here that has a height.
+import json { Json }
 import ./shape { Line, hairline }
 import ./vector { Vector }
 
@@ -14,6 +15,7 @@ pub data Stairway {
   tread: F64 = 0.3,
   rise: F64 = 0.3,
 }
+pub Stairway is Json
 
 // Steps are numbered from 1, at the bottom.
 pub fn Stairway.step_height(self, number: Int) -> F64 { F64(number) * @rise }

@@ -1,6 +1,9 @@
+import json { Json }
+
 // A place or a direction on the plaza's map, in meters. x points east, and y points south.
 pub data Vector { x: F64, y: F64 }
 pub Vector is vector
+pub Vector is Json
 
 pub fn Vector.new(x: F64, y: F64) -> Vector { Vector { x, y } }
 

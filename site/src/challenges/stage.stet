@@ -2,6 +2,7 @@
 import json { Json }
 import ../acoustics/beam { Clap }
 import ../acoustics/vector { Vector }
+import ../workshop/layout { layout_or_start, starting_plan }
 import ./level { Level, Zone }
 import ./plazas
 
@@ -15,6 +16,7 @@ pub table Stage | label: Str {
   mirrors       | "Mirrors"
   long_way      | "Long way"
   free_play     | "Free play"
+  workshop      | "Workshop"
 }
 
 pub Stage is Json
@@ -31,6 +33,7 @@ pub fn Stage.level(self) -> Level {
     :mirrors => mirrors()
     :long_way => long_way()
     :free_play => free_play()
+    :workshop => workshop()
   }
 }
 
@@ -145,5 +148,17 @@ fn free_play() -> Level {
       + "stairway's chirp back to you a second time.",
     plaza: plazas.grand_plaza(),
     start: Clap { from: Vector(34.0, 15.0), bearing: 90.0 },
+  }
+}
+
+// This is how it starts. The game puts in the plaza that the player has built.
+fn workshop() -> Level {
+  Level {
+    title: "Your own plaza",
+    task: "Change the steps, add some walls, and clap to hear what they do.",
+    hint: "Make the steps 0.1 m high, and their chirp flattens into a steady tone. For a flutter, "
+      + "stand halfway between two parallel walls.",
+    plaza: layout_or_start(starting_plan).plaza(),
+    start: starting_plan.stance,
   }
 }

@@ -78,7 +78,7 @@ fn is_as_told(stage: Stage, path: Path) -> Bool {
     :corner => route is [:wall(_, :flat), ..] and path.route.has_step()
     :mirrors => route.has(:wall(0, :curved)) and route.has(:wall(1, :curved))
     :long_way => path.millimeters > 150_000
-    :free_play => false
+    :free_play | :workshop => false
   }
 }
 

@@ -7,3 +7,7 @@ strong {
   color: var(--step);
   font-size: 1.1rem;
 }
+
+.refusal {
+  color: var(--friend);
+}

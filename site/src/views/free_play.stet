@@ -1,4 +1,6 @@
+import ../challenges/goal { Check }
 import ../game
+import ./verdict { amount, suffix }
 
 pub view FreePlay() {
   <section class="panel stack" aria-label="Free play">
@@ -12,8 +14,15 @@ pub view FreePlay() {
       "Let a friend listen"
     </label>
     <p id="outcome" role="status">
-      if game.effect is some(effect) {
+      if game.is_too_intricate {
+        <strong class="refusal">"That clap is too intricate to follow."</strong>
+        " Take out some columns, or open up the walls round them."
+      } else if game.effect is some(effect) {
         <strong>"That's {effect.label}."</strong>
+        if game.is_workshop and game.verdict is some(verdict) {
+          // A steady tone has no glide to speak of.
+          " {readings(verdict.checks.filter(check => check.is_met()))}."
+        }
       } else if game.friend is not none {
         "Drag your friend to wherever you'd like to listen from. Shift and the arrows move them too."
       } else {
@@ -21,4 +30,14 @@ pub view FreePlay() {
       }
     </p>
   </section>
+}
+
+// Such as "72 echoes, 7.8 semitones and 75 dB".
+fn readings(checks: [Check]) -> Text {
+  parts = checks.map(check => {
+    amount(check.reading, check.unit)
+      + (if check.unit == :count { " echoes" } else { suffix(check.unit) })
+  })
+
+  "{parts[..parts.size - 1].join(", ")} and {parts[parts.size - 1]}"
 }

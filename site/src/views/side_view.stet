@@ -9,6 +9,9 @@ import ./scenery { spot }
 // The lines to every step would run together.
 const steps_per_line = 5
 
+// Beside a low stairway, this many meters leave room for the people and the caption.
+const least_height = 10.0
+
 // The drawing's origin is the foot of the stairs, and one unit is one meter.
 fn project(stairs: Stairway, place: Vector, height: F64) -> Vector {
   Vector(stairs.uphill.dot(place - stairs.foot), -height)
@@ -35,11 +38,15 @@ pub view SideView(stairs: Stairway) {
   live across = (@corners + [@player, @listener]).map(point => point.x)
   live left = min((@across.min() else 0.0) - 2.0, -34.0)
   live right = max((@across.max() else 0.0) + stairs.tread, stairs.depth())
-  live top = max(stairs.step_height(stairs.steps), ear_height) + 0.5
+  live height = stairs.step_height(stairs.steps)
+  live top = max(@height, least_height) + 0.5
   live steps = "v -{stairs.rise} h {stairs.tread} ".repeat(stairs.steps)
 
   <figure class="panel">
-    <figcaption>"From the side"</figcaption>
+    <figcaption>
+      "From the side"
+      if game.is_workshop { ", {@height.round_to(2)} m high" }
+    </figcaption>
     <svg
       viewBox="{@left} {-@top} {@right - @left} {@top + 0.3}"
       role="img"

@@ -54,11 +54,11 @@ view Meter(check: Check, is_judged: Bool) {
   </li>
 }
 
-fn amount(number: Int, unit: Unit) -> Text {
+pub fn amount(number: Int, unit: Unit) -> Text {
   if unit == :cents { "{number / 100}.{number / 10 % 10}" } else { "{number}" }
 }
 
-table suffix(unit: Unit) -> Str {
+pub table suffix(unit: Unit) -> Str {
   :count        => ""
   :cents        => " semitones"
   :decibels     => " dB"

@@ -1,4 +1,5 @@
 // The workshop's plaza and its people. There's no way to make one that isn't valid.
+import json { Json }
 import ../acoustics/beam { Clap }
 import ../acoustics/plaza { Plaza, drawn_plaza }
 import ../acoustics/vector { Vector }
@@ -9,6 +10,7 @@ import ./piece { Piece, to_degree }
 
 // What someone would like to build, which may not be valid.
 pub data Plan { pieces: List<Piece>, stance: Clap, friend: Vector? = none }
+pub Plan is Json
 
 pub const starting_plan = Plan {
   pieces: [:stairway(temple_stairs)],

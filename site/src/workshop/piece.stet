@@ -1,4 +1,5 @@
 // The things that a player can build with, and what each has to keep to by itself.
+import json { Json }
 import ../acoustics/plaza { Wall, column, column_radius, curved_wall, height, width }
 import ../acoustics/shape { Arc, Line }
 import ../acoustics/stairway { Stairway }
@@ -9,8 +10,10 @@ pub const leeway = 1e-9
 
 // It runs clockwise between the bearings `from` and `to`.
 pub data Curve { center: Vector, radius: F64, from: F64, to: F64 }
+pub Curve is Json
 
 pub type Piece = wall(Line) | hedge(Line) | column(Vector) | curve(Curve) | stairway(Stairway)
+pub Piece is Json
 
 pub table Sort | label: Str    | noun: Str {
   wall         | "Wall"        | "wall"

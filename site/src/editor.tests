@@ -1,0 +1,82 @@
+import json
+import test_tabs { BrowserTab, css, open_tab }
+import ./helpers { SilentSpeaker, clap_and_hear, drag, map, walk }
+import ./speaker { Speaker }
+import ./workshop/piece { Piece }
+import ./workshop/samples { wall }
+
+with test_tabs, Speaker = SilentSpeaker {}
+
+fn open_workshop() -> BrowserTab {
+  tab = open_tab("/")
+  tab.click("Workshop")
+  tab
+}
+
+fn place_of(tab: BrowserTab, person: Str) -> Text? {
+  tab.attribute(css("#plaza .{person}"), "transform")
+}
+
+fn outcome(tab: BrowserTab) -> Text { tab.texts(css("#outcome")).join("") }
+
+test "it starts with Chirp's stairway, whose chirp wins nothing here" {
+  tab = open_workshop()
+  expect place_of(tab, "player") == "translate(32.00 20.00)" and tab.value("Aim") == "90"
+  clap_and_hear(tab)
+  expect tab.texts(css("#tally")) == ["72 paths"]
+  expect outcome(tab) == "That's a falling chirp. 72 echoes, 7.8 semitones and 75 dB."
+  expect tab.count(css(".tick")) == 0
+}
+
+test "its people are kept across tabs and reloads" {
+  tab = open_workshop()
+  tab.click("Let a friend listen")
+  walk(tab, "left", 2)
+  walk(tab, "shift+up", 1)
+  tab.type("Aim", "45")
+  tab.click("Free play")
+  expect place_of(tab, "player") == "translate(34.00 15.00)" and tab.count(css(".friend")) == 0
+  if each(false, true) { tab.reload() }
+  tab.click("Workshop")
+  expect place_of(tab, "player") == "translate(31.00 20.00)" and tab.value("Aim") == "45"
+  expect place_of(tab, "friend") == "translate(10.00 17.50)"
+}
+
+fn saved_with(pieces: [Piece]) -> Text { json.encode(Plan { ..starting_plan, pieces }) }
+
+test "a saved plaza that's damaged or invalid gives way to the starting one, and wins stay" {
+  tab = open_tab("/")
+  tab.store(:local, "progress", `{"won":["flutter"]}`)
+  whole = saved_with([wall(28.0, 10.0, 28.0, 30.0)])
+  tab.store(:local, "workshop", whole)
+  tab.click("Workshop")
+  expect tab.count(css(".stone")) == 1 and tab.count(css(".tread")) == 0
+
+  damaged = each<Text>(
+    whole.first_bytes(40),
+    "null",
+    whole.replace("wall", "moat"),
+    whole.replace("28", "1e300"),
+    saved_with([wall(32.5, 10.0, 32.5, 30.0)]),
+    json.encode(starting_plan).replace("72", "9223372036854775807"),
+  )
+  tab.store(:local, "workshop", damaged)
+  tab.reload()
+  tab.click("Workshop")
+  expect tab.count(css(".stone")) == 0 and tab.count(css(".tread")) == 72
+  expect tab.count(css(".tick")) == 1
+}
+
+test "a friend finds room when their usual places are built on" {
+  tab = open_workshop()
+  tab.store(:local, "workshop", saved_with([wall(5.0, 18.0, 20.0, 18.0)]))
+  tab.click("Let a friend listen")
+  expect place_of(tab, "friend") == "translate(10.00 17.00)"
+}
+
+test "a change in another browser tab shows here, and drops the clap" {
+  (one, other) = (open_workshop(), open_workshop())
+  clap_and_hear(one)
+  walk(other, "left", 1)
+  expect place_of(one, "player") == "translate(31.50 20.00)" and one.is_disabled("Hear it again")
+}
