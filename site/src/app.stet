@@ -12,6 +12,7 @@ import ./views/plaza_map { PlazaMap }
 import ./views/side_view { SideView }
 import ./views/timeline { Timeline }
 import ./views/verdict { Verdict }
+import ./views/workbench { Workbench }
 
 // The search for paths is several times as fast in Wasm as in JavaScript.
 const config = site.Config { wasm: ["site/src/acoustics/listen"] }
@@ -46,6 +47,7 @@ view Page() {
         <Challenge key={game.stage.name}/>
         <Controls/>
         if game.level.goal is some(goal) { <Verdict goal={goal}/> } else { <FreePlay/> }
+        if game.is_workshop { <Workbench/> }
         if game.level.plaza.stairway is some(stairs) { <SideView stairs={stairs}/> }
         <Help/>
       </div>

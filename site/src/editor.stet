@@ -1,26 +1,110 @@
 // The state of the workshop.
+import extra/undo
 import storage
 import ./acoustics/beam { Clap }
 import ./acoustics/vector { Vector }
 import ./game
-import ./workshop/layout { Layout, Plan, layout_or_start, starting_plan }
+import ./workshop/layout { Layout, Plan, Refusal, layout_or_start, starting_plan }
+import ./workshop/piece { Piece, Sort }
+import ./workshop/placing { with_new }
+
+// Each layout has its people as they stood at the time. `index` is that of the piece that changed.
+data Edit { before: Layout, after: Layout, index: Int }
 
 live saved = storage.slot("workshop", starting_plan, on.outside_change: follow_other_tab())
 
 pub var layout: Layout = layout_or_start(@saved.value)
 
+// The edit that Undo would take back.
+var last_edit: Edit? = none
+var history = undo.History<Edit?>.new()
+
+var last_chosen = 0
+
+// Why the last edit was refused, until something else is done.
+pub var refusal: Text? = none
+
+pub live pieces = @layout.plan.pieces
+pub live chosen = min(@last_chosen, @pieces.size - 1)
+pub live chosen_piece: Piece? = @pieces.get(@chosen)
+pub live can_undo = @history.can_undo()
+pub live can_redo = @history.can_redo()
+
+task forget_refusal {
+  restart on game.stage, game.clap_count
+
+  @refusal = none
+}
+
+// Undo would wipe out the other tab's work, so its edits are forgotten.
 fn follow_other_tab() {
   @layout = layout_or_start(@saved.value)
+  @history.clear()
+  @last_edit = none
   if game.is_workshop { game.drop_attempt() }
 }
 
 fn keep(take next: Layout) {
   @saved.set(next.plan)
   @layout = next
+  @refusal = none
   game.drop_attempt()
 }
 
 // The game has already found them room.
 pub fn place_people(stance: Clap, friend: Vector?) {
   keep(Layout(Plan { ..@layout.plan, stance, friend }) catch e { panic("{e.reason}") })
+}
+
+pub fn choose(index: Int) {
+  @last_chosen = index
+  @refusal = none
+}
+
+pub fn refuse(reason: Str) { @refusal = reason }
+
+pub fn add(sort: Sort) {
+  accept(with_new(@layout, sort) catch Refusal(e) { return refuse(e.reason) }, @pieces.size)
+}
+
+// Puts this in the chosen piece's place, once it has been snapped to the grid.
+pub fn change(piece: Piece) {
+  var plan = copy @layout.plan
+  plan.pieces[@chosen] = piece.snapped()
+  propose(plan, @chosen)
+}
+
+pub fn remove() {
+  var plan = copy @layout.plan
+  _ = plan.pieces.remove(@chosen)
+  propose(plan, @chosen)
+}
+
+pub fn start_over() { propose(starting_plan, 0) }
+
+fn propose(plan: Plan, index: Int) {
+  accept(Layout(plan) catch Refusal(e) { return refuse(e.reason) }, index)
+}
+
+// What changes nothing isn't an edit, and keeps the last clap.
+fn accept(next: Layout, index: Int) {
+  choose(index)
+  if next == @layout { return }
+  @history.record(@last_edit)
+  @last_edit = Edit { before: @layout, after: next, index }
+  keep(next)
+}
+
+pub fn undo_edit() {
+  undone = copy (@last_edit else return)
+  if not @history.undo(edit @last_edit) { return }
+  keep(undone.before)
+  choose(undone.index)
+}
+
+pub fn redo_edit() {
+  if not @history.redo(edit @last_edit) { return }
+  redone = copy (@last_edit else panic("only an edit can be undone"))
+  keep(redone.after)
+  choose(redone.index)
 }

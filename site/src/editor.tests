@@ -1,23 +1,11 @@
 import json
-import test_tabs { BrowserTab, css, open_tab }
-import ./helpers { SilentSpeaker, clap_and_hear, drag, map, walk }
+import test_tabs { css, open_tab }
+import ./helpers { SilentSpeaker, clap_and_hear, open_workshop, outcome, place_of, walk }
 import ./speaker { Speaker }
 import ./workshop/piece { Piece }
 import ./workshop/samples { wall }
 
 with test_tabs, Speaker = SilentSpeaker {}
-
-fn open_workshop() -> BrowserTab {
-  tab = open_tab("/")
-  tab.click("Workshop")
-  tab
-}
-
-fn place_of(tab: BrowserTab, person: Str) -> Text? {
-  tab.attribute(css("#plaza .{person}"), "transform")
-}
-
-fn outcome(tab: BrowserTab) -> Text { tab.texts(css("#outcome")).join("") }
 
 test "it starts with Chirp's stairway, whose chirp wins nothing here" {
   tab = open_workshop()

@@ -4,7 +4,7 @@ import storage
 import ./acoustics/beam { Clap }
 import ./acoustics/listen { TooIntricate }
 import ./acoustics/path { Arrival, Path }
-import ./acoustics/plaza { height, width }
+import ./acoustics/plaza { whole_meters }
 import ./acoustics/vector { Vector }
 import ./challenges/attempt { Attempt }
 import ./challenges/effect { Effect, recognize, recognize_with_tone }
@@ -152,12 +152,7 @@ pub fn invite_friend(is_invited: Bool) {
 // In the workshop the usual places may be built on, so then it's the nearest that isn't.
 fn guest_place() -> Vector? {
   if guest_places.first_where(place => is_free(place)) is some(place) { return place }
-  var places = List<Vector>()
-  for x in 0..=width.to_int_clamped() {
-    for y in 0..=height.to_int_clamped() { places.push(Vector(F64(x), F64(y))) }
-  }
-
-  places.filter(place => is_free(place)).min_by(place => place.distance_to(guest_places[0]))
+  whole_meters().filter(place => is_free(place)).min_by(place => place.distance_to(guest_places[0]))
 }
 
 fn is_free(place: Vector) -> Bool { @level.footing(place, @stance.from) == place }

@@ -1,4 +1,4 @@
-import test_tabs { BrowserTab, css, wait }
+import test_tabs { BrowserTab, css, open_tab, wait }
 import ./acoustics/sound { Sound }
 import ./challenges/stage { Stage }
 import ./speaker { Speaker }
@@ -37,4 +37,35 @@ pub fn stand(tab: BrowserTab, stage: Stage, x: F64, y: F64, bearing: Int) {
   start = stage.level().start.from
   drag(tab, (start.x, start.y), (x, y))
   tab.type("Aim", "{bearing}")
+}
+
+pub fn open_workshop() -> BrowserTab {
+  tab = open_tab("/")
+  tab.click("Workshop")
+  tab
+}
+
+pub fn place_of(tab: BrowserTab, person: Str) -> Text? {
+  tab.attribute(css("#plaza .{person}"), "transform")
+}
+
+pub fn outcome(tab: BrowserTab) -> Text { tab.texts(css("#outcome")).join("") }
+pub fn refusal(tab: BrowserTab) -> Text { tab.texts(css("#refusal")).join("") }
+
+// Types over the chosen piece's first few numbers, and applies them.
+pub fn type_numbers(tab: BrowserTab, values: [F64]) {
+  for i, value in values { tab.type(css("form label:nth-child({i + 1}) input"), "{value}") }
+  tab.click("Apply")
+}
+
+pub fn build(tab: BrowserTab, noun: Str, values: [F64]) {
+  tab.click("Add {noun}")
+  type_numbers(tab, values)
+  expect refusal(tab) == ""
+}
+
+// The outline of the straight or curved stone wall that's on the map. There mustn't be several.
+pub fn stone_wall(tab: BrowserTab) -> Text? {
+  wall = css("#plaza .stone path")
+  if tab.count(wall) == 0 { none } else { tab.attribute(wall, "d") }
 }

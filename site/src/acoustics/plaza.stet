@@ -67,6 +67,16 @@ pub fn Plaza.has_room_at(self, point: Vector) -> Bool {
   @walls.all(wall => wall.shape.distance_to(point) >= elbow_room)
 }
 
+// Every place on the map that's a whole number of meters east and south.
+pub fn whole_meters() -> List<Vector> {
+  var places = List<Vector>()
+  for x in 0..=width.to_int_clamped() {
+    for y in 0..=height.to_int_clamped() { places.push(Vector(F64(x), F64(y))) }
+  }
+
+  places
+}
+
 fn distance_to_edge(ray: Ray) -> F64 {
   min(
     distance_to_leave(ray.from.x, ray.direction.x, width),

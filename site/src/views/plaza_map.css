@@ -27,6 +27,20 @@
   pointer-events: none;
 }
 
+#refusal {
+  inset: 0.4rem 0.4rem auto;
+  width: fit-content;
+  height: auto;
+  margin: 0 auto;
+  padding: 0.2rem 0.8rem;
+  border: 1px solid var(--friend);
+  border-radius: var(--radius);
+  background: #0d111ce0;
+  color: var(--friend);
+  font-size: 0.9rem;
+  pointer-events: none;
+}
+
 #plaza {
   border-radius: inherit;
   outline: none;

@@ -1,6 +1,7 @@
 // The plaza, seen from above. Dragging the player moves them, and pressing anywhere else aims.
 import ../acoustics/plaza { height, width }
 import ../acoustics/vector { Vector }
+import ../editor
 import ../game
 import ./keys
 import ./people { Aim, Person }
@@ -88,6 +89,9 @@ pub view PlazaMap() {
       }
       <Person class="player" name="You" place={game.stance.from} bearing={game.stance.bearing}/>
     </svg>
+    if game.is_workshop and editor.refusal is some(reason) {
+      <p id="refusal" role="alert">{reason}</p>
+    }
     match game.phase {
       :spreading => <p class="clock">
         "{game.slowdown.round_to(1)}× slower · {game.elapsed.to_fixed(0)} ms"

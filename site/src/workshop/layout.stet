@@ -82,6 +82,14 @@ pub fn Plan.excess(self) -> Text? {
   }
 }
 
+// This is quicker than making the layout, which checks every pair of pieces again.
+pub fn Plan.has_room_for(self, piece: Piece) -> Bool {
+  piece.flaw() is none
+    and not crowds(piece, @stance.from)
+    and not (@friend is some(friend) and crowds(piece, friend))
+    and @pieces.all(other => clash(other, piece) is none)
+}
+
 // People stand as they may in free play. Only a damaged save has them anywhere else.
 fn Plan.misplacement(self) -> Text? {
   is_well_placed = has_ground_at(@stance.from)

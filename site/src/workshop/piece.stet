@@ -58,6 +58,16 @@ pub fn Piece.as_wall(self) -> Wall? {
   }
 }
 
+pub fn Piece.moved(self, offset: Vector) -> Piece {
+  match self {
+    :wall(line) => :wall(Line { from: line.from + offset, to: line.to + offset })
+    :hedge(line) => :hedge(Line { from: line.from + offset, to: line.to + offset })
+    :column(center) => :column(center + offset)
+    :curve(curve) => :curve(Curve { ..curve, center: curve.center + offset })
+    :stairway(stairs) => :stairway(Stairway { ..stairs, foot: stairs.foot + offset })
+  }
+}
+
 // The nearest piece whose numbers are all on the grid.
 pub fn Piece.snapped(self) -> Piece {
   match self {
