@@ -1,9 +1,10 @@
 // The state of the workshop.
-import extra/undo
 import storage
+import extra/undo
 import ./acoustics/beam { Clap }
 import ./acoustics/vector { Vector }
 import ./game
+import ./workshop/grip { Handle, grip_at, pulled }
 import ./workshop/layout { Layout, Plan, Refusal, layout_or_start, starting_plan }
 import ./workshop/piece { Piece, Sort }
 import ./workshop/placing { with_new }
@@ -21,19 +22,28 @@ var history = undo.History<Edit?>.new()
 
 var last_chosen = 0
 
+// Whether the map's pointer and keys are for the pieces, and not for the people.
+var is_map_for_pieces = true
+
+// The chosen piece's handle that's being dragged, and what the piece would be if it were let go.
+// Until then the plaza doesn't change, so a whole drag is one edit.
+var held: Handle? = none
+pub var ghost: Piece? = none
+
 // Why the last edit was refused, until something else is done.
 pub var refusal: Text? = none
 
+pub live is_building = game.is_workshop and @is_map_for_pieces
 pub live pieces = @layout.plan.pieces
 pub live chosen = min(@last_chosen, @pieces.size - 1)
 pub live chosen_piece: Piece? = @pieces.get(@chosen)
 pub live can_undo = @history.can_undo()
 pub live can_redo = @history.can_redo()
 
-task forget_refusal {
+task start_afresh {
   restart on game.stage, game.clap_count
 
-  @refusal = none
+  let_go()
 }
 
 // Undo would wipe out the other tab's work, so its edits are forgotten.
@@ -41,13 +51,14 @@ fn follow_other_tab() {
   @layout = layout_or_start(@saved.value)
   @history.clear()
   @last_edit = none
+  let_go()
   if game.is_workshop { game.drop_attempt() }
 }
 
 fn keep(take next: Layout) {
   @saved.set(next.plan)
   @layout = next
-  @refusal = none
+  let_go()
   game.drop_attempt()
 }
 
@@ -58,23 +69,58 @@ pub fn place_people(stance: Clap, friend: Vector?) {
 
 pub fn choose(index: Int) {
   @last_chosen = index
-  @refusal = none
+  let_go()
+}
+
+pub fn use_map_for_pieces(is_for_pieces: Bool) {
+  @is_map_for_pieces = is_for_pieces
+  let_go()
+}
+
+// Calls off any drag.
+pub fn let_go() { (@held, @ghost, @refusal) = (none, none, none) }
+
+pub fn take_hold(press: Vector, reach: F64) {
+  (index, handle) = grip_at(@pieces, @chosen, press, reach) else return let_go()
+  choose(index)
+  @held = handle
+}
+
+pub fn pull(offset: Vector) {
+  (some(piece), some(handle)) = (@chosen_piece, @held) else return
+  next = pulled(piece, handle, offset)
+  (@ghost, @refusal) = (next, none)
+  _ = Layout(plan_with(next)) catch Refusal(e) { refuse(e.reason) }
+}
+
+pub fn put_down() {
+  dropped = @ghost.take()
+  @held = none
+  if dropped is some(piece) { change(piece) }
 }
 
 pub fn refuse(reason: Str) { @refusal = reason }
 
 pub fn add(sort: Sort) {
+  use_map_for_pieces(true)
   accept(with_new(@layout, sort) catch Refusal(e) { return refuse(e.reason) }, @pieces.size)
 }
 
 // Puts this in the chosen piece's place, once it has been snapped to the grid.
-pub fn change(piece: Piece) {
+pub fn change(piece: Piece) { propose(plan_with(piece.snapped()), @chosen) }
+
+fn plan_with(piece: Piece) -> Plan {
   var plan = copy @layout.plan
-  plan.pieces[@chosen] = piece.snapped()
-  propose(plan, @chosen)
+  plan.pieces[@chosen] = piece
+  plan
+}
+
+pub fn nudge(direction: Vector) {
+  if @chosen_piece is some(piece) { change(piece.moved(direction * 0.5)) }
 }
 
 pub fn remove() {
+  if @chosen_piece is none { return }
   var plan = copy @layout.plan
   _ = plan.pieces.remove(@chosen)
   propose(plan, @chosen)

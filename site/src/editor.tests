@@ -19,6 +19,7 @@ test "it starts with Chirp's stairway, whose chirp wins nothing here" {
 test "its people are kept across tabs and reloads" {
   tab = open_workshop()
   tab.click("Let a friend listen")
+  tab.click("Walk and aim")
   walk(tab, "left", 2)
   walk(tab, "shift+up", 1)
   tab.type("Aim", "45")
@@ -65,6 +66,7 @@ test "a friend finds room when their usual places are built on" {
 test "a change in another browser tab shows here, and drops the clap" {
   (one, other) = (open_workshop(), open_workshop())
   clap_and_hear(one)
+  other.click("Walk and aim")
   walk(other, "left", 1)
   expect place_of(one, "player") == "translate(31.50 20.00)" and one.is_disabled("Hear it again")
 }

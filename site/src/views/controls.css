@@ -9,6 +9,12 @@ p {
   font-size: 0.85rem;
 }
 
+.segmented {
+  display: grid;
+  grid-template-columns: 1fr 1fr;
+  width: auto;
+}
+
 .aim {
   display: grid;
   grid-template-columns: auto 1fr 2.3rem;

@@ -1,9 +1,24 @@
 import icons { Icon }
+import ../editor
 import ../game
 
 pub view Controls() {
   <section aria-label="Controls">
-    <p>"Drag yourself to move. Press anywhere else on the map to aim there."</p>
+    if game.is_workshop {
+      <div class="segmented" role="group" aria-label="Use the map to">
+        <button aria-pressed={editor.is_building} on.click={editor.use_map_for_pieces(true)}>
+          <Icon name={icons.hammer}/>"Build"
+        </button>
+        <button aria-pressed={not editor.is_building} on.click={editor.use_map_for_pieces(false)}>
+          <Icon name={icons.footprints}/>"Walk and aim"
+        </button>
+      </div>
+    }
+    if editor.is_building {
+      <p>"Drag a piece to move it, or one of its rings to reshape it."</p>
+    } else {
+      <p>"Drag yourself to move. Press anywhere else on the map to aim there."</p>
+    }
     <div class="aim">
       <label for="aim">"Aim"</label>
       <input

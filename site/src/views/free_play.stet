@@ -1,4 +1,5 @@
 import ../challenges/goal { Check }
+import ../editor
 import ../game
 import ./verdict { amount, suffix }
 
@@ -23,6 +24,8 @@ pub view FreePlay() {
           // A steady tone has no glide to speak of.
           " {readings(verdict.checks.filter(check => check.is_met()))}."
         }
+      } else if game.friend is not none and editor.is_building {
+        "To move your friend, choose Walk and aim."
       } else if game.friend is not none {
         "Drag your friend to wherever you'd like to listen from. Shift and the arrows move them too."
       } else {

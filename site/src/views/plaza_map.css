@@ -53,6 +53,11 @@
   outline-offset: -2px;
 }
 
+#plaza.building,
+#plaza.building .player {
+  cursor: default;
+}
+
 .player {
   color: var(--clap);
   cursor: grab;

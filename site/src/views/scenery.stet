@@ -85,7 +85,7 @@ pub view Walls(plaza: Plaza) {
   }
 }
 
-view Outline(shape: Shape) {
+pub view Outline(shape: Shape) {
   match shape {
     :line(line) => <path d="M {spot(line.from)} L {spot(line.to)}"/>
     :arc(arc) if arc.is_closed() => <circle cx={arc.center.x} cy={arc.center.y} r={arc.radius}/>

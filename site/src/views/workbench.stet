@@ -4,9 +4,14 @@ import ../acoustics/stairway { Stairway }
 import ../editor
 import ../workshop/numbers { numbers_of, with_values }
 import ../workshop/piece { Heading, Piece, Sort, heading_toward }
+import ./keys
 
 pub view Workbench() {
-  <section class="panel workbench" aria-label="Building">
+  <section
+    class="panel workbench"
+    aria-label="Building"
+    on.keydown={keys.press_undo_or_redo(event)}
+  >
     <div class="adders" role="group" aria-label="Add a piece">
       for sort in Sort.all {
         <button class="small" aria-label="Add {sort.noun}" on.click={editor.add(sort)}>

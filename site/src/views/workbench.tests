@@ -82,6 +82,7 @@ test "Undo puts back a wall and me, and a reload keeps them" {
   expect refusal(tab).starts_with("You're in the way.") and stone_wall(tab) == wall
 
   tab.click("Remove")
+  tab.click("Walk and aim")
   walk(tab, "left", 8)
   expect place_of(tab, "player") == "translate(28.00 20.00)" and stone_wall(tab) is none
   tab.click("Undo")
@@ -102,6 +103,7 @@ test "Redo puts people where they stood for that edit, and a new edit ends it" {
   tab = open_workshop()
   tab.click("Let a friend listen")
   build(tab, "column", [30.0, 20.0])
+  tab.click("Walk and aim")
   walk(tab, "up", 4)
   tab.click("Undo")
   walk(tab, "left", 4)

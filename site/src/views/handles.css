@@ -1,0 +1,23 @@
+.chosen {
+  color: #7cc4ff;
+  fill: none;
+  stroke: currentColor;
+  stroke-width: calc(var(--map-text) * 0.25);
+  stroke-linecap: round;
+  cursor: move;
+}
+
+.refused {
+  color: var(--friend);
+}
+
+.handle {
+  r: calc(var(--map-text) * 0.5);
+  fill: var(--night);
+  cursor: grab;
+}
+
+.body {
+  fill: currentColor;
+  cursor: move;
+}

@@ -1,0 +1,23 @@
+// Marks the chosen piece on the map, or where it would be if the drag ended now.
+import ../editor
+import ../workshop/clash { outline }
+import ../workshop/grip { handles }
+import ./scenery { Outline }
+
+pub view Handles() {
+  piece = editor.ghost else editor.chosen_piece else return
+
+  <g class="chosen" class.refused={editor.ghost is not none and editor.refusal is not none}>
+    for i, shape in outline(piece) key i { <Outline shape={shape}/> }
+    if piece is not :column(_) {
+      for handle in handles(piece) {
+        <circle
+          class="handle"
+          class.body={handle.grip == :body}
+          cx={handle.place.x}
+          cy={handle.place.y}
+        />
+      }
+    }
+  </g>
+}

@@ -1,0 +1,98 @@
+import test_tabs { BrowserTab, css }
+import ../helpers {
+  SilentSpeaker, build, clap_and_hear, drag, map, open_workshop, place_of, refusal, stone_wall,
+}
+import ../speaker { Speaker }
+
+with test_tabs, Speaker = SilentSpeaker {}
+
+const first_wall = "M 28.00 10.00 L 28.00 30.00"
+
+fn with_a_wall() -> BrowserTab {
+  tab = open_workshop()
+  build(tab, "wall", [28.0, 10.0, 28.0, 30.0])
+  tab
+}
+
+fn is_at_start(tab: BrowserTab) -> Bool {
+  place_of(tab, "player") == "translate(32.00 20.00)" and tab.value("Aim") == "90"
+}
+
+test "a whole drag is one edit, even if it passes over me" {
+  tab = with_a_wall()
+  clap_and_hear(tab)
+  tab.point_at(map, 28.0, 15.0)
+  tab.pointer_down()
+  tab.point_at(map, 32.0, 15.0)
+  expect refusal(tab).starts_with("You're in the way") and tab.count(css(".refused")) == 1
+  tab.point_at(map, 36.1, 16.0)
+  expect refusal(tab) == ""
+    and tab.attribute(css(".chosen path"), "d") == "M 36.00 11.00 L 36.00 31.00"
+  tab.pointer_up()
+  expect stone_wall(tab) == "M 36.00 11.00 L 36.00 31.00" and tab.value("From east") == "36"
+  expect tab.is_disabled("Hear it again") and is_at_start(tab)
+
+  drag(tab, (36.0, 31.0), (20.0, 31.0))
+  expect stone_wall(tab) == "M 36.00 11.00 L 20.00 31.00"
+  tab.click("Undo")
+  tab.click("Undo")
+  expect stone_wall(tab) == first_wall
+}
+
+test "a drag that ends where the piece can't be is refused, and changes nothing" {
+  tab = with_a_wall()
+  clap_and_hear(tab)
+  drag(tab, (28.0, 15.0), (50.0, 15.0))
+  expect refusal(tab) == "The wall would overlap the stairway." and stone_wall(tab) == first_wall
+  expect not tab.is_disabled("Hear it again") and tab.count(css(".refused")) == 0
+}
+
+test "a drag is called off by Escape, by Undo, or by leaving the building" {
+  tab = with_a_wall()
+  drag(tab, (50.0, 15.0), (50.0, 16.0))
+  tab.point_at(map, 28.0, 15.0)
+  tab.pointer_down()
+  tab.point_at(map, 20.0, 15.0)
+  tab.press_in(map, each("escape", "ctrl+z", "b"))
+  tab.point_at(map, 18.0, 15.0)
+  tab.pointer_up()
+  expect stone_wall(tab) == first_wall and is_at_start(tab)
+}
+
+test "while I build, nothing on the map aims or walks me" {
+  tab = with_a_wall()
+  drag(tab, (10.0, 10.0), (12.0, 30.0))
+  drag(tab, (32.0, 20.0), (36.0, 25.0))
+  for key in ["up", "down", "a", "d", "d"] { tab.press_in(map, key) }
+  expect is_at_start(tab) and stone_wall(tab) == first_wall
+}
+
+test "while I walk, nothing on the map moves a piece" {
+  tab = with_a_wall()
+  tab.click("Walk and aim")
+  drag(tab, (28.0, 15.0), (22.0, 20.0))
+  drag(tab, (32.0, 20.0), (36.0, 25.0))
+  for key in ["up", "delete"] { tab.press_in(map, key) }
+  expect place_of(tab, "player") == "translate(36.00 24.50)" and tab.value("Aim") == "270"
+  expect stone_wall(tab) == first_wall and tab.count(css(".handle")) == 0
+}
+
+test "a piece can be added, moved, reshaped and removed by keyboard alone" {
+  tab = open_workshop()
+  tab.press_in("Add wall", "enter")
+  expect stone_wall(tab) == "M 24.00 16.00 L 24.00 24.00"
+  for key in ["right", "up", "up"] { tab.press_in(map, key) }
+  tab.type("To east", "20")
+  tab.press_in("To east", "enter")
+  expect stone_wall(tab) == "M 24.50 15.00 L 20.00 23.00"
+
+  for key in ["n", "delete"] { tab.press_in(map, key) }
+  expect tab.count(css(".tread")) == 0 and stone_wall(tab) is not none
+  for key in ["delete", "delete", "n", "up"] { tab.press_in(map, key) }
+  expect stone_wall(tab) is none
+  tab.press_in("Add wall", "ctrl+z")
+  tab.press_in(map, "ctrl+z")
+  expect tab.count(css(".tread")) == 72
+  tab.press_in(map, "ctrl+shift+z")
+  expect tab.count(css(".tread")) == 0 and is_at_start(tab)
+}
