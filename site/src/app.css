@@ -45,6 +45,13 @@ header :global([role="tablist"]) {
   gap: 0.75rem;
 }
 
+/* The workshop's tools make a long column, so its map stays in view beside them. */
+.workshop .field {
+  position: sticky;
+  top: 0.5rem;
+  align-self: start;
+}
+
 /* In one column, each part's own `order` puts the controls and the verdict under the map. */
 @media (max-width: 56rem) {
   main {
@@ -52,13 +59,28 @@ header :global([role="tablist"]) {
   }
 
   .board {
-    grid-template-columns: minmax(0, 1fr);
+    display: flex;
+    flex-direction: column;
     gap: 0.6rem;
   }
 
   .field,
   .sidebar {
     display: contents;
+  }
+}
+
+/* There the workshop's map stays above its tools, and a field is never scrolled in behind it. */
+@media (max-width: 56rem) and (orientation: portrait) {
+  .workshop :global(.map) {
+    position: sticky;
+    top: 0;
+    z-index: 1;
+    box-shadow: 0 0 0 1px var(--rule), 0 -0.5rem 0 0.4rem var(--night);
+  }
+
+  .workshop :global(:is(input, select, button)) {
+    scroll-margin-top: 66vw;
   }
 }
 

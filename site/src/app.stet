@@ -38,7 +38,7 @@ view Page() {
         }
       </tabs.Tabs>
     </header>
-    <tabs.Panel id="stages" class="board">
+    <tabs.Panel id="stages" class="board" class.workshop={game.is_workshop}>
       <div class="field">
         <PlazaMap/>
         <Timeline/>

@@ -102,10 +102,40 @@ test "in every challenge, a phone shows whether a clap won, even under the hint"
   expect out_of_view(tab, always_there + [css("#outcome")]) == []
 }
 
+test "on a phone, the workshop's map shows above whichever tool is in use" {
+  set_time_limit(120s)
+  tab = open_tab("/")
+  tab.resize(390, 800)
+  tab.click("Workshop")
+  expect all_tabs().size == 9 and out_of_view(tab, all_tabs() + [map, "Clap"]) == []
+
+  // The focus goes down the page and back up, and scrolls it.
+  for tool in ["Add wall", "Step height", "Start over", "How it works, and keys", "Piece", "Clap"] {
+    tab.focus(tool)
+    box = tab.bounding_box(map)
+    expect out_of_view(tab, [map, tool]) == [] and tab.bounding_box(tool).y >= box.y + box.height
+  }
+
+  expect not tab.overflows_horizontally(css("html"))
+}
+
 test "random use breaks nothing" {
   set_time_limit(180s)
   tab = open_tab("/")
   tab.set_frame_rate(4)
   tab.run_random_steps(60)
+  expect tab.count(css("h1")) == 1
+}
+
+test "random building breaks nothing" {
+  set_time_limit(180s)
+  tab = open_tab("/")
+  tab.set_frame_rate(4)
+  for _ in 0..10 {
+    if tab.is_visible("Close") { tab.click("Close") }
+    tab.click("Workshop")
+    tab.run_random_steps(8)
+  }
+
   expect tab.count(css("h1")) == 1
 }

@@ -4,7 +4,7 @@ import ../game
 import ./verdict { amount, suffix }
 
 pub view FreePlay() {
-  <section class="panel stack" aria-label="Free play">
+  <section class="panel stack" aria-label="Free play" class.workshop={game.is_workshop}>
     <label>
       <input
         type="checkbox"

@@ -11,6 +11,12 @@
   color: var(--friend);
 }
 
+.spokes {
+  stroke-width: calc(var(--map-text) * 0.08);
+  stroke-dasharray: 0.2 0.5;
+  cursor: default;
+}
+
 .handle {
   r: calc(var(--map-text) * 0.5);
   fill: var(--night);

@@ -2,13 +2,18 @@
 import ../editor
 import ../workshop/clash { outline }
 import ../workshop/grip { handles }
-import ./scenery { Outline }
+import ./scenery { Outline, spot }
 
 pub view Handles() {
   piece = editor.ghost else editor.chosen_piece else return
 
   <g class="chosen" class.refused={editor.ghost is not none and editor.refusal is not none}>
     for i, shape in outline(piece) key i { <Outline shape={shape}/> }
+    if piece is :curve(curve) {
+      // These show that the handle in the middle belongs to the wall.
+      (from, to) = (curve.arc().at(curve.from), curve.arc().at(curve.to))
+      <path class="spokes" d="M {spot(from)} L {spot(curve.center)} L {spot(to)}"/>
+    }
     if piece is not :column(_) {
       for handle in handles(piece) {
         <circle

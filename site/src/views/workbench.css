@@ -41,7 +41,7 @@ form p {
 label {
   gap: 0.1rem;
   color: var(--quiet);
-  font-size: 0.78rem;
+  font-size: 0.75rem;
   font-weight: 400;
   white-space: nowrap;
 }
@@ -51,10 +51,12 @@ form select {
   width: 100%;
   min-width: 0;
   padding-inline: 0.4rem 0.1rem;
+  font-size: 1rem;
 }
 
 form button {
   grid-column: 4;
+  align-self: end;
   width: 100%;
   margin: 0;
 }
@@ -62,4 +64,10 @@ form button {
 .pending {
   border-color: var(--clap);
   color: var(--clap);
+}
+
+@media (max-width: 56rem) {
+  .workbench {
+    order: -1;
+  }
 }
