@@ -182,6 +182,7 @@ fn forget_hearing() {
 }
 
 pub fn clap() {
+  @clap_count += 1
   if @is_too_intricate { return }
   if @attempt is none {
     @attempt = Frozen.of(Attempt(@level, @stance, @friend) catch TooIntricate(_) {
@@ -190,7 +191,6 @@ pub fn clap() {
     })
   }
 
-  @clap_count += 1
   forget_hearing()
   perform(:spreading)
 }

@@ -54,7 +54,10 @@ pub fn refusal(tab: BrowserTab) -> Text { tab.texts(css("#refusal")).join("") }
 
 // Types over the chosen piece's first few numbers, and applies them.
 pub fn type_numbers(tab: BrowserTab, values: [F64]) {
-  for i, value in values { tab.type(css("form label:nth-child({i + 1}) input"), "{value}") }
+  for i, value in values {
+    tab.type(css("form label:nth-child({i + 1}) input"), "{value}")
+  }
+
   tab.click("Apply")
 }
 

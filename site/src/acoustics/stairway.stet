@@ -15,6 +15,7 @@ pub data Stairway {
   tread: F64 = 0.3,
   rise: F64 = 0.3,
 }
+
 pub Stairway is Json
 
 // Steps are numbered from 1, at the bottom.

@@ -11,7 +11,9 @@ pub table Effect | label: Str        | goal: Goal {
 }
 
 pub fn recognize(arrivals: [Arrival]) -> Effect? {
-  [Effect.falling_chirp, :rising_chirp, :flutter].first_where(effect => effect.goal.judge(arrivals).is_won())
+  [Effect.falling_chirp, :rising_chirp, :flutter].first_where(
+    effect => effect.goal.judge(arrivals).is_won()
+  )
 }
 
 // Only the workshop names a steady tone.

@@ -92,7 +92,8 @@ fn run(chosen: Action, event: KeyEvent) {
     :turn_left => game.aim(game.stance.bearing - 2.0)
     :turn_right => game.aim(game.stance.bearing + 2.0)
     :nudge(direction) => editor.nudge(direction)
-    :next_piece => editor.choose(if editor.chosen + 1 < editor.pieces.size { editor.chosen + 1 } else { 0 })
+    :next_piece =>
+      editor.choose(if editor.chosen + 1 < editor.pieces.size { editor.chosen + 1 } else { 0 })
     :remove => if not event.repeat { editor.remove() }
     :let_go => editor.let_go()
     :switch_use => if not event.repeat { editor.use_map_for_pieces(not editor.is_building) }

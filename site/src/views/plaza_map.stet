@@ -1,5 +1,5 @@
-// The plaza, seen from above. Dragging the player moves them, and pressing anywhere else aims. While
-// the player is building, the pointer moves only the pieces.
+// The plaza, seen from above. Dragging the player moves them, and pressing anywhere else aims.
+// While the player is building, the pointer moves only the pieces.
 import ../acoustics/plaza { height, width }
 import ../acoustics/vector { Vector }
 import ../editor
@@ -55,7 +55,8 @@ pub view PlazaMap() {
     @drag = Drag { pointer: event.id, hold: hold_for(event) }
     match hold_for(event) {
       :aim => follow(event)
-      :piece(press) => editor.take_hold(press, max(piece_meters, piece_pixels * width / event.width))
+      :piece(press) =>
+        editor.take_hold(press, max(piece_meters, piece_pixels * width / event.width))
       else => {}
     }
   }

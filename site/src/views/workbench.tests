@@ -1,9 +1,14 @@
-import test_tabs { css }
+import json
+import test_tabs { css, wait }
+import ../acoustics/beam { Clap }
+import ../acoustics/vector { Vector }
 import ../helpers {
-  SilentSpeaker, build, clap_and_hear, open_workshop, outcome, place_of, refusal, stone_wall,
+  SilentSpeaker, build, clap_and_hear, map, open_workshop, outcome, place_of, refusal, stone_wall,
   type_numbers, walk,
 }
 import ../speaker { Speaker }
+import ../workshop/layout { Plan }
+import ../workshop/samples { crowded_room }
 
 with test_tabs, Speaker = SilentSpeaker {}
 
@@ -143,4 +148,24 @@ test "building goes on when nothing can be saved" {
   tab.click("Add wall")
   tab.click("Add wall")
   expect tab.count(css(".stone")) == 2
+}
+
+test "a seventeenth column is refused, a clap among sixteen is too intricate, and building goes on" {
+  set_time_limit(180s)
+  tab = open_workshop()
+  stance = Clap { from: Vector(32.0, 20.0), bearing: 70.0 }
+  plan = Plan { pieces: crowded_room(columns: 16), stance, friend: Vector(36.0, 20.5) }
+  tab.store(:local, "workshop", json.encode(plan))
+  tab.click("Add column")
+  expect refusal(tab) == "There can be only 16 columns."
+
+  tab.click("Clap")
+  tab.press_in(map, "enter")
+  wait(10s)
+  expect outcome(tab).starts_with("That clap is too intricate") and refusal(tab) == ""
+  expect Speaker.play.calls.is_empty() and tab.count(css(".stem, canvas, #tally")) == 0
+
+  tab.click("Start over")
+  clap_and_hear(tab)
+  expect tab.texts(css("#tally")) == ["72 paths"] and Speaker.play.calls.size == 1
 }

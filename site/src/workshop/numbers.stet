@@ -26,7 +26,10 @@ pub fn numbers_of(piece: Piece) -> List<Number> {
 }
 
 fn place(name: Str, point: Vector) -> List<Number> {
-  [Number { label: "{name} east", value: point.x }, Number { label: "{name} south", value: point.y }]
+  [
+    Number { label: "{name} east", value: point.x },
+    Number { label: "{name} south", value: point.y },
+  ]
 }
 
 // There has to be one value for each of the piece's numbers. They aren't snapped or checked here.

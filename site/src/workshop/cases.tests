@@ -1,0 +1,89 @@
+// The echoes that the workshop's ticket asks for.
+import ../acoustics/beam { Clap }
+import ../acoustics/listen { listen }
+import ../acoustics/path { Arrival, Path }
+import ../acoustics/stairway { Stairway }
+import ../acoustics/vector { Vector }
+import ../challenges/effect { recognize, recognize_with_tone }
+import ../challenges/plazas { temple, temple_stairs }
+import ./layout { Layout, Plan, Refusal, starting_plan }
+import ./piece { Heading, Piece }
+import ./samples { curve, hedge, post, wall }
+
+fn paths(pieces: [Piece], stance: Clap = starting_plan.stance) -> List<Path> {
+  listen(Layout(Plan { pieces, stance }).plaza(), stance, stance.from).paths
+}
+
+// Each path's milliseconds and decibels, to a tenth.
+fn figures(found: [Path]) -> List<(F64, F64)> {
+  found.map(it => ((F64(it.arrival.micros) / 1000.0).round_to(1), it.arrival.decibels.round_to(1)))
+}
+
+fn sound_alike(ours: [Path], theirs: [Path]) -> Bool {
+  ours.size == theirs.size and List.filled_by(ours.size, i => i).all(i => {
+    (a, b) = (ours[i].arrival, theirs[i].arrival)
+    a.micros == b.micros and a.decibels.is_near(b.decibels, 0.001)
+  })
+}
+
+const deep_steps = Stairway { ..temple_stairs, steps: 40, tread: 0.5 }
+
+test "the start has the same 72 paths as Chirp does from there" {
+  (found, stance) = (paths(starting_plan.pieces), starting_plan.stance)
+  expect found.size == 72 and sound_alike(found, listen(temple(), stance, stance.from).paths)
+}
+
+test "forty deep steps make a chirp, and low ones a tone that free play wouldn't name" {
+  (rise, first, last) = each((0.3, 52.9, 177.1), (0.1, 53.1, 166.8))
+  found = paths([:stairway(Stairway { ..deep_steps, rise })])
+  expect found.size == 40 and (figures(found)[0].0, figures(found)[39].0) == (first, last)
+
+  arrivals = found.map(path => path.arrival)
+  effects = (recognize(arrivals)?.name, recognize_with_tone(arrivals)?.name)
+  expect effects
+    == (if rise == 0.3 { ("falling_chirp", "falling_chirp") } else { (none, "steady_tone") })
+}
+
+test "a stairway sounds the same whichever way it climbs" {
+  (heading, foot) = each(
+    (Heading.north, Vector(32.0, 21.0)),
+    (Heading.south, Vector(32.0, 19.0)),
+    (Heading.west, Vector(21.0, 20.0)),
+  )
+  turned = Stairway { ..deep_steps, foot, uphill: heading.uphill }
+  stance = Clap { from: foot - heading.uphill * 9.0, bearing: heading.uphill.bearing() }
+  expect sound_alike(paths([:stairway(turned)], stance: stance), paths([:stairway(deep_steps)]))
+}
+
+test "a seam returns one path, and with a wall opposite, six" {
+  seam = [wall(40.0, 10.0, 40.0, 20.0), wall(40.0, 20.0, 40.0, 30.0)]
+  expect figures(paths(seam)) == [(46.6, 75.4)]
+  found = paths(seam + [wall(24.0, 10.0, 24.0, 30.0)])
+  expect found.map(path => path.millimeters) == [16_000, 32_000, 48_000, 64_000, 80_000, 96_000]
+  expect figures(found)[5] == (279.9, 57.6)
+}
+
+test "a corner with the steps returns one path for each of two steps" {
+  stance = Clap { from: Vector(36.0, 20.0), bearing: 45.0 }
+  found = paths(starting_plan.pieces + [wall(33.0, 15.0, 41.0, 15.0)], stance: stance)
+  expect figures(found) == [(41.8, 64.1), (42.8, 56.1)]
+  for i, path in found {
+    route = path.route.reflectors
+    expect route.size == 2 and route.has(:wall(0, :flat)) and route.has(:step(i + 1))
+  }
+
+  expect paths(starting_plan.pieces + [wall(33.0, 15.0, 42.0, 15.0)]) fails Refusal { .. }
+}
+
+test "a column, a curve and a hedge" {
+  bowl = curve(32.0, 20.0, 10.0, 45.0, 135.0)
+  expect figures(paths([post(40.0, 20.0)])) == [(44.3, 62.9)]
+  expect figures(paths([bowl])) == [(58.3, 80.7)]
+  expect figures(paths([bowl, hedge(37.0, 10.0, 37.0, 20.0)])) == [(58.3, 77.7)]
+}
+
+test "a few echoes, or faint ones, aren't a steady tone" {
+  (count, decibels, is_tone) = each((8, 40.0, true), (7, 60.0, false), (8, 35.0, false))
+  arrivals = List.filled_by(count, i => Arrival { micros: 50_000 + 3000 * i, decibels })
+  expect (recognize_with_tone(arrivals) == :steady_tone) == is_tone
+}
