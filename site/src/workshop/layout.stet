@@ -28,14 +28,20 @@ spec fn is_valid(plan: Plan) -> Bool {
     and plan.pieces.count(piece => piece is :curve(_)) <= 1
     and plan.pieces.count(piece => piece is :stairway(_)) <= 1
     and plan.misplacement() is none
-    and every piece in plan.pieces {
-      piece.flaw() is none
-        and not crowds(piece, plan.stance.from)
-        and (if plan.friend is some(friend) { not crowds(piece, friend) })
-    }
-    and every later in 0..plan.pieces.size {
-      every earlier in 0..later { clash(plan.pieces[earlier], plan.pieces[later]) is none }
-    }
+    and are_apart(plan.pieces)
+    and every piece in plan.pieces { plan.suits(piece) }
+}
+
+spec fn Plan.suits(self, piece: Piece) -> Bool {
+  piece.flaw() is none
+    and not crowds(piece, @stance.from)
+    and (if @friend is some(friend) { not crowds(piece, friend) })
+}
+
+spec fn are_apart(pieces: [Piece]) -> Bool {
+  every later in 0..pieces.size {
+    every earlier in 0..later { clash(pieces[earlier], pieces[later]) is none }
+  }
 }
 
 pub fn Layout.new(take plan: Plan) -> Layout {
@@ -46,25 +52,40 @@ pub fn Layout.new(take plan: Plan) -> Layout {
   if plan.excess() is some(reason) { fail Refusal { reason } }
   if plan.misplacement() is some(reason) { fail Refusal { reason } }
   for piece in plan.pieces {
-    if piece.flaw() is some(reason) { fail Refusal { reason } }
+    if plan.obstacle_to(piece) is some(reason) { fail Refusal { reason } }
   }
 
-  for later, piece in plan.pieces {
-    if crowds(piece, plan.stance.from) { fail in_the_way("You're", piece) }
-    if plan.friend is some(friend) and crowds(piece, friend) {
-      fail in_the_way("Your friend is", piece)
-    }
-
-    for earlier in 0..later {
-      if clash(plan.pieces[earlier], piece) is some(reason) { fail Refusal { reason } }
-    }
-  }
-
+  if first_clash(plan.pieces) is some(reason) { fail Refusal { reason } }
   Layout { plan }
 }
 
-fn in_the_way(who: Str, piece: Piece) -> Refusal {
-  Refusal { reason: "{who} in the way. The {piece.sort().noun} has to be 0.9 m from everyone." }
+// Why a piece couldn't stand among these people, even by itself.
+fn Plan.obstacle_to(self, piece: Piece) -> Text? {
+  claim (result is none) == @suits(piece)
+
+  if piece.flaw() is some(reason) { return reason }
+  if crowds(piece, @stance.from) { return in_the_way("You're", piece) }
+  if @friend is some(friend) and crowds(piece, friend) {
+    return in_the_way("Your friend is", piece)
+  }
+
+  none
+}
+
+fn first_clash(pieces: [Piece]) -> Text? {
+  claim (result is none) == are_apart(pieces)
+
+  for later in 0..pieces.size {
+    for earlier in 0..later {
+      if clash(pieces[earlier], pieces[later]) is some(reason) { return reason }
+    }
+  }
+
+  none
+}
+
+fn in_the_way(who: Str, piece: Piece) -> Text {
+  "{who} in the way. The {piece.sort().noun} has to be 0.9 m from everyone."
 }
 
 // Says which sort of piece there are too many of.
@@ -84,10 +105,7 @@ pub fn Plan.excess(self) -> Text? {
 
 // This is quicker than making the layout, which checks every pair of pieces again.
 pub fn Plan.has_room_for(self, piece: Piece) -> Bool {
-  piece.flaw() is none
-    and not crowds(piece, @stance.from)
-    and not (@friend is some(friend) and crowds(piece, friend))
-    and @pieces.all(other => clash(other, piece) is none)
+  @obstacle_to(piece) is none and @pieces.all(other => clash(other, piece) is none)
 }
 
 // People stand as they may in free play. Only a damaged save has them anywhere else.
