@@ -94,7 +94,7 @@ fn are_same(a: Path, b: Path) -> Bool {
       }
   }
 
-  (a.way == b.way or a.route == b.route) and shadows(a, b) and shadows(b, a)
+  a.mark == b.mark and (a.way == b.way or a.route == b.route) and shadows(a, b) and shadows(b, a)
 }
 
 // Paths that leave side by side can be scattered far apart, so on a curved wall the place matters.

@@ -48,7 +48,7 @@ const least_strips = 4
 
 // Among a drawn plaza's columns, the search gives up after comparing a probe with a landmark this
 // many times. It counts work and not time, so that a clap is treated alike on every machine.
-const most_effort = 5_000_000
+const most_effort = 8_000_000
 
 pub data TooIntricate {}
 

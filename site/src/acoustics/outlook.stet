@@ -83,7 +83,8 @@ fn Outlook.look(edit self) {
 
   var cuts: List<(F64, Int?)> = [(@sheaf.span().last, none)]
   for landmark in @landmarks {
-    for number in @sheaf.crossings(landmark.brink, even_behind: true) {
+    even_behind = @sheaf.starts_at(landmark.brink.point)
+    for number in @sheaf.crossings(landmark.brink, even_behind: even_behind) {
       cuts.push((number, landmark.wall))
     }
   }

@@ -61,6 +61,24 @@ pub fn are_alike(a: [Reflector], b: [Reflector]) -> Bool {
       == b.filter(it => it is :wall(_, :column | :curved))
 }
 
+// Routes that are alike have the same mark, and most others don't. It's quick to compare.
+pub fn mark_of(reflectors: [Reflector]) -> u32 {
+  steps = reflectors.filter(it => it is :step(_))
+  round = reflectors.filter(it => it is :wall(_, :column | :curved))
+  folded(folded(u32.wrap(reflectors.size), steps), round)
+}
+
+fn folded(start: u32, reflectors: [Reflector]) -> u32 {
+  var mark = start
+  for reflector in reflectors {
+    mark = mark *% 101 +% u32.wrap(match reflector {
+      :wall(number, _) | :step(number) => number
+    })
+  }
+
+  mark
+}
+
 // A point of a path. `height` is in meters above the ground.
 pub data Corner { place: Vector, height: F64 }
 
@@ -72,11 +90,12 @@ pub data Arrival { micros: Size, decibels: F64 }
 pub type Path {
   pub readonly route: Route,
   pub readonly way: List<Reflector>,
+  pub readonly mark: u32,
   pub readonly corners: List<Corner>,
   pub readonly millimeters: u32,
   pub readonly arrival: Arrival,
 }
-  claim are_alike(@route.reflectors, @way)
+  claim are_alike(@route.reflectors, @way) and @mark == mark_of(@route.reflectors)
   claim @corners.size == @route.reflectors.size + 2
   claim @millimeters == measure(@corners)
   // It arrives when sound at 343 m/s has gone that far, rounded down to a microsecond.
@@ -93,7 +112,7 @@ pub fn Path.new(
 
   millimeters = measure(corners)
   arrival = Arrival { micros: Int(millimeters) * 1000 / speed_of_sound, decibels }
-  Path { route, way, corners, millimeters, arrival }
+  Path { mark: mark_of(route.reflectors), route, way, corners, millimeters, arrival }
 }
 
 pub fn Path.add_energy(edit self, decibels: F64) {

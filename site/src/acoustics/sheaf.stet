@@ -100,8 +100,13 @@ pub fn Sheaf.spans_meeting(self, shape: Shape) -> List<Span> {
   spans
 }
 
-// The numbers of the rays that are on this brink. One that's on the last reflector itself can be
-// behind the probes on both sides of it.
+// Whether a point is on the last reflector, where the rays start.
+pub fn Sheaf.starts_at(self, point: Vector) -> Bool {
+  @mirrors.last() is some(mirror) and mirror.distance_to(point) < 1e-6
+}
+
+// The numbers of the rays that are on this brink. One that they start at can be behind the probes
+// on both sides of it.
 pub fn Sheaf.crossings(self, brink: Brink, even_behind: Bool = false) -> List<F64> {
   (is_curved, is_scattered) = (@route.has_curved_wall(), @route.has_column())
   var numbers = List<F64>()
