@@ -78,7 +78,9 @@ fn Echo.indexes(self) -> List<Int> { List.filled_by(@paths.size, i => i) }
 // corner.
 fn are_same(a: Path, b: Path) -> Bool {
   claim if (a.route.reflectors + b.route.reflectors).all(it => it is not :wall(_, :curved)) {
-    result == (a.route == b.route or a.way == b.way)
+    result
+      == (a.route == b.route
+        or (a.way == b.way and are_alike(a.route.reflectors, b.route.reflectors)))
   }
 
   claim if result { a.route.reflectors.size == b.route.reflectors.size }
@@ -94,7 +96,11 @@ fn are_same(a: Path, b: Path) -> Bool {
       }
   }
 
-  a.mark == b.mark and (a.way == b.way or a.route == b.route) and shadows(a, b) and shadows(b, a)
+  a.mark == b.mark
+    and (a.route == b.route
+      or (a.way == b.way and are_alike(a.route.reflectors, b.route.reflectors)))
+    and shadows(a, b)
+    and shadows(b, a)
 }
 
 // Paths that leave side by side can be scattered far apart, so on a curved wall the place matters.

@@ -6,7 +6,8 @@ import ./vector { Vector }
 fn by(reflector: Reflector, x: F64, y: F64) -> Path {
   home = Corner { place: Vector(0.0, 0.0), height: 0.0 }
   route = Route().then(reflector) else panic("an empty route has room")
-  Path(route, route.reflectors, [home, Corner { place: Vector(x, y), height: 0.0 }, home], 60.0)
+  (:wall(number, _) | :step(number)) = reflector
+  Path(route, [number], [home, Corner { place: Vector(x, y), height: 0.0 }, home], 60.0)
 }
 
 fn lengths(found: [Path]) -> List<u32> { Echo(found).paths.map(path => path.millimeters) }
@@ -41,11 +42,7 @@ test "paths that graze a curved wall once and twice both count, however close th
   once = by(:wall(0, :curved), 10.0, 0.0)
   route = once.route.then(:wall(0, :curved)) else panic("the route has room")
   [home, first, _] = once.corners else panic("it has three corners")
-  twice = Path(
-    route,
-    route.reflectors,
-    [home, first, Corner { ..first, place: Vector(10.0, 0.2) }, home],
-    60.0,
-  )
+  twice =
+    Path(route, once.way, [home, first, Corner { ..first, place: Vector(10.0, 0.2) }, home], 60.0)
   expect lengths([once, twice]) == [20_000, 20_202]
 }

@@ -69,12 +69,7 @@ fn Trace.ends_like(self, other: Trace) -> Bool {
 }
 
 // A path or a piece of one, as the plain data that can come out of Wasm.
-pub data Find {
-  reflectors: List<Reflector>,
-  way: List<Reflector>,
-  corners: List<Corner>,
-  decibels: F64,
-}
+pub data Find { reflectors: List<Reflector>, way: List<Int>, corners: List<Corner>, decibels: F64 }
 
 fn Find.path(self) -> Path {
   var route = Route()

@@ -89,13 +89,13 @@ pub data Arrival { micros: Size, decibels: F64 }
 // the routes that a seam or a corner can part the path's rays into.
 pub type Path {
   pub readonly route: Route,
-  pub readonly way: List<Reflector>,
+  pub readonly way: List<Int>,
   pub readonly mark: u32,
   pub readonly corners: List<Corner>,
   pub readonly millimeters: u32,
   pub readonly arrival: Arrival,
 }
-  claim are_alike(@route.reflectors, @way) and @mark == mark_of(@route.reflectors)
+  claim @mark == mark_of(@route.reflectors)
   claim @corners.size == @route.reflectors.size + 2
   claim @millimeters == measure(@corners)
   // It arrives when sound at 343 m/s has gone that far, rounded down to a microsecond.
@@ -103,11 +103,10 @@ pub type Path {
 
 pub fn Path.new(
   take route: Route,
-  take way: List<Reflector>,
+  take way: List<Int>,
   take corners: List<Corner>,
   decibels: F64,
 ) -> Path {
-  require are_alike(route.reflectors, way)
   require corners.size == route.reflectors.size + 2
 
   millimeters = measure(corners)

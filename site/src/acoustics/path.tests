@@ -1,7 +1,7 @@
 test "a path's length counts its climb, and sets its delay" {
   ground = Corner { place: Vector(0.0, 0.0), height: 1.0 }
   top = Corner { place: Vector(3.0, 4.0), height: 13.0 }
-  path = Path(Route { reflectors: [:step(9)] }, [:step(9)], [ground, top, ground], 60.0)
+  path = Path(Route { reflectors: [:step(9)] }, [], [ground, top, ground], 60.0)
   expect path.millimeters == 26_000
   expect path.arrival == Arrival { micros: 75_801, decibels: 60.0 }
 }

@@ -1,6 +1,6 @@
 import ./beam { Clap }
 import ./listen { listen }
-import ./path { Path }
+import ./path { Path, Reflector }
 import ./plaza { Wall, column, curved_wall, drawn_plaza, flat_wall, hedge }
 import ./shape { Arc }
 import ./stairway { Stairway }

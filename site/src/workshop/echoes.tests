@@ -22,6 +22,11 @@ test "a path at the clap's edge keeps the faint piece that goes the other way ro
   expect differences_in(each(2419, 2659, 2842), most_columns: 0) == []
 }
 
+// Here a wall at 45° shows the steps square to another wall, though they're really parallel.
+test "a square corner that's only seen in a mirror returns one path" {
+  expect differences_in(5005, most_columns: 0) == []
+}
+
 test "a room with a few columns is heard, and one that's crowded with them is too intricate" {
   set_time_limit(120s)
   (stance, friend) = (Clap { from: Vector(32.0, 20.0), bearing: 70.0 }, Vector(36.0, 20.5))
