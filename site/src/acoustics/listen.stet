@@ -134,8 +134,19 @@ export fn search(plaza: Plaza, clap: Clap, ear: Vector) -> List<Find>? {
     }
   }
 
-  if plaza.is_drawn { found = spliced(found) }
-  found.map(row => scene.find(row))
+  if not plaza.is_drawn { return found.map(row => scene.find(row)) }
+  worth_joining(spliced(found).map(row => scene.find(row)))
+}
+
+// Joining takes longer the more pieces there are, so this leaves out those of any way that's too
+// faint even with all of its pieces together.
+fn worth_joining(finds: [Find]) -> List<Find> {
+  var energies = Map<List<Int>, F64>()
+  for find in finds {
+    energies.get_or_insert(find.way, 0.0) += 10.0.pow((find.decibels - clap_decibels) / 10.0)
+  }
+
+  finds.filter(find => energies[find.way] >= least_energy)
 }
 
 fn Scene.outlook(self, sheaf: Sheaf, edit effort: Int) -> Outlook {

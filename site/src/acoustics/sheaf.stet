@@ -110,6 +110,11 @@ pub fn Sheaf.starts_at(self, point: Vector) -> Bool {
 pub fn Sheaf.crossings(self, brink: Brink, even_behind: Bool = false) -> List<F64> {
   (is_curved, is_scattered) = (@route.has_curved_wall(), @route.has_column())
   var numbers = List<F64>()
+
+  // Flat reflectors keep the clap a fan, which sweeps over a brink at most once.
+  is_fan = not is_curved and not is_scattered
+  if is_fan and not straddle(@probes[0], @probes[@probes.size - 1], brink) { return numbers }
+
   for i in 1..@probes.size {
     (left, right) = (@probes[i - 1], @probes[i])
     is_behind = left.ray.ahead(brink.point) < 0.0 and right.ray.ahead(brink.point) < 0.0
