@@ -249,6 +249,10 @@ fn Fan.strength_difference(self, route: [Reflector], paths: [Path]) -> Text? {
   missed = @missed(route, paths)
   if missed > 0.0 and not @is_estimated(route) { return "{heard} dB, and lacks {decibels(missed)}" }
 
+  if paths.size > 1 and not route.any(it => it is :wall(_, :curved)) {
+    return "it's counted {paths.size} times"
+  }
+
   seen = paths.count(path => energy_of(path) > @unseen(paths))
   if seen > runs.size { "{seen} paths, of only {runs.size} runs" } else { none }
 }

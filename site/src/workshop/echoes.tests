@@ -1,8 +1,12 @@
 import ../acoustics/fine_fan { differences }
 import ../acoustics/listen { TooIntricate, listen }
 import ../acoustics/beam { Clap }
+import ../acoustics/path { Path, Reflector }
+import ../acoustics/shape { Line }
 import ../acoustics/vector { Vector }
+import ./clash { distance_from }
 import ./layout { Layout, Plan }
+import ./piece { Piece }
 import ./samples { crowded_room }
 import ./sketch { sketch }
 
@@ -34,4 +38,79 @@ test "a room with a few columns is heard, and one that's crowded with them is to
   expect listen(few.plaza(), stance, friend).paths.size > 500
   crowded = Layout(Plan { pieces: crowded_room(columns: 16), stance, friend })
   expect listen(crowded.plaza(), stance, friend) fails TooIntricate {}
+}
+
+// These go by the pieces as they're drawn, and not by the plaza that's searched.
+test "every echo is a path through the plaza that's on the map, delayed by its length" (seed: u32) {
+  set_time_limit(180s)
+  layout = sketch(seed, most_columns: 2, most_steps: 20)
+  (pieces, clap) = (layout.plan.pieces, layout.plan.stance)
+  ear = layout.plan.friend else clap.from
+  for path in listen(layout.plaza(), clap, ear).paths {
+    places = path.corners.map(corner => corner.place)
+    expect places[0] == clap.from and places[places.size - 1].distance_to(ear) < 0.501
+    expect path.route.reflectors.size <= 6
+    for i in 1..places.size {
+      leg = Line { from: places[i - 1], to: places[i] }
+      expect not pieces.any(piece => blocks(piece, leg, path.route.has_step()))
+    }
+
+    for i, reflector in path.route.reflectors {
+      expect pieces.any(piece => stands_for(piece, reflector, places[i + 1]))
+    }
+
+    expect F64(path.arrival.micros).is_near(meters_of(path, pieces) / 343.0 * 1e6, 3.0)
+  }
+}
+
+// A path may touch a piece, and may go over the steps if it's bound for one.
+fn blocks(piece: Piece, leg: Line, is_climbing: Bool) -> Bool {
+  points = List.filled_by(201, i => leg.from + (leg.to - leg.from) * (F64(i) / 200.0))
+  match piece {
+    :wall(line) | :hedge(line) => parts(line, leg) and parts(leg, line)
+    :column(center) => points.any(point => point.distance_to(center) < 0.399)
+    :curve(curve) => List.filled_by(200, i => (points[i], points[i + 1])).any(((a, b)) => {
+      (near, far) =
+        (a.distance_to(curve.center) - curve.radius, b.distance_to(curve.center) - curve.radius)
+      min(near, far) < -1e-5 and max(near, far) > 1e-5 and [a, b].all(point => {
+        ((point - curve.center).bearing() - curve.from).floor_mod(360.0) < curve.sweep()
+      })
+    })
+    :stairway(stairs) => points.any(point => {
+      is_on_bank = stairs.uphill.cross(point - stairs.foot).abs() > stairs.width / 2.0 + 1e-5
+      stairs.covers(point, -1e-5) and (is_on_bank or not is_climbing)
+    })
+  }
+}
+
+// Whether the other line's ends are on opposite sides of this one.
+fn parts(line: Line, other: Line) -> Bool {
+  sides = [other.from, other.to].map(end => (line.to - line.from).unit().cross(end - line.from))
+  min(sides[0], sides[1]) < -1e-5 and max(sides[0], sides[1]) > 1e-5
+}
+
+fn stands_for(piece: Piece, reflector: Reflector, bounce: Vector) -> Bool {
+  match (piece, reflector) {
+    (:wall(_), :wall(_, :flat)) | (:curve(_), :wall(_, :curved)) =>
+      distance_from(piece, bounce) < 1e-6
+    (:column(center), :wall(_, :column)) => center.distance_to(bounce).is_near(0.4, 1e-6)
+    (:stairway(stairs), :step(number)) => number <= stairs.steps
+      and stairs.uphill.dot(bounce - stairs.foot).is_near(F64(number - 1) * stairs.tread, 1e-6)
+    else => false
+  }
+}
+
+// It climbs from 1.5 m to its step, if it has one, and comes down again.
+fn meters_of(path: Path, pieces: [Piece]) -> F64 {
+  var whole = 0.0, to_step = 0.0, climb = 0.0
+  for i in 1..path.corners.size {
+    whole += path.corners[i - 1].place.distance_to(path.corners[i].place)
+    for piece in pieces {
+      if (piece, path.route.reflectors.get(i - 1)) is (:stairway(stairs), some(:step(number))) {
+        (to_step, climb) = (whole, F64(number) * stairs.rise - 1.5)
+      }
+    }
+  }
+
+  to_step.hypot(climb) + (whole - to_step).hypot(climb)
 }
