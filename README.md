@@ -36,11 +36,15 @@ Places, radius and width snap to half a meter, bearings to a degree, and a step'
 - no two walls or hedges run along the same stretch, though they may meet or cross each other and the curved wall;
 - nothing overlaps a column, or the stairway and its banks, though it may touch them.
 
-Any other edit is refused, says why, and changes nothing. An accepted edit drops the last clap. Building never aims or walks you.
+Any other edit is refused, says why over the map, and changes nothing. An accepted edit drops the last clap.
 
-Undo and Redo cover at least 50 edits, and put people back where they stood when the edit was made. A whole drag is one edit, and so is **Start over**. The plaza and its people are kept in the browser. A saved plaza that's damaged or invalid gives way to the starting one, and wins stay.
+The map is either for **Build** or for **Walk and aim**, so building never aims or walks you. It starts on Build, and adding a piece goes back there. A new piece goes in the free spot nearest (24, 20), and is made small if there's no room otherwise. Drag a piece to move it, or one of its rings to reshape it. The ring at the stairway's top both lengthens and turns it. Nothing changes until you let go. Typed numbers are applied together, by **Apply** or Enter, and stay in their fields if they're refused. While the map has the focus, the arrows move the chosen piece, N chooses the next, Delete removes it, and B switches between building and walking. At 390 by 800 all nine tabs show, and the map stays at the top while you scroll to the numbers.
+
+Undo and Redo cover 1,000 edits, until the page is reloaded or another browser tab changes the workshop. They put people back as they were when the edit was made, with your aim, and your friend only if they were there. Walking isn't an edit. A whole drag is one, and so is **Start over**, which also puts you back at the start, alone. The plaza and its people are kept in the browser. A saved plaza that's damaged or invalid gives way to the starting one, and wins stay.
 
 Clapping works as in free play, and gives no wins. Walls in one straight line sound as one wall, and a square corner returns one path, even where one side is a step. The effect is named with its echoes, its loudness and a chirp's semitones. If none is named, a row that lacks only the glide of a falling chirp is "a steady tone". Within three seconds a clap starts, or is refused as too intricate. Part of an echo is never played, and a plaza without columns is never refused.
+
+A wall that runs along the stairway's foot hides the steps behind it. One along its top or its banks is heard from the plaza, and never through the steps.
 
 ## The rules that it keeps
 
@@ -48,22 +52,44 @@ Clapping works as in free play, and gives no wins. Walls in one straight line so
 |-|-|-|
 | Every audible echo comes from a traced path | An echo has only paths that it was given, and one arrival for each. A clap's sound is made from its own echo. Each sample is the sum of one whole dry clap for each arrival, at its time and strength, and of your own clap if you're the listener. | That the paths obey the law of reflection and pass through nothing. The volume, and that the browser plays those samples once, at the right speed. For that, test/speaker.mjs records the built page in Chromium. |
 | It's delayed according to its length | A path's delay is its measured length at 343 m/s, to the microsecond, and is rounded to the nearest sample. | Measuring that length from the path's corners. |
-| Each path is counted once | An echo never has two paths by the same flat walls, columns and steps in the same order. Two finds are joined only if they bounce equally often, off the same things, and within a meter of each other on any curved wall. Only flat walls may change places. No path under 25 dB is heard. | That a path's pieces are joined, on a curved wall or in a square corner. Finding every path of 25 dB or more, and its strength, as below. |
+| Each path is counted once | An echo never has two paths by the same flat walls, columns and steps in the same order. Nor has it two that meet no curved wall, bounce equally often off the same columns and steps, and were found to come from the same mirror images. An echo joins two finds only if they bounce equally often, off the same steps, off the same columns and curved walls in the same order, and within a meter of each other on any curved wall. No path under 25 dB is heard. | Working out those mirror images, which is what joins a seam or a square corner. That a path's pieces are joined on a curved wall. In the workshop, the splicing of rays that run side by side, which comes first. Finding every path of 25 dB or more, and its strength, as below. |
 | At most six reflections | No route has more than six, and one with fewer can always take another. | That the search goes on to the sixth. |
 | Challenges are judged from arrival times and strengths | The judge is given only the arrivals, and counts no others. Silence never wins. A whisper wins just when nothing comes earlier than was asked, and some 50 ms is loud enough. A won chirp or flutter has its rhythm, and the echoes, loudness and glide that were asked for, and a chirp ends lower or higher than it began. It wins just when an unbroken row of the echoes that stand out has all that. Given arrivals in order, one fails to stand out only if a louder one hides it, or one that's kept comes at the same instant. | Adding up decibels, turning gaps into semitones, and how much louder an echo has to be to hide another. The claims share those three with the code. That the page judges the clap that's on the map by its own plaza's goal, that each challenge can be won by following its hint, and that a grid of stances finds no shortcut. |
+| The workshop's plaza is always valid | The type that holds it has only plans that passed every check: the number of each piece, where people stand, each piece by itself and against each person, and each pair of pieces. A plan that passes them all is accepted unchanged. A piece that passes is within its limits of length, radius, bearings, width and steps. | The geometry in those checks: what's on the map and the grid, within 0.9 m, overlapping, or along the same stretch. That the map shows that plaza, and that Undo and a reload bring back the right one. |
+| A plaza without columns is never refused | The search gives up only in a drawn plaza that has a column. | That a few columns aren't refused, that nothing is played when it gives up, and the three seconds. For those seconds, test/workshop.mjs times the built page in Chromium. |
 
 The proofs are about calls that return, and don't say that the search ends or never panics. All that the page draws, and all of its controls, are only tested. A test measures the falling pitch in the stairway's samples, but nobody has yet judged the sound by ear.
 
 ### Finding all the paths
 
-Tests compare the paths with two models. One is the mirror images of a rectangular room. The other is a fine fan of rays in each of the eight plazas, with stairways cut to two steps: 200,000 rays at chosen spots, and 10,000 at generated ones. Each route's strength has to agree to 0.1 dB, give or take what one ray carries, and each path's length to 0.15 m. In free play the fan also runs with the whole stairway and a listener inside the curve, with 10,000 rays. A route by a column and then the curve, or by the curve and then two columns, may fall short. But all that one clap misses, added together, has to be at most 37 dB. The faintest chirp from all 55 steps would be 42 dB.
+Tests compare the paths with two models. One is the mirror images of a rectangular room. The other is a fine fan of rays in each plaza, with stairways cut to two steps: 200,000 rays at chosen spots, and 10,000 at generated ones. Each route's strength has to agree to 0.1 dB, give or take what one ray carries, and each path's length to 0.15 m. In free play the fan also runs with the whole stairway and a listener inside the curve, with 10,000 rays. A route by a column and then the curve may fall short. So may one by the curve and then two columns, but only with the whole stairway. With two steps it has to be exact, and it was in all of 20,000 claps. And all that one clap misses, added together, has to be at most 37 dB. The faintest chirp from all 55 steps would be 42 dB.
 
 The search has these limits.
 
-- **Columns and a curved wall.** The search skips routes that would be too faint, and can only estimate what a curve gathers up from a column. Only free play has both. In 9,000 claps there, nine tenths of them heard inside the curve, it missed 127 of the 865,000 paths that a far slower search found. One clap in 160 missed any, and the most that one missed was 35 dB in all, in eight paths. Following a column's sound round the curve makes a clap there take a fifth longer on average, and the worst that were timed in Chromium took 3.2 times as long.
+- **Columns and a curved wall.** The search skips routes that would be too faint, and can only estimate what a curve gathers up from a column. Of the fixed plazas, only free play has both. In 9,000 claps there, nine tenths of them heard inside the curve, it missed 127 of the 865,000 paths that a far slower search found. One clap in 160 missed any, and the most that one missed was 35 dB in all, in eight paths. Following a column's sound round the curve makes a clap there take a fifth longer on average, and the worst that were timed in Chromium took 3.2 times as long.
 - **Folds.** A curved wall folds rays back over each other, and the search estimates where. It can miss a fold that only just reaches the ear or a column. Against the fan, three of 31,000 claps in free play missed over 32 dB in all, each on a route that the curve folds. The worst was 39 dB, from (20.1, 10.7) at 318° with a friend at (18.4, 21.2), which is more than the tests allow. Only routes by a column get a second look at each fold, since the challenges have to keep their paths.
 - **Slivers.** Something that hides less than a quarter of a path's rays, and less than a twelfth of a degree of the clap, such as a wall that's seen edge on, may not dim it.
 - **The picture.** The wavefront is drawn from just 361 rays, so a path can arrive with no front to show for it. Most by two or more columns do, and so has one of 63 dB that came through a narrow gap. Its route is still drawn when it arrives.
+
+### In drawn plazas
+
+In the workshop, walls can cross and close a room, so the search cuts its rays at the edge of every shadow, and follows fainter pieces of a path. The other eight plazas keep the search that they had. Over 19,800 claps there, the number of paths, their total delay and their total strength came out as before the workshop was added, in the same time.
+
+Tests compare 200 plazas that are drawn at random with a fan of 20,000 rays. Their pieces are close together, and often meet, cross or run in line. The same comparison was run once on many more:
+
+| Drawn plazas | Claps | Refused | Differed from the fan |
+|-|-|-|-|
+| No columns, 8 steps | 20,000 | 0 | 8 |
+| No columns, up to 72 steps | 1,000 | 0 | 0 |
+| Up to 16 columns, 8 steps | 5,000 | 89 | 14 |
+| Up to 16 columns, up to 72 steps | 1,000 | 30 | 0 |
+
+Seven of those 22 agreed with a finer fan. In 14, the search made one path of rays that run side by side, where the fan counts two routes, such as across a smooth join of a wall and the curve. In the last, two paths that each met the curve twice, and a column, came out as one.
+
+- **Columns and the curve.** What the curve gathers up from a column is still an estimate. In 8 of the 4,911 claps that were heard in the third row, over 25 dB was found to be missing in all, and the most was 37 dB. Folds can be missed as they can elsewhere.
+- **Faint pieces.** A piece of a path isn't followed if it would be under 4 dB, or by a column, under 21 dB. So a faint path by a column can come out too faint, or be missed, if seams and shadows cut it into several.
+- **Too intricate.** The search counts its work, and not the time, so a clap is treated alike on every machine. Sixteen columns in a closed room, 8 m square, are refused in under a second, and six are heard. One column is enough to get the very heaviest plazas refused.
+- **Time.** A search for the slowest plazas found some without columns that have over 4,000 paths, and start in 1.5 s in Chromium. With columns, the slowest that wasn't refused took 1 s. Nothing bounds the time without columns, so a slow phone could take over three seconds, and none has been tried. Their slow motion ran at about 25 frames a second.
 
 ## The model
 
@@ -71,7 +97,7 @@ The brief leaves these open.
 
 - A clap is a fan of sound, 30° wide, that fades toward its edges. Sound doesn't bend round corners, and neither the air nor the ground changes it.
 - Stone returns 90% of the energy, and is as tall as it needs to be. Anything green, and the plaza's edge, returns none.
-- Each step is 0.3 m deep and high, and returns 6%. A path climbs to its step's true height, which is what makes the chirp fall. One path meets at most one step.
+- Each step is 0.3 m deep and high, except in the workshop, and returns 6%. A path climbs to its step's true height, which is what makes the chirp fall. One path meets at most one step.
 - A listener hears what passes within half a meter and is at least 25 dB, where the clap is 100 dB at one meter. Rays that pass side by side are one path, even where a curved wall has gathered them from several meters of its length.
 - The sound is one dry clap for each path. When you're the listener, your own clap comes first, turned down so that it doesn't drown its echoes. A faint sound is turned up as a whole, so its echoes stay in proportion.
 - A chirp's echoes are 0.5 to 20 ms apart. Its gaps widen if it falls and narrow if it rises, and never turn back by more than 10 µs at a time. No gap is over a quarter longer than its neighbor. A flutter's beats are 20 to 150 ms apart, and no gap is over a fifth longer than another.
@@ -81,8 +107,9 @@ The brief leaves these open.
 
 It's all in site/src.
 
-- acoustics/ finds a clap's paths (`listen`), by following the rays of each route (`sheaf`) that could be loud enough (`glare`), or that the curved wall could make so (`focus`). That search runs as Wasm. It then holds the paths to the rules (`path`, `echo`) and mixes them (`sound`). `beam` and `wavefront` make the picture.
+- acoustics/ finds a clap's paths (`listen`), by following the rays of each route (`sheaf`) that could be loud enough (`glare`), or that the curved wall could make so (`focus`). In a drawn plaza it follows only those that get through (`outlook`). `row` and `way` say which rays make one path. That search runs as Wasm. It then holds the paths to the rules (`path`, `echo`) and mixes them (`sound`). `beam` and `wavefront` make the picture.
 - challenges/ has the judge (`rhythm`, `goal`) and the levels (`stage`, `plazas`).
-- game.stet has the state of play, speaker.stet plays the sound, and views/ draws the page.
+- workshop/ has the pieces (`piece`), the rules for a valid plaza (`layout`, `clash`), and the ways to add, type and drag a piece (`placing`, `numbers`, `grip`).
+- game.stet has the state of play, editor.stet has the workshop's, speaker.stet plays the sound, and views/ draws the page.
 
-It uses Stet's look, tabs, dialog, shortcuts and icons. None of the other parts has a job here.
+It uses Stet's look, tabs, dialog, shortcuts, icons and undo. It leaves toasts, since a refusal has to follow a drag as it moves, and stay until it's put right without covering the fields on a phone. None of the other parts has a job here.
