@@ -100,15 +100,16 @@ header :global([role="tablist"]) {
 
   header :global([role="tablist"]) {
     flex-wrap: wrap;
-    gap: 0 0.5rem;
+    gap: 0 0.3rem;
     width: 100%;
   }
 
   header :global([role="tab"]) {
-    flex: 1 0 3.9rem;
+    flex: 1 0 17%;
+    gap: 0.1rem;
     height: 2.2rem;
     min-height: 0;
-    font-size: min(1rem, 3.9vw);
+    font-size: min(1rem, 3.6vw);
   }
 
   .board {

@@ -88,6 +88,7 @@ test "in every challenge, a phone shows whether a clap won, even under the hint"
     `{"won":["chirp","flutter","whisper","arcade","corner","mirrors","long_way"]}`,
   )
   expect tab.count(css(".tick")) == 7
+  expect Set.of(all_tabs().map(target => tab.bounding_box(target).y.to_fixed(0))).size == 2
   always_there = all_tabs() + [map, "Clap"]
   tab.click(css("[role=tab]", text: stage.label))
   tab.click("Hint")
