@@ -31,20 +31,31 @@ It starts with Chirp's stairway alone, and you at (32, 20) facing 90°. Places a
 
 Places, radius and width snap to half a meter, bearings to a degree, and a step's size to a centimeter. The plaza is always valid, which means that:
 
-- every piece is wholly on the map and within those limits, though a curved wall's center may be off the map;
+- every piece, on or off, is wholly on the map and within those limits, though a curved wall's center may be off the map;
 - nobody is on the stairway, or within 0.9 m of a piece;
 - no two walls or hedges run along the same stretch, though they may meet or cross each other and the curved wall;
 - nothing overlaps a column, or the stairway and its banks, though it may touch them.
 
-Any other edit is refused, says why over the map, and changes nothing. An accepted edit drops the last clap.
+The last three are only about pieces that are on. Any other edit is refused, says why over the map, and changes nothing. An accepted edit drops the last clap.
 
-The map is either for **Build** or for **Walk and aim**, so building never aims or walks you. It starts on Build, and adding a piece goes back there. A new piece goes in a free spot near (24, 20), and is made small if there's no room otherwise. Drag a piece to move it, or one of its rings to reshape it. The ring at the stairway's top both lengthens and turns it. Nothing changes until you let go. Typed numbers are applied together, by **Apply** or Enter, and stay in their fields if they're refused. While the map has the focus, the arrows move the chosen piece, N chooses the next, Delete removes it, and B switches between building and walking. At 390 by 800 all nine tabs show, and the map stays at the top while you scroll to the numbers.
+The map is either for **Build** or for **Walk and aim**, so building never aims or walks you. It starts on Build, and adding a piece goes back there. A new piece goes in a free spot near (24, 20), and is made small if there's no room otherwise. Drag a piece to move it, or one of its rings to reshape it. The ring at the stairway's top both lengthens and turns it. Nothing changes until you let go. Typed numbers are applied together, by **Apply** or Enter, and stay in their fields if they're refused. While the map has the focus, the arrows move the chosen piece, N chooses the next, O switches it off or on, Delete removes it, and B switches between building and walking. At 390 by 800 all nine tabs show, and the map stays at the top while you scroll to the numbers and the switch.
 
 Undo and Redo cover 1,000 edits, until the page is reloaded or another browser tab changes the workshop. They put people back as they were when the edit was made, with your aim, and your friend only if they were there. Walking isn't an edit. A whole drag is one, and so is **Start over**, which also puts you back at the start, alone. The plaza and its people are kept in the browser. A saved plaza that's damaged or invalid gives way to the starting one, and wins stay.
 
-Clapping works as in free play, and gives no wins. Walls in one straight line sound as one wall, and a square corner returns one path, even where one side is a step. The effect is named with its echoes, its loudness and a chirp's semitones. If none is named, a row that lacks only the glide of a falling chirp is "a steady tone". Within three seconds a clap starts, or is refused as too intricate. Part of an echo is never played, and a plaza without columns is never refused.
+Clapping works as in free play, and gives no wins. Walls in one straight line sound as one wall, and a square corner returns one path, even where one side is a step. The effect is named with its echoes, its loudness and a chirp's semitones. If none is named, a row that lacks only the glide of a falling chirp is "a steady tone". Within three seconds a clap starts, or is refused as too intricate. Part of an echo is never played, and a plaza with no column on is never refused.
 
 A wall that runs along the stairway's foot hides the steps behind it. One along its top or its banks is heard from the plaza, and never through the steps.
+
+### Switching a piece off
+
+The **On** switch by the chosen piece's numbers turns it off and on, and so does O while the map has the focus and is on Build. Any number of pieces can be off, and new ones start on.
+
+- **A piece that's off is as good as gone.** A clap has the paths, times and strengths that it would have if the piece were removed. People can walk and stand there, and other pieces can be built there. A stairway takes its banks and its side view with it.
+- **It's still yours.** It stays on the map as a faint dashed outline, keeps its name and its place in the list with "(off)" after it, and counts toward the number that you may have. You can choose, reshape and remove it, and move it anywhere on the map, even onto a person or another piece.
+- **Switching it on** brings it back just where its outline is, and moves nothing else. So if someone or something is now in its way, that's refused and says why, and the piece stays off.
+- **Switching is an edit.** It drops the last clap, and is one step for Undo and Redo. It never changes a piece's numbers, and doesn't apply any that you've typed.
+- **Which pieces are off is kept** across tabs and reloads. A plaza that was saved before pieces had a switch opens with them all on, and Start over gives the stairway, on.
+- **Outlines and other pieces.** A new piece keeps clear of outlines if it can, so that both are easy to pick up. Where an outline lies along a piece that's on, a press takes that piece, unless the outline is the chosen one.
 
 ## The rules that it keeps
 
