@@ -120,10 +120,7 @@ pub fn nudge(direction: Vector) {
 }
 
 pub fn remove() {
-  if @chosen_piece is none { return }
-  var plan = copy @layout.plan
-  _ = plan.pieces.remove(@chosen)
-  propose(plan, @chosen)
+  if @chosen_piece is not none { propose(@layout.plan.without(@chosen), @chosen) }
 }
 
 pub fn start_over() { propose(starting_plan, 0) }

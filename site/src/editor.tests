@@ -48,12 +48,25 @@ test "a saved plaza that's damaged or invalid gives way to the starting one, and
     whole.replace("28", "1e300"),
     saved_with([wall(32.5, 10.0, 32.5, 30.0)]),
     json.encode(starting_plan).replace("72", "9223372036854775807"),
+    whole.replace(`"off":[]`, `"off":[1]`),
+    whole.replace(`"off":[]`, `"off":[-1]`),
   )
   tab.store(:local, "workshop", damaged)
   tab.reload()
   tab.click("Workshop")
   expect tab.count(css(".stone")) == 0 and tab.count(css(".tread")) == 72
   expect tab.count(css(".tick")) == 1
+}
+
+test "a plaza that was saved before pieces had a switch opens with them all on" {
+  tab = open_tab("/")
+  old_save = `{"pieces":[{"wall":{"from":{"x":28,"y":10},"to":{"x":28,"y":30}}},`
+    + `{"column":{"x":40,"y":20}}],"stance":{"from":{"x":31,"y":20},"bearing":90}}`
+  tab.store(:local, "workshop", old_save)
+  tab.reload()
+  tab.click("Workshop")
+  expect tab.texts(css("[aria-label=Piece] option")) == ["Wall 1", "Column 1"]
+  expect tab.count(css(".stone")) == 2 and place_of(tab, "player") == "translate(31.00 20.00)"
 }
 
 test "a friend finds room when their usual places are built on" {

@@ -8,13 +8,43 @@ import ../challenges/plazas { temple_stairs }
 import ./clash { clash, crowds }
 import ./piece { Piece, to_degree }
 
-// What someone would like to build, which may not be valid.
-pub data Plan { pieces: List<Piece>, stance: Clap, friend: Vector? = none }
+// What someone would like to build, which may not be valid. `off` has the indexes of the pieces
+// that are switched off.
+pub data Plan { pieces: List<Piece>, stance: Clap, friend: Vector? = none, off: Set<Int> = Set() }
 pub Plan is Json
 
 pub const starting_plan = Plan {
   pieces: [:stairway(temple_stairs)],
   stance: Clap { from: Vector(32.0, 20.0), bearing: 90.0 },
+}
+
+pub fn Plan.is_on(self, index: Int) -> Bool { not @off.has(index) }
+
+// The pieces that sound, people and other pieces can meet.
+pub fn Plan.pieces_on(self) -> List<Piece> {
+  var found = List<Piece>()
+  for index, piece in @pieces {
+    if @is_on(index) { found.push(piece) }
+  }
+
+  found
+}
+
+pub fn Plan.switched(self, index: Int) -> Plan {
+  var plan = copy self
+  if @is_on(index) { plan.off.add(index) } else { plan.off.swap_remove(index) }
+  plan
+}
+
+// The later pieces move up the list, and take their switches with them.
+pub fn Plan.without(self, index: Int) -> Plan {
+  var off = Set<Int>()
+  for other in @off {
+    if other < index { off.add(other) }
+    if other > index { off.add(other - 1) }
+  }
+
+  Plan { ..self, pieces: @pieces[..index] + @pieces[index + 1..], off }
 }
 
 pub data Refusal { reason: Text }
@@ -28,8 +58,11 @@ spec fn is_valid(plan: Plan) -> Bool {
     and plan.pieces.count(piece => piece is :curve(_)) <= 1
     and plan.pieces.count(piece => piece is :stairway(_)) <= 1
     and plan.misplacement() is none
-    and are_apart(plan.pieces)
-    and every piece in plan.pieces { plan.suits(piece) }
+    and (every index in plan.off { 0 <= index < plan.pieces.size })
+    and are_apart(plan)
+    and every index, piece in plan.pieces {
+      if plan.is_on(index) { plan.suits(piece) } else { piece.flaw() is none }
+    }
 }
 
 spec fn Plan.suits(self, piece: Piece) -> Bool {
@@ -38,9 +71,13 @@ spec fn Plan.suits(self, piece: Piece) -> Bool {
     and (if @friend is some(friend) { not crowds(piece, friend) })
 }
 
-spec fn are_apart(pieces: [Piece]) -> Bool {
-  every later in 0..pieces.size {
-    every earlier in 0..later { clash(pieces[earlier], pieces[later]) is none }
+spec fn are_apart(plan: Plan) -> Bool {
+  every later in 0..plan.pieces.size {
+    every earlier in 0..later {
+      if plan.is_on(earlier) and plan.is_on(later) {
+        clash(plan.pieces[earlier], plan.pieces[later]) is none
+      }
+    }
   }
 }
 
@@ -51,11 +88,16 @@ pub fn Layout.new(take plan: Plan) -> Layout {
 
   if plan.excess() is some(reason) { fail Refusal { reason } }
   if plan.misplacement() is some(reason) { fail Refusal { reason } }
-  for piece in plan.pieces {
-    if plan.obstacle_to(piece) is some(reason) { fail Refusal { reason } }
+  if not plan.off.all(index => 0 <= index < plan.pieces.size) {
+    fail Refusal { reason: "There's no such piece to switch off." }
   }
 
-  if first_clash(plan.pieces) is some(reason) { fail Refusal { reason } }
+  for index, piece in plan.pieces {
+    obstacle = if plan.is_on(index) { plan.obstacle_to(piece) } else { piece.flaw() }
+    if obstacle is some(reason) { fail Refusal { reason } }
+  }
+
+  if first_clash(plan) is some(reason) { fail Refusal { reason } }
   Layout { plan }
 }
 
@@ -72,12 +114,13 @@ fn Plan.obstacle_to(self, piece: Piece) -> Text? {
   none
 }
 
-fn first_clash(pieces: [Piece]) -> Text? {
-  claim (result is none) == are_apart(pieces)
+fn first_clash(plan: Plan) -> Text? {
+  claim (result is none) == are_apart(plan)
 
-  for later in 0..pieces.size {
+  for later in 0..plan.pieces.size {
     for earlier in 0..later {
-      if clash(pieces[earlier], pieces[later]) is some(reason) { return reason }
+      if not (plan.is_on(earlier) and plan.is_on(later)) { continue }
+      if clash(plan.pieces[earlier], plan.pieces[later]) is some(reason) { return reason }
     }
   }
 
@@ -105,7 +148,7 @@ pub fn Plan.excess(self) -> Text? {
 
 // This is quicker than making the layout, which checks every pair of pieces again.
 pub fn Plan.has_room_for(self, piece: Piece) -> Bool {
-  @obstacle_to(piece) is none and @pieces.all(other => clash(other, piece) is none)
+  @obstacle_to(piece) is none and @pieces_on().all(other => clash(other, piece) is none)
 }
 
 // People stand as they may in free play. Only a damaged save has them anywhere else.
@@ -127,6 +170,7 @@ pub fn layout_or_start(plan: Plan) -> Layout {
 }
 
 pub fn Layout.plaza(self) -> Plaza {
-  stairways = @plan.pieces.filter_map(piece => if piece is :stairway(it) { some(it) } else { none })
-  drawn_plaza(@plan.pieces.filter_map(piece => piece.as_wall()), stairway: stairways.first())
+  pieces = @plan.pieces_on()
+  stairways = pieces.filter_map(piece => if piece is :stairway(it) { some(it) } else { none })
+  drawn_plaza(pieces.filter_map(piece => piece.as_wall()), stairway: stairways.first())
 }

@@ -1,5 +1,6 @@
 import ../acoustics/stairway { Stairway }
 import ./samples { curve, hedge, post, wall }
+import ./sketch { sketch }
 
 // With its banks, it covers 41 to 62.6 m east, and 9.5 to 30.5 m south.
 const stairs = Piece.stairway(temple_stairs)
@@ -9,7 +10,9 @@ fn refusal(plan: Plan) -> Text {
   ""
 }
 
-fn refusal_of(pieces: [Piece]) -> Text { refusal(Plan { ..starting_plan, pieces }) }
+fn refusal_of(pieces: [Piece], off: [Int] = []) -> Text {
+  refusal(Plan { ..starting_plan, pieces, off: Set.of(off) })
+}
 
 test "pieces may meet, cross and touch" {
   (one, other) = each(
@@ -53,6 +56,7 @@ test "pieces may not overlap, or run along the same stretch" {
     ),
   )
   expect refusal_of([one, other]).contains(words) and refusal_of([other, one]).contains(words)
+  expect refusal_of([one, other], off: [0]) == "" and refusal_of([one, other], off: [1]) == ""
 }
 
 test "nobody is on the stairway, or within 0.9 m of a piece" {
@@ -70,6 +74,15 @@ test "nobody is on the stairway, or within 0.9 m of a piece" {
   expect refusal(Plan { ..plan, friend: near }).starts_with("Your friend is in")
   expect refusal(Plan { ..plan, stance: Clap { from: far, bearing: 0.0 } }) == ""
   expect refusal(Plan { ..plan, friend: far }) == ""
+
+  off = plan.switched(0)
+  expect refusal(Plan { ..off, stance: Clap { from: near, bearing: 0.0 } }) == ""
+  expect refusal(Plan { ..off, friend: near }) == ""
+}
+
+test "a piece that's off still has to be on the map, and within its limits" {
+  expect refusal_of([wall(60.0, 10.0, 65.0, 10.0)], off: [0]) == "The wall would leave the map."
+  expect refusal_of([curve(20.0, 20.0, 2.5, 0.0, 90.0)], off: [0]).starts_with("The radius has")
 }
 
 test "there's room for 12 walls and hedges, 16 columns, a curved wall and a stairway" {
@@ -92,6 +105,7 @@ test "there's room for 12 walls and hedges, 16 columns, a curved wall and a stai
     ),
   )
   expect refusal_of(pieces + [extra]).contains(words)
+  expect refusal_of(pieces + [extra], off: List.filled_by(30, i => i)).contains(words)
 }
 
 test "a plan with people where nobody could stand gives way to the start" {
@@ -104,4 +118,28 @@ test "a plan with people where nobody could stand gives way to the start" {
   )
   plan = Plan { pieces: [], stance: Clap { from, bearing }, friend }
   expect layout_or_start(plan).plan == starting_plan
+}
+
+// The model is a list from which the pieces that are off have been left out.
+test "with pieces off, a plaza is the one that never had them" (
+  seed: u16,
+  edits: List<(u8, Bool)>,
+) {
+  var plan = sketch(seed, most_columns: 4, most_steps: 72).plan
+  var model = plan.pieces.map(piece => (piece, true))
+  for (number, is_removal) in edits {
+    if model.is_empty() { break }
+    index = Int(number) % model.size
+    if is_removal {
+      plan = plan.without(index)
+      _ = model.remove(index)
+    } else {
+      plan = plan.switched(index)
+      model[index].1 = not model[index].1
+    }
+  }
+
+  expect plan.pieces == model.map(it => it.0)
+  left = model.filter(it => it.1).map(it => it.0)
+  expect Layout(plan).plaza() == Layout(Plan { pieces: left, stance: plan.stance }).plaza()
 }

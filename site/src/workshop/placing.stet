@@ -10,7 +10,7 @@ import ./piece { Curve, Heading, Piece, Sort }
 // A new piece goes as near to this as it can.
 const favorite_place = Vector(24.0, 20.0)
 
-// It keeps this many meters from the others if it can, so that it's easy to pick up.
+// It keeps this many meters from the others if it can, on or off, so that it's easy to pick up.
 const clearance = 2.5
 
 // The layout with a new piece at the end of its list.

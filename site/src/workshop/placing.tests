@@ -18,6 +18,13 @@ test "a small stairway is found room where the usual one has none" {
   expect layout.plan.pieces[12] is :stairway(stairs) and stairs.steps == 8
 }
 
+test "a new piece starts on, and goes over pieces that are off if there's no other room" {
+  pieces = List.filled_by(12, i => hedge(5.0 * F64(i) + 4.0, 0.0, 5.0 * F64(i) + 4.0, 40.0))
+  off = Set.of(List.filled_by(12, i => i))
+  plan = with_new(Layout(Plan { ..starting_plan, pieces, off }), :stairway).plan
+  expect plan.pieces_on() is [:stairway(stairs)] and stairs.steps == 40 and plan.off == off
+}
+
 test "a new column leaves the rest of a plaza as it was" (seed: u16) {
   before = sketch(seed, most_columns: 15, most_steps: 72)
   after = with_new(before, :column).plan
