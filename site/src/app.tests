@@ -111,7 +111,8 @@ test "on a phone, the workshop's map shows above whichever tool is in use" {
   expect all_tabs().size == 9 and out_of_view(tab, all_tabs() + [map, "Clap"]) == []
 
   // The focus goes down the page and back up, and scrolls it.
-  for tool in ["Add wall", "Step height", "Start over", "How it works, and keys", "Piece", "Clap"] {
+  down = ["Add wall", "On", "Step height", "Start over", "How it works, and keys"]
+  for tool in down[..] + ["On", "Piece", "Clap"] {
     tab.focus(tool)
     box = tab.bounding_box(map)
     expect out_of_view(tab, [map, tool]) == [] and tab.bounding_box(tool).y >= box.y + box.height

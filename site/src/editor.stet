@@ -37,6 +37,7 @@ pub live is_building = game.is_workshop and @is_map_for_pieces
 pub live pieces = @layout.plan.pieces
 pub live chosen = min(@last_chosen, @pieces.size - 1)
 pub live chosen_piece: Piece? = @pieces.get(@chosen)
+pub live is_chosen_on = @layout.plan.is_on(@chosen)
 pub live can_undo = @history.can_undo()
 pub live can_redo = @history.can_redo()
 
@@ -121,6 +122,11 @@ pub fn nudge(direction: Vector) {
 
 pub fn remove() {
   if @chosen_piece is not none { propose(@layout.plan.without(@chosen), @chosen) }
+}
+
+// Switching on is refused if someone or something is in the way.
+pub fn switch_piece() {
+  if @chosen_piece is not none { propose(@layout.plan.switched(@chosen), @chosen) }
 }
 
 pub fn start_over() { propose(starting_plan, 0) }

@@ -13,6 +13,7 @@ type Action =
   | turn_right
   | nudge(Vector)
   | next_piece
+  | switch_piece
   | remove
   | let_go
   | switch_use
@@ -51,6 +52,7 @@ const piece_commands: List<Command<Action>> = [
   Command { id: :nudge(west), label: "Move the piece west", keys: "left" },
   Command { id: :nudge(east), label: "Move the piece east", keys: "right" },
   Command { id: :next_piece, label: "Choose the next piece", keys: "n" },
+  Command { id: :switch_piece, label: "Switch the piece off or on", keys: "o" },
   Command { id: :remove, label: "Remove the piece", keys: "delete" },
   Command { id: :let_go, label: "Call off a drag", keys: "escape" },
 ]
@@ -94,6 +96,7 @@ fn run(chosen: Action, event: KeyEvent) {
     :nudge(direction) => editor.nudge(direction)
     :next_piece =>
       editor.choose(if editor.chosen + 1 < editor.pieces.size { editor.chosen + 1 } else { 0 })
+    :switch_piece => if not event.repeat { editor.switch_piece() }
     :remove => if not event.repeat { editor.remove() }
     :let_go => editor.let_go()
     :switch_use => if not event.repeat { editor.use_map_for_pieces(not editor.is_building) }

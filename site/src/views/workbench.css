@@ -23,7 +23,8 @@ p {
 
 .chooser {
   display: grid;
-  grid-template-columns: minmax(0, 1fr) auto;
+  grid-template-columns: minmax(0, 1fr) auto auto;
+  align-items: center;
   gap: 0.35rem;
 }
 
@@ -38,7 +39,7 @@ form p {
   grid-column: 1 / -1;
 }
 
-label {
+form label {
   gap: 0.1rem;
   color: var(--quiet);
   font-size: 0.75rem;

@@ -1,4 +1,4 @@
-// The workshop's tools: adding and choosing pieces, typing their numbers, and going back.
+// The workshop's tools: adding, choosing and switching pieces, typing numbers, and going back.
 import icons { Icon }
 import ../acoustics/stairway { Stairway }
 import ../editor
@@ -22,8 +22,20 @@ pub view Workbench() {
     if editor.chosen_piece is some(piece) {
       <div class="chooser">
         <select aria-label="Piece" value={editor.chosen} on.change={editor.choose(value)}>
-          for i, _ in editor.pieces key i { <option value={i}>{name_of(editor.pieces, i)}</option> }
+          for i, _ in editor.pieces key i {
+            mark = if editor.layout.plan.is_on(i) { "" } else { " (off)" }
+            <option value={i}>"{name_of(editor.pieces, i)}{mark}"</option>
+          }
         </select>
+        <label>
+          <input
+            type="checkbox"
+            role="switch"
+            checked={editor.is_chosen_on}
+            on.change={editor.switch_piece()}
+          />
+          "On"
+        </label>
         <button on.click={editor.remove()}><Icon name={icons.trash_2}/>"Remove"</button>
       </div>
       <Numbers key="{editor.chosen} {piece.sort().name}" piece={piece}/>

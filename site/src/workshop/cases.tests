@@ -1,4 +1,4 @@
-// The echoes that the workshop's ticket asks for.
+// The echoes that the workshop's tickets ask for.
 import ../acoustics/beam { Clap }
 import ../acoustics/listen { listen }
 import ../acoustics/path { Arrival, Path }
@@ -8,10 +8,10 @@ import ../challenges/effect { recognize, recognize_with_tone }
 import ../challenges/plazas { temple, temple_stairs }
 import ./layout { Layout, Plan, Refusal, starting_plan }
 import ./piece { Heading, Piece }
-import ./samples { curve, hedge, post, wall }
+import ./samples { crowded_room, curve, hedge, post, wall }
 
-fn paths(pieces: [Piece], stance: Clap = starting_plan.stance) -> List<Path> {
-  listen(Layout(Plan { pieces, stance }).plaza(), stance, stance.from).paths
+fn paths(pieces: [Piece], stance: Clap = starting_plan.stance, off: [Int] = []) -> List<Path> {
+  listen(Layout(Plan { pieces, stance, off: Set.of(off) }).plaza(), stance, stance.from).paths
 }
 
 // Each path's milliseconds and decibels, to a tenth.
@@ -80,6 +80,36 @@ test "a column, a curve and a hedge" {
   expect figures(paths([post(40.0, 20.0)])) == [(44.3, 62.9)]
   expect figures(paths([bowl])) == [(58.3, 80.7)]
   expect figures(paths([bowl, hedge(37.0, 10.0, 37.0, 20.0)])) == [(58.3, 77.7)]
+}
+
+test "a wall before the steps hides them only while it's on" {
+  (east, heard) = each((37.0, (29.2, 79.4)), (36.0, (23.3, 81.3)))
+  pieces = starting_plan.pieces + [wall(east, 10.0, east, 30.0)]
+  expect figures(paths(pieces)) == [heard]
+  expect paths(pieces, off: [1]) == paths(starting_plan.pieces)
+  expect paths(pieces, off: [0, 1]) == []
+}
+
+test "past a wall that's off, the steps are heard from close by" {
+  stance = Clap { from: Vector(39.0, 20.0), bearing: 90.0 }
+  found = paths(starting_plan.pieces + [wall(37.0, 10.0, 37.0, 30.0)], stance: stance, off: [1])
+  expect found.size == 72 and (figures(found)[0].0, figures(found)[71].0) == (13.6, 179.4)
+}
+
+test "half of a seam returns half of the sound, and a hedge that's off soaks up none" {
+  walls = [wall(40.0, 10.0, 40.0, 20.0), wall(40.0, 20.0, 40.0, 30.0), wall(24.0, 10.0, 24.0, 30.0)]
+  expect figures(paths(walls, off: [2])) == [(46.6, 75.4)]
+  expect figures(paths(walls, off: [1, 2])) == [(46.6, 72.4)]
+  hedged = [curve(32.0, 20.0, 10.0, 45.0, 135.0), hedge(37.0, 10.0, 37.0, 20.0)]
+  expect figures(paths(hedged, off: [1])) == [(58.3, 80.7)]
+}
+
+test "a crowded room with its columns off has six paths" {
+  (stance, friend) = (Clap { from: Vector(32.0, 20.0), bearing: 70.0 }, Vector(36.0, 20.5))
+  off = Set.of(List.filled_by(16, i => 4 + i))
+  layout = Layout(Plan { pieces: crowded_room(columns: 16), stance, friend, off })
+  found = figures(listen(layout.plaza(), stance, friend).paths)
+  expect found.size == 6 and (found[0], found[5]) == ((63.4, 71.4), (119.2, 61.5))
 }
 
 test "a few echoes, or faint ones, aren't a steady tone" {
