@@ -4,7 +4,7 @@ import ../acoustics/plaza { height, width }
 import ../acoustics/vector { Vector }
 import ../editor
 import ../game
-import ./handles { Handles }
+import ./handles { Handles, OffPieces }
 import ./keys
 import ./people { Aim, Person }
 import ./routes { Routes }
@@ -102,6 +102,7 @@ pub view PlazaMap() {
       on.pointercancel={end(event, true)}
     >
       if game.phase == :aiming { <Aim plaza={game.level.plaza} clap={game.stance}/> }
+      if game.is_workshop { <OffPieces/> }
       <Walls plaza={game.level.plaza}/>
       <Routes/>
       if game.friend is some(friend) {

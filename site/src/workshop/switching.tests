@@ -9,6 +9,7 @@ import ../helpers {
 }
 import ../speaker { Speaker }
 import ./layout { Plan }
+import ./piece { Sort }
 import ./samples { crowded_room }
 
 with test_tabs, Speaker = SilentSpeaker {}
@@ -36,7 +37,7 @@ test "the stairway goes with its banks and side view, and O brings it back" {
   expect tab.is_checked("On") and tab.count(css(".stairs")) == 1
   tab.click("On")
   expect names(tab) == ["Stairway (off)"] and not tab.is_checked("On")
-  expect tab.count(css(".tread, .terrace, .stairs")) == 0
+  expect tab.count(css(".tread, .terrace, .stairs")) == 0 and tab.count(css(".off path")) == 4
   expect tally(tab) == "0 paths"
 
   tab.press_in(map, "o")
@@ -56,9 +57,24 @@ test "a wall that's moved while it's off stays off, and comes back where it was 
 
   type_numbers(tab, [36.0, 10.0, 36.0, 30.0])
   expect names(tab) == ["Stairway", "Wall 1 (off)"] and tally(tab) == "72 paths"
+  expect tab.attribute(css(".off path"), "d") == "M 36.00 10.00 L 36.00 30.00"
   tab.click("On")
   expect stone_wall(tab) == "M 36.00 10.00 L 36.00 30.00"
   expect tally(tab) == "1 path" and shown_path(tab).contains("23.3 ms · 81 dB")
+}
+
+test "a piece of any sort that's off shows only as a dashed outline, and only in the workshop" {
+  tab = open_workshop()
+  tab.click("Remove")
+  tab.click("Add {each(Sort.all).noun}")
+  solid = css(".stone, .hedge, .tread, .shadows *")
+  expect tab.count(solid) > 0 and tab.count(css(".off, .dashed")) == 0
+  tab.click("On")
+  expect tab.count(solid) == 0 and tab.count(css(".off, .dashed")) == 2
+  tab.click("Walk and aim")
+  expect tab.count(css(".off")) == 1
+  tab.click("Free play")
+  expect tab.count(css(".off")) == 0
 }
 
 test "I walk through a wall that's off, and O does nothing while I walk" {
