@@ -23,9 +23,12 @@ p {
 
 .chooser {
   display: grid;
-  grid-template-columns: minmax(0, 1fr) auto auto;
-  align-items: center;
+  grid-template-columns: minmax(0, 1fr) auto;
   gap: 0.35rem;
+}
+
+.power {
+  justify-self: start;
 }
 
 form {

@@ -27,17 +27,17 @@ pub view Workbench() {
             <option value={i}>"{name_of(editor.pieces, i)}{mark}"</option>
           }
         </select>
-        <label>
-          <input
-            type="checkbox"
-            role="switch"
-            checked={editor.is_chosen_on}
-            on.change={editor.switch_piece()}
-          />
-          "On"
-        </label>
         <button on.click={editor.remove()}><Icon name={icons.trash_2}/>"Remove"</button>
       </div>
+      <label class="power">
+        <input
+          type="checkbox"
+          role="switch"
+          checked={editor.is_chosen_on}
+          on.change={editor.switch_piece()}
+        />
+        "On"
+      </label>
       <Numbers key="{editor.chosen} {piece.sort().name}" piece={piece}/>
     } else {
       <p>"The plaza is empty. Add a piece to hear an echo."</p>
