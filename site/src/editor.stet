@@ -82,7 +82,7 @@ pub fn use_map_for_pieces(is_for_pieces: Bool) {
 pub fn let_go() { (@held, @ghost, @refusal) = (none, none, none) }
 
 pub fn take_hold(press: Vector, reach: F64) {
-  (index, handle) = grip_at(@pieces, @chosen, press, reach) else return let_go()
+  (index, handle) = grip_at(@layout.plan, @chosen, press, reach) else return let_go()
   choose(index)
   @held = handle
 }

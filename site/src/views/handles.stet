@@ -8,7 +8,9 @@ import ./scenery { Outline, spot }
 pub view OffPieces() {
   for index, piece in editor.pieces key index {
     if editor.layout.plan.is_on(index) { continue }
-    <g class="off">for i, shape in outline(piece) key i { <Outline shape={shape}/> }</g>
+    <g class="off">
+      for i, shape in outline(piece) key i { <Outline shape={shape}/> }
+    </g>
   }
 }
 
@@ -16,7 +18,11 @@ pub view OffPieces() {
 pub view Handles() {
   piece = editor.ghost else editor.chosen_piece else return
 
-  <g class="chosen" class.dashed={not editor.is_chosen_on} class.refused={editor.ghost is not none and editor.refusal is not none}>
+  <g
+    class="chosen"
+    class.dashed={not editor.is_chosen_on}
+    class.refused={editor.ghost is not none and editor.refusal is not none}
+  >
     for i, shape in outline(piece) key i { <Outline shape={shape}/> }
     if piece is :curve(curve) {
       // These show that the handle in the middle belongs to the wall.

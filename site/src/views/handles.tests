@@ -47,6 +47,15 @@ test "a drag that ends where the piece can't be is refused, and changes nothing"
   expect not tab.is_disabled("Hear it again") and tab.count(css(".refused")) == 0
 }
 
+test "an outline can be picked up, dragged onto me and reshaped, and stays off" {
+  tab = with_a_wall()
+  for key in ["o", "n"] { tab.press_in(map, key) }
+  drag(tab, (28.0, 15.0), (32.0, 15.0))
+  drag(tab, (32.0, 10.0), (50.0, 10.0))
+  expect tab.attribute(css(".off path"), "d") == "M 50.00 10.00 L 32.00 30.00"
+  expect stone_wall(tab) is none and refusal(tab) == "" and is_at_start(tab)
+}
+
 test "a drag is called off by Escape, by Undo, or by leaving the building" {
   tab = with_a_wall()
   drag(tab, (50.0, 15.0), (50.0, 16.0))

@@ -3,7 +3,8 @@ import ../acoustics/shape { Line }
 import ../acoustics/stairway { Stairway }
 import ../acoustics/vector { Vector }
 import ./clash { distance_from }
-import ./piece { Curve, Piece, heading_toward, on_grid }
+import ./layout { Plan }
+import ./piece { Curve, Piece, heading_toward, leeway, on_grid }
 
 // A straight or curved piece has a start and an end. The stairway's top both lengthens and turns
 // it.
@@ -37,14 +38,20 @@ pub fn handles(piece: Piece) -> List<Handle> {
 
 // The piece that a press takes hold of, and where. The chosen piece's handles are drawn over
 // everything else, so they come first.
-pub fn grip_at(pieces: [Piece], chosen: Int, press: Vector, reach: F64) -> (Int, Handle)? {
+pub fn grip_at(plan: Plan, chosen: Int, press: Vector, reach: F64) -> (Int, Handle)? {
+  pieces = plan.pieces
   if pieces.get(chosen) is some(piece) and handle_at(piece, press, reach) is some(handle) {
     return (chosen, handle)
   }
 
   // The stairway is easy to press somewhere else, so it gives way to whatever is beside it.
   near = List.filled_by(pieces.size, i => i).filter(i => distance_from(pieces[i], press) <= reach)
-  index = try near.min_by(i => (pieces[i] is :stairway(_), distance_from(pieces[i], press)))
+  index = try near.min_by(i => {
+    // An outline may lie right along another piece. It's drawn under that, unless it's chosen.
+    depth = if plan.is_on(i) { 0.0 } else if i == chosen { -leeway } else { leeway }
+    (pieces[i] is :stairway(_), distance_from(pieces[i], press) + depth)
+  })
+
   (index, handle_at(pieces[index], press, reach) else Handle { grip: :body, place: press })
 }
 

@@ -1,11 +1,12 @@
 import ../challenges/plazas { temple_stairs }
+import ./layout { starting_plan }
 import ./samples { curve, post, wall }
 import ./sketch { sketch }
 
 // What the first piece becomes, if it's chosen and there's a drag from one place to another.
 fn dragged(pieces: [Piece], from: (F64, F64), to: (F64, F64)) -> Piece? {
   press = Vector(from.0, from.1)
-  (index, handle) = try grip_at(pieces, 0, press, 1.0)
+  (index, handle) = try grip_at(Plan { ..starting_plan, pieces }, 0, press, 1.0)
   pulled(pieces[index], handle, Vector(to.0, to.1) - press)
 }
 
@@ -35,6 +36,15 @@ test "the stairway's top lengthens and turns it, and its side widens it" {
 test "a column that's beside the stairway can be picked up" {
   pieces = [Piece.stairway(temple_stairs), post(40.5, 12.0)]
   expect dragged(pieces, (41.2, 12.0), (31.2, 12.0)) == post(30.5, 12.0)
+}
+
+test "where an outline lies along a piece, it's picked up only if it's chosen" {
+  pieces = [wall(10.0, 10.0, 19.0, 16.0), wall(7.0, 8.0, 28.0, 22.0), post(40.0, 20.0)]
+  (off, on) = each((0, 1), (1, 0))
+  plan = Plan { ..starting_plan, pieces, off: Set.of([off]) }
+  for (chosen, taken) in [(off, off), (on, on), (2, on)] {
+    expect grip_at(plan, chosen, Vector(12.1, 11.7), 1.0) is some((index, _)) and index == taken
+  }
 }
 
 test "a handle that isn't moved changes nothing" (seed: u16) {
