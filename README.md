@@ -66,7 +66,9 @@ The **On** switch by the chosen piece's numbers turns it off and on, and so does
 | Each path is counted once | An echo never has two paths by the same flat walls, columns and steps in the same order. Nor has it two that meet no curved wall, bounce equally often off the same columns and steps, and were found to come from the same mirror images. An echo joins two finds only if they bounce equally often, off the same steps, off the same columns and curved walls in the same order, and within a meter of each other on any curved wall. No path under 25 dB is heard. | Working out those mirror images, which is what joins a seam or a square corner. That a path's pieces are joined on a curved wall. In the workshop, the splicing of rays that run side by side, which comes first. Finding every path of 25 dB or more, and its strength, as below. |
 | At most six reflections | No route has more than six, and one with fewer can always take another. | That the search goes on to the sixth. |
 | Challenges are judged from arrival times and strengths | The judge is given only the arrivals, and counts no others. Silence never wins. A whisper wins just when nothing comes earlier than was asked, and some 50 ms is loud enough. A won chirp or flutter has its rhythm, and the echoes, loudness and glide that were asked for, and a chirp ends lower or higher than it began. It wins just when an unbroken row of the echoes that stand out has all that. Given arrivals in order, one fails to stand out only if a louder one hides it, or one that's kept comes at the same instant. | Adding up decibels, turning gaps into semitones, and how much louder an echo has to be to hide another. The claims share those three with the code. That the page judges the clap that's on the map by its own plaza's goal, that each challenge can be won by following its hint, and that a grid of stances finds no shortcut. |
-| The workshop's plaza is always valid | The type that holds it has only plans that passed every check: the number of each piece, where people stand, each piece by itself and against each person, and each pair of pieces. A plan that passes them all is accepted unchanged. A piece that passes is within its limits of length, radius, bearings, width and steps. | The geometry in those checks: what's on the map and the grid, within 0.9 m, overlapping, or along the same stretch. That the map shows that plaza, and that Undo and a reload bring back the right one. |
+| The workshop's plaza is always valid | The type that holds it has only plans that passed every check: the number of each piece, where people stand, each piece by itself, each that's on against each person, and each pair that are on. A plan that passes them all is accepted unchanged. A piece that passes is within its limits of length, radius, bearings, width and steps. | The geometry in those checks: what's on the map and the grid, within 0.9 m, overlapping, or along the same stretch. That the map shows that plaza, and that Undo and a reload bring back the right one. |
+| A piece that's off is as good as gone | Removing a piece that's off leaves the very same plaza for a clap to be traced in, and leaves the other pieces and their switches as they were. | That the page claps, walks and draws in that plaza, and where a new piece goes. |
+| Switching moves nothing | It flips that piece's switch alone, and changes no piece's numbers and nobody's place. Switching off always leaves a valid plaza. | That the switch and the O key flip the chosen piece, and that Undo and a reload keep it. That an older save opens with every piece on. |
 | A plaza without columns is never refused | The search gives up only in a drawn plaza that has a column. | That a few columns aren't refused, that nothing is played when it gives up, and the three seconds. For those seconds, test/workshop.mjs times the built page in Chromium. |
 
 The proofs are about calls that return, and don't say that the search ends or never panics. All that the page draws, and all of its controls, are only tested. A test measures the falling pitch in the stairway's samples, but nobody has yet judged the sound by ear.

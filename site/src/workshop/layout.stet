@@ -22,6 +22,8 @@ pub fn Plan.is_on(self, index: Int) -> Bool { not @off.has(index) }
 
 // The pieces that sound, people and other pieces can meet.
 pub fn Plan.pieces_on(self) -> List<Piece> {
+  claim identical(result, @on_before(@pieces.size))
+
   var found = List<Piece>()
   for index, piece in @pieces {
     if @is_on(index) { found.push(piece) }
@@ -30,7 +32,19 @@ pub fn Plan.pieces_on(self) -> List<Piece> {
   found
 }
 
+spec fn Plan.on_before(self, end: Int) -> [Piece] {
+  if end <= 0 or end > @pieces.size { return [] }
+  if @is_on(end - 1) { @on_before(end - 1) + [@pieces[end - 1]] } else { @on_before(end - 1) }
+}
+
 pub fn Plan.switched(self, index: Int) -> Plan {
+  // It flips just this switch, and moves nothing and nobody.
+  claim every other: Int { (result.is_on(other) != @is_on(other)) == (other == index) }
+  claim identical(result, Plan { ..self, off: result.off })
+
+  // Switching off is never refused.
+  claim if is_valid(self) and 0 <= index < @pieces.size and @is_on(index) { is_valid(result) }
+
   var plan = copy self
   if @is_on(index) { plan.off.add(index) } else { plan.off.swap_remove(index) }
   plan
@@ -38,8 +52,19 @@ pub fn Plan.switched(self, index: Int) -> Plan {
 
 // The later pieces move up the list, and take their switches with them.
 pub fn Plan.without(self, index: Int) -> Plan {
+  require 0 <= index < @pieces.size
+  claim identical(result.pieces, @pieces[..index] + @pieces[index + 1..])
+  claim every other in 0..result.pieces.size {
+    result.is_on(other) == @is_on(if other < index { other } else { other + 1 })
+  }
+
   var off = Set<Int>()
   for other in @off {
+    invariant every now in 0..@pieces.size - 1 {
+      was = if now < index { now } else { now + 1 }
+      off.has(now) == (@off.has(was) and not _rest.has(was))
+    }
+
     if other < index { off.add(other) }
     if other > index { off.add(other - 1) }
   }
@@ -173,4 +198,23 @@ pub fn Layout.plaza(self) -> Plaza {
   pieces = @plan.pieces_on()
   stairways = pieces.filter_map(piece => if piece is :stairway(it) { some(it) } else { none })
   drawn_plaza(pieces.filter_map(piece => piece.as_wall()), stairway: stairways.first())
+}
+
+// Removing a piece that's off makes no difference to the plaza that sound and people are given.
+pub proof fn off_is_as_good_as_gone(layout: Layout, index: Int, removed: Layout) {
+  require 0 <= index < layout.plan.pieces.size and not layout.plan.is_on(index)
+  require identical(removed.plan, layout.plan.without(index))
+  claim identical(removed.plaza(), layout.plaza())
+
+  same_pieces_on(layout.plan, index, removed.plan.pieces.size)
+}
+
+proof fn same_pieces_on(plan: Plan, index: Int, end: Int) {
+  require 0 <= index < plan.pieces.size and not plan.is_on(index) and 0 <= end < plan.pieces.size
+  claim identical(
+    plan.without(index).on_before(end),
+    plan.on_before(if end < index { end } else { end + 1 }),
+  )
+
+  if end > 0 { same_pieces_on(plan, index, end - 1) }
 }
