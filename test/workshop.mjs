@@ -31,6 +31,11 @@ const maze = {
   friend: at(33.71, 19.09),
 };
 
+const fullMaze = {
+  ...maze,
+  pieces: [...maze.pieces, ...columns([39, 40, 41, 42], [17, 18.5, 20, 21.5])],
+};
+
 const checks = {
   async "a crowd of columns is refused within three seconds"() {
     const { milliseconds, isRefused } = await quickest(crowd);
@@ -38,8 +43,7 @@ const checks = {
   },
 
   async "with every piece that's allowed, a clap starts or is refused within three seconds"() {
-    const pieces = [...maze.pieces, ...columns([39, 40, 41, 42], [17, 18.5, 20, 21.5])];
-    const { milliseconds } = await quickest({ ...maze, pieces });
+    const { milliseconds } = await quickest(fullMaze);
     assert(milliseconds < 3000, `it took ${milliseconds} ms`);
   },
 
@@ -47,16 +51,26 @@ const checks = {
     const { milliseconds, paths } = await quickest(maze);
     assert(paths > 4000 && milliseconds < 3000, `${paths} paths, in ${milliseconds} ms`);
   },
+
+  async "with its columns off, the fullest plaza has as many paths as without them"() {
+    const off = fullMaze.pieces.flatMap((piece, index) => (piece.column ? [index] : []));
+    assert.equal((await clapIn({ ...fullMaze, off })).paths, (await clapIn(maze)).paths);
+  },
 };
 
 // Other tests share the machine, so a slow clap gets a few more tries.
 async function quickest(plan) {
   for (let tries = 1; ; tries++) {
-    const clap = await inPage(timeClap, [], { workshop: JSON.stringify(plan) });
-    console.log(JSON.stringify(clap));
-    assert.equal(clap.pieces, plan.pieces.length, "the plaza should have been loaded");
+    const clap = await clapIn(plan);
     if (clap.milliseconds < 3000 || tries === 5) return clap;
   }
+}
+
+async function clapIn(plan) {
+  const clap = await inPage(timeClap, [], { workshop: JSON.stringify(plan) });
+  console.log(JSON.stringify(clap));
+  assert.equal(clap.pieces, plan.pieces.length, "the plaza should have been loaded");
+  return clap;
 }
 
 // This runs in the page. The time is from the press to the first frame that shows what came of it.
