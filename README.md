@@ -59,19 +59,21 @@ The **On** switch by the chosen piece's numbers turns it off and on, and so does
 
 ## The rules that it keeps
 
+The proofs cover the calculations below, and not the page around them. So all that it draws, plays and saves is only tested, and so are its controls, Undo, and that it claps in the plaza that's on the map. Nor do the proofs say that a calculation ends, or never panics. REVIEWS.md has the known bugs.
+
 | Rule | Proved | Only tested |
 |-|-|-|
-| Every audible echo comes from a traced path | An echo has only paths that it was given, and one arrival for each. A clap's sound is made from its own echo. Each sample is the sum of one whole dry clap for each arrival, at its time and strength, and of your own clap if you're the listener. | That the paths obey the law of reflection and pass through nothing. The volume, and that the browser plays those samples once, at the right speed. For that, test/speaker.mjs records the built page in Chromium. |
-| It's delayed according to its length | A path's delay is its measured length at 343 m/s, to the microsecond, and is rounded to the nearest sample. | Measuring that length from the path's corners. |
-| Each path is counted once | An echo never has two paths by the same flat walls, columns and steps in the same order. Nor has it two that meet no curved wall, bounce equally often off the same columns and steps, and were found to come from the same mirror images. An echo joins two finds only if they bounce equally often, off the same steps, off the same columns and curved walls in the same order, and within a meter of each other on any curved wall. No path under 25 dB is heard. | Working out those mirror images, which is what joins a seam or a square corner. That a path's pieces are joined on a curved wall. In the workshop, the splicing of rays that run side by side, which comes first. Finding every path of 25 dB or more, and its strength, as below. |
-| At most six reflections | No route has more than six, and one with fewer can always take another. | That the search goes on to the sixth. |
-| Challenges are judged from arrival times and strengths | The judge is given only the arrivals, and counts no others. Silence never wins. A whisper wins just when nothing comes earlier than was asked, and some 50 ms is loud enough. A won chirp or flutter has its rhythm, and the echoes, loudness and glide that were asked for, and a chirp ends lower or higher than it began. It wins just when an unbroken row of the echoes that stand out has all that. Given arrivals in order, one fails to stand out only if a louder one hides it, or one that's kept comes at the same instant. | Adding up decibels, turning gaps into semitones, and how much louder an echo has to be to hide another. The claims share those three with the code. That the page judges the clap that's on the map by its own plaza's goal, that each challenge can be won by following its hint, and that a grid of stances finds no shortcut. |
-| The workshop's plaza is always valid | The type that holds it has only plans that passed every check: the number of each piece, where people stand, each piece by itself, each that's on against each person, and each pair that are on. A plan that passes them all is accepted unchanged. A piece that passes is within its limits of length, radius, bearings, width and steps. | The geometry in those checks: what's on the map and the grid, within 0.9 m, overlapping, or along the same stretch. That the map shows that plaza, and that Undo and a reload bring back the right one. |
-| A piece that's off is as good as gone | Removing a piece that's off leaves the very same plaza for a clap to be traced in, and leaves the other pieces and their switches as they were. | That the page claps, walks and draws in that plaza, and where a new piece goes. |
-| Switching moves nothing | It flips that piece's switch alone, and changes no piece's numbers and nobody's place. Switching off always leaves a valid plaza. | That the switch and the O key flip the chosen piece, and that Undo and a reload keep it. That an older save opens with every piece on. |
-| A plaza without columns is never refused | The search gives up only in a drawn plaza that has a column. | That a few columns aren't refused, that nothing is played when it gives up, and the three seconds. For those seconds, test/workshop.mjs times the built page in Chromium. |
+| Every audible echo comes from a traced path | An echo has only paths that the search found, and none under 25 dB. The sound is one whole dry clap for each, at its time and strength. Nothing is added but your own clap, if you're the listener. | That the paths obey the law of reflection and pass through nothing, and their strengths. That the search finds them all, within the limits below. It's known to lose some loud ones that graze the outside of a curved wall. |
+| It's delayed according to its length | A path's delay is its measured length at 343 m/s, to the microsecond, and is rounded to the nearest sample. | Measuring that length. |
+| Each path is counted once | Of the paths that meet no curved wall, no two go by the same walls, columns and steps in the same order. Nor do two come from the same mirror images, with as many bounces and the same columns and step. Two paths that the search found are never joined if they differ in their number of bounces, their step, or their order of columns and curved walls, or if they meet a curved wall over a meter apart. | Working out the mirror images, which is what makes a seam or a square corner give one path. That a path by a curved wall is counted only once. In the workshop, the search first joins rays that run side by side, and the proof doesn't cover that. |
+| At most six reflections | No path has more than six. | That the search goes on to the sixth. |
+| Challenges are judged from arrival times and strengths | The judge is given only the arrivals, and silence never wins. A whisper wins just when nothing comes too early, and some 50 ms of it is loud enough. A chirp or a flutter wins just when an unbroken row of echoes has the rhythm, number, loudness and glide that were asked for. The row skips an echo only if a louder one hides it, or another that counts comes at the same instant. | Adding up decibels, turning gaps into semitones, and how much louder an echo has to be to hide another. That each plaza is judged by its own goal, that each challenge can be won by following its hint, and that a grid of stances finds no shortcut. |
+| The workshop's plaza is always valid | A plaza is accepted, unchanged, just when it passes every check. No piece or person is skipped, and nor is any pair of pieces that are on. It never has too many pieces, or one that's outside its limits of length, radius, bearings, width or steps. | That the checks get the geometry right: what's on the map and the grid, too near someone, overlapping, or along the same stretch. One is known to be wrong, and can let a wall or a hedge in through a corner of the stairway at 45°. |
+| A piece that's off is as good as gone | A clap is traced in the very same plaza as if that piece had been removed. Removing it leaves the other pieces and their switches as they were. | That the pieces which are on are all in that plaza. Walking through an outline, and where a new piece goes. |
+| Switching moves nothing | It flips that piece's switch alone, and changes no piece's numbers and nobody's place. Switching off is never refused. | That it's the chosen piece that's switched. |
+| A plaza without columns is never refused | A clap is refused as too intricate only in a workshop plaza that has a column. | That a few columns aren't refused, that nothing is played after a refusal, and the three seconds. |
 
-The proofs are about calls that return, and don't say that the search ends or never panics. All that the page draws, and all of its controls, are only tested. A test measures the falling pitch in the stairway's samples, but nobody has yet judged the sound by ear.
+Two scripts try the built page in Chromium: test/speaker.mjs records what it plays, and test/workshop.mjs times its largest claps. A test measures the falling pitch in the stairway's samples, but nobody has yet judged the sound by ear.
 
 ### Finding all the paths
 
