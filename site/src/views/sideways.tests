@@ -1,6 +1,7 @@
 // Plays on a phone that's held sideways. Only a finger scrolls here, since a click or a change of
 // focus would bring its target into view even where nobody could.
 import test_tabs { BoundingBox, BrowserTab, css, open_blank_tab, wait }
+import ../challenges/stage { Stage }
 import ../helpers { SilentSpeaker, map, outcome }
 import ../speaker { Speaker }
 
@@ -62,4 +63,21 @@ test "by touch alone, I read the task, clap, and build" {
   for field in ["Center east", "Center south"] { phone.reach(field) }
   phone.tap("Chirp")
   expect phone.tab.texts(css("h2")) == ["The bird in the stairs"]
+}
+
+type Width = Int where 560 <= it <= 1000
+type Height = Int where 300 <= it <= 600
+
+test "on any sideways screen, the map shows with Clap, and a finger gets to both ends of the page" (
+  stage: Stage,
+  width: Width,
+  height: Height,
+) {
+  set_time_limit(180s)
+  phone = Phone(width, min(height, width * 2 / 3))
+  own_tab = css("[role=tab]", text: stage.label)
+  phone.tap(own_tab)
+  phone.reach("Clap")
+  expect phone.shows(map) and not phone.tab.overflows_horizontally(page)
+  for target in ["How it works, and keys", own_tab] { phone.reach(target) }
 }
