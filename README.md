@@ -12,7 +12,7 @@ It's a web page written in Stet, and it synthesizes its own sound. Stet's pages 
 
 Drag yourself to move, press anywhere else on the map to aim, and press **Clap**. While the map has the focus, the arrows walk, A and D turn, Space claps, and Enter skips to the sound or plays it again. In free play you can invite a friend to listen, and move them by dragging, or with Shift and the arrows.
 
-On a phone the tabs take two rows, and the verdict comes right under the Clap button. At 390 by 800 the tabs, the map, that button and whether you won are all on one screen, in every challenge.
+On a phone the tabs take two rows, and the verdict comes right under the Clap button. At 390 by 800 the tabs, the map, that button and whether you won are all on one screen, in every challenge. When the phone is held sideways, the whole map stays at the left, and the task, the Clap button and all the rest scroll beside it. A swipe on the map plays, and one anywhere else scrolls.
 
 The slow motion is 15 times slower than life until the chart ends, which is 15 ms after the last echo, or at up to 235 ms if the front is still going. It then goes on until the drawn front has left, been soaked up, used up its reflections or faded under 25 dB, and speeds up if need be, so that this takes under two seconds. The playhead waits at the chart's end. The trail covers the whole course, even if you skip, though the fronts that come off the steps leave none.
 

@@ -116,3 +116,86 @@ header :global([role="tablist"]) {
     margin-top: 0.5rem;
   }
 }
+
+/* The map takes every touch that's on it, so on a phone that's held sideways it mustn't fill the
+   screen. It stays at the left, and all the rest scrolls beside it. */
+@media (min-width: 30rem) and (max-height: 30rem),
+  (min-width: 30rem) and (max-width: 56rem) and (min-aspect-ratio: 7/5) {
+  main {
+    --map-text: 1.6px;
+    padding: 0.3rem 0.6rem 0.6rem;
+  }
+
+  h1 {
+    font-size: 1.1rem;
+  }
+
+  header {
+    gap: 0;
+  }
+
+  header :global([role="tablist"]) {
+    flex-wrap: wrap;
+    gap: 0 0.3rem;
+    width: 100%;
+  }
+
+  header :global([role="tab"]) {
+    flex: 1 0 auto;
+    gap: 0.1rem;
+    height: 2.2rem;
+    min-height: 0;
+    font-size: 0.9rem;
+  }
+
+  .board {
+    display: grid;
+    grid-template-columns: min((100dvh - 5rem) * 1.6, 100% - 19rem) minmax(0, 1fr);
+    gap: 0 0.6rem;
+    margin-top: 0.5rem;
+  }
+
+  .field,
+  .sidebar {
+    display: contents;
+  }
+
+  .field > :global(:not(.map)),
+  .sidebar > :global(*) {
+    grid-column: 2;
+    margin-bottom: 0.6rem;
+  }
+
+  /* The chart follows the task, the controls and the tools. */
+  .sidebar > :global(section) {
+    order: -1;
+  }
+
+  /* A swipe that starts on the slider's track would aim, and drop the clap that it's meant to show. */
+  @media (pointer: coarse) {
+    .sidebar :global(.aim input) {
+      pointer-events: none;
+    }
+
+    .sidebar :global(.aim input::-webkit-slider-thumb) {
+      pointer-events: auto;
+    }
+
+    .sidebar :global(.aim input::-moz-range-thumb) {
+      pointer-events: auto;
+    }
+  }
+
+  /* As on an upright phone, a path's description may take two lines. */
+  .field :global(footer) {
+    min-height: 2.7rem;
+  }
+
+  /* It spans more rows than there are parts beside it. */
+  .board :global(.map) {
+    position: sticky;
+    top: 0.5rem;
+    grid-area: 1 / 1 / span 12;
+    align-self: start;
+  }
+}

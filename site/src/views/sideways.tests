@@ -65,19 +65,62 @@ test "by touch alone, I read the task, clap, and build" {
   expect phone.tab.texts(css("h2")) == ["The bird in the stairs"]
 }
 
-type Width = Int where 560 <= it <= 1000
-type Height = Int where 300 <= it <= 600
+fn Phone.drag(self, from: (F64, F64), to: (F64, F64)) {
+  @tab.finger_down(map, from.0, from.1)
+  @tab.finger_move(map, to.0, to.1)
+  @tab.finger_up()
+}
 
-test "on any sideways screen, the map shows with Clap, and a finger gets to both ends of the page" (
-  stage: Stage,
-  width: Width,
-  height: Height,
-) {
-  set_time_limit(180s)
-  phone = Phone(width, min(height, width * 2 / 3))
-  own_tab = css("[role=tab]", text: stage.label)
-  phone.tap(own_tab)
-  phone.reach("Clap")
-  expect phone.shows(map) and not phone.tab.overflows_horizontally(page)
-  for target in ["How it works, and keys", own_tab] { phone.reach(target) }
+test "a drag on the map still walks, aims and builds, and doesn't scroll" {
+  set_time_limit(120s)
+  phone = Phone(844, 390)
+  phone.drag((11.0, 20.0), (11.0, 10.0))
+  phone.drag((30.0, 30.0), (31.0, 30.0))
+  expect phone.tab.value("Aim") == "135" and phone.tab.bounding_box(page).y == 0.0
+
+  for target in ["Workshop", "Add column"] { phone.tap(target) }
+  phone.drag((24.0, 20.0), (24.0, 30.0))
+  expect phone.tab.value("Center south") == "30"
+}
+
+test "a swipe that starts on the slider's track doesn't aim, and its thumb still does" {
+  set_time_limit(120s)
+  tab = Phone(844, 390).tab
+  slider = tab.bounding_box("Aim")
+  (thumb, y) = (slider.x + slider.width * 0.27, slider.y + slider.height / 2.0)
+  tab.finger_down(page, thumb, y)
+  tab.finger_move(page, slider.x - 20.0, y)
+  tab.finger_up()
+  expect tab.value("Aim") == "0"
+
+  tab.finger_down(page, slider.x + slider.width / 2.0, y)
+  tab.finger_move(page, slider.x + slider.width / 2.0, y - 100.0)
+  tab.finger_up()
+  expect tab.value("Aim") == "0" and tab.bounding_box(page).y < 0.0
+}
+
+test "on any sideways screen, the map shows with Clap, and a finger gets to both ends of the page" {
+  set_time_limit(300s)
+
+  // These are on both sides of each width and height at which the layout changes.
+  (width, height) = each(
+    (480, 320),
+    (568, 260),
+    (667, 375),
+    (737, 481),
+    (800, 360),
+    (844, 390),
+    (896, 600),
+    (897, 480),
+    (897, 481),
+    (932, 340),
+  )
+  phone = Phone(width, height)
+  for stage in Stage.all {
+    phone.tap(css("[role=tab]", text: stage.label))
+    phone.reach("Clap")
+    expect phone.shows(map) and not phone.tab.overflows_horizontally(page)
+  }
+
+  for target in ["How it works, and keys", "Chirp"] { phone.reach(target) }
 }
