@@ -59,6 +59,17 @@ test "pieces may not overlap, or run along the same stretch" {
   expect refusal_of([one, other], off: [0]) == "" and refusal_of([one, other], off: [1]) == ""
 }
 
+test "a wall or a hedge can't get in by the bank's corner, though it may touch it" {
+  (piece, reason) = each(
+    (wall(41.0, 9.5, 51.5, 20.0), "The wall would overlap the stairway."),
+    (wall(51.5, 20.0, 41.0, 9.5), "The wall would overlap the stairway."),
+    (hedge(37.0, 5.5, 49.0, 17.5), "The hedge would overlap the stairway."),
+    (wall(37.0, 5.5, 41.0, 9.5), ""),
+    (wall(37.0, 13.5, 45.0, 5.5), ""),
+  )
+  expect refusal_of([stairs, piece]) == reason
+}
+
 test "nobody is on the stairway, or within 0.9 m of a piece" {
   (piece, near, far) = each(
     (wall(10.0, 10.0, 10.0, 20.0), Vector(10.89, 15.0), Vector(10.9, 15.0)),
