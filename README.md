@@ -40,7 +40,7 @@ The last three are only about pieces that are on. Any other edit is refused, say
 
 The map is either for **Build** or for **Walk and aim**, so building never aims or walks you. It starts on Build, and adding a piece goes back there. A new piece goes in a free spot near (24, 20), and is made small if there's no room otherwise. Drag a piece to move it, or one of its rings to reshape it. The ring at the stairway's top both lengthens and turns it. Nothing changes until you let go. Typed numbers are applied together, by **Apply** or Enter, and stay in their fields if they're refused. While the map has the focus, the arrows move the chosen piece, N chooses the next, O switches it off or on, Delete removes it, and B switches between building and walking. At 390 by 800 all nine tabs show, and the map stays at the top while you scroll to the numbers and the switch.
 
-Undo and Redo cover 1,000 edits, until the page is reloaded or another browser tab changes the workshop. They put people back as they were when the edit was made, with your aim, and your friend only if they were there. Walking isn't an edit. A whole drag is one, and so is **Start over**, which also puts you back at the start, alone. The plaza and its people are kept in the browser. A saved plaza that's damaged or invalid gives way to the starting one, and wins stay.
+Undo and Redo cover 1,000 edits, until the page is reloaded or another browser tab changes the workshop. They put people back as they were when the edit was made, with your aim, and your friend only if they were there. Walking isn't an edit. A whole drag is one, and so is **Start over**, which also puts you back at the start, alone. The plaza and its people are kept in the browser. If a saved plaza has walls or hedges across the stairway or its banks, it opens with those switched off, and with every piece and person where they were. So does one whose curved wall goes in through a corner of the stairway. Any other save that's damaged or invalid gives way to the starting plaza, and wins stay.
 
 Clapping works as in free play, and gives no wins. Walls in one straight line sound as one wall, and a square corner returns one path, even where one side is a step. The effect is named with its echoes, its loudness and a chirp's semitones. If none is named, a row that lacks only the glide of a falling chirp is "a steady tone". Within three seconds a clap starts, or is refused as too intricate. Part of an echo is never played, and a plaza with no column on is never refused.
 
@@ -68,7 +68,8 @@ The proofs cover the calculations below, and not the page around them. So all th
 | Each path is counted once | Of the paths that meet no curved wall, no two go by the same walls, columns and steps in the same order. Nor do two come from the same mirror images, with as many bounces and the same columns and step. Two paths that the search found are never joined if they differ in their number of bounces, their step, or their order of columns and curved walls, or if they meet a curved wall over a meter apart. | Working out the mirror images, which is what makes a seam or a square corner give one path. That a path by a curved wall is counted only once. In the workshop, the search first joins rays that run side by side, and the proof doesn't cover that. |
 | At most six reflections | No path has more than six. | That the search goes on to the sixth. |
 | Challenges are judged from arrival times and strengths | The judge is given only the arrivals, and silence never wins. A whisper wins just when nothing comes too early, and some 50 ms of it is loud enough. A chirp or a flutter wins just when an unbroken row of echoes has the rhythm, number, loudness and glide that were asked for. The row skips an echo only if a louder one hides it, or another that counts comes at the same instant. | Adding up decibels, turning gaps into semitones, and how much louder an echo has to be to hide another. That each plaza is judged by its own goal, that each challenge can be won by following its hint, and that a grid of stances finds no shortcut. |
-| The workshop's plaza is always valid | A plaza is accepted, unchanged, just when it passes every check. No piece or person is skipped, and nor is any pair of pieces that are on. It never has too many pieces, or one that's outside its limits of length, radius, bearings, width or steps. | That the checks get the geometry right: what's on the map and the grid, too near someone, overlapping, or along the same stretch. One is known to be wrong, and can let a wall or a hedge in through a corner of the stairway at 45°. |
+| The workshop's plaza is always valid | A plaza is accepted, unchanged, just when it passes every check. No piece or person is skipped, and nor is any pair of pieces that are on. It never has too many pieces, or one that's outside its limits of length, radius, bearings, width or steps. | That the checks get the geometry right: what's on the map and the grid, too near someone, overlapping, or along the same stretch. |
+| A saved plaza isn't lost | A valid one opens unchanged. Any other opens as the starting plaza, or else with nothing changed but its switches. | That one with a wall across the steps is kept, and which pieces are switched off. |
 | A piece that's off is as good as gone | A clap is traced in the very same plaza as if that piece had been removed. Removing it leaves the other pieces and their switches as they were. | That the pieces which are on are all in that plaza. Walking through an outline, and where a new piece goes. |
 | Switching moves nothing | It flips that piece's switch alone, and changes no piece's numbers and nobody's place. Switching off is never refused. | That it's the chosen piece that's switched. |
 | A plaza without columns is never refused | A clap is refused as too intricate only in a workshop plaza that has a column. | That a few columns aren't refused, that nothing is played after a refusal, and the three seconds. |

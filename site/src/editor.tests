@@ -1,9 +1,9 @@
 import json
 import test_tabs { css, open_tab }
-import ./helpers { SilentSpeaker, clap_and_hear, open_workshop, outcome, place_of, walk }
+import ./helpers { SilentSpeaker, clap_and_hear, open_workshop, outcome, place_of, refusal, walk }
 import ./speaker { Speaker }
 import ./workshop/piece { Piece }
-import ./workshop/samples { wall }
+import ./workshop/samples { hedge, wall }
 
 with test_tabs, Speaker = SilentSpeaker {}
 
@@ -67,6 +67,24 @@ test "a plaza that was saved before pieces had a switch opens with them all on" 
   tab.click("Workshop")
   expect tab.texts(css("[aria-label=Piece] option")) == ["Wall 1", "Column 1"]
   expect tab.count(css(".stone")) == 2 and place_of(tab, "player") == "translate(31.00 20.00)"
+}
+
+test "a plaza that was saved with a wall across the steps opens with that wall off" {
+  tab = open_tab("/")
+  built = starting_plan.pieces + [hedge(10.0, 10.0, 10.0, 20.0), wall(41.0, 9.5, 51.5, 20.0)]
+  tab.store(:local, "workshop", saved_with(built))
+  if each(false, true) { tab.reload() }
+  tab.click("Workshop")
+  names = css("[aria-label=Piece] option")
+  expect tab.texts(names) == ["Stairway", "Hedge 1", "Wall 1 (off)"]
+  expect tab.attribute(css(".off path"), "d") == "M 41.00 9.50 L 51.50 20.00"
+  clap_and_hear(tab)
+  expect tab.texts(css("#tally")) == ["72 paths"]
+  expect outcome(tab) == "That's a falling chirp. 72 echoes, 7.8 semitones and 75 dB."
+
+  tab.type("Piece", "Wall 1 (off)")
+  tab.click("On")
+  expect refusal(tab) == "The wall would overlap the stairway." and not tab.is_checked("On")
 }
 
 test "a friend finds room when their usual places are built on" {

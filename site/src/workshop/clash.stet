@@ -39,18 +39,24 @@ fn overlaps(solid: Piece, other: Piece) -> Bool {
   }
 }
 
-// A shape that goes in by one corner and out by the opposite one still crosses a diagonal.
+// The sides run on past each corner, so that no shape can slip in between two of them.
 fn enters(shape: Shape, stairs: Stairway) -> Bool {
   end = match shape {
     :line(line) => line.from
     :arc(arc) => arc.at(arc.start)
   }
 
-  corners = stairs.corners(inset: least_overlap)
-  stairs.covers(end, -least_overlap)
-    or (lines_between(corners, 1) + lines_between(corners, 2)).any(
-      line => not line.junctions(shape).is_empty()
-    )
+  fence = sides(stairs.corners(inset: least_overlap), overrun: least_overlap / 2.0)
+  stairs.covers(end, -least_overlap) or fence.any(side => not side.junctions(shape).is_empty())
+}
+
+// Whether a save may have this piece inside that stairway, though the page accepted it. That could
+// happen to a wall or a hedge, and to a curved wall that went right through a corner.
+pub fn has_slipped_into(piece: Piece, other: Piece) -> Bool {
+  :stairway(stairs) = other else return false
+  is_at_corner = stairs.corners().any(corner => distance_from(piece, corner) < 2.0 * least_overlap)
+  (piece is :wall(_) | :hedge(_) or (piece is :curve(_) and is_at_corner))
+    and overlaps(other, piece)
 }
 
 // The ends are on the grid, so these sums are exact.
@@ -62,13 +68,15 @@ fn share_a_stretch(a: Line, b: Line) -> Bool {
 }
 
 pub fn outline(piece: Piece) -> List<Shape> {
-  if piece is :stairway(stairs) { return lines_between(stairs.corners(), 1) }
+  if piece is :stairway(stairs) { return sides(stairs.corners()) }
   [(piece.as_wall() else panic("only the stairway is no wall")).shape]
 }
 
-// From each corner to the one that's this many places on.
-fn lines_between(corners: [Vector], places: Int) -> List<Shape> {
+// From each corner to the next, and `overrun` meters past both.
+fn sides(corners: [Vector], overrun: F64 = 0.0) -> List<Shape> {
   List.filled_by(corners.size, i => {
-    :line(Line { from: corners[i], to: corners[(i + places) % corners.size] })
+    (from, to) = (corners[i], corners[(i + 1) % corners.size])
+    past = (to - from).unit() * overrun
+    :line(Line { from: from - past, to: to + past })
   })
 }

@@ -5,7 +5,7 @@ import ../acoustics/plaza { Plaza, drawn_plaza }
 import ../acoustics/vector { Vector }
 import ../challenges/level { Zone, personal_space }
 import ../challenges/plazas { temple_stairs }
-import ./clash { clash, crowds }
+import ./clash { clash, crowds, has_slipped_into }
 import ./piece { Piece, to_degree }
 
 // What someone would like to build, which may not be valid. `off` has the indexes of the pieces
@@ -187,11 +187,30 @@ fn Plan.misplacement(self) -> Text? {
 
 fn has_ground_at(place: Vector) -> Bool { (Zone {}).nearest(place) == place }
 
-// The layout of a plan that may be damaged, or else the one that the workshop starts with.
+// The layout of a saved plan, or the one that the workshop starts with if that's past mending.
 pub fn layout_or_start(plan: Plan) -> Layout {
+  claim if is_valid(plan) { identical(result.plan, plan) }
+
+  // A plaza that's mended keeps all of its pieces and people where they were.
+  claim identical(result.plan, Plan { ..plan, off: result.plan.off })
+    or identical(result.plan, starting_plan)
+
   Layout(plan) catch _ {
-    Layout(starting_plan) catch e { panic("{e.reason}") }
+    Layout(plan.clear_of_steps()) catch _ {
+      Layout(starting_plan) catch e { panic("{e.reason}") }
+    }
   }
+}
+
+// Switches off each piece that has slipped into a stairway that's on.
+fn Plan.clear_of_steps(self) -> Plan {
+  others = @pieces_on()
+  var off = copy @off
+  for index, piece in @pieces {
+    if others.any(other => has_slipped_into(piece, other)) { off.add(index) }
+  }
+
+  Plan { ..self, off }
 }
 
 pub fn Layout.plaza(self) -> Plaza {
