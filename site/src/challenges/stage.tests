@@ -158,6 +158,15 @@ fn free_play_paths(x: F64, y: F64, bearing: F64, ear: Vector) -> List<Path> {
   listen(Stage.free_play.level().plaza, Clap { from: Vector(x, y), bearing }, ear).paths
 }
 
+test "a friend hears the clap graze the outside of free play's curved wall" {
+  friend = Vector(8.5, 31.5)
+  paths = free_play_paths(14.5, 33.0, 284.0, friend)
+  expect paths.map(path => path.route.reflectors) == [[], [:wall(0, :curved)]]
+  expect paths.map(path => path.arrival.micros / 10) == [1803, 1806]
+  expect paths.map(path => path.arrival.decibels.round_to(1)) == [83.8, 73.8]
+  expect free_play_paths(14.5, 33.0, 286.0, friend).size == 2
+}
+
 // When the first and the last of them arrive, in milliseconds.
 fn duration(paths: [Path]) -> (Int, Int) {
   times = paths.map(path => (Int(path.arrival.micros) + 500) / 1000)

@@ -82,6 +82,15 @@ test "a column, a curve and a hedge" {
   expect figures(paths([bowl, hedge(37.0, 10.0, 37.0, 20.0)])) == [(58.3, 77.7)]
 }
 
+test "a friend hears the clap graze the outside of a curved wall" {
+  (bearing, decibels) = each((92.0, 73.9), (93.0, 75.5))
+  (stance, friend) = (Clap { from: Vector(19.0, 9.5), bearing }, Vector(25.5, 9.5))
+  layout = Layout(Plan { pieces: [curve(20.0, 40.0, 30.0, 0.0, 45.0)], stance, friend })
+  found = listen(layout.plaza(), stance, friend).paths
+  expect found.map(path => (F64(path.millimeters) / 1000.0).round_to(1)) == [6.5, 6.6]
+  expect found[1].route.reflectors == [:wall(0, :curved)] and figures(found)[1].1 == decibels
+}
+
 test "a wall before the steps hides them only while it's on" {
   (east, heard) = each((37.0, (29.2, 79.4)), (36.0, (23.3, 81.3)))
   pieces = starting_plan.pieces + [wall(east, 10.0, east, 30.0)]
