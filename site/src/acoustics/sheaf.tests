@@ -1,3 +1,4 @@
+import random
 import ./plaza { Wall, column, curved_wall, flat_wall, hedge }
 import ./shape { Arc }
 
@@ -53,4 +54,38 @@ test "rays that meet the back and the front of a curved wall are separate sheave
   // The bowl opens northward, and the clap looks into it over its near rim.
   bowl = Arc(Vector(30.0, 21.0), 2.0, start: 90.0, sweep: 180.0)
   expect bearings(by_way_of([curved_wall(bowl)])) == [(92.6026, 93.1798), (93.1798, 98.5944)]
+}
+
+// Each clap comes from within two meters of the wall's circle, or seems to in a mirror or a column,
+// and runs roughly along it.
+test "a sheaf finds every ray that meets a curved wall, however it grazes it" (seed: u32) {
+  set_time_limit(120s)
+  var dice = random.new(seed)
+  for _ in 0..10 {
+    radius = 3.0 + 27.0 * dice.float()
+    arc = Shape.arc(Arc(Vector(0.0, radius), radius, start: 90.0 / radius, sweep: 60.0))
+    source = Vector(0.0, -2.0 * dice.float().powi(2))
+    bearing = 70.0 + 60.0 * dice.float()
+    north = source - Vector(0.0, 0.4)
+    (clap, mirrors): (Clap, List<Wall>) = match dice.below(3) {
+      0 => (Clap { from: source, bearing }, [])
+      1 => (
+        Clap { from: source + Vector(1.0, 0.0), bearing: 360.0 - bearing },
+        [flat_wall(0.5, -9.0, 0.5, 9.0)],
+      )
+      else => (Clap { from: north - Vector.toward(bearing) * 4.0, bearing }, [column(north)])
+    }
+
+    var sheaf = Sheaf(clap)
+    for wall in mirrors {
+      sheaf = sheaf.off(Plaza([]), :wall(0, wall.kind), wall.shape)[0]
+    }
+
+    (whole, spans) = (sheaf.span(), sheaf.spans_meeting(arc))
+    for i in 1..200 {
+      number = whole.first + (whole.last - whole.first) * F64(i) / 200.0
+      ray = (sheaf.probe(number) else panic("it's in the sheaf")).ray
+      expect spans.any(span => span.first <= number <= span.last) == (arc.hit_by(ray) is not none)
+    }
+  }
 }
