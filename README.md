@@ -63,7 +63,7 @@ The proofs cover the calculations below, and not the page around them. So all th
 
 | Rule | Proved | Only tested |
 |-|-|-|
-| Every audible echo comes from a traced path | An echo has only paths that the search found, and none under 25 dB. The sound is one whole dry clap for each, at its time and strength. Nothing is added but your own clap, if you're the listener. | That the paths obey the law of reflection and pass through nothing, and their strengths. That the search finds them all, within the limits below. It's known to lose some loud ones that graze the outside of a curved wall. |
+| Every audible echo comes from a traced path | An echo has only paths that the search found, and none under 25 dB. The sound is one whole dry clap for each, at its time and strength. Nothing is added but your own clap, if you're the listener. | That the paths obey the law of reflection and pass through nothing, and their strengths. That the search finds them all, within the limits below. |
 | It's delayed according to its length | A path's delay is its measured length at 343 m/s, to the microsecond, and is rounded to the nearest sample. | Measuring that length. |
 | Each path is counted once | Of the paths that meet no curved wall, no two go by the same walls, columns and steps in the same order. Nor do two come from the same mirror images, with as many bounces and the same columns and step. Two paths that the search found are never joined if they differ in their number of bounces, their step, or their order of columns and curved walls, or if they meet a curved wall over a meter apart. | Working out the mirror images, which is what makes a seam or a square corner give one path. That a path by a curved wall is counted only once. In the workshop, the search first joins rays that run side by side, and the proof doesn't cover that. |
 | At most six reflections | No path has more than six. | That the search goes on to the sixth. |

@@ -111,9 +111,10 @@ pub fn Sheaf.crossings(self, brink: Brink, even_behind: Bool = false) -> List<F6
   (is_curved, is_scattered) = (@route.has_curved_wall(), @route.has_column())
   var numbers = List<F64>()
 
-  // Flat reflectors keep the clap a fan, which sweeps over a brink at most once.
+  // Flat reflectors keep the clap a fan, whose two edges show whether it sweeps over a brink.
+  (first, last) = (@probes[0], @probes[@probes.size - 1])
   is_fan = not is_curved and not is_scattered
-  if is_fan and not straddle(@probes[0], @probes[@probes.size - 1], brink) { return numbers }
+  if is_fan and not straddle(first, last, brink) and not skim(first, last, brink) { return numbers }
 
   for i in 1..@probes.size {
     (left, right) = (@probes[i - 1], @probes[i])
@@ -125,6 +126,10 @@ pub fn Sheaf.crossings(self, brink: Brink, even_behind: Bool = false) -> List<F6
         and @fold_before(i, brink, is_scattered) is some(fold)
         and straddle(left, fold, brink) {
       numbers.append([@home_in(brink, left, fold), @home_in(brink, right, fold)])
+    } else if skim(left, right, brink)
+        and not @starts_round(brink.point)
+        and @clear_between(left, right, brink) is some(clear) {
+      numbers.append([@home_in(brink, left, clear), @home_in(brink, right, clear)])
     }
   }
 
@@ -133,6 +138,28 @@ pub fn Sheaf.crossings(self, brink: Brink, even_behind: Bool = false) -> List<F6
 
 fn straddle(left: Probe, right: Probe, brink: Brink) -> Bool {
   (brink.miss(left.ray) < 0.0) != (brink.miss(right.ray) < 0.0)
+}
+
+// Rays that come from near a circle can sweep off it, and then cut it again behind them. This says
+// whether these two both cut it so thinly, on the brink's side, that one between them might not.
+fn skim(left: Probe, right: Probe, brink: Brink) -> Bool {
+  if brink.aside == 0.0 { return false }
+  agreement = left.ray.direction.dot(right.ray.direction)
+  [left.ray, right.ray].all(ray => agreement < ray.aside(brink.point) / brink.aside < 1.0)
+}
+
+// A ray between these two that passes clear of the brink's circle.
+fn Sheaf.clear_between(self, left: Probe, right: Probe, brink: Brink) -> Probe? {
+  if not skim(left, right, brink) or right.number - left.number < hair { return none }
+  middle = try @probe((left.number + right.number) / 2.0)
+  if straddle(left, middle, brink) { return middle }
+  if @clear_between(left, middle, brink) is some(clear) { return clear }
+  @clear_between(middle, right, brink)
+}
+
+// Whether the rays start on a circle about this point, so that they all cut it.
+fn Sheaf.starts_round(self, center: Vector) -> Bool {
+  @mirrors.last() is some(:arc(arc)) and arc.center == center
 }
 
 // After a curved wall, rays can sweep over a brink and back between one probe and the next. This is
