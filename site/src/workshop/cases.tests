@@ -1,7 +1,7 @@
 // The echoes that the workshop's tickets ask for.
 import ../acoustics/beam { Clap }
 import ../acoustics/listen { listen }
-import ../acoustics/path { Arrival, Path }
+import ../acoustics/path { Arrival, Path, combined_decibels }
 import ../acoustics/stairway { Stairway }
 import ../acoustics/vector { Vector }
 import ../challenges/effect { recognize, recognize_with_tone }
@@ -89,6 +89,26 @@ test "a friend hears the clap graze the outside of a curved wall" {
   found = listen(layout.plaza(), stance, friend).paths
   expect found.map(path => (F64(path.millimeters) / 1000.0).round_to(1)) == [6.5, 6.6]
   expect found[1].route.reflectors == [:wall(0, :curved)] and figures(found)[1].1 == decibels
+}
+
+// How many there are, the milliseconds of the first and the last, and their decibels together.
+fn summary(found: [Path]) -> (Int, F64, F64, F64) {
+  times = figures(found).map(figure => figure.0.round())
+  decibels = combined_decibels(found.map(path => path.arrival.decibels))
+  (found.size, times.first() else 0.0, times.last() else 0.0, decibels.round_to(1))
+}
+
+test "the steps are heard by way of a column and a curve, and back by the same two" {
+  stairs = Stairway { ..temple_stairs, foot: Vector(51.0, 16.0), steps: 40 }
+  pieces = [Piece.stairway(stairs), curve(35.0, 24.0, 15.5, 207.0, 25.0), post(25.5, 23.5)]
+  found = paths(pieces, stance: Clap { from: Vector(25.5, 18.0), bearing: 180.0 })
+  back = found.filter(
+    path => path.route.reflectors
+      is [:wall(_, :column), :wall(_, :curved), :step(_), :wall(_, :curved), :wall(_, :column), ..]
+  )
+  expect found.size - back.size == 152
+  expect summary(back.filter(path => path.route.reflectors.size == 5)) == (130, 247.0, 321.0, 59.2)
+  expect summary(back.filter(path => path.route.reflectors.size == 6)) == (86, 265.0, 340.0, 50.1)
 }
 
 test "a wall before the steps hides them only while it's on" {
