@@ -8,10 +8,13 @@ import ./clash { distance_from }
 import ./layout { Layout, Plan }
 import ./piece { Piece }
 import ./samples { crowded_room }
-import ./sketch { sketch }
+import ./sketch { sketch, sketch_bowl }
 
 fn differences_in(seed: Int, most_columns: Int) -> List<Text> {
-  layout = sketch(seed, most_columns, most_steps: 8)
+  differences_from_fan(sketch(seed, most_columns, most_steps: 8))
+}
+
+fn differences_from_fan(layout: Layout) -> List<Text> {
   (plaza, clap) = (layout.plaza(), layout.plan.stance)
   ear = layout.plan.friend else clap.from
   differences(listen(plaza, clap, ear).paths, plaza, clap, ear, 20_000)
@@ -20,6 +23,11 @@ fn differences_in(seed: Int, most_columns: Int) -> List<Text> {
 test "in drawn plazas, the listener hears what a fine fan does" {
   set_time_limit(180s)
   expect differences_in(each(0..100), most_columns: each(0, 4)) == []
+}
+
+test "wherever a bowl takes a column's sound, the listener hears what a fine fan does" {
+  set_time_limit(180s)
+  expect differences_from_fan(sketch_bowl(each(0..40))) == []
 }
 
 test "a path at the clap's edge keeps the faint piece that goes the other way round a corner" {

@@ -4,8 +4,8 @@ import ../acoustics/beam { Clap }
 import ../acoustics/shape { Line }
 import ../acoustics/stairway { Stairway }
 import ../acoustics/vector { Vector }
-import ./layout { Layout, Plan, layout_or_start }
-import ./piece { Curve, Heading, Piece, on_grid }
+import ./layout { Layout, Plan, layout_or_start, starting_plan }
+import ./piece { Curve, Heading, Piece, on_grid, to_degree }
 
 // All that's drawn starts within `spread` meters of the map's middle, each way.
 type Pen { generator: Rng, spread: F64, plan: Plan }
@@ -24,6 +24,30 @@ pub fn sketch(seed: Int, most_columns: Int, most_steps: Int) -> Layout {
   pen.add(pen.below(13), it => it.straight())
   pen.add(pen.below(most_columns + 1), it => :column(it.place()))
   layout_or_start(pen.plan)
+}
+
+// A clap at a column that's near the focus of a bowl, which sends its sound on as a beam to steps
+// or a wall, and gathers it up again.
+pub fn sketch_bowl(seed: Int) -> Layout {
+  var pen = Pen { generator: random.new(seed), spread: 0.0, plan: starting_plan }
+  (center, radius) = (Vector(22.0, 20.0), 12.0 + pen.within(5.0))
+  post = on_grid(center + Vector(pen.within(1.0) - 0.55 * radius, pen.within(1.0)))
+  bearing = to_degree(180.0 * F64(pen.below(2)) + pen.within(45.0))
+  stance = Clap { from: post - Vector.toward(bearing) * (5.0 + pen.within(2.0)), bearing }
+  pen.plan = Plan { pieces: [:column(post)], stance }
+
+  pen.add(1, it => :curve(Curve { center, radius, from: 200.0 + it.within(30.0), to: 350.0 }))
+  pen.add(1, it => {
+    foot = Vector(40.0 + it.within(10.0), 20.0 + it.within(4.0))
+    if it.below(4) == 0 {
+      :wall(Line { from: foot - Vector(it.within(2.0), 12.0), to: foot + Vector(0.0, 12.0) })
+    } else {
+      :stairway(Stairway { foot, uphill: Heading.east.uphill, width: 16.0, steps: 24 })
+    }
+  })
+
+  pen.add(pen.below(2), it => :column(center + Vector(it.within(5.0), it.within(5.0))))
+  Layout(pen.plan)
 }
 
 fn Pen.below(edit self, limit: Int) -> Int { @generator.below(limit) }
