@@ -123,7 +123,7 @@ The brief leaves these open.
 
 It's all in site/src.
 
-- acoustics/ finds a clap's paths (`listen`), by following the rays of each route (`sheaf`) that could be loud enough (`glare`), or that the curved wall could make so (`focus`). In a drawn plaza it follows only those that get through (`outlook`). `row` and `way` say which rays make one path. That search runs as Wasm. It then holds the paths to the rules (`path`, `echo`) and mixes them (`sound`). `beam` and `wavefront` make the picture.
+- acoustics/ finds a clap's paths (`listen`), by following the rays of each route (`sheaf`) that could be loud enough (`glare`), or that the curved wall could make so (`focus`). In a drawn plaza it follows only those that get through (`outlook`), and single rays then look for what it overlooked (`scout`). `row` and `way` say which rays make one path. That search runs as Wasm. It then holds the paths to the rules (`path`, `echo`) and mixes them (`sound`). `beam` and `wavefront` make the picture.
 - challenges/ has the judge (`rhythm`, `goal`) and the levels (`stage`, `plazas`).
 - workshop/ has the pieces (`piece`), the rules for a valid plaza (`layout`, `clash`), and the ways to add, type and drag a piece (`placing`, `numbers`, `grip`).
 - game.stet has the state of play, editor.stet has the workshop's, speaker.stet plays the sound, and views/ draws the page.

@@ -11,7 +11,8 @@ import ./glare { Glare }
 import ./outlook { Landmark, Outlook, landmarks }
 import ./path { Corner, Path, Reflector, Route, most_reflections }
 import ./plaza { Plaza }
-import ./row { Pass, Row, spliced }
+import ./row { Coverage, Pass, Row, spliced }
+import ./scout { leads, stand_in }
 import ./shape { Arc, Brink, Shape }
 import ./sheaf { Sheaf, Span, hair }
 import ./vector { Vector }
@@ -49,6 +50,11 @@ const least_strips = 4
 // Among a drawn plaza's columns, the search gives up after comparing a probe with a landmark this
 // many times. It counts work and not time, so that a clap is treated alike on every machine.
 const most_effort = 8_000_000
+
+// The scouts' leads are followed for this much more. That's counted apart, so it gets no clap
+// refused, and the leads that are left are those with the fewest scouts.
+const most_effort_on_leads = 2_000_000
+const most_guides = 8
 
 pub data TooIntricate {}
 
@@ -135,6 +141,7 @@ export fn search(plaza: Plaza, clap: Clap, ear: Vector) -> List<Find>? {
   }
 
   if not plaza.is_drawn { return found.map(row => scene.find(row)) }
+  if plaza.has_columns() and not curves.is_empty() { found.append(scene.overlooked(found, targets)) }
   worth_joining(spliced(found).map(row => scene.find(row)))
 }
 
@@ -193,6 +200,44 @@ fn Scene.gathered(
   }
 
   found
+}
+
+// The rows that scouts lead to, and that haven't been found already.
+fn Scene.overlooked(self, found: [Row], targets: [Target]) -> List<Row> {
+  known = Coverage(found)
+  var rows = List<Row>(), effort = 0
+  for lead in leads(@plaza, @clap, @ear, reach, known) {
+    if effort > most_effort_on_leads { break }
+
+    // A few of the scouts go along as probes, in case they got through by a fold.
+    guides = lead.numbers.chunks(lead.numbers.size.ceil_div(most_guides)).map(group => group[0])
+    rows.append(@rows_by(Sheaf(@clap, through: guides), lead.reflectors, targets, edit effort))
+  }
+
+  rows.filter(row => not known.overlaps(row.route.reflectors, row.span()))
+}
+
+// The rows of a sheaf's rays that go on by the rest of a lead's reflectors.
+fn Scene.rows_by(
+  self,
+  sheaf: Sheaf,
+  rest: [Reflector],
+  targets: [Target],
+  edit effort: Int,
+) -> List<Row> {
+  if @is_faint(sheaf, [sheaf.span()]) { return [] }
+  var outlook = @outlook(sheaf, edit effort)
+  if rest.is_empty() { return @rows(edit outlook) }
+
+  var rows = List<Row>()
+  for target in targets {
+    if stand_in(target.reflector) != rest[0] { continue }
+    for next in outlook.off(target.reflector, target.shape) {
+      rows.append(@rows_by(next, rest[1..], targets, edit effort))
+    }
+  }
+
+  rows
 }
 
 // Whether these rays of a sheaf would be too faint, even if they all got to the ear.

@@ -2,6 +2,7 @@
 import ./beam { strip_energy }
 import ./flight { Flight, ear_height }
 import ./path { Reflector, Route }
+import ./sheaf { Span }
 
 // A ray that has been traced all the way from the clap, and passes `miss` meters from the ear.
 // `number` is its place in the clap's fan.
@@ -56,4 +57,20 @@ pub fn spliced(take rows: List<Row>) -> List<Row> {
   }
 
   kinds.values().flat_map(alike => alike)
+}
+
+pub fn Row.span(self) -> Span { Span { first: @first.number, last: @last.number } }
+
+// Which of a clap's rays are already in a row, for each route.
+pub type Coverage { spans: Map<List<Reflector>, List<Span>> }
+
+pub fn Coverage.new(rows: [Row]) -> Coverage {
+  var spans = Map<List<Reflector>, List<Span>>()
+  for row in rows { spans.get_or_insert(row.route.reflectors, []).push(row.span()) }
+  Coverage { spans }
+}
+
+pub fn Coverage.overlaps(self, route: [Reflector], span: Span) -> Bool {
+  @spans.get(route) is some(spans)
+    and spans.any(known => known.first <= span.last and span.first <= known.last)
 }

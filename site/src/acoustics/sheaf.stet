@@ -32,9 +32,11 @@ pub type Sheaf {
   pub readonly probes: List<Probe> = [],
 }
 
-pub fn Sheaf.new(clap: Clap) -> Sheaf {
+// It has a probe at each of the numbers in `through`, which are in order, and so will every sheaf
+// that those rays go on to.
+pub fn Sheaf.new(clap: Clap, through: [F64] = []) -> Sheaf {
   sheaf = Sheaf { clap, route: Route(), mirrors: [] }
-  sheaf.filled_in([0.0, F64(ray_count - 1)].filter_map(number => sheaf.probe(number)))
+  sheaf.filled_in(([0.0] + through + [F64(ray_count - 1)]).filter_map(number => sheaf.probe(number)))
 }
 
 pub fn Sheaf.span(self) -> Span {

@@ -111,6 +111,18 @@ test "the steps are heard by way of a column and a curve, and back by the same t
   expect summary(back.filter(path => path.route.reflectors.size == 6)) == (86, 265.0, 340.0, 50.1)
 }
 
+test "a column's sound is heard where the curve folds it" {
+  stairs = Stairway { ..temple_stairs, foot: Vector(26.0, 16.0), width: 20.0, steps: 18, rise: 0.1 }
+  pieces = [Piece.stairway(stairs), curve(16.5, 17.0, 10.5, 161.0, 358.0), post(11.5, 14.5)]
+  found = paths(pieces, stance: Clap { from: Vector(9.0, 14.0), bearing: 96.0 }).filter(
+    path => path.route.reflectors
+      is [:wall(_, :column), :wall(_, :curved), :step(18), :wall(_, :curved), :wall(_, :curved)]
+  )
+
+  // A fan of two million rays finds the same two.
+  expect figures(found) == [(196.4, 46.8), (196.4, 42.9)]
+}
+
 test "a wall before the steps hides them only while it's on" {
   (east, heard) = each((37.0, (29.2, 79.4)), (36.0, (23.3, 81.3)))
   pieces = starting_plan.pieces + [wall(east, 10.0, east, 30.0)]
