@@ -56,6 +56,31 @@ test "an outline can be picked up, dragged onto me and reshaped, and stays off" 
   expect stone_wall(tab) is none and refusal(tab) == "" and is_at_start(tab)
 }
 
+// The stairway is first in the list.
+fn chosen_column(tab: BrowserTab) -> Text {
+  "Column {tab.value("Piece")} at {tab.value("Center east")}, {tab.value("Center south")}"
+}
+
+test "on a phone, a finger takes the column that it's on, though the next one is chosen" {
+  set_time_limit(120s)
+  tab = open_workshop()
+  tab.resize(390, 800)
+  for east in [20.0, 22.0] { build(tab, "column", [east, 20.0]) }
+  tab.type("Piece", "Column 1")
+  tab.finger_down(map, 22.0, 20.0)
+  tab.finger_move(map, 22.0, 10.0)
+  tab.finger_up()
+  expect chosen_column(tab) == "Column 2 at 22, 10"
+  tab.type("Piece", "Column 1")
+  expect chosen_column(tab) == "Column 1 at 20, 20"
+
+  tab.click("Undo")
+  expect chosen_column(tab) == "Column 2 at 22, 20"
+  tab.finger_down(map, 20.5, 20.0)
+  tab.finger_up()
+  expect chosen_column(tab) == "Column 1 at 20, 20" and not tab.is_disabled("Redo")
+}
+
 test "a drag is called off by Escape, by Undo, or by leaving the building" {
   tab = with_a_wall()
   drag(tab, (50.0, 15.0), (50.0, 16.0))
