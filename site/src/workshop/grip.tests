@@ -1,3 +1,4 @@
+import random
 import ../challenges/plazas { temple_stairs }
 import ./layout { starting_plan }
 import ./samples { curve, post, wall }
@@ -50,5 +51,30 @@ test "where an outline lies along a piece, it's picked up only if it's chosen" {
 test "a handle that isn't moved changes nothing" (seed: u16) {
   for piece in sketch(seed, most_columns: 2, most_steps: 72).plan.pieces {
     expect handles(piece).all(handle => pulled(piece, handle, Vector(0.0, 0.0)) == piece)
+  }
+}
+
+// A press reaches 0.9 m on a wide map, and 2.7 m on a small phone's.
+test "a press takes the nearest piece, unless it's on a ring of the chosen one" (seed: u16) {
+  plan = sketch(seed, most_columns: 16, most_steps: 72).plan
+  var dice = random.new(seed)
+  for chosen, piece in plan.pieces {
+    reach = 0.9 + 1.8 * dice.float()
+    marks: List<Vector> = if piece is :column(center) {
+      [center]
+    } else {
+      handles(piece).map(it => it.place)
+    }
+
+    for mark in marks {
+      press = mark + Vector.toward(360.0 * dice.float()) * (reach * dice.float())
+      (taken, _) = grip_at(plan, chosen, press, reach) else panic("it's within reach")
+      distance = distance_from(plan.pieces[taken], press)
+      if piece is :column(_) {
+        expect plan.pieces.all(it => it is :stairway(_) or distance_from(it, press) >= distance)
+      } else {
+        expect taken == chosen
+      }
+    }
   }
 }
