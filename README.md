@@ -38,7 +38,7 @@ Places, radius and width snap to half a meter, bearings to a degree, and a step'
 
 The last three are only about pieces that are on. Any other edit is refused, says why over the map, and changes nothing. An accepted edit drops the last clap.
 
-The map is either for **Build** or for **Walk and aim**, so building never aims or walks you. It starts on Build, and adding a piece goes back there. A new piece goes in a free spot near (24, 20), and is made small if there's no room otherwise. Drag a piece to move it, or one of its rings to reshape it. The ring at the stairway's top both lengthens and turns it. Nothing changes until you let go. Typed numbers are applied together, by **Apply** or Enter, and stay in their fields if they're refused. While the map has the focus, the arrows move the chosen piece, N chooses the next, O switches it off or on, Delete removes it, and B switches between building and walking. At 390 by 800 all nine tabs show, and the map stays at the top while you scroll to the numbers and the switch.
+The map is either for **Build** or for **Walk and aim**, so building never aims or walks you. It starts on Build, and adding a piece goes back there. A new piece goes in a free spot near (24, 20), and is made small if there's no room otherwise. Drag a piece to move it, or one of its rings to reshape it. The chosen piece's rings take any press that's close to them. A column has none, so even when it's chosen, it never takes a press that's nearer to another column, a wall, a hedge or the curved wall. The ring at the stairway's top both lengthens and turns it. Nothing changes until you let go. Typed numbers are applied together, by **Apply** or Enter, and stay in their fields if they're refused. While the map has the focus, the arrows move the chosen piece, N chooses the next, O switches it off or on, Delete removes it, and B switches between building and walking. At 390 by 800 all nine tabs show, and the map stays at the top while you scroll to the numbers and the switch.
 
 Undo and Redo cover 1,000 edits, until the page is reloaded or another browser tab changes the workshop. They put people back as they were when the edit was made, with your aim, and your friend only if they were there. Walking isn't an edit. A whole drag is one, and so is **Start over**, which also puts you back at the start, alone. The plaza and its people are kept in the browser. If a saved plaza has walls or hedges across the stairway or its banks, it opens with those switched off, and with every piece and person where they were. So does one whose curved wall goes in through a corner of the stairway. Any other save that's damaged or invalid gives way to the starting plaza, and wins stay.
 

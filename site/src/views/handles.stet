@@ -29,15 +29,13 @@ pub view Handles() {
       (from, to) = (curve.arc().at(curve.from), curve.arc().at(curve.to))
       <path class="spokes" d="M {spot(from)} L {spot(curve.center)} L {spot(to)}"/>
     }
-    if piece is not :column(_) {
-      for handle in handles(piece) {
-        <circle
-          class="handle"
-          class.body={handle.grip == :body}
-          cx={handle.place.x}
-          cy={handle.place.y}
-        />
-      }
+    for handle in handles(piece) {
+      <circle
+        class="handle"
+        class.body={handle.grip == :body}
+        cx={handle.place.x}
+        cy={handle.place.y}
+      />
     }
   </g>
 }

@@ -12,6 +12,7 @@ pub type Grip = body | start | end | radius | top | side
 
 pub data Handle { key grip: Grip, place: Vector }
 
+// These are the rings that show on a chosen piece. A column is too small to need one.
 pub fn handles(piece: Piece) -> List<Handle> {
   places: List<(Grip, Vector)> = match piece {
     :wall(line) | :hedge(line) => [
@@ -19,7 +20,7 @@ pub fn handles(piece: Piece) -> List<Handle> {
       (:start, line.from),
       (:end, line.to),
     ]
-    :column(center) => [(:body, center)]
+    :column(_) => []
     :curve(curve) => [
       (:body, curve.center),
       (:start, curve.arc().at(curve.from)),

@@ -50,7 +50,8 @@ test "where an outline lies along a piece, it's picked up only if it's chosen" {
 
 test "a handle that isn't moved changes nothing" (seed: u16) {
   for piece in sketch(seed, most_columns: 2, most_steps: 72).plan.pieces {
-    expect handles(piece).all(handle => pulled(piece, handle, Vector(0.0, 0.0)) == piece)
+    held = handles(piece) + [Handle { grip: :body, place: Vector(1.2, 3.4) }]
+    expect held.all(handle => pulled(piece, handle, Vector(0.0, 0.0)) == piece)
   }
 }
 
