@@ -167,6 +167,15 @@ test "a friend hears the clap graze the outside of free play's curved wall" {
   expect free_play_paths(14.5, 33.0, 286.0, friend).size == 2
 }
 
+test "a step is heard by rays that the curved wall folds just past the end of a bank" {
+  (curve, step) = (Reflector.wall(0, :curved), Reflector.step(37))
+  paths = free_play_paths(8.1, 9.7, 20.0, Vector(33.9, 27.5))
+    .filter(path => path.route.reflectors == [curve, step, curve, curve])
+
+  // This is what a fan of a million rays finds.
+  expect paths.map(path => path.arrival.decibels.round()) == [50.0]
+}
+
 // When the first and the last of them arrive, in milliseconds.
 fn duration(paths: [Path]) -> (Int, Int) {
   times = paths.map(path => (Int(path.arrival.micros) + 500) / 1000)
