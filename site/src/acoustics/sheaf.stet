@@ -36,7 +36,9 @@ pub type Sheaf {
 // that those rays go on to.
 pub fn Sheaf.new(clap: Clap, through: [F64] = []) -> Sheaf {
   sheaf = Sheaf { clap, route: Route(), mirrors: [] }
-  sheaf.filled_in(([0.0] + through + [F64(ray_count - 1)]).filter_map(number => sheaf.probe(number)))
+  sheaf.filled_in(
+    ([0.0] + through + [F64(ray_count - 1)]).filter_map(number => sheaf.probe(number))
+  )
 }
 
 pub fn Sheaf.span(self) -> Span {

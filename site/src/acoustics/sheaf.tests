@@ -89,3 +89,23 @@ test "a sheaf finds every ray that meets a curved wall, however it grazes it" (s
     }
   }
 }
+
+// A bowl folds the clap where it brings it to a point, so the ray that goes farthest to one side is
+// not at the clap's edge. Here a hedge ends a millimeter short of that ray.
+test "a sheaf is kept if any of it gets past a hedge, even where a bowl has folded it" (seed: u32) {
+  var dice = random.new(seed)
+  bowl = curved_wall(Arc(Vector(20.0, 20.0), 15.0, start: 200.0, sweep: 170.0))
+  from = Vector(14.0 + 2.0 * dice.float(), 18.0 + 4.0 * dice.float())
+  clap = Clap { from, bearing: 250.0 + 40.0 * dice.float() }
+  sheaf = Sheaf(clap).off(Plaza([bowl]), :wall(0, :curved), bowl.shape)[0]
+  (line, wall) = (flat_wall(40.0, 0.0, 40.0, 40.0).shape, flat_wall(41.0, 0.0, 41.0, 40.0))
+  souths = List.filled_by(359, i => F64(i + 1)).filter_map(number => {
+    ray = (try sheaf.probe(number)).ray
+    ray.at(try line.hit_by(ray)).y
+  })
+
+  (least, most) = (souths.min() else panic("some get there"), souths.max() else panic("some do"))
+  for screen in [hedge(40.0, least + 0.001, 40.0, 40.0), hedge(40.0, 0.0, 40.0, most - 0.001)] {
+    expect not sheaf.off(Plaza([screen, wall]), :wall(1, :flat), wall.shape).is_empty()
+  }
+}
