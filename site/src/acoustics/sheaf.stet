@@ -78,7 +78,13 @@ fn Sheaf.is_hidden(self, plaza: Plaza, shape: Shape, span: Span) -> Bool {
   if not comes_first(screen, shape, first.ray) { return false }
   last = @probe(span.last - hair) else return false
   inner = @probes.filter(probe => first.number < probe.number < last.number)
-  comes_first(screen, shape, last.ray) and inner.all(probe => comes_first(screen, shape, probe.ray))
+  if not comes_first(screen, shape, last.ray) { return false }
+  if not inner.all(probe => comes_first(screen, shape, probe.ray)) { return false }
+
+  // A curved wall can fold the rays between two probes out past the screen's end.
+  not @route.has_curved_wall() or screen.brinks().all(brink => {
+    not @crossings(brink).any(number => first.number < number < last.number)
+  })
 }
 
 fn comes_first(screen: Shape, shape: Shape, ray: Ray) -> Bool {
