@@ -42,7 +42,7 @@ The map is either for **Build** or for **Walk and aim**, so building never aims 
 
 Undo and Redo cover 1,000 edits, until the page is reloaded or another browser tab changes the workshop. They put people back as they were when the edit was made, with your aim, and your friend only if they were there. Walking isn't an edit. A whole drag is one, and so is **Start over**, which also puts you back at the start, alone. The plaza and its people are kept in the browser. If a saved plaza has walls or hedges across the stairway or its banks, it opens with those switched off, and with every piece and person where they were. So does one whose curved wall goes in through a corner of the stairway. Any other save that's damaged or invalid gives way to the starting plaza, and wins stay.
 
-Clapping works as in free play, and gives no wins. Walls in one straight line sound as one wall, and a square corner returns one path, even where one side is a step. The effect is named with its echoes, its loudness and a chirp's semitones. If none is named, a row that lacks only the glide of a falling chirp is "a steady tone". Within three seconds a clap starts, or is refused as too intricate. Part of an echo is never played, and a plaza with no column on is never refused.
+Clapping works as in free play, and gives no wins. Walls in one straight line sound as one wall, and a square corner returns one path, even where one side is a step. The effect is named with its echoes, its loudness and a chirp's semitones. If none is named, a row that lacks only the glide of a falling chirp is "a steady tone". On a computer, a clap starts within three seconds, or is refused as too intricate. Nothing of a refused clap is played, and a plaza with no column on is never refused.
 
 A wall that runs along the stairway's foot hides the steps behind it. One along its top or its banks is heard from the plaza, and never through the steps.
 
@@ -55,11 +55,23 @@ The **On** switch by the chosen piece's numbers turns it off and on, and so does
 - **Switching it on** brings it back just where its outline is, and moves nothing else. So if someone or something is now in its way, that's refused and says why, and the piece stays off.
 - **Switching is an edit.** It drops the last clap, and is one step for Undo and Redo. It never changes a piece's numbers, and doesn't apply any that you've typed.
 - **Which pieces are off is kept** across tabs and reloads. A plaza that was saved before pieces had a switch opens with them all on, and Start over gives the stairway, on.
-- **Outlines and other pieces.** A new piece keeps clear of outlines if it can, so that both are easy to pick up. Where an outline lies along a piece that's on, a press takes that piece, unless the outline is the chosen one.
+- **Outlines and other pieces.** A new piece keeps clear of outlines if it can, so that both are easy to pick up. Where an outline lies along a piece that's on, a press takes that piece, unless the outline is the chosen one. Each of those rules has an exception, which is a known bug:
+  - Only a new piece's middle or foot keeps clear, so the rest of it can lie on an outline, even in a nearly empty plaza. Switching that outline back on may then be refused.
+  - Where a wall or a hedge lies along the stairway, a press takes it and not the stairway, whichever of them is off or chosen, unless it's on one of the stairway's rings.
+
+### Its limits
+
+The owner has accepted these.
+
+- **An invalid save** gives way to the starting plaza without a word, unless all that's wrong is a piece across the steps, as above.
+- **Start over asks nothing.** Only Undo brings the plaza back.
+- **The three seconds aren't promised on a phone.** With Chromium slowed four times, one clap took over seven.
+- **A fold can lose 39 dB,** in any plaza with a curved wall. See Folds, below, for a larger loss that has been found since.
+- **A small plaza with columns may, rarely, be too intricate.** One that is has just a stairway, a tight curved wall and three columns.
 
 ## The rules that it keeps
 
-The proofs cover the calculations below, and not the page around them. So all that it draws, plays and saves is only tested, and so are its controls, Undo, and that it claps in the plaza that's on the map. Nor do the proofs say that a calculation ends, or never panics. REVIEWS.md has the known bugs.
+The proofs cover the calculations below, and not the page around them. So all that it draws, plays and saves is only tested, and so are its controls, Undo, and that it claps in the plaza that's on the map. Nor do the proofs say that a calculation ends, or never panics. The two known bugs are under Outlines, above.
 
 | Rule | Proved | Only tested |
 |-|-|-|
@@ -83,15 +95,17 @@ Tests compare the paths with two models. One is the mirror images of a rectangul
 The search has these limits.
 
 - **Columns and a curved wall.** The search skips routes that would be too faint, and can only estimate what a curve gathers up from a column. Of the fixed plazas, only free play has both. In 9,000 claps there, nine tenths of them heard inside the curve, it missed 127 of the 865,000 paths that a far slower search found. One clap in 160 missed any, and the most that one missed was 35 dB in all, in eight paths. Following a column's sound round the curve makes a clap there take a fifth longer on average, and the worst that were timed in Chromium took 3.2 times as long.
-- **Folds.** A curved wall folds rays back over each other, and the search estimates where. It can miss a fold that only just reaches the ear or a column. Against the fan, three of 31,000 claps in free play missed over 32 dB in all, each on a route that the curve folds. The worst was 39 dB, from (20.1, 10.7) at 318° with a friend at (18.4, 21.2), which is more than the tests allow. Only routes by a column get a second look at each fold, since the challenges have to keep their paths.
+- **Folds.** A curved wall folds rays back over each other, and the search estimates where. It can miss a fold that only just reaches the ear or a column. Against the fan, three of 31,000 claps in free play missed over 32 dB in all, each on a route that the curve folds. The worst was 39 dB, from (20.1, 10.7) at 318° with a friend at (18.4, 21.2), which is more than the tests allow. A search for the worst, over 24,000 more claps, found 44 dB on the same sort of route, from (20.4, 10.9) at 318° with a friend at (13.4, 22.8). Only routes by a column get a second look at each fold.
 - **Slivers.** Something that hides less than a quarter of a path's rays, and less than a twelfth of a degree of the clap, such as a wall that's seen edge on, may not dim it.
 - **The picture.** The wavefront is drawn from just 361 rays, so a path can arrive with no front to show for it. Most by two or more columns do, and so has one of 63 dB that came through a narrow gap. Its route is still drawn when it arrives.
 
 ### In drawn plazas
 
-In the workshop, walls can cross and close a room, so the search cuts its rays at the edge of every shadow, and follows fainter pieces of a path. The other eight plazas keep the search that they had. Over 19,800 claps there, the number of paths, their total delay and their total strength came out as before the workshop was added, in the same time.
+In the workshop, walls can cross and close a room, so the search cuts its rays at the edge of every shadow, and follows fainter pieces of a path.
 
-Tests compare 200 plazas that are drawn at random with a fan of 20,000 rays. Their pieces are close together, and often meet, cross or run in line. The same comparison was run once on many more:
+Where a drawn plaza has both a column and the curved wall, 60,000 scouts then go out, which are single rays. If two of them reach the ear by a route through both that the search overlooked, that route is followed too, and with every step if it has one. Those with the most scouts go first, until a fixed amount of work is done. Scouts only add paths, and never get a clap refused. They take about a tenth of a second, and up to half a second in a crowded plaza.
+
+Tests compare 200 plazas that are drawn at random with a fan of 20,000 rays. Their pieces are close together, and often meet, cross or run in line. Another 40 have a column near a bowl's focus. The first comparison was run once on many more, without scouts:
 
 | Drawn plazas | Claps | Refused | Differed from the fan |
 |-|-|-|-|
@@ -102,10 +116,10 @@ Tests compare 200 plazas that are drawn at random with a fan of 20,000 rays. The
 
 Seven of those 22 agreed with a finer fan. In 14, the search made one path of rays that run side by side, where the fan counts two routes, such as across a smooth join of a wall and the curve. In the last, two paths that each met the curve twice, and a column, came out as one.
 
-- **Columns and the curve.** What the curve gathers up from a column is still an estimate. In 8 of the 4,911 claps that were heard in the third row, over 25 dB was found to be missing in all, and the most was 37 dB. Folds can be missed as they can elsewhere.
+- **The worst loss.** What the curve gathers up from a column is still an estimate, and a route that's too narrow for two scouts can be missed. A search for the worst loss compared 10,000 claps among columns and a curve with a fan of up to two million rays. The most that one missed was **44 dB** in all, of an echo of 72 dB, with seven columns and 58 steps. In 970 random claps, most of them at columns inside a bowl, about one in a hundred missed over 30 dB. In 98,000 with a curve and no columns, the same search found no loss.
 - **Faint pieces.** A piece of a path isn't followed if it would be under 4 dB, or by a column, under 21 dB. So a faint path by a column can come out too faint, or be missed, if seams and shadows cut it into several.
-- **Too intricate.** The search counts its work, and not the time, so a clap is treated alike on every machine. Sixteen columns in a closed room, 8 m square, are refused in under a second, and six are heard. One column is enough to get the very heaviest plazas refused.
-- **Time.** A search for the slowest plazas found some without columns that have over 4,000 paths, and start in 1.5 s in Chromium. With columns, the slowest that wasn't refused took 1 s. Nothing bounds the time without columns, so a slow phone could take over three seconds, and none has been tried. Their slow motion ran at about 25 frames a second.
+- **Too intricate.** The search counts its work, and not the time, so a clap is treated alike on every machine. Sixteen columns in a closed room, 8 m square, are refused in under a second, and six are heard. One column is enough to get the very heaviest plazas refused, and three can be in a small one.
+- **Time.** A search for the slowest plazas found some without columns that have over 4,000 paths, and start in 1.5 s in Chromium. A review found one that took 2.2 s. With columns, the slowest clap that was found takes **2.0 s**, with two columns, a curve and 72 steps. Nothing bounds the time without columns, and no real phone has been tried. Their slow motion ran at about 25 frames a second.
 
 ## The model
 

@@ -1,5 +1,7 @@
 # Reviews
 
+Bugs 1, 2, 3, 5 and 6 have since been mended, and 4 and 7 remain. The owner has answered all five questions, and README.md gives each as a limit.
+
 ## 2027-01-08, of commit 2a0ee36
 
 Four bugs were found, and each was seen in the built page in Chromium. Places are meters east and south.

@@ -36,6 +36,17 @@ const fullMaze = {
   pieces: [...maze.pieces, ...columns([39, 40, 41, 42], [17, 18.5, 20, 21.5])],
 };
 
+// A search for the slowest plaza with columns that isn't refused ended at this one.
+const bowl = {
+  pieces: [
+    { stairway: { foot: at(23.5, 22.5), uphill: at(1, 0), width: 16.5, steps: 72, tread: 0.33, rise: 0.31 } },
+    { curve: { center: at(18.5, 23), radius: 4.5, from: 169, to: 346 } },
+    { column: at(15, 22.5) }, { column: at(21, 20.5) },
+  ],
+  stance: { from: at(20.5, 18.3), bearing: 232 },
+  friend: at(18.6, 19.3),
+};
+
 const checks = {
   async "a crowd of columns is refused within three seconds"() {
     const { milliseconds, isRefused } = await quickest(crowd);
@@ -45,6 +56,11 @@ const checks = {
   async "with every piece that's allowed, a clap starts or is refused within three seconds"() {
     const { milliseconds } = await quickest(fullMaze);
     assert(milliseconds < 3000, `it took ${milliseconds} ms`);
+  },
+
+  async "the slowest plaza with columns starts within three seconds, scouts and all"() {
+    const { milliseconds, paths } = await quickest(bowl);
+    assert(paths > 2800 && milliseconds < 3000, `${paths} paths, in ${milliseconds} ms`);
   },
 
   async "a plaza without columns isn't refused, though it has thousands of paths"() {

@@ -141,7 +141,10 @@ export fn search(plaza: Plaza, clap: Clap, ear: Vector) -> List<Find>? {
   }
 
   if not plaza.is_drawn { return found.map(row => scene.find(row)) }
-  if plaza.has_columns() and not curves.is_empty() { found.append(scene.overlooked(found, targets)) }
+  if plaza.has_columns() and not curves.is_empty() {
+    found.append(scene.overlooked(found, targets))
+  }
+
   worth_joining(spliced(found).map(row => scene.find(row)))
 }
 

@@ -66,7 +66,10 @@ pub type Coverage { spans: Map<List<Reflector>, List<Span>> }
 
 pub fn Coverage.new(rows: [Row]) -> Coverage {
   var spans = Map<List<Reflector>, List<Span>>()
-  for row in rows { spans.get_or_insert(row.route.reflectors, []).push(row.span()) }
+  for row in rows {
+    spans.get_or_insert(row.route.reflectors, []).push(row.span())
+  }
+
   Coverage { spans }
 }
 

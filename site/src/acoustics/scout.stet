@@ -48,7 +48,8 @@ pub fn leads(plaza: Plaza, clap: Clap, ear: Vector, reach: F64, known: Coverage)
 fn number_of(scout: Int) -> F64 { (F64(scout) + 0.5) * F64(ray_count - 1) / F64(scout_count) }
 
 fn Party.follow(edit self, scout: Int, flight: Flight) {
-  if 0.0 < flight.ray.ahead(@ear) <= flight.stop.distance and flight.ray.aside(@ear).abs() < @reach {
+  if 0.0 < flight.ray.ahead(@ear) <= flight.stop.distance
+      and flight.ray.aside(@ear).abs() < @reach {
     @note(number_of(scout))
   }
 
