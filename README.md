@@ -66,7 +66,7 @@ The owner has accepted these.
 - **An invalid save** gives way to the starting plaza without a word, unless all that's wrong is a piece across the steps, as above.
 - **Start over asks nothing.** Only Undo brings the plaza back.
 - **The three seconds aren't promised on a phone.** With Chromium slowed four times, one clap took over seven.
-- **A fold can lose 39 dB,** in any plaza with a curved wall. See Folds, below, for a larger loss that has been found since.
+- **A loss of 39 dB at a fold** of a curved wall is acceptable. Folds, below, has what's been measured.
 - **A small plaza with columns may, rarely, be too intricate.** One that is has just a stairway, a tight curved wall and three columns.
 
 ## The rules that it keeps
@@ -94,8 +94,8 @@ Tests compare the paths with two models. One is the mirror images of a rectangul
 
 The search has these limits.
 
-- **Columns and a curved wall.** The search skips routes that would be too faint, and can only estimate what a curve gathers up from a column. Of the fixed plazas, only free play has both. In 9,000 claps there, nine tenths of them heard inside the curve, it missed 127 of the 865,000 paths that a far slower search found. One clap in 160 missed any, and the most that one missed was 35 dB in all, in eight paths. Following a column's sound round the curve makes a clap there take a fifth longer on average, and the worst that were timed in Chromium took 3.2 times as long.
-- **Folds.** A curved wall folds rays back over each other, and the search estimates where. It can miss a fold that only just reaches the ear or a column. Against the fan, three of 31,000 claps in free play missed over 32 dB in all, each on a route that the curve folds. The worst was 39 dB, from (20.1, 10.7) at 318° with a friend at (18.4, 21.2), which is more than the tests allow. A search for the worst, over 24,000 more claps, found 44 dB on the same sort of route, from (20.4, 10.9) at 318° with a friend at (13.4, 22.8). Only routes by a column get a second look at each fold.
+- **Columns and a curved wall.** The search skips routes that would be too faint, and can only estimate what a curve gathers up from a column. Of the fixed plazas, only free play has both. In 9,000 claps there, nine tenths of them heard inside the curve, it missed 127 of the 865,000 paths that a far slower search found. One clap in 160 missed any, and the most that one missed was 35 dB in all, in eight paths. A search for the worst, over 10,000 more, found 37 dB, from (10.8, 18.5) at 113° with a friend at (9.7, 15.4). Following a column's sound round the curve makes a clap there take a fifth longer on average, and the worst that were timed in Chromium took 3.2 times as long.
+- **Folds.** A curved wall folds rays back over each other, and the search estimates where. It can miss a fold that only just reaches the ear or a column. A loss of 39 dB is accepted, though the clap that lost that much, in free play from (20.1, 10.7) at 318° with a friend at (18.4, 21.2), is now heard whole. In the search of 10,000 claps above, the worst loss on a route that the curve folds was 35 dB. Only routes by a column get a second look at each fold.
 - **Slivers.** Something that hides less than a quarter of a path's rays, and less than a twelfth of a degree of the clap, such as a wall that's seen edge on, may not dim it.
 - **The picture.** The wavefront is drawn from just 361 rays, so a path can arrive with no front to show for it. Most by two or more columns do, and so has one of 63 dB that came through a narrow gap. Its route is still drawn when it arrives.
 

@@ -72,6 +72,8 @@ test "with the whole stairway, a listener inside the curve misses little in all"
     (21.0, 27.8, 249.0, Vector(8.9, 22.3)),
     (18.9, 10.0, 54.0, Vector(18.9, 10.0)),
     (20.5, 12.9, 1.0, Vector(15.1, 28.2)),
+    // Here the curve folds some rays just past a bank.
+    (20.1, 10.7, 318.0, Vector(18.4, 21.2)),
   )
   expect differences_in_free_play(Clap { from: Vector(x, y), bearing }, ear) == []
 }
