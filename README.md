@@ -12,7 +12,7 @@ It's a web page written in Stet, and it synthesizes its own sound. Stet's pages 
 
 Drag yourself to move, press anywhere else on the map to aim, and press **Clap**. While the map has the focus, the arrows walk, A and D turn, Space claps, and Enter skips to the sound or plays it again. In free play you can invite a friend to listen, and move them by dragging, or with Shift and the arrows.
 
-On a phone the tabs take two rows, and the verdict comes right under the Clap button. At 390 by 800 the tabs, the map, that button and whether you won are all on one screen, in every challenge. When the phone is held sideways, the whole map stays at the left, and the task, the Clap button and all the rest scroll beside it. A swipe on the map plays, and one anywhere else scrolls.
+On a phone the tabs take two rows, and the verdict comes right under the Clap button. At 390 by 800 the tabs, the map, that button and whether you won are all on one screen, in every challenge. When the phone is held sideways, the whole map stays at the left, and the task, the Clap button and all the rest scroll beside it. A swipe on the map plays, and one anywhere else scrolls, so there the Aim slider moves only by its thumb.
 
 The slow motion is 15 times slower than life until the chart ends, which is 15 ms after the last echo, or at up to 235 ms if the front is still going. It then goes on until the drawn front has left, been soaked up, used up its reflections or faded under 25 dB, and speeds up if need be, so that this takes under two seconds. The playhead waits at the chart's end. The trail covers the whole course, even if you skip, though the fronts that come off the steps leave none.
 
@@ -119,7 +119,7 @@ Seven of those 22 agreed with a finer fan. In 14, the search made one path of ra
 - **The worst loss.** What the curve gathers up from a column is still an estimate, and a route that's too narrow for two scouts can be missed. A search for the worst loss compared 10,000 claps among columns and a curve with a fan of up to two million rays. The most that one missed was **44 dB** in all, of an echo of 72 dB, with seven columns and 58 steps. In 970 random claps, most of them at columns inside a bowl, about one in a hundred missed over 30 dB. In 98,000 with a curve and no columns, the same search found no loss.
 - **Faint pieces.** A piece of a path isn't followed if it would be under 4 dB, or by a column, under 21 dB. So a faint path by a column can come out too faint, or be missed, if seams and shadows cut it into several.
 - **Too intricate.** The search counts its work, and not the time, so a clap is treated alike on every machine. Sixteen columns in a closed room, 8 m square, are refused in under a second, and six are heard. One column is enough to get the very heaviest plazas refused, and three can be in a small one.
-- **Time.** A search for the slowest plazas found some without columns that have over 4,000 paths, and start in 1.5 s in Chromium. A review found one that took 2.2 s. With columns, the slowest clap that was found takes **2.0 s**, with two columns, a curve and 72 steps. Nothing bounds the time without columns, and no real phone has been tried. Their slow motion ran at about 25 frames a second.
+- **Time.** A search for the slowest plazas found some without columns that have over 4,000 paths, and start in 1.5 s in Chromium. A review found one that took 2.2 s. With columns, the slowest clap that was found takes **2.0 s**, with two columns, a curve and 72 steps. Nothing bounds the time without columns, and no real phone has been tried. With over 4,000 paths, the slow motion ran at about 25 frames a second.
 
 ## The model
 
