@@ -1,4 +1,5 @@
 import test_tabs { BrowserTab, css, open_tab }
+import ./challenges/samples { winning_stances }
 import ./helpers { clap_and_hear, map, stand }
 
 with test_tabs
@@ -69,15 +70,7 @@ test "on a phone, every tab shows, and so does a win, with the map and the Clap 
 
 test "in every challenge, a phone shows whether a clap won, even under the hint" {
   set_time_limit(180s)
-  (stage, x, y, bearing) = each(
-    (Stage.chirp, 32.0, 20.0, 90),
-    (Stage.flutter, 44.0, 21.0, 120),
-    (Stage.whisper, 7.0, 28.0, 355),
-    (Stage.arcade, 19.0, 20.0, 114),
-    (Stage.corner, 25.0, 7.0, 192),
-    (Stage.mirrors, 11.0, 20.0, 295),
-    (Stage.long_way, 18.0, 15.4, 90),
-  )
+  (stage, x, y, bearing) = each(winning_stances)
   tab = open_tab("/")
   tab.resize(390, 800)
 

@@ -1,5 +1,6 @@
 import math { pi }
 import ./fine_fan { differences }
+import ./generated { Degrees }
 import ./plaza { column, curved_wall, flat_wall, hedge, tree }
 import ./shape { Arc }
 import ./stairway { Stairway }
@@ -175,7 +176,6 @@ test "a path by a wall and a step is as long as the straight one that it unfolds
 }
 
 type Decimeters = Int where 10 <= it <= 110
-type Degrees = Int where 0 <= it < 360
 
 // Where a point seems to be, in the mirror image of a room that's this many rooms along.
 fn mirrored(position: F64, size: F64, rooms: Int) -> F64 {

@@ -1,4 +1,5 @@
 import ./beam { Clap }
+import ./generated { Degrees }
 import ./listen { listen }
 import ./path { Path, Reflector }
 import ./plaza { Wall, column, curved_wall, drawn_plaza, flat_wall, hedge }
@@ -79,7 +80,6 @@ test "a path and its mirror image both count, though they meet the same things" 
 }
 
 type HalfMeters = Int where -16 <= it <= 16
-type Degrees = Int where 0 <= it < 360
 
 // A room with a bowl and a column in it, whose east wall is in one piece or is parted here.
 fn room(seam: F64?) -> List<Wall> {

@@ -1,3 +1,4 @@
+import ../acoustics/generated { Across, Degrees, Down, place_at }
 import ../acoustics/wavefront { wavefront }
 import ./stage { Stage }
 
@@ -13,10 +14,6 @@ test "a miss in Long way is drawn for about 735 ms, and charted for 235" {
   expect (pieces.map(piece => piece.decibels).max() else 0.0).is_near(48.0, 0.5)
 }
 
-type Across = Int where 0 <= it <= 640
-type Down = Int where 0 <= it <= 400
-type Degrees = Int where 0 <= it < 360
-
 test "every clap is shown for as long as it has a front to draw, and no longer" (
   stage: Stage,
   x: Across,
@@ -25,7 +22,7 @@ test "every clap is shown for as long as it has a front to draw, and no longer" 
 ) {
   set_time_limit(180s)
   level = stage.level()
-  from = level.footing(Vector(F64(x), F64(y)) / 10.0, level.friend) else level.start.from
+  from = level.footing(place_at(x, y), level.friend) else level.start.from
   attempt = Attempt(level, Clap { from, bearing: F64(degrees) }, level.friend)
   end = attempt.last_shown * 0.343
   rest = attempt.last_shown - attempt.milliseconds

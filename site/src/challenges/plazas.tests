@@ -1,5 +1,6 @@
 import ../acoustics/beam { Clap }
 import ../acoustics/fine_fan { differences }
+import ../acoustics/generated { Across, Degrees, Down, place_at }
 import ../acoustics/listen { listen }
 import ./stage { Stage }
 
@@ -38,10 +39,6 @@ test "in each plaza, the listener hears what a fan of 200,000 rays does" {
   expect differences(paths, plaza, clap, ear, 200_000) == []
 }
 
-type Across = Int where 0 <= it <= 640
-type Down = Int where 0 <= it <= 400
-type Degrees = Int where 0 <= it < 360
-
 test "wherever two people stand, the listener hears what a finer fan does" (
   stage: Stage,
   player: (Across, Down),
@@ -50,8 +47,8 @@ test "wherever two people stand, the listener hears what a finer fan does" (
 ) {
   set_time_limit(180s)
   level = stage.level()
-  from = level.footing(Vector(F64(player.0), F64(player.1)) / 10.0, none) else level.start.from
-  ear = level.friend else level.footing(Vector(F64(friend.0), F64(friend.1)) / 10.0, from) else from
+  from = level.footing(place_at(player.0, player.1), none) else level.start.from
+  ear = level.friend else level.footing(place_at(friend.0, friend.1), from) else from
   (plaza, clap) = (with_few_steps(level.plaza), Clap { from, bearing: F64(degrees) })
   expect differences(listen(plaza, clap, ear).paths, plaza, clap, ear, 10_000) == []
 }
@@ -89,6 +86,6 @@ test "wherever a listener is inside the curve, they miss little of the whole sta
   level = Stage.free_play.level()
   place = Vector(17.0, 18.0) + Vector.toward(F64(from_center.0)) * (F64(from_center.1) / 10.0)
   ear = level.footing(place, none) else Vector(10.0, 18.0)
-  from = level.footing(Vector(F64(player.0), F64(player.1)) / 10.0, ear) else ear
+  from = level.footing(place_at(player.0, player.1), ear) else ear
   expect differences_in_free_play(Clap { from, bearing: F64(degrees) }, ear) == []
 }

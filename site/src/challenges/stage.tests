@@ -1,9 +1,11 @@
 import ../acoustics/echo { Echo }
+import ../acoustics/generated { Across, Degrees, Down, place_at }
 import ../acoustics/listen { listen }
 import ../acoustics/path { Path, Reflector, combined_decibels }
 import ../acoustics/plaza { Plaza }
 import ../acoustics/shape { Ray, Shape }
 import ./effect { Effect, recognize }
+import ./samples { winning_stances }
 
 fn echo_of(level: Level, clap: Clap) -> Echo {
   listen(level.plaza, clap, level.friend else clap.from)
@@ -32,18 +34,18 @@ test "no challenge is won without moving" {
 }
 
 test "each challenge is won by following its hint, even a little carelessly" {
-  (slip, turn) = (each(-0.3, 0.0, 0.3), each(-2.0, 0.0, 2.0))
-  expect wins(:chirp, 32.0 + slip, 20.0, 90.0 + turn)
-  expect wins(:flutter, 44.0 + slip, 21.0, 120.0 + turn)
-  expect wins(:whisper, 7.0 + slip, 28.0, 355.0 + turn)
-  expect wins(:arcade, 19.0 + slip, 20.0, 107.0 + turn)
-  expect wins(:corner, 25.0 + slip, 7.0, 192.0 + turn)
-  expect wins(:mirrors, 11.0 + slip, 20.0, 295.0 + turn)
-  expect wins(:long_way, 18.0, 15.4 + slip, 90.0 + turn)
+  (stage, x, y, bearing) = each(winning_stances)
+  for (east, south) in [(0.0, 0.0), (-0.3, 0.0), (0.3, 0.0), (0.0, -0.3), (0.0, 0.3)] {
+    for turn in [-2, 0, 2] { expect wins(stage, x + east, y + south, F64(bearing + turn)) }
+  }
 }
 
 test "the arcade is won all along its hint, and not by luck" {
   expect wins(:arcade, each(17.0, 19.0, 20.5, 21.0, 21.5, 22.5), 20.0, each(109.0, 114.0, 118.0))
+}
+
+test "the arcade is won with an aim that's nearer to its center too" {
+  expect wins(:arcade, each(18.7, 19.0, 19.3), 20.0, each(105.0, 107.0, 109.0))
 }
 
 test "the arcade's faint paths by two columns are all heard" {
@@ -213,10 +215,6 @@ test "a faint chirp that goes by a column, the steps and then the curved wall is
   ) == 54
 }
 
-type Across = Int where 0 <= it <= 640
-type Down = Int where 0 <= it <= 400
-type Degrees = Int where 0 <= it < 360
-
 test "every path runs from the clap to the ear, by true reflections and through nothing" (
   stage: Stage,
   x: Across,
@@ -225,7 +223,7 @@ test "every path runs from the clap to the ear, by true reflections and through 
 ) {
   set_time_limit(120s)
   level = stage.level()
-  from = level.footing(Vector(F64(x), F64(y)) / 10.0, level.friend) else level.start.from
+  from = level.footing(place_at(x, y), level.friend) else level.start.from
   for path in echo_of(level, Clap { from, bearing: F64(degrees) }).paths {
     expect path.corners[0].place == from
     expect leg(path, 0).direction.dot(Vector.toward(F64(degrees))) >= 15.01.to_radians().cos()

@@ -1,13 +1,10 @@
 import json
 import test_tabs { css, wait }
-import ../acoustics/beam { Clap }
-import ../acoustics/vector { Vector }
 import ../helpers {
   SilentSpeaker, build, clap_and_hear, map, open_workshop, outcome, place_of, refusal, stone_wall,
   type_numbers, walk,
 }
 import ../speaker { Speaker }
-import ../workshop/layout { Plan }
 import ../workshop/samples { crowded_room }
 
 with test_tabs, Speaker = SilentSpeaker {}
@@ -153,9 +150,7 @@ test "building goes on when nothing can be saved" {
 test "a seventeenth column is refused, a clap among sixteen is too intricate, and building goes on" {
   set_time_limit(180s)
   tab = open_workshop()
-  stance = Clap { from: Vector(32.0, 20.0), bearing: 70.0 }
-  plan = Plan { pieces: crowded_room(columns: 16), stance, friend: Vector(36.0, 20.5) }
-  tab.store(:local, "workshop", json.encode(plan))
+  tab.store(:local, "workshop", json.encode(crowded_room(columns: 16)))
   tab.click("Add column")
   expect refusal(tab) == "There can be only 16 columns."
 

@@ -6,12 +6,12 @@ import ../acoustics/stairway { Stairway }
 import ../acoustics/vector { Vector }
 import ../challenges/effect { recognize, recognize_with_tone }
 import ../challenges/plazas { temple, temple_stairs }
-import ./layout { Layout, Plan, Refusal, starting_plan }
+import ./layout { Plan, Refusal, starting_plan }
 import ./piece { Heading, Piece }
-import ./samples { crowded_room, curve, hedge, post, wall }
+import ./samples { crowded_room, curve, hedge, paths_in, post, wall }
 
 fn paths(pieces: [Piece], stance: Clap = starting_plan.stance, off: [Int] = []) -> List<Path> {
-  listen(Layout(Plan { pieces, stance, off: Set.of(off) }).plaza(), stance, stance.from).paths
+  paths_in(Plan { pieces, stance, off: Set.of(off) })
 }
 
 // Each path's milliseconds and decibels, to a tenth.
@@ -85,8 +85,7 @@ test "a column, a curve and a hedge" {
 test "a friend hears the clap graze the outside of a curved wall" {
   (bearing, decibels) = each((92.0, 73.9), (93.0, 75.5))
   (stance, friend) = (Clap { from: Vector(19.0, 9.5), bearing }, Vector(25.5, 9.5))
-  layout = Layout(Plan { pieces: [curve(20.0, 40.0, 30.0, 0.0, 45.0)], stance, friend })
-  found = listen(layout.plaza(), stance, friend).paths
+  found = paths_in(Plan { pieces: [curve(20.0, 40.0, 30.0, 0.0, 45.0)], stance, friend })
   expect found.map(path => (F64(path.millimeters) / 1000.0).round_to(1)) == [6.5, 6.6]
   expect found[1].route.reflectors == [:wall(0, :curved)] and figures(found)[1].1 == decibels
 }
@@ -146,10 +145,8 @@ test "half of a seam returns half of the sound, and a hedge that's off soaks up 
 }
 
 test "a crowded room with its columns off has six paths" {
-  (stance, friend) = (Clap { from: Vector(32.0, 20.0), bearing: 70.0 }, Vector(36.0, 20.5))
   off = Set.of(List.filled_by(16, i => 4 + i))
-  layout = Layout(Plan { pieces: crowded_room(columns: 16), stance, friend, off })
-  found = figures(listen(layout.plaza(), stance, friend).paths)
+  found = figures(paths_in(Plan { ..crowded_room(columns: 16), off }))
   expect found.size == 6 and (found[0], found[5]) == ((63.4, 71.4), (119.2, 61.5))
 }
 

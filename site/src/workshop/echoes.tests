@@ -1,13 +1,12 @@
 import ../acoustics/fine_fan { differences }
 import ../acoustics/listen { TooIntricate, listen }
-import ../acoustics/beam { Clap }
 import ../acoustics/path { Path, Reflector }
 import ../acoustics/shape { Line }
 import ../acoustics/vector { Vector }
 import ./clash { distance_from }
-import ./layout { Layout, Plan }
+import ./layout { Layout }
 import ./piece { Piece }
-import ./samples { crowded_room }
+import ./samples { crowded_room, paths_in }
 import ./sketch { sketch, sketch_bowl }
 
 fn differences_in(seed: Int, most_columns: Int) -> List<Text> {
@@ -41,11 +40,8 @@ test "a square corner that's only seen in a mirror returns one path" {
 
 test "a room with a few columns is heard, and one that's crowded with them is too intricate" {
   set_time_limit(120s)
-  (stance, friend) = (Clap { from: Vector(32.0, 20.0), bearing: 70.0 }, Vector(36.0, 20.5))
-  few = Layout(Plan { pieces: crowded_room(columns: 6), stance, friend })
-  expect listen(few.plaza(), stance, friend).paths.size > 500
-  crowded = Layout(Plan { pieces: crowded_room(columns: 16), stance, friend })
-  expect listen(crowded.plaza(), stance, friend) fails TooIntricate {}
+  expect paths_in(crowded_room(columns: 6)).size > 500
+  expect paths_in(crowded_room(columns: 16)) fails TooIntricate {}
 }
 
 // These go by the pieces as they're drawn, and not by the plaza that's searched.

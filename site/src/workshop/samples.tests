@@ -1,6 +1,10 @@
-// Short ways to write pieces in a test.
+// Short ways to write pieces and plans in a test.
+import ../acoustics/beam { Clap }
+import ../acoustics/listen { listen }
+import ../acoustics/path { Path }
 import ../acoustics/shape { Line }
 import ../acoustics/vector { Vector }
+import ./layout { Layout, Plan }
 import ./piece { Curve, Piece }
 
 pub fn wall(x1: F64, y1: F64, x2: F64, y2: F64) -> Piece {
@@ -13,8 +17,12 @@ pub fn hedge(x1: F64, y1: F64, x2: F64, y2: F64) -> Piece {
 
 pub fn post(x: F64, y: F64) -> Piece { :column(Vector(x, y)) }
 
-// Four walls round a square, and the first few of sixteen columns inside it.
-pub fn crowded_room(columns: Int) -> List<Piece> {
+pub fn curve(x: F64, y: F64, radius: F64, from: F64, to: F64) -> Piece {
+  :curve(Curve { center: Vector(x, y), radius, from, to })
+}
+
+// Four walls round a square, with the player, a friend and the first few of sixteen columns inside.
+pub fn crowded_room(columns: Int) -> Plan {
   var pieces: List<Piece> = [
     wall(30.0, 16.0, 38.0, 16.0),
     wall(38.0, 16.0, 38.0, 24.0),
@@ -25,9 +33,11 @@ pub fn crowded_room(columns: Int) -> List<Piece> {
     pieces.push(post(31.0 + 2.0 * F64(i % 4), [17.0, 18.5, 22.0, 23.0][i / 4]))
   }
 
-  pieces
+  stance = Clap { from: Vector(32.0, 20.0), bearing: 70.0 }
+  Plan { pieces, stance, friend: Vector(36.0, 20.5) }
 }
 
-pub fn curve(x: F64, y: F64, radius: F64, from: F64, to: F64) -> Piece {
-  :curve(Curve { center: Vector(x, y), radius, from, to })
+// What the friend hears, or else the player. The plan has to be valid.
+pub fn paths_in(plan: Plan) -> List<Path> {
+  listen(Layout(plan).plaza(), plan.stance, plan.friend else plan.stance.from).paths
 }

@@ -1,14 +1,11 @@
 // Switching pieces off and on, in the page.
 import json
 import test_tabs { BrowserTab, css }
-import ../acoustics/beam { Clap }
-import ../acoustics/vector { Vector }
 import ../helpers {
   SilentSpeaker, build, clap_and_hear, map, open_workshop, outcome, place_of, refusal, stone_wall,
   type_numbers, walk,
 }
 import ../speaker { Speaker }
-import ./layout { Plan }
 import ./piece { Sort }
 import ./samples { crowded_room }
 
@@ -160,9 +157,7 @@ test "a hedge stays off after a reload, and in another browser tab, until Start 
 test "sixteen columns that are off still count, and a clap among them is heard" {
   set_time_limit(120s)
   tab = open_workshop()
-  stance = Clap { from: Vector(32.0, 20.0), bearing: 70.0 }
-  plan = Plan { pieces: crowded_room(columns: 16), stance, friend: Vector(36.0, 20.5) }
-  tab.store(:local, "workshop", json.encode(plan))
+  tab.store(:local, "workshop", json.encode(crowded_room(columns: 16)))
   tab.type("Piece", "4")
   for _ in 0..16 {
     for key in ["o", "n"] { tab.press_in(map, key) }
