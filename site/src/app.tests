@@ -1,6 +1,6 @@
-import test_tabs { BrowserTab, css, open_tab }
+import test_tabs { css, open_tab }
 import ./challenges/samples { winning_stances }
-import ./helpers { clap_and_hear, map, stand }
+import ./helpers { Phone, clap_and_hear, map, outcome, readings, stand, tab_of }
 
 with test_tabs
 
@@ -46,33 +46,25 @@ test "on a phone the page fits, with the map and the Clap button on one screen" 
   expect not tab.overflows_horizontally(css("html"))
 }
 
-// Those of these that aren't wholly on a screen of 390 by 800.
-fn out_of_view(tab: BrowserTab, targets: [Text]) -> List<Text> {
-  targets.filter(target => {
-    box = tab.bounding_box(target)
-    box.x < 0.0 or box.y < 0.0 or box.x + box.width > 390.0 or box.y + box.height > 800.0
-  })
-}
-
-fn all_tabs() -> List<Text> { Stage.all.map(stage => css("[role=tab]", text: stage.label)) }
+fn all_tabs() -> List<Text> { Stage.all.map(tab_of) }
 
 test "on a phone, every tab shows, and so does a win, with the map and the Clap button" {
   tab = open_tab("/")
 
   // A phone's pixels are too coarse to drag to this very spot.
   stand(tab, :chirp, 32.0, 20.0, 90)
-  tab.resize(390, 800)
+  phone = Phone(tab, 390, 800)
   clap_and_hear(tab)
-  expect tab.has_text(css("#outcome"), "You did it.")
-  expect tab.texts(css("[aria-label=Verdict] b")) == ["72", "7.8", "75"]
-  expect out_of_view(tab, all_tabs() + [map, "Clap", css("#outcome")]) == []
+  expect outcome(tab).contains("You did it.")
+  expect readings(tab) == ["72", "7.8", "75"]
+  expect phone.shows(all_tabs() + [map, "Clap", css("#outcome")])
 }
 
 test "in every challenge, a phone shows whether a clap won, even under the hint" {
   set_time_limit(180s)
   (stage, x, y, bearing) = each(winning_stances)
   tab = open_tab("/")
-  tab.resize(390, 800)
+  phone = Phone(tab, 390, 800)
 
   // A tick makes a tab wider.
   tab.store(
@@ -83,32 +75,31 @@ test "in every challenge, a phone shows whether a clap won, even under the hint"
   expect tab.count(css(".tick")) == 7
   expect Set.of(all_tabs().map(target => tab.bounding_box(target).y.to_fixed(0))).size == 2
   always_there = all_tabs() + [map, "Clap"]
-  tab.click(css("[role=tab]", text: stage.label))
+  tab.click(tab_of(stage))
   tab.click("Hint")
   clap_and_hear(tab)
-  expect tab.has_text(css("#outcome"), "No")
-    and out_of_view(tab, always_there + [css("#outcome")]) == []
+  expect outcome(tab).contains("No") and phone.shows(always_there + [css("#outcome")])
 
   stand(tab, stage, x, y, bearing)
   clap_and_hear(tab)
-  expect out_of_view(tab, always_there + [css("#outcome strong")]) == []
+  expect phone.shows(always_there + [css("#outcome strong")])
   tab.click("Hint")
-  expect out_of_view(tab, always_there + [css("#outcome")]) == []
+  expect phone.shows(always_there + [css("#outcome")])
 }
 
 test "on a phone, the workshop's map shows above whichever tool is in use" {
   set_time_limit(120s)
   tab = open_tab("/")
-  tab.resize(390, 800)
+  phone = Phone(tab, 390, 800)
   tab.click("Workshop")
-  expect all_tabs().size == 9 and out_of_view(tab, all_tabs() + [map, "Clap"]) == []
+  expect all_tabs().size == 9 and phone.shows(all_tabs() + [map, "Clap"])
 
   // The focus goes down the page and back up, and scrolls it.
   down = ["Add wall", "On", "Step height", "Start over", "How it works, and keys"]
   for tool in down[..] + ["On", "Piece", "Clap"] {
     tab.focus(tool)
     box = tab.bounding_box(map)
-    expect out_of_view(tab, [map, tool]) == [] and tab.bounding_box(tool).y >= box.y + box.height
+    expect phone.shows([map, tool]) and tab.bounding_box(tool).y >= box.y + box.height
   }
 
   expect not tab.overflows_horizontally(css("html"))

@@ -1,6 +1,9 @@
 import json
 import test_tabs { css, open_tab }
-import ./helpers { SilentSpeaker, clap_and_hear, open_workshop, outcome, place_of, refusal, walk }
+import ./helpers {
+  SilentSpeaker, clap_and_hear, names, off_outline, open_workshop, outcome, place_of, refusal,
+  tally, walk,
+}
 import ./speaker { Speaker }
 import ./workshop/piece { Piece }
 import ./workshop/samples { hedge, wall }
@@ -11,7 +14,7 @@ test "it starts with Chirp's stairway, whose chirp wins nothing here" {
   tab = open_workshop()
   expect place_of(tab, "player") == "translate(32.00 20.00)" and tab.value("Aim") == "90"
   clap_and_hear(tab)
-  expect tab.texts(css("#tally")) == ["72 paths"]
+  expect tally(tab) == "72 paths"
   expect outcome(tab) == "That's a falling chirp. 72 echoes, 7.8 semitones and 75 dB."
   expect tab.count(css(".tick")) == 0
 }
@@ -65,7 +68,7 @@ test "a plaza that was saved before pieces had a switch opens with them all on" 
   tab.store(:local, "workshop", old_save)
   tab.reload()
   tab.click("Workshop")
-  expect tab.texts(css("[aria-label=Piece] option")) == ["Wall 1", "Column 1"]
+  expect names(tab) == ["Wall 1", "Column 1"]
   expect tab.count(css(".stone")) == 2 and place_of(tab, "player") == "translate(31.00 20.00)"
 }
 
@@ -75,11 +78,10 @@ test "a plaza that was saved with a wall across the steps opens with that wall o
   tab.store(:local, "workshop", saved_with(built))
   if each(false, true) { tab.reload() }
   tab.click("Workshop")
-  names = css("[aria-label=Piece] option")
-  expect tab.texts(names) == ["Stairway", "Hedge 1", "Wall 1 (off)"]
-  expect tab.attribute(css(".off path"), "d") == "M 41.00 9.50 L 51.50 20.00"
+  expect names(tab) == ["Stairway", "Hedge 1", "Wall 1 (off)"]
+  expect off_outline(tab) == "M 41.00 9.50 L 51.50 20.00"
   clap_and_hear(tab)
-  expect tab.texts(css("#tally")) == ["72 paths"]
+  expect tally(tab) == "72 paths"
   expect outcome(tab) == "That's a falling chirp. 72 echoes, 7.8 semitones and 75 dB."
 
   tab.type("Piece", "Wall 1 (off)")

@@ -1,5 +1,5 @@
 import test_tabs { BrowserTab, becomes_true, css, open_tab, wait }
-import ./helpers { SilentSpeaker, clap_and_hear, map, stand }
+import ./helpers { SilentSpeaker, clap_and_hear, map, outcome, stand }
 
 with test_tabs, Speaker = SilentSpeaker {}
 
@@ -89,7 +89,7 @@ test "a clap that misses is shown to its end, in at most two seconds more" {
   expect tab.attribute(css(".playhead"), "x1") == "100%"
   expect tab.texts(css(".time")).last() == "200 ms"
   wait(200ms)
-  expect Speaker.play.calls.size == 1 and tab.has_text(css("#outcome"), "No path reached")
+  expect Speaker.play.calls.size == 1 and outcome(tab).contains("No path reached")
 }
 
 // How thickly a canvas is painted, across the place where that clap's front is after 700 ms.

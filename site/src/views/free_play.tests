@@ -1,5 +1,5 @@
 import test_tabs { BrowserTab, css, open_tab }
-import ../helpers { clap_and_hear, drag, map }
+import ../helpers { clap_and_hear, drag, map, place_of, shown_path }
 
 with test_tabs
 
@@ -20,10 +20,10 @@ test "a friend comes to a free spot, and listens wherever they're dragged" {
   drag(tab, (16.0, 18.0), (30.0, 18.0))
   clap_and_hear(tab)
   expect tab.is_visible("What your friend hears")
-  expect tab.texts(css("#path")) == ["Path 1: 20.0 m · 58.3 ms · 73 dB · direct"]
+  expect shown_path(tab) == "Path 1: 20.0 m · 58.3 ms · 73 dB · direct"
   drag(tab, (30.0, 18.0), (20.0, 18.0))
   clap_and_hear(tab)
-  expect tab.texts(css("#path")) == ["Path 1: 10.0 m · 29.2 ms · 79 dB · direct"]
+  expect shown_path(tab) == "Path 1: 10.0 m · 29.2 ms · 79 dB · direct"
   tab.click("Chirp")
   expect tab.is_visible("What you hear")
 }
@@ -32,7 +32,7 @@ test "in a challenge, the friend stays put" {
   tab = open_tab("/")
   tab.click("Whisper")
   drag(tab, (57.0, 29.0), (20.0, 29.0))
-  expect tab.attribute(css("#plaza .friend"), "transform") == "translate(57.00 29.00)"
+  expect place_of(tab, "friend") == "translate(57.00 29.00)"
 }
 
 test "a friend who's sent away in the middle of a drag doesn't come back" {
@@ -53,11 +53,11 @@ test "a friend can be moved with only a keyboard" {
   tab.click("Free play")
   tab.press_in("Let a friend listen", "space")
   tab.press_in(map, "shift+right")
-  expect tab.attribute(css("#plaza .friend"), "transform") == "translate(10.50 18.00)"
+  expect place_of(tab, "friend") == "translate(10.50 18.00)"
 }
 
 fn places(tab: BrowserTab) -> List<Text?> {
-  ["player", "friend"].map(person => tab.attribute(css("#plaza .{person}"), "transform"))
+  ["player", "friend"].map(person => place_of(tab, person))
 }
 
 test "the keys move just those whom a drag does, and to the same place" {

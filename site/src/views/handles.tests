@@ -1,6 +1,7 @@
 import test_tabs { BrowserTab, css }
 import ../helpers {
-  SilentSpeaker, build, clap_and_hear, drag, map, open_workshop, place_of, refusal, stone_wall,
+  SilentSpeaker, build, clap_and_hear, drag, map, off_outline, open_workshop, place_of, refusal,
+  stone_wall, swipe,
 }
 import ../speaker { Speaker }
 
@@ -52,7 +53,7 @@ test "an outline can be picked up, dragged onto me and reshaped, and stays off" 
   for key in ["o", "n"] { tab.press_in(map, key) }
   drag(tab, (28.0, 15.0), (32.0, 15.0))
   drag(tab, (32.0, 10.0), (50.0, 10.0))
-  expect tab.attribute(css(".off path"), "d") == "M 50.00 10.00 L 32.00 30.00"
+  expect off_outline(tab) == "M 50.00 10.00 L 32.00 30.00"
   expect stone_wall(tab) is none and refusal(tab) == "" and is_at_start(tab)
 }
 
@@ -67,9 +68,7 @@ test "on a phone, a finger takes the column that it's on, though the next one is
   tab.resize(390, 800)
   for east in [20.0, 22.0] { build(tab, "column", [east, 20.0]) }
   tab.type("Piece", "Column 1")
-  tab.finger_down(map, 22.0, 20.0)
-  tab.finger_move(map, 22.0, 10.0)
-  tab.finger_up()
+  swipe(tab, (22.0, 20.0), (22.0, 10.0))
   expect chosen_column(tab) == "Column 2 at 22, 10"
   tab.type("Piece", "Column 1")
   expect chosen_column(tab) == "Column 1 at 20, 20"

@@ -1,17 +1,13 @@
 import test_tabs { BrowserTab, css, open_tab }
+import ../helpers { drag, map, walk }
 
 with test_tabs
-
-const map = css("#plaza")
 
 fn stands(tab: BrowserTab) -> Text { tab.name_of(map).replace("The plaza. You're ", "") }
 
 test "dragging the player moves them, and pressing elsewhere aims" {
   tab = open_tab("/")
-  tab.point_at(map, 12.0, 20.0)
-  tab.pointer_down()
-  tab.point_at(map, 21.0, 25.0)
-  tab.pointer_up()
+  drag(tab, (12.0, 20.0), (21.0, 25.0))
   tab.point_at(map, 10.0, 15.0)
   expect stands(tab) == "20.0 m east and 25.0 m south, facing 90°."
   tab.pointer_down()
@@ -57,7 +53,7 @@ test "a stride carries the player past a wall" {
   tab.click("Flutter")
 
   // The wall is 7.8 m east, and there's no room within 0.9 m of it.
-  for _ in 0..11 { tab.press_in(map, "left") }
+  walk(tab, "left", 11)
   expect stands(tab) == "6.5 m east and 20.0 m south, facing 98°."
 }
 

@@ -1,6 +1,6 @@
 import test_tabs { BrowserTab, css, open_tab }
 import ../challenges/stage { Stage }
-import ../helpers { clap_and_hear, drag, stand }
+import ../helpers { clap_and_hear, drag, shown_path, stand }
 
 with test_tabs
 
@@ -34,8 +34,8 @@ test "a path that goes back to the curved wall is shown whole, and so is the top
   tab.click("Free play")
   clap_and_hear(tab)
   tab.type("Path", "56")
-  expect tab.has_text(css("#path"), "88.4 m · 257.8 ms")
-    and tab.has_text(css("#path"), "step 1 → curve")
+  expect shown_path(tab).contains("88.4 m · 257.8 ms")
+    and shown_path(tab).contains("step 1 → curve")
   expect numbers(tab, css(".shown-climb"), "d")[4].is_near(-44.0, 0.5)
   expect cut_off(tab, css(".shown-climb")) == []
 

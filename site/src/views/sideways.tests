@@ -1,91 +1,77 @@
 // Plays on a phone that's held sideways. Only a finger scrolls here, since a click or a change of
 // focus would bring its target into view even where nobody could.
-import test_tabs { BoundingBox, BrowserTab, css, open_blank_tab, wait }
+import test_tabs { css, open_blank_tab, wait }
 import ../challenges/stage { Stage }
-import ../helpers { SilentSpeaker, map, outcome }
+import ../helpers { Phone, SilentSpeaker, map, names, outcome, swipe, tab_of }
 import ../speaker { Speaker }
 
 with test_tabs, Speaker = SilentSpeaker {}
 
 const page: Text = css("html")
 
-data Phone { tab: BrowserTab, width: F64, height: F64 }
-
 // One that starts upright is turned once the page is open.
-fn Phone.new(width: Int, height: Int, starts_upright: Bool = false) -> Phone {
+fn sideways_phone(width: Int, height: Int, starts_upright: Bool = false) -> Phone {
   tab = open_blank_tab()
   tab.add_touch_screen()
   tab.set_frame_rate(4)
   if starts_upright { tab.resize(390, 800) } else { tab.resize(width, height) }
   tab.visit("/")
-  tab.resize(width, height)
-  Phone { tab, width: F64(width), height: F64(height) }
-}
-
-fn Phone.shows(self, target: Str) -> Bool {
-  BoundingBox { x, y, width, height } = @tab.bounding_box(target)
-  x >= 0.0 and y >= 0.0 and x + width <= @width and y + height <= @height
+  Phone(tab, width, height)
 }
 
 // Swipes under the right thumb, until all of the target is on the screen.
-fn Phone.reach(self, target: Str) {
+fn reach(phone: Phone, target: Str) {
   for _ in 0..12 {
-    if @shows(target) { return }
-    direction = if @tab.bounding_box(target).y < 0.0 { 1.0 } else { -1.0 }
-    (x, y) = (@width - 60.0, @height / 2.0 - @tab.bounding_box(page).y)
-    @tab.finger_down(page, x, y - direction * @height / 4.0)
-    @tab.finger_move(page, x, y + direction * @height / 4.0)
-    @tab.finger_up()
+    if phone.shows([target]) { return }
+    direction = if phone.tab.bounding_box(target).y < 0.0 { 1.0 } else { -1.0 }
+    (x, y) = (phone.width - 60.0, phone.height / 2.0 - phone.tab.bounding_box(page).y)
+    phone.tab.finger_down(page, x, y - direction * phone.height / 4.0)
+    phone.tab.finger_move(page, x, y + direction * phone.height / 4.0)
+    phone.tab.finger_up()
   }
 
-  expect @shows(target)
+  expect phone.shows([target])
 }
 
-fn Phone.tap(self, target: Str) {
-  @reach(target)
-  @tab.tap(target)
+fn tap(phone: Phone, target: Str) {
+  reach(phone, target)
+  phone.tab.tap(target)
 }
 
 test "by touch alone, I read the task, clap, and build" {
   set_time_limit(180s)
   (width, height) = each((844, 390), (800, 360), (667, 375))
-  phone = Phone(width, height, starts_upright: each(false, true))
-  phone.reach(css("h2 + p"))
-  phone.tap("Clap")
-  expect phone.shows(map) and phone.shows("Clap")
-  phone.tap("Skip to sound")
+  phone = sideways_phone(width, height, starts_upright: each(false, true))
+  reach(phone, css("h2 + p"))
+  tap(phone, "Clap")
+  expect phone.shows([map, "Clap"])
+  tap(phone, "Skip to sound")
   wait(1s)
-  phone.reach(css("#outcome"))
+  reach(phone, css("#outcome"))
   expect outcome(phone.tab).starts_with("Not yet.")
 
-  for target in ["Workshop", "Add column", "On"] { phone.tap(target) }
-  expect phone.tab.texts(css("[aria-label=Piece] option")) == ["Stairway", "Column 1 (off)"]
-  for field in ["Center east", "Center south"] { phone.reach(field) }
-  phone.tap("Chirp")
+  for target in ["Workshop", "Add column", "On"] { tap(phone, target) }
+  expect names(phone.tab) == ["Stairway", "Column 1 (off)"]
+  for field in ["Center east", "Center south"] { reach(phone, field) }
+  tap(phone, "Chirp")
   expect phone.tab.texts(css("h2")) == ["The bird in the stairs"]
-}
-
-fn Phone.drag(self, from: (F64, F64), to: (F64, F64)) {
-  @tab.finger_down(map, from.0, from.1)
-  @tab.finger_move(map, to.0, to.1)
-  @tab.finger_up()
 }
 
 test "a drag on the map still walks, aims and builds, and doesn't scroll" {
   set_time_limit(120s)
-  phone = Phone(844, 390)
-  phone.drag((11.0, 20.0), (11.0, 10.0))
-  phone.drag((30.0, 30.0), (31.0, 30.0))
+  phone = sideways_phone(844, 390)
+  swipe(phone.tab, (11.0, 20.0), (11.0, 10.0))
+  swipe(phone.tab, (30.0, 30.0), (31.0, 30.0))
   expect phone.tab.value("Aim") == "135" and phone.tab.bounding_box(page).y == 0.0
 
-  for target in ["Workshop", "Add column"] { phone.tap(target) }
-  phone.drag((24.0, 20.0), (24.0, 30.0))
+  for target in ["Workshop", "Add column"] { tap(phone, target) }
+  swipe(phone.tab, (24.0, 20.0), (24.0, 30.0))
   expect phone.tab.value("Center south") == "30"
 }
 
 test "a swipe that starts on the slider's track doesn't aim, and its thumb still does" {
   set_time_limit(120s)
-  tab = Phone(844, 390).tab
+  tab = sideways_phone(844, 390).tab
   slider = tab.bounding_box("Aim")
   (thumb, y) = (slider.x + slider.width * 0.27, slider.y + slider.height / 2.0)
   tab.finger_down(page, thumb, y)
@@ -115,12 +101,12 @@ test "on any sideways screen, the map shows with Clap, and a finger gets to both
     (897, 481),
     (932, 340),
   )
-  phone = Phone(width, height)
+  phone = sideways_phone(width, height)
   for stage in Stage.all {
-    phone.tap(css("[role=tab]", text: stage.label))
-    phone.reach("Clap")
-    expect phone.shows(map) and not phone.tab.overflows_horizontally(page)
+    tap(phone, tab_of(stage))
+    reach(phone, "Clap")
+    expect phone.shows([map]) and not phone.tab.overflows_horizontally(page)
   }
 
-  for target in ["How it works, and keys", "Chirp"] { phone.reach(target) }
+  for target in ["How it works, and keys", "Chirp"] { reach(phone, target) }
 }

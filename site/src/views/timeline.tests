@@ -1,6 +1,6 @@
 import test_tabs { BrowserTab, css, open_tab, wait }
 import ../challenges/stage { Stage }
-import ../helpers { clap_and_hear, stand }
+import ../helpers { clap_and_hear, outcome, readings, stand, tally }
 
 with test_tabs
 
@@ -11,11 +11,11 @@ test "stems appear as their echoes arrive" {
 
   // The first step's echo takes 175 ms, which is 2.6 s in slow motion.
   wait(2500ms)
-  expect tab.count(css(".stem")) == 0 and tab.texts(css("#tally")) == ["0 paths"]
+  expect tab.count(css(".stem")) == 0 and tally(tab) == "0 paths"
   wait(1s)
   expect 0 < tab.count(css(".stem")) < 72
   wait(3s)
-  expect tab.count(css(".stem.from-step")) == 72 and tab.texts(css("#tally")) == ["72 paths"]
+  expect tab.count(css(".stem.from-step")) == 72 and tally(tab) == "72 paths"
 }
 
 test "a stem stands at its echo's time, and is as tall as it's loud" {
@@ -46,8 +46,8 @@ test "the arcade's pitch labels are clear of its dots" {
   tab = open_tab("/")
   stand(tab, :arcade, 19.0, 20.0, 114)
   clap_and_hear(tab)
-  expect tab.texts(css("#tally")) == ["138 paths"] and tab.has_text(css("#outcome"), "You did it.")
-  expect tab.texts(css("[aria-label=Verdict] b")) == ["8", "12.1", "52"]
+  expect tally(tab) == "138 paths" and outcome(tab).contains("You did it.")
+  expect readings(tab) == ["8", "12.1", "52"]
   expect tab.texts(css(".hertz")) == ["272 Hz", "548 Hz"]
   expect_clear_labels(tab)
 }

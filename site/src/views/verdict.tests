@@ -1,23 +1,22 @@
 import test_tabs { css, open_tab, wait }
-import ../helpers { clap_and_hear, map, walk }
+import ../helpers { clap_and_hear, map, outcome, readings, walk }
 
 with test_tabs
 
-const readings = css("[aria-label=Verdict] b")
 const won_tabs = css("[role=tab]:has(.tick)")
 
 test "from far off, the chirp doesn't fall enough" {
   tab = open_tab("/")
-  expect tab.texts(readings) == ["–", "–", "–"]
+  expect readings(tab) == ["–", "–", "–"]
   expect tab.texts(css("[aria-label=Verdict] small")) == ["/ 40+", "/ 7.0+ semitones", "/ 62+ dB"]
   clap_and_hear(tab)
 
   // The paths grow by 0.579 m at the bottom and 0.777 m at the top.
-  expect tab.texts(readings) == ["72", "5.0", "68"]
+  expect readings(tab) == ["72", "5.0", "68"]
   expect tab.texts(css(".met > :first-child")) == ["Echoes in a row", "Loudness"]
   bars = tab.bounding_boxes(css(".bar div"))
   expect (bars[1].width / bars[0].width).is_near(5.09 / 7.0, 0.01)
-  expect tab.has_text(css("#outcome"), "Not yet") and tab.count(won_tabs) == 0
+  expect outcome(tab).contains("Not yet") and tab.count(won_tabs) == 0
 }
 
 test "walking closer wins, once the echo is heard, and the win is remembered" {
@@ -29,12 +28,12 @@ test "walking closer wins, once the echo is heard, and the win is remembered" {
   tab.click("Skip to sound")
   wait(1s)
   tab.click("Hear it again")
-  expect tab.has_text(css("#outcome"), "You did it.")
+  expect outcome(tab).contains("You did it.")
   expect tab.stored(:local, "progress") == `{"won":["chirp"]}`
 
   tab.click("Next: Flutter")
   expect tab.is_visible("The stuttering court") and tab.is_focused(map)
-  expect tab.texts(readings) == ["–", "–"]
+  expect readings(tab) == ["–", "–"]
   tab.reload()
   expect tab.texts(won_tabs) == ["Chirp"]
 }
@@ -44,7 +43,7 @@ test "a whisper is judged at the friend's ear" {
   tab = open_tab("/")
   tab.click("Whisper")
   clap_and_hear(tab)
-  expect tab.has_text(css("#outcome"), "No path reached the listener.")
+  expect outcome(tab).contains("No path reached the listener.")
   walk(tab, "left", 18)
   walk(tab, "up", 4)
   tab.type("Aim", "0")

@@ -1,8 +1,7 @@
-import json
 import test_tabs { css, wait }
 import ../helpers {
-  SilentSpeaker, build, clap_and_hear, map, open_workshop, outcome, place_of, refusal, stone_wall,
-  type_numbers, walk,
+  SilentSpeaker, build, clap_and_hear, map, names, open_workshop, outcome, place_of, refusal,
+  shown_path, stone_wall, store_plan, tally, type_numbers, walk,
 }
 import ../speaker { Speaker }
 import ../workshop/samples { crowded_room }
@@ -42,8 +41,8 @@ test "two walls make a flutter, whose seam can't be built over" {
   build(tab, "wall", [40.0, 10.0, 40.0, 20.0])
   build(tab, "wall", [40.0, 20.0, 40.0, 30.0])
   clap_and_hear(tab)
-  expect tab.texts(css("#tally")) == ["1 path"]
-  expect tab.texts(css("#path")) == ["Path 1: 16.0 m · 46.6 ms · 75 dB · wall"]
+  expect tally(tab) == "1 path"
+  expect shown_path(tab) == "Path 1: 16.0 m · 46.6 ms · 75 dB · wall"
 
   tab.click("Add wall")
   type_numbers(tab, [40.0, 15.0, 40.0, 25.0])
@@ -51,7 +50,7 @@ test "two walls make a flutter, whose seam can't be built over" {
   type_numbers(tab, [24.0, 10.0, 24.0, 30.0])
   clap_and_hear(tab)
   expect outcome(tab) == "That's a flutter. 6 echoes and 76 dB."
-  expect tab.texts(css("[aria-label=Piece] option")) == ["Wall 1", "Wall 2", "Wall 3"]
+  expect names(tab) == ["Wall 1", "Wall 2", "Wall 3"]
 }
 
 test "a refused edit keeps the last clap, and so does one that changes nothing" {
@@ -62,7 +61,7 @@ test "a refused edit keeps the last clap, and so does one that changes nothing" 
   tab.type("Steps", typed)
   tab.click("Apply")
   expect refusal(tab).contains(why) and refusal(tab).is_empty() == why.is_empty()
-  expect tab.texts(css("#tally")) == ["72 paths"] and tab.is_disabled("Undo")
+  expect tally(tab) == "72 paths" and tab.is_disabled("Undo")
   if why.is_empty() { expect tab.value("Steps") == "72" }
 }
 
@@ -150,7 +149,7 @@ test "building goes on when nothing can be saved" {
 test "a seventeenth column is refused, a clap among sixteen is too intricate, and building goes on" {
   set_time_limit(180s)
   tab = open_workshop()
-  tab.store(:local, "workshop", json.encode(crowded_room(columns: 16)))
+  store_plan(tab, crowded_room(columns: 16))
   tab.click("Add column")
   expect refusal(tab) == "There can be only 16 columns."
 
@@ -162,5 +161,5 @@ test "a seventeenth column is refused, a clap among sixteen is too intricate, an
 
   tab.click("Start over")
   clap_and_hear(tab)
-  expect tab.texts(css("#tally")) == ["72 paths"] and Speaker.play.calls.size == 1
+  expect tally(tab) == "72 paths" and Speaker.play.calls.size == 1
 }

@@ -1,26 +1,14 @@
 // Switching pieces off and on, in the page.
-import json
 import test_tabs { BrowserTab, css }
 import ../helpers {
-  SilentSpeaker, build, clap_and_hear, map, open_workshop, outcome, place_of, refusal, stone_wall,
-  type_numbers, walk,
+  SilentSpeaker, build, clap_and_hear, map, names, off_outline, open_workshop, outcome, place_of,
+  refusal, shown_path, stone_wall, store_plan, tally_of_clap, type_numbers, walk,
 }
 import ../speaker { Speaker }
 import ./piece { Sort }
 import ./samples { crowded_room }
 
 with test_tabs, Speaker = SilentSpeaker {}
-
-fn names(tab: BrowserTab) -> List<Text> { tab.texts(css("[aria-label=Piece] option")) }
-
-// Claps, and says how many paths there were.
-fn tally(tab: BrowserTab) -> Text {
-  clap_and_hear(tab)
-  tab.texts(css("#tally")).join("")
-}
-
-// Its decibels are rounded down. cases.tests checks them to a tenth.
-fn shown_path(tab: BrowserTab) -> Text { tab.texts(css("#path")).join("") }
 
 fn with_a_wall_off() -> BrowserTab {
   tab = open_workshop()
@@ -35,11 +23,11 @@ test "the stairway goes with its banks and side view, and O brings it back" {
   tab.click("On")
   expect names(tab) == ["Stairway (off)"] and not tab.is_checked("On")
   expect tab.count(css(".tread, .terrace, .stairs")) == 0 and tab.count(css(".off path")) == 4
-  expect tally(tab) == "0 paths"
+  expect tally_of_clap(tab) == "0 paths"
 
   tab.press_in(map, "o")
   expect names(tab) == ["Stairway"] and tab.is_checked("On") and tab.count(css(".stairs")) == 1
-  expect tally(tab) == "72 paths"
+  expect tally_of_clap(tab) == "72 paths"
   expect outcome(tab) == "That's a falling chirp. 72 echoes, 7.8 semitones and 75 dB."
 }
 
@@ -47,17 +35,17 @@ test "a wall that's moved while it's off stays off, and comes back where it was 
   set_time_limit(120s)
   tab = open_workshop()
   build(tab, "wall", [37.0, 10.0, 37.0, 30.0])
-  expect tally(tab) == "1 path" and shown_path(tab).contains("29.2 ms · 79 dB")
+  expect tally_of_clap(tab) == "1 path" and shown_path(tab).contains("29.2 ms · 79 dB")
   tab.click("On")
   expect tab.is_disabled("Hear it again") and stone_wall(tab) is none
-  expect tally(tab) == "72 paths"
+  expect tally_of_clap(tab) == "72 paths"
 
   type_numbers(tab, [36.0, 10.0, 36.0, 30.0])
-  expect names(tab) == ["Stairway", "Wall 1 (off)"] and tally(tab) == "72 paths"
-  expect tab.attribute(css(".off path"), "d") == "M 36.00 10.00 L 36.00 30.00"
+  expect names(tab) == ["Stairway", "Wall 1 (off)"] and tally_of_clap(tab) == "72 paths"
+  expect off_outline(tab) == "M 36.00 10.00 L 36.00 30.00"
   tab.click("On")
   expect stone_wall(tab) == "M 36.00 10.00 L 36.00 30.00"
-  expect tally(tab) == "1 path" and shown_path(tab).contains("23.3 ms · 81 dB")
+  expect tally_of_clap(tab) == "1 path" and shown_path(tab).contains("23.3 ms · 81 dB")
 }
 
 test "a piece of any sort that's off shows only as a dashed outline, and only in the workshop" {
@@ -79,7 +67,7 @@ test "I walk through a wall that's off, and O does nothing while I walk" {
   tab.click("Walk and aim")
   walk(tab, "right", 14)
   tab.press_in(map, "o")
-  expect place_of(tab, "player") == "translate(39.00 20.00)" and tally(tab) == "72 paths"
+  expect place_of(tab, "player") == "translate(39.00 20.00)" and tally_of_clap(tab) == "72 paths"
 }
 
 test "a piece stays off while I'm in its way, and Undo takes me out of it" {
@@ -118,10 +106,10 @@ test "each switch is one step for Undo and Redo" {
   build(tab, "wall", [40.0, 20.0, 40.0, 30.0])
   build(tab, "wall", [24.0, 10.0, 24.0, 30.0])
   tab.click("On")
-  expect tally(tab) == "1 path" and shown_path(tab).contains("46.6 ms · 75 dB")
+  expect tally_of_clap(tab) == "1 path" and shown_path(tab).contains("46.6 ms · 75 dB")
   tab.type("Piece", "1")
   tab.click("On")
-  expect tally(tab) == "1 path" and shown_path(tab).contains("46.6 ms · 72 dB")
+  expect tally_of_clap(tab) == "1 path" and shown_path(tab).contains("46.6 ms · 72 dB")
   expect names(tab) == ["Wall 1", "Wall 2 (off)", "Wall 3 (off)"]
 
   for _ in 0..2 { tab.click("Undo") }
@@ -145,7 +133,7 @@ test "a hedge stays off after a reload, and in another browser tab, until Start 
   tab.reload()
   tab.click("Workshop")
   expect names(tab) == ["Curved wall", "Hedge 1 (off)"]
-  expect tally(tab) == "1 path" and shown_path(tab).contains("58.3 ms · 80 dB")
+  expect tally_of_clap(tab) == "1 path" and shown_path(tab).contains("58.3 ms · 80 dB")
 
   for _ in 0..2 {
     tab.click("On")
@@ -157,14 +145,14 @@ test "a hedge stays off after a reload, and in another browser tab, until Start 
 test "sixteen columns that are off still count, and a clap among them is heard" {
   set_time_limit(120s)
   tab = open_workshop()
-  tab.store(:local, "workshop", json.encode(crowded_room(columns: 16)))
+  store_plan(tab, crowded_room(columns: 16))
   tab.type("Piece", "4")
   for _ in 0..16 {
     for key in ["o", "n"] { tab.press_in(map, key) }
   }
 
   tab.click("Add column")
-  expect refusal(tab) == "There can be only 16 columns." and tally(tab) == "6 paths"
+  expect refusal(tab) == "There can be only 16 columns." and tally_of_clap(tab) == "6 paths"
 }
 
 test "removing a piece leaves the others' switches as they were, and a new piece is on" {
