@@ -1,7 +1,10 @@
+// The paths that the search finds in the fixed plazas.
 import ../acoustics/beam { Clap }
 import ../acoustics/fine_fan { differences }
 import ../acoustics/generated { Across, Degrees, Down, place_at }
 import ../acoustics/listen { listen }
+import ../acoustics/path { Path, Reflector }
+import ../acoustics/shape { Ray, Shape }
 import ./stage { Stage }
 
 // Each step adds as much work for the model as all the walls do, so this keeps only the lowest few.
@@ -88,4 +91,57 @@ test "wherever a listener is inside the curve, they miss little of the whole sta
   ear = level.footing(place, none) else Vector(10.0, 18.0)
   from = level.footing(place_at(player.0, player.1), ear) else ear
   expect differences_in_free_play(Clap { from, bearing: F64(degrees) }, ear) == []
+}
+
+test "the arcade's faint paths by two columns are all heard" {
+  clap = Clap { from: Vector(19.0, 20.0), bearing: 114.0 }
+  paths = listen(cloister(), clap, clap.from).paths
+
+  // A fan of 20 million rays finds as many.
+  expect paths.size == 138
+  expect paths.count(path => path.route.reflectors.size == 1) == 9
+}
+
+test "every path runs from the clap to the ear, by true reflections and through nothing" (
+  stage: Stage,
+  x: Across,
+  y: Down,
+  degrees: Degrees,
+) {
+  set_time_limit(120s)
+  level = stage.level()
+  from = level.footing(place_at(x, y), level.friend) else level.start.from
+  for path in listen(
+    level.plaza,
+    Clap { from, bearing: F64(degrees) },
+    level.friend else from,
+  ).paths {
+    expect path.corners[0].place == from
+    expect leg(path, 0).direction.dot(Vector.toward(F64(degrees))) >= 15.01.to_radians().cos()
+    expect path.corners[path.corners.size - 1].place.distance_to(level.friend else from) < 0.501
+    for i in 1..path.corners.size {
+      length = path.corners[i].place.distance_to(path.corners[i - 1].place)
+      expect level.plaza.stop(leg(path, i - 1)).distance > length - 1e-4
+    }
+
+    for i, reflector in path.route.reflectors {
+      (before, after) = (leg(path, i), leg(path, i + 1))
+      mirror = outline(level.plaza, reflector)
+      expect mirror.distance_to(after.from) < 1e-6
+      bounced = mirror.reflect(before, before.from.distance_to(after.from))
+      expect bounced.direction.distance_to(after.direction) < 1e-6
+    }
+  }
+}
+
+fn leg(path: Path, index: Int) -> Ray {
+  from = path.corners[index].place
+  Ray { from, direction: (path.corners[index + 1].place - from).unit() }
+}
+
+fn outline(plaza: Plaza, reflector: Reflector) -> Shape {
+  match reflector {
+    :wall(index, _) => plaza.walls[index].shape
+    :step(number) => :line((plaza.stairway else panic("there's no stairway")).edge(number))
+  }
 }

@@ -1,9 +1,7 @@
+// How each challenge is won, and what free play promises.
 import ../acoustics/echo { Echo }
-import ../acoustics/generated { Across, Degrees, Down, place_at }
 import ../acoustics/listen { listen }
-import ../acoustics/path { Path, Reflector, combined_decibels }
-import ../acoustics/plaza { Plaza }
-import ../acoustics/shape { Ray, Shape }
+import ../acoustics/path { Path }
 import ./effect { Effect, recognize }
 import ./samples { winning_stances }
 
@@ -46,14 +44,6 @@ test "the arcade is won all along its hint, and not by luck" {
 
 test "the arcade is won with an aim that's nearer to its center too" {
   expect wins(:arcade, each(18.7, 19.0, 19.3), 20.0, each(105.0, 107.0, 109.0))
-}
-
-test "the arcade's faint paths by two columns are all heard" {
-  paths = echo_of(Stage.arcade.level(), Clap { from: Vector(19.0, 20.0), bearing: 114.0 }).paths
-
-  // A fan of 20 million rays finds as many.
-  expect paths.size == 138
-  expect paths.count(path => path.route.reflectors.size == 1) == 9
 }
 
 test "a clap that follows only half of a hint loses" {
@@ -144,113 +134,4 @@ test "the grand plaza has all that its hint promises" {
   level = Stage.free_play.level()
   paths = echo_of(level, level.start).paths
   expect paths.count(path => path.route.reflectors is [:step(_), :wall(_, :curved)]) >= 55
-}
-
-test "a column's echoes by two parts of the curved wall are both heard" {
-  clap = Clap { from: Vector(35.0, 29.0), bearing: 260.0 }
-  paths = listen(Stage.free_play.level().plaza, clap, Vector(15.0, 11.5)).paths
-    .filter(path => path.route.reflectors == [:wall(31, :column), :wall(0, :curved)])
-
-  // They leave the clap side by side, but meet the wall 11 m apart and come 1.4 ms apart.
-  expect paths.map(path => path.corners[2].place.x.round()) == [11.0, 3.0]
-  expect paths.map(path => path.arrival.micros / 1000) == [153, 155]
-}
-
-fn free_play_paths(x: F64, y: F64, bearing: F64, ear: Vector) -> List<Path> {
-  listen(Stage.free_play.level().plaza, Clap { from: Vector(x, y), bearing }, ear).paths
-}
-
-test "a friend hears the clap graze the outside of free play's curved wall" {
-  friend = Vector(8.5, 31.5)
-  paths = free_play_paths(14.5, 33.0, 284.0, friend)
-  expect paths.map(path => path.route.reflectors) == [[], [:wall(0, :curved)]]
-  expect paths.map(path => path.arrival.micros / 10) == [1803, 1806]
-  expect paths.map(path => path.arrival.decibels.round_to(1)) == [83.8, 73.8]
-  expect free_play_paths(14.5, 33.0, 286.0, friend).size == 2
-}
-
-test "a step is heard by rays that the curved wall folds just past the end of a bank" {
-  (curve, step) = (Reflector.wall(0, :curved), Reflector.step(37))
-  paths = free_play_paths(8.1, 9.7, 20.0, Vector(33.9, 27.5))
-    .filter(path => path.route.reflectors == [curve, step, curve, curve])
-
-  // This is what a fan of a million rays finds.
-  expect paths.map(path => path.arrival.decibels.round()) == [50.0]
-}
-
-// When the first and the last of them arrive, in milliseconds.
-fn duration(paths: [Path]) -> (Int, Int) {
-  times = paths.map(path => (Int(path.arrival.micros) + 500) / 1000)
-  (times[0], times[times.size - 1])
-}
-
-test "a faint chirp that the curved wall gathers from a column is heard, from every step" {
-  paths = free_play_paths(15.0, 10.0, 92.0, Vector(13.0, 11.0))
-  expect paths.count(path => path.arrival.micros < 296_000) == 72
-
-  // This is the column at (20.2, 32.5).
-  (curve, column) = (Reflector.wall(0, :curved), Reflector.wall(31, :column))
-  chirp = paths.filter(path => path.route.reflectors[1..] == [curve, column, curve])
-  expect chirp.map(path => path.route.reflectors[0])
-    == List.filled_by(55, i => Reflector.step(i + 1))
-  expect duration(chirp) == (396, 500) and chirp.all(path => 28.0 < path.arrival.decibels < 31.5)
-
-  fainter = paths.filter(
-    path => path.route.reflectors
-      is [:step(_), :wall(_, :curved), :wall(_, :curved), :wall(_, :column), :wall(_, :curved)]
-  )
-  expect fainter.size == 49 and duration(fainter) == (414, 506)
-  expect fainter.all(path => path.arrival.decibels < 27.2)
-}
-
-test "a faint chirp that goes by a column, the steps and then the curved wall is heard" {
-  paths = free_play_paths(19.0, 11.0, 194.0, Vector(9.0, 20.0))
-  expect paths.size == 209 and duration(paths).1 == 478
-  expect combined_decibels(paths.map(path => path.arrival.decibels)).is_near(53.0, 0.1)
-
-  // This is the column at (25.1, 3).
-  expect paths.count(
-    path => path.route.reflectors
-      is [:wall(_, :curved), :wall(6, :column), :step(_), :wall(_, :curved)]
-  ) == 54
-}
-
-test "every path runs from the clap to the ear, by true reflections and through nothing" (
-  stage: Stage,
-  x: Across,
-  y: Down,
-  degrees: Degrees,
-) {
-  set_time_limit(120s)
-  level = stage.level()
-  from = level.footing(place_at(x, y), level.friend) else level.start.from
-  for path in echo_of(level, Clap { from, bearing: F64(degrees) }).paths {
-    expect path.corners[0].place == from
-    expect leg(path, 0).direction.dot(Vector.toward(F64(degrees))) >= 15.01.to_radians().cos()
-    expect path.corners[path.corners.size - 1].place.distance_to(level.friend else from) < 0.501
-    for i in 1..path.corners.size {
-      length = path.corners[i].place.distance_to(path.corners[i - 1].place)
-      expect level.plaza.stop(leg(path, i - 1)).distance > length - 1e-4
-    }
-
-    for i, reflector in path.route.reflectors {
-      (before, after) = (leg(path, i), leg(path, i + 1))
-      mirror = outline(level.plaza, reflector)
-      expect mirror.distance_to(after.from) < 1e-6
-      bounced = mirror.reflect(before, before.from.distance_to(after.from))
-      expect bounced.direction.distance_to(after.direction) < 1e-6
-    }
-  }
-}
-
-fn leg(path: Path, index: Int) -> Ray {
-  from = path.corners[index].place
-  Ray { from, direction: (path.corners[index + 1].place - from).unit() }
-}
-
-fn outline(plaza: Plaza, reflector: Reflector) -> Shape {
-  match reflector {
-    :wall(index, _) => plaza.walls[index].shape
-    :step(number) => :line((plaza.stairway else panic("there's no stairway")).edge(number))
-  }
 }

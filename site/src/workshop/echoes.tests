@@ -1,13 +1,73 @@
+// The paths in the workshop's plazas: a few that are worked out by hand, and then many that are
+// compared with models.
+import ../acoustics/beam { Clap }
 import ../acoustics/fine_fan { differences }
 import ../acoustics/listen { TooIntricate, listen }
 import ../acoustics/path { Path, Reflector }
 import ../acoustics/shape { Line }
+import ../acoustics/stairway { Stairway }
 import ../acoustics/vector { Vector }
+import ../challenges/plazas { temple, temple_stairs }
 import ./clash { distance_from }
-import ./layout { Layout }
-import ./piece { Piece }
-import ./samples { crowded_room, paths_in }
+import ./layout { Layout, Refusal, starting_plan }
+import ./piece { Heading, Piece }
+import ./samples { crowded_room, curve, figures, hedge, paths_among, paths_in, post, wall }
 import ./sketch { sketch, sketch_bowl }
+
+fn sound_alike(ours: [Path], theirs: [Path]) -> Bool {
+  ours.size == theirs.size and List.filled_by(ours.size, i => i).all(i => {
+    (a, b) = (ours[i].arrival, theirs[i].arrival)
+    a.micros == b.micros and a.decibels.is_near(b.decibels, 0.001)
+  })
+}
+
+const deep_steps = Stairway { ..temple_stairs, steps: 40, tread: 0.5 }
+
+test "the start has the same 72 paths as Chirp does from there" {
+  (found, stance) = (paths_among(starting_plan.pieces), starting_plan.stance)
+  expect found.size == 72 and sound_alike(found, listen(temple(), stance, stance.from).paths)
+}
+
+test "a stairway sounds the same whichever way it climbs" {
+  (heading, foot) = each(
+    (Heading.north, Vector(32.0, 21.0)),
+    (Heading.south, Vector(32.0, 19.0)),
+    (Heading.west, Vector(21.0, 20.0)),
+  )
+  turned = Stairway { ..deep_steps, foot, uphill: heading.uphill }
+  stance = Clap { from: foot - heading.uphill * 9.0, bearing: heading.uphill.bearing() }
+  expect sound_alike(
+    paths_among([:stairway(turned)], stance: stance),
+    paths_among([:stairway(deep_steps)]),
+  )
+}
+
+test "a seam returns one path, and with a wall opposite, six" {
+  seam = [wall(40.0, 10.0, 40.0, 20.0), wall(40.0, 20.0, 40.0, 30.0)]
+  expect figures(paths_among(seam)) == [(46.6, 75.4)]
+  found = paths_among(seam + [wall(24.0, 10.0, 24.0, 30.0)])
+  expect found.map(path => path.millimeters) == [16_000, 32_000, 48_000, 64_000, 80_000, 96_000]
+  expect figures(found)[5] == (279.9, 57.6)
+}
+
+test "a corner with the steps returns one path for each of two steps" {
+  stance = Clap { from: Vector(36.0, 20.0), bearing: 45.0 }
+  found = paths_among(starting_plan.pieces + [wall(33.0, 15.0, 41.0, 15.0)], stance: stance)
+  expect figures(found) == [(41.8, 64.1), (42.8, 56.1)]
+  for i, path in found {
+    route = path.route.reflectors
+    expect route.size == 2 and route.has(:wall(0, :flat)) and route.has(:step(i + 1))
+  }
+
+  expect paths_among(starting_plan.pieces + [wall(33.0, 15.0, 42.0, 15.0)]) fails Refusal { .. }
+}
+
+test "a column, a curve and a hedge" {
+  bowl = curve(32.0, 20.0, 10.0, 45.0, 135.0)
+  expect figures(paths_among([post(40.0, 20.0)])) == [(44.3, 62.9)]
+  expect figures(paths_among([bowl])) == [(58.3, 80.7)]
+  expect figures(paths_among([bowl, hedge(37.0, 10.0, 37.0, 20.0)])) == [(58.3, 77.7)]
+}
 
 fn differences_in(seed: Int, most_columns: Int) -> List<Text> {
   differences_from_fan(sketch(seed, most_columns, most_steps: 8))

@@ -1,10 +1,10 @@
-// Short ways to write pieces and plans in a test.
+// Short ways to write pieces and plans in a test, and to listen to them.
 import ../acoustics/beam { Clap }
 import ../acoustics/listen { listen }
 import ../acoustics/path { Path }
 import ../acoustics/shape { Line }
 import ../acoustics/vector { Vector }
-import ./layout { Layout, Plan }
+import ./layout { Layout, Plan, starting_plan }
 import ./piece { Curve, Piece }
 
 pub fn wall(x1: F64, y1: F64, x2: F64, y2: F64) -> Piece {
@@ -40,4 +40,18 @@ pub fn crowded_room(columns: Int) -> Plan {
 // What the friend hears, or else the player. The plan has to be valid.
 pub fn paths_in(plan: Plan) -> List<Path> {
   listen(Layout(plan).plaza(), plan.stance, plan.friend else plan.stance.from).paths
+}
+
+// What the player hears among these pieces.
+pub fn paths_among(
+  pieces: [Piece],
+  stance: Clap = starting_plan.stance,
+  off: [Int] = [],
+) -> List<Path> {
+  paths_in(Plan { pieces, stance, off: Set.of(off) })
+}
+
+// Each path's milliseconds and decibels, to a tenth.
+pub fn figures(found: [Path]) -> List<(F64, F64)> {
+  found.map(it => ((F64(it.arrival.micros) / 1000.0).round_to(1), it.arrival.decibels.round_to(1)))
 }

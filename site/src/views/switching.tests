@@ -1,12 +1,13 @@
-// Switching pieces off and on, in the page.
+// Switching pieces off and on, in the page. workshop/off.tests has how they sound, to a tenth of a
+// decibel.
 import test_tabs { BrowserTab, css }
 import ../helpers {
   SilentSpeaker, build, clap_and_hear, map, names, off_outline, open_workshop, outcome, place_of,
   refusal, shown_path, stone_wall, store_plan, tally_of_clap, type_numbers, walk,
 }
 import ../speaker { Speaker }
-import ./piece { Sort }
-import ./samples { crowded_room }
+import ../workshop/piece { Sort }
+import ../workshop/samples { crowded_room }
 
 with test_tabs, Speaker = SilentSpeaker {}
 
