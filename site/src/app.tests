@@ -1,4 +1,4 @@
-import test_tabs { css, open_tab }
+import test_tabs { BrowserTab, css, open_tab }
 import ./challenges/samples { winning_stances }
 import ./helpers { Phone, clap_and_hear, map, outcome, readings, stand, tab_of }
 
@@ -103,6 +103,52 @@ test "on a phone, the workshop's map shows above whichever tool is in use" {
   }
 
   expect not tab.overflows_horizontally(css("html"))
+}
+
+const parts: List<(Text, Text)> = [
+  ("task", css("section:has(> h2)")),
+  ("map", map),
+  ("controls", css("[aria-label=Controls]")),
+  ("verdict", css("[aria-label=Verdict]")),
+  ("friend", css("[aria-label='Free play']")),
+  ("tools", css("[aria-label=Building]")),
+  ("chart", css("[aria-label=Echoes]")),
+  ("side view", css("figure")),
+  ("help", css("button.link")),
+]
+
+// The names of the page's parts, from the top, of those that start this far right or farther.
+fn order_of_parts(tab: BrowserTab, left: F64 = 0.0) -> Text {
+  parts
+    .filter(((_, target)) => tab.count(target) > 0 and tab.bounding_box(target).x >= left)
+    .sorted_by(((_, target)) => tab.bounding_box(target).y)
+    .map(((name, _)) => name)
+    .join(", ")
+}
+
+test "upright, the page is one column, with the map under the task" {
+  set_time_limit(120s)
+  tab = open_tab("/")
+  (width, height) = each((390, 800), (768, 1024))
+  tab.resize(width, height)
+  expect order_of_parts(tab) == "task, map, controls, verdict, chart, side view, help"
+  tab.click("Free play")
+  expect order_of_parts(tab) == "task, map, controls, chart, friend, side view, help"
+  tab.click("Workshop")
+  expect order_of_parts(tab) == "task, map, controls, friend, tools, chart, side view, help"
+}
+
+test "sideways, and in a low window, all the rest is beside the map" {
+  set_time_limit(120s)
+  tab = open_tab("/")
+  (width, height) = each((844, 390), (1366, 450))
+  tab.resize(width, height)
+  edge = tab.bounding_box(map).x + tab.bounding_box(map).width
+  expect order_of_parts(tab, left: edge) == "task, controls, verdict, chart, side view, help"
+  tab.click("Free play")
+  expect order_of_parts(tab, left: edge) == "task, controls, friend, chart, side view, help"
+  tab.click("Workshop")
+  expect order_of_parts(tab, left: edge) == "task, controls, friend, tools, chart, side view, help"
 }
 
 test "random use breaks nothing" {

@@ -1,5 +1,5 @@
 import test_tabs { BrowserTab, css, open_tab }
-import ../helpers { clap_and_hear, drag, map, place_of, shown_path }
+import ../helpers { clap_and_hear, drag, map, open_workshop, outcome, place_of, shown_path }
 
 with test_tabs
 
@@ -26,6 +26,15 @@ test "a friend comes to a free spot, and listens wherever they're dragged" {
   expect shown_path(tab) == "Path 1: 10.0 m · 29.2 ms · 79 dB · direct"
   tab.click("Chirp")
   expect tab.is_visible("What you hear")
+}
+
+test "in the workshop, the page says how to move a friend" {
+  tab = open_workshop()
+  tab.click("Let a friend listen")
+  expect outcome(tab) == "To move your friend, choose Walk and aim."
+  tab.click("Walk and aim")
+  expect outcome(tab)
+    == "Drag your friend to wherever you'd like to listen from. Shift and the arrows move them too."
 }
 
 test "in a challenge, the friend stays put" {

@@ -1,7 +1,7 @@
 import test_tabs { BrowserTab, css }
 import ../helpers {
-  SilentSpeaker, build, clap_and_hear, drag, map, off_outline, open_workshop, place_of, refusal,
-  stone_wall, swipe,
+  SilentSpeaker, build, clap_and_hear, drag, map, names, off_outline, open_workshop, outcome,
+  place_of, refusal, stone_wall, swipe, tally_of_clap,
 }
 import ../speaker { Speaker }
 
@@ -55,6 +55,39 @@ test "an outline can be picked up, dragged onto me and reshaped, and stays off" 
   drag(tab, (32.0, 10.0), (50.0, 10.0))
   expect off_outline(tab) == "M 50.00 10.00 L 32.00 30.00"
   expect stone_wall(tab) is none and refusal(tab) == "" and is_at_start(tab)
+}
+
+test "a hedge that's reshaped by its rings is still a hedge, and is saved as one" {
+  set_time_limit(120s)
+  tab = open_workshop()
+  build(tab, "hedge", [37.0, 10.0, 37.0, 30.0])
+  expect tally_of_clap(tab) == "0 paths"
+  for (from, to) in [((37.0, 30.0), (37.0, 20.0)), ((37.0, 10.0), (35.0, 12.0))] {
+    drag(tab, from, to)
+    expect names(tab) == ["Stairway", "Hedge 1"] and tally_of_clap(tab) == "72 paths"
+    expect outcome(tab) == "That's a falling chirp. 72 echoes, 7.8 semitones and 72 dB."
+  }
+
+  saved = `{"pieces":[{"stairway":{"foot":{"x":41,"y":20},"uphill":{"x":1,"y":0},"width":13,`
+    + `"steps":72,"tread":0.3,"rise":0.3}},`
+    + `{"hedge":{"from":{"x":35,"y":12},"to":{"x":37,"y":20}}}],`
+    + `"stance":{"from":{"x":32,"y":20},"bearing":90},"off":[]}`
+  expect tab.stored(:local, "workshop") == saved
+}
+
+test "a finger that wobbles only chooses a piece, but one that has moved it can go back as far" {
+  set_time_limit(120s)
+  tab = with_a_wall()
+  tab.resize(390, 800)
+  tab.type("Piece", "Stairway")
+  swipe(tab, (28.0, 15.0), (27.5, 15.0))
+  expect tab.value("From east") == "28" and stone_wall(tab) == first_wall
+
+  tab.type("Piece", "Stairway")
+  tab.finger_down(map, 28.0, 15.0)
+  for east in [27.0, 27.5] { tab.finger_move(map, east, 15.0) }
+  tab.finger_up()
+  expect stone_wall(tab) == "M 27.50 10.00 L 27.50 30.00"
 }
 
 // The stairway is first in the list.

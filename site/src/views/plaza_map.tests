@@ -1,5 +1,5 @@
 import test_tabs { BrowserTab, css, open_tab }
-import ../helpers { drag, map, walk }
+import ../helpers { clap_and_hear, drag, map, walk }
 
 with test_tabs
 
@@ -14,6 +14,18 @@ test "dragging the player moves them, and pressing elsewhere aims" {
   tab.pointer_up()
   expect stands(tab) == "20.0 m east and 25.0 m south, facing 315°."
   expect tab.value("Aim") == "315"
+}
+
+test "only the left button aims" {
+  tab = open_tab("/")
+  tab.type("Aim", "45")
+  clap_and_hear(tab)
+  tab.right_click(map)
+  expect tab.value("Aim") == "45"
+  tab.click("Hear it again")
+  expect tab.is_visible("Full speed")
+  tab.click(map)
+  expect tab.value("Aim") == "90" and tab.is_disabled("Hear it again")
 }
 
 test "the player can't be dragged onto the steps" {

@@ -1,14 +1,16 @@
-import test_tabs { css, open_tab, wait }
-import ../helpers { clap_and_hear, map, outcome, readings, walk }
+import test_tabs { BrowserTab, css, open_tab, wait }
+import ../helpers { clap_and_hear, map, outcome, readings, stand, tally_of_clap, walk }
 
 with test_tabs
 
 const won_tabs = css("[role=tab]:has(.tick)")
 
+fn targets(tab: BrowserTab) -> List<Text> { tab.texts(css("[aria-label=Verdict] small")) }
+
 test "from far off, the chirp doesn't fall enough" {
   tab = open_tab("/")
   expect readings(tab) == ["–", "–", "–"]
-  expect tab.texts(css("[aria-label=Verdict] small")) == ["/ 40+", "/ 7.0+ semitones", "/ 62+ dB"]
+  expect targets(tab) == ["/ 40+", "/ 7.0+ semitones", "/ 62+ dB"]
   clap_and_hear(tab)
 
   // The paths grow by 0.579 m at the bottom and 0.777 m at the top.
@@ -49,6 +51,26 @@ test "a whisper is judged at the friend's ear" {
   tab.type("Aim", "0")
   clap_and_hear(tab)
   expect tab.texts(won_tabs) == ["Whisper"]
+}
+
+test "a whisper is read by its wait and its loudness, and has no pitch" {
+  set_time_limit(120s)
+  tab = open_tab("/")
+  stand(tab, :whisper, 7.0, 28.0, 355)
+  expect tally_of_clap(tab) == "2 paths" and tab.texts(won_tabs) == ["Whisper"]
+  expect tab.texts(css(".met > :first-child")) == ["Wait for first sound", "Loudness"]
+  expect readings(tab) == ["227", "72"] and targets(tab) == ["/ 120+ ms", "/ 68+ dB"]
+  expect tab.count(css(".pitch")) == 0
+}
+
+test "the last challenge leads on to free play" {
+  set_time_limit(120s)
+  tab = open_tab("/")
+  stand(tab, :long_way, 18.0, 15.4, 90)
+  expect tally_of_clap(tab) == "2 paths"
+  expect readings(tab) == ["482", "56"] and targets(tab) == ["/ 450+ ms", "/ 45+ dB"]
+  tab.click("Next: Free play")
+  expect tab.texts(css("h2")) == ["The grand plaza"]
 }
 
 test "wins in two tabs at once are both kept" {

@@ -1,10 +1,15 @@
 import test_tabs { css, wait }
+import ../acoustics/beam { Clap }
+import ../acoustics/stairway { Stairway }
+import ../acoustics/vector { Vector }
 import ../helpers {
   SilentSpeaker, build, clap_and_hear, map, names, open_workshop, outcome, place_of, refusal,
   shown_path, stone_wall, store_plan, tally, type_numbers, walk,
 }
 import ../speaker { Speaker }
-import ../workshop/samples { crowded_room }
+import ../workshop/layout { Plan }
+import ../workshop/piece { Piece }
+import ../workshop/samples { crowded_room, curve, post }
 
 with test_tabs, Speaker = SilentSpeaker {}
 
@@ -73,6 +78,21 @@ test "typed numbers snap, and a stairway can be turned" {
   expect tab.count(css("g[transform='translate(50.00 30.00) rotate(-90)'] .tread")) == 72
   tab.click("Undo")
   expect tab.value("Foot east") == "41" and tab.value("Climbs") == "east"
+}
+
+test "the form says when it has something to apply" {
+  tab = open_workshop()
+  note = css("form p")
+  expect tab.texts(note) == ["Lengths are in meters."]
+  tab.type("Steps", "40")
+  expect tab.texts(note) == ["Press Apply or Enter to build this."]
+  tab.click("Apply")
+  expect tab.texts(note) == ["Lengths are in meters."]
+
+  tab.type("Climbs", "north")
+  expect tab.texts(note) == ["Press Apply or Enter to build this."]
+  tab.type("Climbs", "east")
+  expect tab.texts(note) == ["Lengths are in meters."]
 }
 
 test "Undo puts back a wall and me, and a reload keeps them" {
@@ -162,4 +182,28 @@ test "a seventeenth column is refused, a clap among sixteen is too intricate, an
   tab.click("Start over")
   clap_and_hear(tab)
   expect tally(tab) == "72 paths" and Speaker.play.calls.size == 1
+}
+
+test "a small plaza that's too intricate stays so, until a column is switched off" {
+  set_time_limit(180s)
+  (foot, uphill) = (Vector(38.5, 21.0), Vector(1.0, 0.0))
+  pieces = [
+    Piece.stairway(Stairway { foot, uphill, width: 14.5, steps: 50, tread: 0.2, rise: 0.14 }),
+    curve(35.0, 22.0, 3.5, 146.0, 53.0),
+    post(34.5, 19.5),
+    post(33.5, 24.5),
+    post(32.5, 21.0),
+  ]
+  tab = open_workshop()
+  store_plan(tab, Plan { pieces, stance: Clap { from: Vector(36.5, 23.5), bearing: 93.0 } })
+  for _ in 0..2 {
+    tab.click("Clap")
+    expect outcome(tab).starts_with("That clap is too intricate")
+  }
+
+  tab.type("Piece", "Column 3")
+  tab.click("On")
+  expect not outcome(tab).contains("too intricate")
+  tab.click("Clap")
+  expect not outcome(tab).contains("too intricate") and tab.is_visible("Skip to sound")
 }
