@@ -20,7 +20,7 @@ const stride = 0.5
 // It can carry them this many strides, to get past a wall.
 const longest_hop = 6
 
-// A friend who's invited to free play takes the first of these that the player isn't in.
+// A friend who's invited takes the first of these that the player isn't in.
 const guest_places: List<Vector> = [Vector(10.0, 18.0), Vector(16.0, 18.0)]
 
 pub type Phase = aiming | spreading | sounding | heard
@@ -71,12 +71,13 @@ pub live level = if @is_workshop {
   @stage.level()
 }
 
-pub live is_free_play = @level.goal is none
-pub live is_won = not @is_free_play and @verdict is some(verdict) and verdict.is_won()
+// Free play and the workshop aren't challenges, since there's nothing to win in them.
+pub live is_challenge = @level.goal is not none
+pub live is_won = @is_challenge and @verdict is some(verdict) and verdict.is_won()
 pub live stages_won = @progress.value.won
 
-// Only a friend who has been invited to free play can be moved.
-pub live has_guest = @is_free_play and @friend is not none
+// A friend whom the player has invited can be moved, but a challenge's friend can't.
+pub live has_guest = not @is_challenge and @friend is not none
 
 // How many milliseconds of the clap have been shown so far.
 pub live revealed = if @phase == :spreading { @elapsed } else { @attempt?.last_shown else 0.0 }
@@ -217,11 +218,11 @@ action perform(first: Phase) {
 
 fn judge(heard: Attempt) {
   arrivals = heard.echo.arrivals()
-  if @is_free_play {
+  if not @is_challenge {
     @effect = if @is_workshop { recognize_with_tone(arrivals) } else { recognize(arrivals) }
   }
 
-  goal = if @is_free_play { @effect?.goal } else { @level.goal }
+  goal = if @is_challenge { @level.goal } else { @effect?.goal }
   @verdict = goal?.judge(arrivals)
   played = @stage
   if @is_won {

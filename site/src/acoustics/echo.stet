@@ -13,8 +13,8 @@ pub type Echo { pub readonly paths: List<Path> }
   // They're in order of arrival.
   claim every i in 1..@paths.size { @paths[i - 1].arrival.micros <= @paths[i].arrival.micros }
 
-// One path can be found in several pieces, if a corner or an obstacle has cut its rays apart. The
-// loudest piece stands for it, and gets the energy of the others.
+// One path can be found in several fragments, if a corner or an obstacle has cut its rays apart.
+// The loudest fragment stands for it, and gets the energy of the others.
 pub fn Echo.new(found: [Path]) -> Echo {
   // No path is made up, and none is left out unless it's already there.
   claim every kept in result.paths {
@@ -24,9 +24,9 @@ pub fn Echo.new(found: [Path]) -> Echo {
   claim every path in found { is_counted(path, result.paths) }
 
   var paths = List<Path>()
-  pieces = found.sorted_by(piece => -piece.arrival.decibels)
-  for done, path in pieces {
-    invariant every piece in pieces[..done] { is_counted(piece, paths) }
+  fragments = found.sorted_by(fragment => -fragment.arrival.decibels)
+  for done, path in fragments {
+    invariant every fragment in fragments[..done] { is_counted(fragment, paths) }
 
     match paths.find_where(kept => are_same(kept, path)) {
       some(index) => paths[index].add_energy(path.arrival.decibels)

@@ -32,7 +32,7 @@ test "paths are put in order of arrival" {
   expect lengths([]) == []
 }
 
-test "two equal pieces of one path are 3 dB louder together" {
+test "two equal fragments of one path are 3 dB louder together" {
   [arrival] =
     Echo([by(:step(1), 8.0, 0.0), by(:step(1), 8.0, 0.1)]).arrivals() else panic("not one")
   expect arrival.decibels.is_near(63.01, 0.01)

@@ -119,11 +119,11 @@ fn Fan.hear(edit self, number: Int, trip: Trip, on_map: F64) {
   }
 }
 
-// In a drawn plaza, routes that unfold alike are taken together, under the first that was met.
+// In a player's plaza, routes that unfold alike are taken together, under the first that was met.
 fn Fan.stand_in(edit self, route: [Reflector]) -> List<Reflector> {
   if @stand_ins.get(route) is some(known) { return known }
   var first: List<Reflector> = route
-  if @plaza.is_drawn {
+  if @plaza.is_player_built {
     first = @unfoldings.get_or_insert(unfolding(@plaza, route), route)
   }
 

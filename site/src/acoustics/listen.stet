@@ -30,10 +30,10 @@ pub const faintest_decibels = 25.0
 // A route is tried unless it looks too faint by this many decibels.
 const least_energy: F64 = energy_under_faintest(1.0)
 
-// A drawn plaza's seams and shadows cut paths into pieces, so there fainter ones are followed. By
-// columns there are too many to go far.
-const least_piece: F64 = energy_under_faintest(21.0)
-const least_scattered_piece: F64 = energy_under_faintest(4.0)
+// A player's plaza's seams and shadows cut paths into fragments, so there fainter ones are
+// followed. By columns there are too many to go far.
+const least_fragment: F64 = energy_under_faintest(21.0)
+const least_scattered_fragment: F64 = energy_under_faintest(4.0)
 
 fn energy_under_faintest(decibels: F64) -> F64 {
   10.0.pow((faintest_decibels - decibels - clap_decibels) / 10.0)
@@ -47,8 +47,8 @@ const regathering = 3.0
 // fan's.
 const least_strips = 4
 
-// Among a drawn plaza's columns, the search gives up after comparing a probe with a landmark this
-// many times. It counts work and not time, so that a clap is treated alike on every machine.
+// Among a player's plaza's columns, the search gives up after comparing a probe with a landmark
+// this many times. It counts work and not time, so that a clap is treated alike on every machine.
 const most_effort = 8_000_000
 
 // The scouts' leads are followed for this much more. That's counted apart, so it gets no clap
@@ -58,7 +58,7 @@ const most_guides = 8
 
 pub data TooIntricate {}
 
-// Only a drawn plaza needs its landmarks.
+// Only a player's plaza needs its landmarks.
 data Scene { plaza: Plaza, clap: Clap, ear: Vector, landmarks: List<Landmark> }
 
 // Something that returns sound, and the least distance from there to the ear. `gains` says how many
@@ -74,7 +74,7 @@ fn Trace.ends_like(self, other: Trace) -> Bool {
   if @fate is :heard(_) { other.fate is :heard(_) } else { @fate == other.fate }
 }
 
-// A path or a piece of one, as the plain data that can come out of Wasm.
+// A path or a fragment of one, as the plain data that can come out of Wasm.
 pub data Find { reflectors: List<Reflector>, way: List<Int>, corners: List<Corner>, decibels: F64 }
 
 fn Find.path(self) -> Path {
@@ -91,14 +91,14 @@ pub fn listen(plaza: Plaza, clap: Clap, ear: Vector) -> Echo {
     every path in result.paths { path.arrival.decibels >= 25.0 }
   }
 
-  // A plaza without columns is never refused, and nor is one that the player hasn't drawn.
+  // A plaza without columns is never refused, and nor is one that the player hasn't built.
   claim if fails {
-    plaza.is_drawn and plaza.walls.any(wall => wall.kind == :column)
+    plaza.is_player_built and plaza.walls.any(wall => wall.kind == :column)
   }
 
   finds = search(plaza, clap, ear) else fail TooIntricate {}
 
-  // A path's pieces are joined first, since it can be loud enough when none of them is.
+  // A path's fragments are joined first, since it can be loud enough when none of them is.
   var echo = Echo(finds.map(find => find.path()))
   echo.drop_fainter_than(faintest_decibels)
   echo
@@ -107,11 +107,17 @@ pub fn listen(plaza: Plaza, clap: Clap, ear: Vector) -> Echo {
 // The page runs this as Wasm. It gives none if it gave up, and never just some of the paths.
 export fn search(plaza: Plaza, clap: Clap, ear: Vector) -> List<Find>? {
   claim if result is none {
-    plaza.is_drawn and plaza.walls.any(wall => wall.kind == :column)
+    plaza.is_player_built and plaza.walls.any(wall => wall.kind == :column)
   }
 
-  may_give_up = plaza.is_drawn and plaza.has_columns()
-  scene = Scene { plaza, clap, ear, landmarks: if plaza.is_drawn { landmarks(plaza) } else { [] } }
+  may_give_up = plaza.is_player_built and plaza.has_columns()
+  scene = Scene {
+    plaza,
+    clap,
+    ear,
+    landmarks: if plaza.is_player_built { landmarks(plaza) } else { [] },
+  }
+
   targets = scene.targets()
   curves = targets.filter(target => target.reflector is :wall(_, :curved))
 
@@ -140,7 +146,7 @@ export fn search(plaza: Plaza, clap: Clap, ear: Vector) -> List<Find>? {
     }
   }
 
-  if not plaza.is_drawn { return found.map(row => scene.find(row)) }
+  if not plaza.is_player_built { return found.map(row => scene.find(row)) }
   if plaza.has_columns() and not curves.is_empty() {
     found.append(scene.overlooked(found, targets))
   }
@@ -148,8 +154,8 @@ export fn search(plaza: Plaza, clap: Clap, ear: Vector) -> List<Find>? {
   worth_joining(spliced(found).map(row => scene.find(row)))
 }
 
-// Joining takes longer the more pieces there are, so this leaves out those of any way that's too
-// faint even with all of its pieces together.
+// Joining takes longer the more fragments there are, so this leaves out those of any way that's too
+// faint even with all of its fragments together.
 fn worth_joining(finds: [Find]) -> List<Find> {
   var energies = Map<List<Int>, F64>()
   for find in finds {
@@ -173,8 +179,8 @@ fn can_follow(route: Route, reflector: Reflector) -> Bool {
 }
 
 fn Scene.least_to_try(self, is_scattered: Bool) -> F64 {
-  if not @plaza.is_drawn { return least_energy }
-  if is_scattered { least_scattered_piece } else { least_piece }
+  if not @plaza.is_player_built { return least_energy }
+  if is_scattered { least_scattered_fragment } else { least_fragment }
 }
 
 // The paths that go to the target, and then only to curved walls, up to `bounces` more times. Few

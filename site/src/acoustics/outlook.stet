@@ -1,4 +1,4 @@
-// What each of a sheaf's rays meets first, in a plaza that the player has drawn.
+// What each of a sheaf's rays meets first, in a plaza that the player has built.
 //
 // The other plazas are open enough for a sheaf to keep its hidden rays. Here walls can cross, or
 // close a room, so a sheaf is cut at the edge of every shadow, and only what's lit goes on.
@@ -44,7 +44,7 @@ pub fn Outlook.new(sheaf: Sheaf, plaza: Plaza, landmarks: [Landmark]) -> Outlook
 }
 
 pub fn Outlook.off(edit self, reflector: Reflector, shape: Shape) -> List<Sheaf> {
-  if not @plaza.is_drawn { return @sheaf.off(@plaza, reflector, shape) }
+  if not @plaza.is_player_built { return @sheaf.off(@plaza, reflector, shape) }
   spans = if reflector is :wall(index, _) { @spans_on(index) } else { @spans_reaching(shape) }
   @sheaf.spans_off(spans, reflector, shape)
 }
@@ -58,7 +58,7 @@ fn Outlook.spans_on(edit self, wall: Int) -> List<Span> {
 // The rays that may get to a step or an ear. No wall crosses either of those.
 pub fn Outlook.spans_reaching(edit self, shape: Shape) -> List<Span> {
   meeting = @sheaf.spans_meeting(shape)
-  if not @plaza.is_drawn or meeting.is_empty() { return meeting }
+  if not @plaza.is_player_built or meeting.is_empty() { return meeting }
 
   @look()
   var spans = List<Span>()

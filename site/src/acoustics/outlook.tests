@@ -1,7 +1,7 @@
 import ./beam { Clap }
 import ./fine_fan { differences }
 import ./listen { listen }
-import ./plaza { Wall, column, curved_wall, drawn_plaza, flat_wall, hedge }
+import ./plaza { Wall, column, curved_wall, flat_wall, hedge, player_built_plaza }
 import ./shape { Arc }
 import ./vector { Vector }
 
@@ -9,7 +9,7 @@ const eastward = Clap { from: Vector(10.0, 20.0), bearing: 90.0 }
 
 // The bearings between which the clap meets the first of these walls.
 fn lit(walls: [Wall]) -> List<(F64, F64)> {
-  plaza = drawn_plaza(walls)
+  plaza = player_built_plaza(walls)
   (sheaf, marks) = (Sheaf(eastward), landmarks(plaza))
   var outlook = Outlook(sheaf, plaza, marks)
   outlook.spans_on(0).map(span => {
@@ -41,7 +41,7 @@ test "the back and the front of a curved wall are lit separately" {
 }
 
 test "no sound gets out of a closed room, even at its corners" {
-  room = drawn_plaza([
+  room = player_built_plaza([
     flat_wall(10.0, 10.0, 20.0, 10.0),
     flat_wall(20.0, 10.0, 20.0, 20.0),
     flat_wall(20.0, 20.0, 10.0, 20.0),
@@ -52,7 +52,7 @@ test "no sound gets out of a closed room, even at its corners" {
 }
 
 test "among walls that cross each other and a curve, the listener hears what a fine fan does" {
-  plaza = drawn_plaza([
+  plaza = player_built_plaza([
     flat_wall(20.0, 8.0, 44.0, 30.0),
     flat_wall(45.0, 9.0, 18.0, 27.0),
     flat_wall(12.0, 5.0, 15.0, 33.0),

@@ -22,9 +22,9 @@ pub table Kind | label: Str | returns: F64 {
 
 pub data Wall { kind: Kind, shape: Shape }
 
-// `Plaza(…)` makes one, and adds the stairway's banks to its walls. One that the player has drawn
-// may have walls that cross, and is searched more closely.
-pub data Plaza { walls: List<Wall>, stairway: Stairway?, is_drawn: Bool = false }
+// `Plaza(…)` makes one, and adds the stairway's banks to its walls. One that the player has built
+// may have walls that cross, and is searched more closely than a fixed one.
+pub data Plaza { walls: List<Wall>, stairway: Stairway?, is_player_built: Bool = false }
 
 // Where a ray stops: at the wall with this index, or else at the plaza's edge.
 pub data Stop { distance: F64, wall: Int? }
@@ -39,13 +39,13 @@ pub fn Plaza.new(take walls: List<Wall>, stairway: Stairway? = none) -> Plaza {
 
 // Its round walls are made a little smaller, so that a straight one which touches them lies
 // outside.
-pub fn drawn_plaza(walls: [Wall], stairway: Stairway? = none) -> Plaza {
+pub fn player_built_plaza(walls: [Wall], stairway: Stairway? = none) -> Plaza {
   apart = walls.map(wall => {
     :arc(arc) = wall.shape else return wall
     Wall { ..wall, shape: :arc(Arc(arc.center, arc.radius - hairline, arc.start, arc.sweep)) }
   })
 
-  Plaza { ..Plaza(apart, stairway: stairway), is_drawn: true }
+  Plaza { ..Plaza(apart, stairway: stairway), is_player_built: true }
 }
 
 // Steps don't stop a ray, since each catches only the slice of the sound that's at its own height.

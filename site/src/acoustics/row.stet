@@ -1,4 +1,4 @@
-// Gathers the rays that an ear catches into rows, each of which is a path or a piece of one.
+// Gathers the rays that an ear catches into rows, each of which is a path or a fragment of one.
 import ./beam { strip_energy }
 import ./flight { Flight, ear_height }
 import ./path { Reflector, Route }

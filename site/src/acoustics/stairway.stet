@@ -28,7 +28,7 @@ pub fn Stairway.edge(self, number: Int) -> Line {
   Line { from: @place(inward, -@width / 2.0), to: @place(inward, @width / 2.0) }
 }
 
-// The outline of the banks and the top, which leaves the foot as the only way in. It's drawn just
+// The outline of the banks and the top, which leaves the foot as the only way in. It runs just
 // inside them, so a wall that runs along it is met from the plaza, and never from the steps.
 pub fn Stairway.border(self) -> List<Line> {
   (inner, outer) = (@width / 2.0, @width / 2.0 + bank_width - hairline)

@@ -5,23 +5,24 @@ import ./listen { clap_decibels, faintest_decibels }
 import ./plaza { Plaza }
 import ./vector { Vector }
 
-// A front is smooth, so a few of its rays are enough to draw it.
-const pieces_per_beam = 20
+// A front is smooth, so a few of its rays are enough to paint it.
+const segments_per_beam = 20
 
 // Rays that are farther apart than this, in meters, no longer show the shape of their front.
-const longest_piece = 9.0
+const longest_segment = 9.0
 
-// A flight is looked at only to this far short of its end, which may be the brink of the stairs.
-const brink = 0.001
+// A flight is looked at only to this many meters short of its end, since at the top of the stairs
+// the ground drops away.
+const end_margin = 0.001
 
 const halvings = 12
 
 // A short, straight part of the front.
-pub data Piece { from: Vector, to: Vector, decibels: F64, is_from_step: Bool }
+pub data Segment { from: Vector, to: Vector, decibels: F64, is_from_step: Bool }
 
 // The front, once sound has gone `meters` from the clap.
-pub fn wavefront(plaza: Plaza, beams: [Beam], meters: F64) -> List<Piece> {
-  beams.flat_map(beam => pieces_of(plaza, beam, meters))
+pub fn wavefront(plaza: Plaza, beams: [Beam], meters: F64) -> List<Segment> {
+  beams.flat_map(beam => segments_of(plaza, beam, meters))
 }
 
 // How far sound has gone, by the time that the last of it has left or been soaked up.
@@ -34,30 +35,31 @@ pub fn lifetime(plaza: Plaza, beams: [Beam]) -> F64 {
   meters
 }
 
-// How far sound has gone when the last piece of its front is drawn, or `least` if that's farther.
-// That can be long before its lifetime is over, since faint pieces and stray rays aren't drawn.
-pub fn last_drawn(plaza: Plaza, beams: [Beam], least: F64) -> F64 {
+// How far sound has gone when the last segment of its front is painted, or `least` if that's
+// farther. That can be long before its lifetime is over, since faint segments and stray rays aren't
+// painted.
+pub fn last_painted(plaza: Plaza, beams: [Beam], least: F64) -> F64 {
   var meters = least
   for beam in reverse beams {
     for first in 0..beam.flights.size - 1 by stride(beam) {
-      meters = last_piece(plaza, beam, first, meters) else meters
+      meters = last_segment(plaza, beam, first, meters) else meters
     }
   }
 
   meters
 }
 
-// When the piece that starts at this ray is last drawn, if that's after sound has gone `least`.
-fn last_piece(plaza: Plaza, beam: Beam, first: Int, least: F64) -> F64? {
+// When the segment that starts at this ray is last painted, if that's after sound has gone `least`.
+fn last_segment(plaza: Plaza, beam: Beam, first: Int, least: F64) -> F64? {
   (left, right) = (beam.flights[first], beam.flights[next_ray(beam, first)])
-  end = min(ending(plaza, left), ending(plaza, right)) - brink
+  end = min(ending(plaza, left), ending(plaza, right)) - end_margin
   if end <= least { return none }
-  start = max(least, max(traveled(plaza, left, 0.0), traveled(plaza, right, 0.0)) + brink)
+  start = max(least, max(traveled(plaza, left, 0.0), traveled(plaza, right, 0.0)) + end_margin)
 
-  // A piece is loudest at its start, or where a curved wall brings its two rays closest.
+  // A segment is loudest at its start, or where a curved wall brings its two rays closest.
   closest = last_while(start, end, meters => are_closing(plaza, left, right, meters)) else start
-  last_while(closest, end, meters => is_drawn(plaza, beam, first, meters))
-    else last_while(start, closest, meters => is_drawn(plaza, beam, first, meters))
+  last_while(closest, end, meters => is_painted(plaza, beam, first, meters))
+    else last_while(start, closest, meters => is_painted(plaza, beam, first, meters))
 }
 
 // The last distance at which something holds, if it does at the start and stops at most once.
@@ -78,48 +80,49 @@ fn are_closing(plaza: Plaza, left: Flight, right: Flight, meters: F64) -> Bool {
     and (to - from).dot(right.ray.direction - left.ray.direction) < 0.0
 }
 
-fn is_drawn(plaza: Plaza, beam: Beam, first: Int, meters: F64) -> Bool {
+fn is_painted(plaza: Plaza, beam: Beam, first: Int, meters: F64) -> Bool {
   from = position(plaza, beam.flights[first], meters)
   to = position(plaza, beam.flights[next_ray(beam, first)], meters)
-  piece(beam, first, from, to, meters) is not none
+  segment(beam, first, from, to, meters) is not none
 }
 
-fn pieces_of(plaza: Plaza, beam: Beam, meters: F64) -> List<Piece> {
-  var pieces = List<Piece>()
+fn segments_of(plaza: Plaza, beam: Beam, meters: F64) -> List<Segment> {
+  var segments = List<Segment>()
   var previous = position(plaza, beam.flights[0], meters)
   for first in 0..beam.flights.size - 1 by stride(beam) {
     place = position(plaza, beam.flights[next_ray(beam, first)], meters)
-    if piece(beam, first, previous, place, meters) is some(drawn) { pieces.push(drawn) }
+    if segment(beam, first, previous, place, meters) is some(painted) { segments.push(painted) }
     previous = place
   }
 
-  pieces
+  segments
 }
 
-// Each piece spans this many of its beam's rays, except that the last may be cut short.
-fn stride(beam: Beam) -> Int { (beam.flights.size - 1) / pieces_per_beam + 1 }
+// Each segment spans this many of its beam's rays, except that the last may be cut short.
+fn stride(beam: Beam) -> Int { (beam.flights.size - 1) / segments_per_beam + 1 }
 
 fn next_ray(beam: Beam, first: Int) -> Int { min(first + stride(beam), beam.flights.size - 1) }
 
-// The piece that starts at this ray and has these ends, unless it's too long or too faint to draw.
-fn piece(beam: Beam, first: Int, start: Vector?, end: Vector?, meters: F64) -> Piece? {
+// The segment that starts at this ray and has these ends, unless it's too long or too faint to
+// paint.
+fn segment(beam: Beam, first: Int, start: Vector?, end: Vector?, meters: F64) -> Segment? {
   (from, to) = (try start, try end)
-  if from.distance_to(to) >= longest_piece { return none }
+  if from.distance_to(to) >= longest_segment { return none }
   rays = F64(next_ray(beam, first) - first)
   ray = F64(beam.first_ray + first) + rays / 2.0
   energy = beam.route.strength() * ray_energy(ray) * rays * degrees_per_ray.to_radians()
   decibels = clap_decibels + 10.0 * (energy / from.distance_to(to) / meters).log10()
   if decibels < faintest_decibels { return none }
-  Piece { from, to, decibels, is_from_step: beam.route.has_step() }
+  Segment { from, to, decibels, is_from_step: beam.route.has_step() }
 }
 
 fn ending(plaza: Plaza, flight: Flight) -> F64 {
-  traveled(plaza, flight, flight.stop.distance - brink)
+  traveled(plaza, flight, flight.stop.distance - end_margin)
 }
 
 // Where the front crosses a flight, or none if it hasn't got there or has gone by.
 fn position(plaza: Plaza, flight: Flight, meters: F64) -> Vector? {
-  var near = 0.0, far = flight.stop.distance - brink
+  var near = 0.0, far = flight.stop.distance - end_margin
   if not (traveled(plaza, flight, near) < meters < traveled(plaza, flight, far)) { return none }
   for _ in 0..halvings {
     middle = (near + far) / 2.0

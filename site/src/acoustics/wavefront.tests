@@ -8,9 +8,9 @@ const clap = Clap { from: Vector(20.0, 20.0), bearing: 90.0 }
 test "the front is a circle round the clap, and after a wall, round its mirror image" {
   plaza = Plaza([flat_wall(30.0, 0.0, 30.0, 40.0)])
   (meters, center) = each((6.0, clap.from), (16.0, Vector(40.0, 20.0)))
-  pieces = wavefront(plaza, spread(plaza, clap), meters)
-  expect pieces.size > 10
-  expect pieces.all(piece => piece.to.distance_to(center).is_near(meters, 0.02))
+  segments = wavefront(plaza, spread(plaza, clap), meters)
+  expect segments.size > 10
+  expect segments.all(segment => segment.to.distance_to(center).is_near(meters, 0.02))
 }
 
 test "the front is gone once its last ray has left the plaza" {
@@ -28,7 +28,9 @@ test "a front crosses the listener just as each step's echo arrives" {
   expect paths.size == 40
   for path in paths {
     own_beams = beams.filter(beam => beam.route == path.route)
-    pieces = wavefront(plaza, own_beams, F64(path.millimeters) / 1000.0)
-    expect pieces.any(piece => (piece.to.x - 20.0).abs() < 0.03 and (piece.to.y - 20.0).abs() < 0.6)
+    segments = wavefront(plaza, own_beams, F64(path.millimeters) / 1000.0)
+    expect segments.any(
+      segment => (segment.to.x - 20.0).abs() < 0.03 and (segment.to.y - 20.0).abs() < 0.6
+    )
   }
 }

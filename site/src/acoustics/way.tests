@@ -2,7 +2,7 @@ import ./beam { Clap }
 import ./generated { Degrees }
 import ./listen { listen }
 import ./path { Path, Reflector }
-import ./plaza { Wall, column, curved_wall, drawn_plaza, flat_wall, hedge }
+import ./plaza { Wall, column, curved_wall, flat_wall, hedge, player_built_plaza }
 import ./shape { Arc }
 import ./stairway { Stairway }
 
@@ -14,7 +14,7 @@ fn paths(
   ear: Vector = here,
   stairway: Stairway? = none,
 ) -> List<Path> {
-  listen(drawn_plaza(walls, stairway: stairway), Clap { from: here, bearing }, ear).paths
+  listen(player_built_plaza(walls, stairway: stairway), Clap { from: here, bearing }, ear).paths
 }
 
 fn lengths(found: [Path]) -> List<F64> {

@@ -5,7 +5,7 @@ import ../acoustics/listen { listen }
 import ../acoustics/path { meters_per_millisecond }
 import ../acoustics/sound { Sound, render }
 import ../acoustics/vector { Vector }
-import ../acoustics/wavefront { last_drawn, lifetime }
+import ../acoustics/wavefront { last_painted, lifetime }
 import ./level { Level }
 
 // A clap's chart goes on for this many milliseconds after its last echo.
@@ -44,7 +44,7 @@ pub fn Attempt.new(level: Level, clap: Clap, friend: Vector?) -> Attempt {
   last_echo = F64(arrivals.last()?.micros else 0) / 1000.0
   last_front = lifetime(level.plaza, beams) / meters_per_millisecond
   milliseconds = max(last_echo, min(last_front, patience)) + afterglow
-  last_meters = last_drawn(level.plaza, beams, milliseconds * meters_per_millisecond)
+  last_meters = last_painted(level.plaza, beams, milliseconds * meters_per_millisecond)
   Attempt {
     clap,
     friend,

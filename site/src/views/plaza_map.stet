@@ -33,7 +33,7 @@ fn hold_for(event: PointerEvent) -> Hold {
   if editor.is_building { return :piece(place_of(event)) }
   offset = game.stance.from - place_of(event)
   reach = max(grab_meters, grab_pixels * width / event.width)
-  if game.is_free_play and game.friend is some(friend) {
+  if game.has_guest and game.friend is some(friend) {
     to_friend = friend - place_of(event)
     if to_friend.length() <= min(reach, offset.length()) { return :friend(to_friend) }
   }

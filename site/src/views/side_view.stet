@@ -21,7 +21,7 @@ fn course(stairs: Stairway, path: Path) -> Text {
   "M " + path.corners.map(corner => spot(project(stairs, corner.place, corner.height))).join(" L ")
 }
 
-fn is_drawn(path: Path) -> Bool {
+fn has_own_line(path: Path) -> Bool {
   path.route.reflectors.last() is some(:step(number)) and number % steps_per_line == 0
 }
 
@@ -55,7 +55,9 @@ pub view SideView(stairs: Stairway) {
       <path class="stairs" d="M {@left} 0 H 0 {@steps} V 0.3 H {@left} Z"/>
       if game.attempt is some(attempt) {
         for i, path in attempt.echo.paths key i {
-          if i < game.arrived and is_drawn(path) { <path class="climb" d={course(stairs, path)}/> }
+          if i < game.arrived and has_own_line(path) {
+            <path class="climb" d={course(stairs, path)}/>
+          }
         }
       }
       if game.shown_path is some(path) and path.route.has_step() {

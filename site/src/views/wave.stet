@@ -1,14 +1,14 @@
-// Paints the wavefront. It can have thousands of pieces, which is too many for SVG.
+// Paints the wavefront. It can have thousands of segments, which is too many for SVG.
 import browser
 import ../acoustics/listen { faintest_decibels }
 import ../acoustics/path { meters_per_millisecond }
 import ../acoustics/plaza { height, width }
-import ../acoustics/wavefront { Piece, wavefront }
+import ../acoustics/wavefront { Segment, wavefront }
 import ../game
 
 const pixels_per_meter = 25.0
 
-// Pieces are sorted into this many shades by their loudness, and each shade is one stroke.
+// Segments are sorted into this many shades by their loudness, and each shade is one stroke.
 const shades = 16
 const decibels_per_shade = 3.5
 
@@ -39,10 +39,10 @@ fn paint_front(canvas: HTMLCanvasElement) {
   loop {
     _ = await Window.next_frame()
     attempt = game.attempt else return
-    pieces = wavefront(game.level.plaza, attempt.beams, game.elapsed * meters_per_millisecond)
+    segments = wavefront(game.level.plaza, attempt.beams, game.elapsed * meters_per_millisecond)
     pen.clear_rect(0, 0, width, height)
-    off_walls = pieces.filter(piece => not piece.is_from_step)
-    stroke(pen, pieces.filter(piece => piece.is_from_step), "#5fe0c4", 0.17)
+    off_walls = segments.filter(segment => not segment.is_from_step)
+    stroke(pen, segments.filter(segment => segment.is_from_step), "#5fe0c4", 0.17)
     stroke(pen, off_walls, "#ff8a2a30", 1.3)
     stroke(pen, off_walls, "#ffa03c70", 0.6)
     stroke(pen, off_walls, "#ffe6bd", 0.22)
@@ -69,13 +69,13 @@ fn pen_for(canvas: HTMLCanvasElement) -> CanvasRenderingContext2D? {
   pen
 }
 
-fn stroke(pen: CanvasRenderingContext2D, pieces: [Piece], color: Str, thickness: F64) {
+fn stroke(pen: CanvasRenderingContext2D, segments: [Segment], color: Str, thickness: F64) {
   outlines = List.filled_by(shades, _ => Path2D())
-  for piece in pieces {
+  for segment in segments {
     shade =
-      ((piece.decibels - faintest_decibels) / decibels_per_shade).to_int_clamped(0, shades - 1)
-    outlines[shade].move_to(piece.from.x, piece.from.y)
-    outlines[shade].line_to(piece.to.x, piece.to.y)
+      ((segment.decibels - faintest_decibels) / decibels_per_shade).to_int_clamped(0, shades - 1)
+    outlines[shade].move_to(segment.from.x, segment.from.y)
+    outlines[shade].line_to(segment.to.x, segment.to.y)
   }
 
   pen.stroke_style = color

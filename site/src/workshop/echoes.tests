@@ -79,7 +79,7 @@ fn differences_from_fan(layout: Layout) -> List<Text> {
   differences(listen(plaza, clap, ear).paths, plaza, clap, ear, 20_000)
 }
 
-test "in drawn plazas, the listener hears what a fine fan does" {
+test "in random plazas, the listener hears what a fine fan does" {
   set_time_limit(180s)
   expect differences_in(each(0..100), most_columns: each(0, 4)) == []
 }
@@ -104,7 +104,7 @@ test "a room with a few columns is heard, and one that's crowded with them is to
   expect paths_in(crowded_room(columns: 16)) fails TooIntricate {}
 }
 
-// These go by the pieces as they're drawn, and not by the plaza that's searched.
+// These go by the pieces as they're built, and not by the plaza that's searched.
 test "every echo is a path through the plaza that's on the map, delayed by its length" (seed: u32) {
   set_time_limit(180s)
   layout = sketch(seed, most_columns: 2, most_steps: 20)

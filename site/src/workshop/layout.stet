@@ -1,7 +1,7 @@
 // The workshop's plaza and its people. There's no way to make one that isn't valid.
 import json { Json }
 import ../acoustics/beam { Clap }
-import ../acoustics/plaza { Plaza, drawn_plaza }
+import ../acoustics/plaza { Plaza, player_built_plaza }
 import ../acoustics/vector { Vector }
 import ../challenges/level { Zone, personal_space }
 import ../challenges/plazas { temple_stairs }
@@ -216,7 +216,7 @@ fn Plan.clear_of_steps(self) -> Plan {
 pub fn Layout.plaza(self) -> Plaza {
   pieces = @plan.pieces_on()
   stairways = pieces.filter_map(piece => if piece is :stairway(it) { some(it) } else { none })
-  drawn_plaza(pieces.filter_map(piece => piece.as_wall()), stairway: stairways.first())
+  player_built_plaza(pieces.filter_map(piece => piece.as_wall()), stairway: stairways.first())
 }
 
 // Removing a piece that's off makes no difference to the plaza that sound and people are given.

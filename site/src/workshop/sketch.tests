@@ -1,4 +1,4 @@
-// Draws plazas at random. Their pieces are close together, and often meet, cross or run in line.
+// Builds plazas at random. Their pieces are close together, and often meet, cross or run in line.
 import random { Rng }
 import ../acoustics/beam { Clap }
 import ../acoustics/shape { Line }
@@ -7,7 +7,7 @@ import ../acoustics/vector { Vector }
 import ./layout { Layout, Plan, layout_or_start, starting_plan }
 import ./piece { Curve, Heading, Piece, on_grid, to_degree }
 
-// All that's drawn starts within `spread` meters of the map's middle, each way.
+// All that's built starts within `spread` meters of the map's middle, each way.
 type Pen { generator: Rng, spread: F64, plan: Plan }
 
 pub fn sketch(seed: Int, most_columns: Int, most_steps: Int) -> Layout {
@@ -81,10 +81,10 @@ fn Pen.try_piece(edit self, piece: Piece) -> Bool {
   @keep_if_valid(Plan { ..@plan, pieces: @plan.pieces + [piece.snapped()] })
 }
 
-fn Pen.add(edit self, count: Int, draw: fn(edit Pen) -> Piece) {
+fn Pen.add(edit self, count: Int, make: fn(edit Pen) -> Piece) {
   for _ in 0..count {
     for _ in 0..20 {
-      piece = draw(edit self)
+      piece = make(edit self)
       if @try_piece(piece) { break }
     }
   }
