@@ -5,43 +5,27 @@
 // unbroken row of them becomes one path, which has all their energy and follows the closest.
 import ./beam { Clap, strip_energy }
 import ./echo { Echo }
-import ./flight { Flight, corners }
-import ./focus { Focus }
+import ./find { Find, worth_joining }
+import ./flight { Flight }
 import ./glare { Glare }
+import ./hearing { energy_at, faintest_decibels, reach }
 import ./outlook { Landmark, Outlook, landmarks }
-import ./path { Corner, Path, Reflector, Route, most_reflections }
+import ./path { Reflector, Route, most_reflections }
 import ./plaza { Plaza }
 import ./row { Coverage, Pass, Row, spliced }
 import ./scout { leads, stand_in }
 import ./shape { Arc, Brink, Shape }
 import ./sheaf { Sheaf, Span, hair }
+import ./target { Target, targets_in }
 import ./vector { Vector }
-import ./way { way_of }
-
-// A listener hears what passes within this many meters.
-pub const reach = 0.5
-
-// How loud a clap is, one meter in front of the hands.
-pub const clap_decibels = 100.0
-
-// Anything fainter is lost in the hush of the plaza.
-pub const faintest_decibels = 25.0
 
 // A route is tried unless it looks too faint by this many decibels.
-const least_energy: F64 = energy_under_faintest(1.0)
+const least_energy: F64 = energy_at(faintest_decibels - 1.0)
 
 // A player's plaza's seams and shadows cut paths into fragments, so there fainter ones are
 // followed. By columns there are too many to go far.
-const least_fragment: F64 = energy_under_faintest(21.0)
-const least_scattered_fragment: F64 = energy_under_faintest(4.0)
-
-fn energy_under_faintest(decibels: F64) -> F64 {
-  10.0.pow((faintest_decibels - decibels - clap_decibels) / 10.0)
-}
-
-// A curved wall may bring an ear this many times as much of a column's sound as its glare says,
-// since it can gather again what it has gathered once.
-const regathering = 3.0
+const least_fragment: F64 = energy_at(faintest_decibels - 21.0)
+const least_scattered_fragment: F64 = energy_at(faintest_decibels - 4.0)
 
 // The rays that pass the ear are traced in at least this many strips, and none wider than the
 // fan's.
@@ -61,10 +45,6 @@ pub data TooIntricate {}
 // Only a player's plaza needs its landmarks.
 data Scene { plaza: Plaza, clap: Clap, ear: Vector, landmarks: List<Landmark> }
 
-// Something that returns sound, and the least distance from there to the ear. `gains` says how many
-// times as much the ear may get, once a column's sound has gone on to a curved wall 0, 1, 2… times.
-data Target { reflector: Reflector, shape: Shape, onward: F64, gains: List<F64> }
-
 // A ray is lost if a wall, or else the plaza's edge, stops one of its flights short.
 type Fate = heard(Pass) | lost(flight: Int, wall: Int?)
 
@@ -72,18 +52,6 @@ data Trace { number: F64, fate: Fate }
 
 fn Trace.ends_like(self, other: Trace) -> Bool {
   if @fate is :heard(_) { other.fate is :heard(_) } else { @fate == other.fate }
-}
-
-// A path or a fragment of one, as the plain data that can come out of Wasm.
-pub data Find { reflectors: List<Reflector>, way: List<Int>, corners: List<Corner>, decibels: F64 }
-
-fn Find.path(self) -> Path {
-  var route = Route()
-  for reflector in @reflectors {
-    route = route.then(reflector) else panic("it was a route before")
-  }
-
-  Path(route, @way, @corners, @decibels)
 }
 
 pub fn listen(plaza: Plaza, clap: Clap, ear: Vector) -> Echo {
@@ -118,7 +86,7 @@ export fn search(plaza: Plaza, clap: Clap, ear: Vector) -> List<Find>? {
     landmarks: if plaza.is_player_built { landmarks(plaza) } else { [] },
   }
 
-  targets = scene.targets()
+  targets = targets_in(plaza, ear)
   curves = targets.filter(target => target.reflector is :wall(_, :curved))
 
   var found = List<Row>(), waiting: List<Glare> = [Glare(Sheaf(clap))], effort = 0
@@ -136,7 +104,7 @@ export fn search(plaza: Plaza, clap: Clap, ear: Vector) -> List<Find>? {
         // A column's sound that's too faint to go straight to the ear may be heard by way of a
         // curve.
         if not is_scattered { continue }
-        bounces = target.gains.find_last_where(gain => gain * most >= least) else continue
+        bounces = target.bounces_to_gather(most, least) else continue
         found.append(scene.gathered(edit outlook, target, curves, bounces, edit effort))
       } else {
         for next in take outlook.off(target.reflector, target.shape) {
@@ -146,23 +114,12 @@ export fn search(plaza: Plaza, clap: Clap, ear: Vector) -> List<Find>? {
     }
   }
 
-  if not plaza.is_player_built { return found.map(row => scene.find(row)) }
+  if not plaza.is_player_built { return found.map(row => Find(plaza, row)) }
   if plaza.has_columns() and not curves.is_empty() {
     found.append(scene.overlooked(found, targets))
   }
 
-  worth_joining(spliced(found).map(row => scene.find(row)))
-}
-
-// Joining takes longer the more fragments there are, so this leaves out those of any way that's too
-// faint even with all of its fragments together.
-fn worth_joining(finds: [Find]) -> List<Find> {
-  var energies = Map<List<Int>, F64>()
-  for find in finds {
-    energies.get_or_insert(find.way, 0.0) += 10.0.pow((find.decibels - clap_decibels) / 10.0)
-  }
-
-  finds.filter(find => energies[find.way] >= least_energy)
+  worth_joining(spliced(found).map(row => Find(plaza, row)), least_energy)
 }
 
 fn Scene.outlook(self, sheaf: Sheaf, edit effort: Int) -> Outlook {
@@ -256,38 +213,6 @@ fn Scene.is_faint(self, sheaf: Sheaf, spans: [Span]) -> Bool {
   energy / meters < @least_to_try(is_scattered: true)
 }
 
-fn Scene.targets(self) -> List<Target> {
-  // Only a column's sound needs a focus, so a plaza that has none is spared the work.
-  has_columns = @plaza.has_columns()
-  focus = Focus(@plaza.walls.filter(wall => has_columns and wall.kind == :curved), @ear)
-
-  var targets = List<Target>()
-  for index, wall in @plaza.walls {
-    if wall.kind.returns > 0.0 {
-      targets.push(@target(:wall(index, wall.kind), wall.shape, focus))
-    }
-  }
-
-  if @plaza.stairway is some(stairs) {
-    for number in 1..=stairs.steps {
-      targets.push(@target(:step(number), :line(stairs.edge(number)), focus))
-    }
-  }
-
-  targets
-}
-
-fn Scene.target(self, reflector: Reflector, shape: Shape, focus: Focus) -> Target {
-  onward = max(shape.distance_to(@ear) - reach, 0.0)
-  gains: List<F64> = if reflector is :wall(_, :curved) {
-    [regathering]
-  } else {
-    focus.gains(shape, onward)
-  }
-
-  Target { reflector, shape, onward, gains }
-}
-
 fn Scene.earshot(self) -> Shape { :arc(Arc(@ear, reach)) }
 
 fn Scene.rows(self, edit outlook: Outlook) -> List<Row> {
@@ -351,18 +276,4 @@ fn rows_of(route: Route, take traces: List<Trace>) -> List<Row> {
 
   if passes.size >= 2 { rows.push(Row(route, passes)) }
   rows
-}
-
-fn Scene.find(self, row: Row) -> Find {
-  (route, pass) = (row.route, row.closest)
-  course = corners(pass.flights, pass.along)
-  meters = pass.meters()
-  var on_map = 0.0
-  for i in 1..course.size { on_map += course[i - 1].place.distance_to(course[i].place) }
-
-  // The rays show how the sound thins out sideways, over its distance on the map. A path that
-  // climbs is longer than that, and every path thins out upward too.
-  sideways = row.energy / (2.0 * reach) * (on_map / meters)
-  decibels = clap_decibels + 10.0 * (route.strength() * sideways / meters).log10()
-  Find { reflectors: route.reflectors, way: way_of(@plaza, route), corners: course, decibels }
 }

@@ -1,6 +1,7 @@
 import math { pi }
 import ./fine_fan { differences }
 import ./generated { Degrees }
+import ./path { Path }
 import ./plaza { column, curved_wall, flat_wall, hedge, tree }
 import ./shape { Arc }
 import ./stairway { Stairway }

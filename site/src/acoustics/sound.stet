@@ -1,7 +1,7 @@
 // Makes the sound of an echo: one copy of a dry clap for each arrival, and nothing else.
 import math { tau }
 import random
-import ./listen { clap_decibels }
+import ./hearing { clap_decibels }
 import ./path { Arrival }
 
 pub const sample_rate = 48_000

@@ -1,7 +1,7 @@
 // Where a clap's sound has got to.
 import ./beam { Beam, degrees_per_ray, ray_energy }
 import ./flight { Flight, ear_height }
-import ./listen { clap_decibels, faintest_decibels }
+import ./hearing { clap_decibels, faintest_decibels }
 import ./plaza { Plaza }
 import ./vector { Vector }
 

@@ -1,5 +1,5 @@
 // A chart of the echo. Each arrival is a stem, at its time and as tall as it's loud.
-import ../acoustics/listen { faintest_decibels }
+import ../acoustics/hearing { faintest_decibels }
 import ../acoustics/path { Arrival, Path }
 import ../challenges/rhythm { gap_before }
 import ../game

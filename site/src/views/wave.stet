@@ -1,6 +1,6 @@
 // Paints the wavefront. It can have thousands of segments, which is too many for SVG.
 import browser
-import ../acoustics/listen { faintest_decibels }
+import ../acoustics/hearing { faintest_decibels }
 import ../acoustics/path { meters_per_millisecond }
 import ../acoustics/plaza { height, width }
 import ../acoustics/wavefront { Segment, wavefront }
