@@ -1,7 +1,8 @@
 import math { pi }
 import ./fine_fan { differences }
 import ./generated { Degrees }
-import ./path { Path }
+import ./hearing { reach }
+import ./path { Path, Reflector }
 import ./plaza { column, curved_wall, flat_wall, hedge, tree }
 import ./shape { Arc }
 import ./stairway { Stairway }

@@ -1,14 +1,22 @@
-// What each of a sheaf's rays meets first, in a plaza that the player has built.
-//
-// The other plazas are open enough for a sheaf to keep its hidden rays. Here walls can cross, or
-// close a room, so a sheaf is cut at the edge of every shadow, and only what's lit goes on.
-import ./path { Reflector }
+// Which of a sheaf's rays get to a target or the ear, and which are in the shadow of a wall.
 import ./plaza { Plaza }
 import ./shape { Brink, Ray, Shape, hairline }
 import ./sheaf { Sheaf, Span, hair }
+import ./target { Target }
 
 // Two cuts that are closer than this are the same one, found twice.
 const narrowest: F64 = 4.0 * hair
+
+pub type Shadows =
+  // A sheaf is dropped if one wall hides all of it. Otherwise it keeps its hidden rays, until
+  // they're traced to the ear.
+  | kept
+  // A sheaf is cut at the edge of every shadow, and only what's lit goes on.
+  | cut_at(landmarks: List<Landmark>)
+
+fn Shadows.landmarks(self) -> [Landmark] {
+  if self is :cut_at(marks) { marks } else { [] }
+}
 
 // A brink at which rays can pass from one wall to another. It's the end or the side of the wall
 // with this index, or else a point where two walls cross.
@@ -35,16 +43,20 @@ data Stretch { span: Span, wall: Int? }
 pub type Outlook {
   pub readonly sheaf: read Sheaf,
   plaza: read Plaza,
-  landmarks: [Landmark],
+  shadows: read Shadows,
   stretches: List<Stretch> = [],
 }
 
-pub fn Outlook.new(sheaf: Sheaf, plaza: Plaza, landmarks: [Landmark]) -> Outlook {
-  Outlook { sheaf, plaza, landmarks }
+pub fn Outlook.new(sheaf: Sheaf, plaza: Plaza, shadows: Shadows) -> Outlook {
+  Outlook { sheaf, plaza, shadows }
 }
 
-pub fn Outlook.off(edit self, reflector: Reflector, shape: Shape) -> List<Sheaf> {
-  if not @plaza.is_player_built { return @sheaf.off(@plaza, reflector, shape) }
+// How many times a probe is compared with a landmark, to find the stretches.
+pub fn Outlook.effort(self) -> Int { @sheaf.probes.size * @shadows.landmarks().size }
+
+pub fn Outlook.off(edit self, target: Target) -> List<Sheaf> {
+  (reflector, shape) = (target.reflector, target.shape)
+  if @shadows is :kept { return @sheaf.off(@plaza, reflector, shape) }
   spans = if reflector is :wall(index, _) { @spans_on(index) } else { @spans_reaching(shape) }
   @sheaf.spans_off(spans, reflector, shape)
 }
@@ -58,7 +70,7 @@ fn Outlook.spans_on(edit self, wall: Int) -> List<Span> {
 // The rays that may get to a step or an ear. No wall crosses either of those.
 pub fn Outlook.spans_reaching(edit self, shape: Shape) -> List<Span> {
   meeting = @sheaf.spans_meeting(shape)
-  if not @plaza.is_player_built or meeting.is_empty() { return meeting }
+  if @shadows is :kept or meeting.is_empty() { return meeting }
 
   @look()
   var spans = List<Span>()
@@ -82,7 +94,7 @@ fn Outlook.look(edit self) {
   if not @stretches.is_empty() { return }
 
   var cuts: List<(F64, Int?)> = [(@sheaf.span().last, none)]
-  for landmark in @landmarks {
+  for landmark in @shadows.landmarks() {
     even_behind = @sheaf.starts_at(landmark.brink.point)
     for number in @sheaf.crossings(landmark.brink, even_behind: even_behind) {
       cuts.push((number, landmark.wall))

@@ -10,8 +10,8 @@ const eastward = Clap { from: Vector(10.0, 20.0), bearing: 90.0 }
 // The bearings between which the clap meets the first of these walls.
 fn lit(walls: [Wall]) -> List<(F64, F64)> {
   plaza = player_built_plaza(walls)
-  (sheaf, marks) = (Sheaf(eastward), landmarks(plaza))
-  var outlook = Outlook(sheaf, plaza, marks)
+  (sheaf, shadows) = (Sheaf(eastward), Shadows.cut_at(landmarks(plaza)))
+  var outlook = Outlook(sheaf, plaza, shadows)
   outlook.spans_on(0).map(span => {
     (eastward.bearing_of(span.first).round_to(2), eastward.bearing_of(span.last).round_to(2))
   })
