@@ -99,13 +99,12 @@ fn are_same(a: Path, b: Path) -> Bool {
   a.mark == b.mark
     and (a.route == b.route
       or (a.way == b.way and are_alike(a.route.reflectors, b.route.reflectors)))
-    and shadows(a, b)
-    and shadows(b, a)
+    and (not a.route.has_curved_wall() or stay_together(a, b))
 }
 
-// Paths that leave side by side can be scattered far apart, so on a curved wall the place matters.
-fn shadows(a: Path, b: Path) -> Bool {
-  if not a.route.has_curved_wall() { return true }
+// Whether two paths meet the curved walls close together, and end close together. Paths that leave
+// side by side can be scattered far apart, so on a curved wall the place matters.
+fn stay_together(a: Path, b: Path) -> Bool {
   (ours, theirs) = (a.places_on_curves(), b.places_on_curves())
   if ours.size != theirs.size { return false }
   for i, place in ours {

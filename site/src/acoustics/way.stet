@@ -30,9 +30,16 @@ fn flipped(vector: Vector, normal: Vector) -> Vector {
   vector - normal * (2.0 * vector.dot(normal))
 }
 
+// Two routes of one path work out a place with different rounding errors, so it mustn't be just
+// where the rounding down jumps. Places tend to be round numbers, so they're first shifted by this
+// much of a tenth of a millimeter. Any fraction that isn't round would do.
+const odd_shift = 0.271
+
 // Where a point is in this image, in tenths of a millimeter.
 fn Image.locate(self, point: Vector) -> List<Int> {
-  [@east, @south].map(axis => (axis.dot(point - @origin) * 1e4 + 0.271).floor().to_int_clamped())
+  [@east, @south].map(
+    axis => (axis.dot(point - @origin) * 1e4 + odd_shift).floor().to_int_clamped()
+  )
 }
 
 // All the routes of one path give the same numbers. They say where its round walls, its step and
