@@ -7,7 +7,7 @@ import ./acoustics/path { Arrival, Path }
 import ./acoustics/plaza { whole_meters }
 import ./acoustics/vector { Vector }
 import ./challenges/attempt { Attempt }
-import ./challenges/effect { Effect, recognize, recognize_with_tone }
+import ./challenges/effect { Effect, recognize }
 import ./challenges/goal { Verdict }
 import ./challenges/level { Level }
 import ./challenges/stage { Stage }
@@ -218,10 +218,7 @@ action perform(first: Phase) {
 
 fn judge(heard: Attempt) {
   arrivals = heard.echo.arrivals()
-  if not @is_challenge {
-    @effect = if @is_workshop { recognize_with_tone(arrivals) } else { recognize(arrivals) }
-  }
-
+  @effect = recognize(arrivals, @level.effects)
   goal = if @is_challenge { @level.goal } else { @effect?.goal }
   @verdict = goal?.judge(arrivals)
   played = @stage

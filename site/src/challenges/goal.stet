@@ -7,8 +7,10 @@ const moment = 50_000
 
 pub type Least = Int where it >= 1
 
+// A tone keeps the rhythm of a falling chirp, but needn't glide.
 pub type Goal =
   | chirp(rhythm: Rhythm, echoes: Least, cents: Least, decibels: Least)
+  | tone(echoes: Least, decibels: Least)
   | flutter(echoes: Least, decibels: Least)
   | from_afar(milliseconds: Least, decibels: Least)
 
@@ -49,6 +51,10 @@ pub fn Goal.judge(self, arrivals: [Arrival]) -> Verdict {
     result.is_won() == has_row(arrivals, rhythm, least, cents, decibels)
   }
 
+  claim if self is :tone(least, decibels) {
+    result.is_won() == has_row(arrivals, :falling, least, 0, decibels)
+  }
+
   claim if self is :flutter(least, decibels) {
     result.is_won() == has_row(arrivals, :even, least, 0, decibels)
   }
@@ -60,14 +66,16 @@ pub fn Goal.judge(self, arrivals: [Arrival]) -> Verdict {
   match self {
     :chirp(rhythm, echoes, cents, decibels) =>
       judge_chirp(arrivals, rhythm, echoes, cents, decibels)
-    :flutter(echoes, decibels) => judge_flutter(arrivals, echoes, decibels)
+    :tone(echoes, decibels) => judge_steady(arrivals, :falling, echoes, decibels)
+    :flutter(echoes, decibels) => judge_steady(arrivals, :even, echoes, decibels)
     :from_afar(milliseconds, decibels) => judge_from_afar(arrivals, milliseconds, decibels)
   }
 }
 
 spec fn Goal.decibels(self) -> Int {
   match self {
-    :chirp(_, _, _, decibels) | :flutter(_, decibels) | :from_afar(_, decibels) => decibels
+    :chirp(_, _, _, decibels) => decibels
+    :tone(_, decibels) | :flutter(_, decibels) | :from_afar(_, decibels) => decibels
   }
 }
 
@@ -114,10 +122,11 @@ fn judge_chirp(
   Verdict { echoes, checks }
 }
 
-fn judge_flutter(arrivals: [Arrival], count: Least, decibels: Least) -> Verdict {
-  echoes = best_row(arrivals, :even, count, loud_enough: decibels)
+fn judge_steady(arrivals: [Arrival], rhythm: Rhythm, count: Least, decibels: Least) -> Verdict {
+  echoes = best_row(arrivals, rhythm, count, loud_enough: decibels)
+  label = if rhythm == :even { "Even beats" } else { "Echoes in a row" }
   checks: List<Check> = [
-    Check { label: "Even beats", unit: :count, reading: echoes.size, least: count },
+    Check { label, unit: :count, reading: echoes.size, least: count },
     Check { label: "Loudness", unit: :decibels, reading: loudness(echoes), least: decibels },
   ]
   Verdict { echoes, checks }

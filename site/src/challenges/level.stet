@@ -2,6 +2,7 @@
 import ../acoustics/beam { Clap }
 import ../acoustics/plaza { Plaza, height, width }
 import ../acoustics/vector { Vector }
+import ./effect { Effect }
 import ./goal { Goal }
 
 // Two people keep this many meters apart.
@@ -27,6 +28,8 @@ pub data Level {
   // Where there's no friend, the player listens.
   friend: Vector? = none,
   goal: Goal? = none,
+  // Where there's no goal, an echo is named by the first of these that it is.
+  effects: List<Effect> = [],
 }
 
 pub fn Zone.nearest(self, point: Vector) -> Vector {

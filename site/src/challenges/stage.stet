@@ -148,6 +148,7 @@ fn free_play() -> Level {
       + "stairway's chirp back to you a second time.",
     plaza: plazas.grand_plaza(),
     start: Clap { from: Vector(34.0, 15.0), bearing: 90.0 },
+    effects: [:falling_chirp, :rising_chirp, :flutter],
   }
 }
 
@@ -160,5 +161,7 @@ fn workshop() -> Level {
       + "stand halfway between two parallel walls.",
     plaza: layout_or_start(starting_plan).plaza(),
     start: starting_plan.stance,
+    // A falling chirp would pass for a tone, so that comes last.
+    effects: [:falling_chirp, :rising_chirp, :flutter, :steady_tone],
   }
 }

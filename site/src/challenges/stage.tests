@@ -122,7 +122,8 @@ test "wherever a challenge is won, it's in the way that the player is told" {
 }
 
 fn effect_at(x: F64, y: F64, bearing: F64) -> Effect? {
-  recognize(echo_of(Stage.free_play.level(), Clap { from: Vector(x, y), bearing }).arrivals())
+  level = Stage.free_play.level()
+  recognize(echo_of(level, Clap { from: Vector(x, y), bearing }).arrivals(), level.effects)
 }
 
 test "the grand plaza has all that its hint promises" {

@@ -21,10 +21,7 @@ pub view FreePlay() {
         " Take out some columns, or open up the walls round them."
       } else if game.effect is some(effect) {
         <strong>"That's {effect.label}."</strong>
-        if game.is_workshop and game.verdict is some(verdict) {
-          // A steady tone has no glide to speak of.
-          " {readings(verdict.checks.filter(check => check.is_met()))}."
-        }
+        if game.is_workshop and game.verdict is some(verdict) { " {readings(verdict.checks)}." }
       } else if game.friend is not none and editor.is_building {
         "To move your friend, choose Walk and aim."
       } else if game.friend is not none {
