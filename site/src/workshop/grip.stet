@@ -65,10 +65,8 @@ fn handle_at(piece: Piece, press: Vector, reach: F64) -> Handle? {
 pub fn pulled(piece: Piece, handle: Handle, offset: Vector) -> Piece {
   place = handle.place + offset
   loose: Piece = match (piece, handle.grip) {
-    (:wall(line), :start) => :wall(Line { ..line, from: place })
-    (:wall(line), :end) => :wall(Line { ..line, to: place })
-    (:hedge(line), :start) => :hedge(Line { ..line, from: place })
-    (:hedge(line), :end) => :hedge(Line { ..line, to: place })
+    (:wall(line) | :hedge(line), :start) => piece.along(Line { ..line, from: place })
+    (:wall(line) | :hedge(line), :end) => piece.along(Line { ..line, to: place })
     (:curve(curve), :start) => :curve(Curve { ..curve, from: (place - curve.center).bearing() })
     (:curve(curve), :end) => :curve(Curve { ..curve, to: (place - curve.center).bearing() })
     (:curve(curve), :radius) => :curve(Curve { ..curve, radius: place.distance_to(curve.center) })

@@ -36,8 +36,7 @@ fn place(name: Str, point: Vector) -> List<Number> {
 pub fn with_values(piece: Piece, values: [F64]) -> Piece {
   first = Vector(values[0], values[1])
   match piece {
-    :wall(_) => :wall(Line { from: first, to: Vector(values[2], values[3]) })
-    :hedge(_) => :hedge(Line { from: first, to: Vector(values[2], values[3]) })
+    :wall(_) | :hedge(_) => piece.along(Line { from: first, to: Vector(values[2], values[3]) })
     :column(_) => :column(first)
     :curve(_) => :curve(Curve { center: first, radius: values[2], from: values[3], to: values[4] })
     :stairway(stairs) => :stairway(Stairway {

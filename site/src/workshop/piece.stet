@@ -58,10 +58,16 @@ pub fn Piece.as_wall(self) -> Wall? {
   }
 }
 
+// The same wall or hedge, with other ends.
+pub fn Piece.along(self, line: Line) -> Piece {
+  require self is :wall(_) | :hedge(_)
+
+  if self is :wall(_) { :wall(line) } else { :hedge(line) }
+}
+
 pub fn Piece.moved(self, offset: Vector) -> Piece {
   match self {
-    :wall(line) => :wall(Line { from: line.from + offset, to: line.to + offset })
-    :hedge(line) => :hedge(Line { from: line.from + offset, to: line.to + offset })
+    :wall(line) | :hedge(line) => @along(Line { from: line.from + offset, to: line.to + offset })
     :column(center) => :column(center + offset)
     :curve(curve) => :curve(Curve { ..curve, center: curve.center + offset })
     :stairway(stairs) => :stairway(Stairway { ..stairs, foot: stairs.foot + offset })
@@ -71,8 +77,7 @@ pub fn Piece.moved(self, offset: Vector) -> Piece {
 // The nearest piece whose numbers are all on the grid.
 pub fn Piece.snapped(self) -> Piece {
   match self {
-    :wall(line) => :wall(Line { from: on_grid(line.from), to: on_grid(line.to) })
-    :hedge(line) => :hedge(Line { from: on_grid(line.from), to: on_grid(line.to) })
+    :wall(line) | :hedge(line) => @along(Line { from: on_grid(line.from), to: on_grid(line.to) })
     :column(center) => :column(on_grid(center))
     :curve(curve) => :curve(Curve {
       center: on_grid(curve.center),
