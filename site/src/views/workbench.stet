@@ -1,9 +1,8 @@
 // The workshop's tools: adding, choosing and switching pieces, typing numbers, and going back.
 import icons { Icon }
-import ../acoustics/stairway { Stairway }
 import ../editor
-import ../workshop/numbers { numbers_of, with_values }
-import ../workshop/piece { Heading, Piece, Sort, heading_toward }
+import ../workshop/form { form_of }
+import ../workshop/piece { Heading, Piece, Sort }
 import ./keys
 
 pub view Workbench() {
@@ -61,50 +60,36 @@ fn name_of(pieces: [Piece], index: Int) -> Text {
   "{sort.label} {pieces[..index].count(piece => piece.sort() == sort) + 1}"
 }
 
-fn values_of(piece: Piece) -> List<F64?> { numbers_of(piece).map(number => some(number.value)) }
-
-fn heading_of(piece: Piece) -> Heading {
-  if piece is :stairway(stairs) { heading_toward(stairs.uphill) } else { :east }
-}
-
 // The numbers are applied together, since a piece may have nowhere to be halfway through a move.
 view Numbers(piece: Piece) {
-  var values = values_of(piece)
-  var heading = heading_of(piece)
-  live is_changed = @values != values_of(piece) or @heading != heading_of(piece)
+  var form = form_of(piece)
+  live is_changed = @form != form_of(piece)
 
   task follow_piece {
     restart on piece
 
-    show(piece)
+    @form = form_of(piece)
   }
 
-  fn show(shown: Piece) { (@values, @heading) = (values_of(shown), heading_of(shown)) }
-
   fn apply() {
-    if @values.has(none) { return editor.refuse("Every field needs a number.") }
-    var typed = with_values(piece, @values.filter_map(value => value))
-    if typed is :stairway(stairs) {
-      typed = :stairway(Stairway { ..stairs, uphill: @heading.uphill })
-    }
-
+    typed = @form.applied_to(piece) else return editor.refuse("Every field needs a number.")
     editor.change(typed)
 
     // Numbers that were refused stay, to be put right.
-    if editor.refusal is none { show(typed.snapped()) }
+    if editor.refusal is none { @form = form_of(typed.snapped()) }
   }
 
   <form novalidate on.submit={apply()}>
-    for i, number in numbers_of(piece) key i {
+    for i, number in @form.numbers key i {
       <label>
         {number.label}
-        <input type="number" step={number.step} value={edit @values[i]}/>
+        <input type="number" step={number.step} value={edit @form.numbers[i].value}/>
       </label>
     }
-    if piece is :stairway(_) {
+    if @form.heading is not none {
       <label>
         "Climbs"
-        <select value={edit @heading}>
+        <select value={edit @form.heading}>
           for choice in Heading.all { <option value={choice.name}>{choice.name}</option> }
         </select>
       </label>
