@@ -5,9 +5,10 @@ import ./acoustics/beam { Clap }
 import ./acoustics/vector { Vector }
 import ./game
 import ./workshop/grip { Handle, grip_at, pulled }
-import ./workshop/layout { Layout, Plan, Refusal, layout_or_start, starting_plan }
+import ./workshop/layout { Layout, Plan, Refusal, starting_plan }
 import ./workshop/piece { Piece, Sort }
 import ./workshop/placing { with_new }
+import ./workshop/rescue { layout_or_start }
 
 // Each layout has its people as they stood at the time. `index` is that of the piece that changed.
 data Edit { before: Layout, after: Layout, index: Int }

@@ -2,7 +2,7 @@
 import json { Json }
 import ../acoustics/beam { Clap }
 import ../acoustics/vector { Vector }
-import ../workshop/layout { layout_or_start, starting_plan }
+import ../workshop/layout { starting_layout, starting_plan }
 import ./level { Level, Zone }
 import ./plazas
 
@@ -159,7 +159,7 @@ fn workshop() -> Level {
     task: "Change the steps, add some walls, and clap to hear what they do.",
     hint: "Make the steps 0.1 m high, and their chirp flattens into a steady tone. For a flutter, "
       + "stand halfway between two parallel walls.",
-    plaza: layout_or_start(starting_plan).plaza(),
+    plaza: starting_layout().plaza(),
     start: starting_plan.stance,
     // A falling chirp would pass for a tone, so that comes last.
     effects: [:falling_chirp, :rising_chirp, :flutter, :steady_tone],

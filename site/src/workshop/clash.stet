@@ -50,15 +50,6 @@ fn enters(shape: Shape, stairs: Stairway) -> Bool {
   stairs.covers(end, -least_overlap) or fence.any(side => not side.junctions(shape).is_empty())
 }
 
-// Whether a save may have this piece inside that stairway, though the page accepted it. That could
-// happen to a wall or a hedge, and to a curved wall that went right through a corner.
-pub fn has_slipped_into(piece: Piece, other: Piece) -> Bool {
-  :stairway(stairs) = other else return false
-  is_at_corner = stairs.corners().any(corner => distance_from(piece, corner) < 2.0 * least_overlap)
-  (piece is :wall(_) | :hedge(_) or (piece is :curve(_) and is_at_corner))
-    and overlaps(other, piece)
-}
-
 // The ends are on the grid, so these sums are exact.
 fn share_a_stretch(a: Line, b: Line) -> Bool {
   span = a.to - a.from

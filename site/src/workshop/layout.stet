@@ -5,7 +5,7 @@ import ../acoustics/plaza { Plaza, player_built_plaza }
 import ../acoustics/vector { Vector }
 import ../challenges/level { Zone, personal_space }
 import ../challenges/plazas { temple_stairs }
-import ./clash { clash, crowds, has_slipped_into }
+import ./clash { clash, crowds }
 import ./piece { Piece, to_degree }
 
 // What someone would like to build, which may not be valid. `off` has the indexes of the pieces
@@ -77,7 +77,7 @@ pub data Refusal { reason: Text }
 pub type Layout { pub readonly plan: Plan }
   claim is_valid(@plan)
 
-spec fn is_valid(plan: Plan) -> Bool {
+pub spec fn is_valid(plan: Plan) -> Bool {
   plan.pieces.count(piece => piece is :wall(_) | :hedge(_)) <= 12
     and plan.pieces.count(piece => piece is :column(_)) <= 16
     and plan.pieces.count(piece => piece is :curve(_)) <= 1
@@ -124,6 +124,10 @@ pub fn Layout.new(take plan: Plan) -> Layout {
 
   if first_clash(plan) is some(reason) { fail Refusal { reason } }
   Layout { plan }
+}
+
+pub fn starting_layout() -> Layout {
+  Layout(starting_plan) catch e { panic("{e.reason}") }
 }
 
 // Why a piece couldn't stand among these people, even by itself.
@@ -186,32 +190,6 @@ fn Plan.misplacement(self) -> Text? {
 }
 
 fn has_ground_at(place: Vector) -> Bool { (Zone {}).nearest(place) == place }
-
-// The layout of a saved plan, or the one that the workshop starts with if that's past mending.
-pub fn layout_or_start(plan: Plan) -> Layout {
-  claim if is_valid(plan) { identical(result.plan, plan) }
-
-  // A plaza that's mended keeps all of its pieces and people where they were.
-  claim identical(result.plan, Plan { ..plan, off: result.plan.off })
-    or identical(result.plan, starting_plan)
-
-  Layout(plan) catch _ {
-    Layout(plan.clear_of_steps()) catch _ {
-      Layout(starting_plan) catch e { panic("{e.reason}") }
-    }
-  }
-}
-
-// Switches off each piece that has slipped into a stairway that's on.
-fn Plan.clear_of_steps(self) -> Plan {
-  others = @pieces_on()
-  var off = copy @off
-  for index, piece in @pieces {
-    if others.any(other => has_slipped_into(piece, other)) { off.add(index) }
-  }
-
-  Plan { ..self, off }
-}
 
 pub fn Layout.plaza(self) -> Plaza {
   pieces = @plan.pieces_on()

@@ -4,8 +4,9 @@ import ../acoustics/beam { Clap }
 import ../acoustics/shape { Line }
 import ../acoustics/stairway { Stairway }
 import ../acoustics/vector { Vector }
-import ./layout { Layout, Plan, layout_or_start, starting_plan }
+import ./layout { Layout, Plan, starting_plan }
 import ./piece { Curve, Heading, Piece, on_grid, to_degree }
+import ./rescue { layout_or_start }
 
 // All that's built starts within `spread` meters of the map's middle, each way.
 type Pen { generator: Rng, spread: F64, plan: Plan }
