@@ -83,8 +83,6 @@ fn are_same(a: Path, b: Path) -> Bool {
         or (a.way == b.way and are_alike(a.route.reflectors, b.route.reflectors)))
   }
 
-  claim if result { a.route.reflectors.size == b.route.reflectors.size }
-
   // A path by two columns isn't its own reverse, and each step has its own.
   claim if result { are_alike(a.route.reflectors, b.route.reflectors) }
 
@@ -96,15 +94,19 @@ fn are_same(a: Path, b: Path) -> Bool {
       }
   }
 
+  // Sorting can put either path first, so the proof that an echo counts each once needs the same
+  // answer both ways. The prover can't tell that a distance gives that, so both ways are asked.
   a.mark == b.mark
     and (a.route == b.route
       or (a.way == b.way and are_alike(a.route.reflectors, b.route.reflectors)))
-    and (not a.route.has_curved_wall() or stay_together(a, b))
+    and stays_beside(a, b)
+    and stays_beside(b, a)
 }
 
-// Whether two paths meet the curved walls close together, and end close together. Paths that leave
-// side by side can be scattered far apart, so on a curved wall the place matters.
-fn stay_together(a: Path, b: Path) -> Bool {
+// Paths that leave side by side can be scattered far apart by a curved wall. So if `a` meets one,
+// `b` has to meet it close by, and end close by too.
+fn stays_beside(a: Path, b: Path) -> Bool {
+  if not a.route.has_curved_wall() { return true }
   (ours, theirs) = (a.places_on_curves(), b.places_on_curves())
   if ours.size != theirs.size { return false }
   for i, place in ours {

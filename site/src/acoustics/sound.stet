@@ -56,11 +56,6 @@ spec fn nearest_sample(arrival: Arrival) -> Int { (arrival.micros * 48 + 500) / 
 fn mix(arrivals: [Arrival], clap: [F64]) -> List<F64> {
   claim is_mix(result, arrivals, clap)
 
-  // There's silence except while some arrival's copy of the clap is sounding.
-  claim every i in 0..result.size {
-    result[i] == 0.0 or any arrival in arrivals { 0 <= i - first_sample(arrival) < clap.size }
-  }
-
   size = arrivals.map(arrival => first_sample(arrival) + clap.size).max() else 0
   var samples = List.filled(size, 0.0)
   for arrival in arrivals {

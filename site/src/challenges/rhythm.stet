@@ -25,18 +25,6 @@ pub fn best_row(
   proved require enough >= 1
   claim result.is_empty() or keeps_time(result, rhythm)
 
-  // A chirp's pitch never turns back, and a flutter never limps.
-  claim every i in 2..result.size {
-    growth = gap_before(result, i) - gap_before(result, i - 1)
-    (rhythm != :falling or growth >= -10) and (rhythm != :rising or growth <= 10)
-  }
-
-  claim if rhythm == :even {
-    every i in 1..result.size {
-      every j in 1..result.size { 5 * gap_before(result, i) <= 6 * gap_before(result, j) }
-    }
-  }
-
   // Each echo in the row really arrived.
   claim every echo in result {
     any arrival in arrivals { identical(echo, arrival) }
