@@ -14,9 +14,6 @@
   --clap: #ffb454;
   --step: #5fe0c4;
   --friend: #ff8fb1;
-
-  /* On the map, a pixel is a meter. */
-  --map-text: 0.95px;
 }
 
 html,
@@ -34,10 +31,4 @@ h2 {
   border: 1px solid var(--rule);
   border-radius: var(--radius);
   background: var(--surface);
-}
-
-@media (max-width: 36rem) {
-  :root {
-    --map-text: 1.8px;
-  }
 }

@@ -1,5 +1,29 @@
-/* The page is only as wide as lets the map and the chart below it fit the window's height. */
+/* All of the page's layouts are here, and no other sheet has a breakpoint.
+
+   Wide       The map and the chart are at the left, and the rest is in a sidebar.
+   Upright    Up to 56rem wide, everything is in one column.
+   Sideways   In a low or a squat window, the map is at the left, and the rest scrolls beside it.
+
+   Each overrides those before it. A layout places the parts, and changes what's inside one only by
+   the variables on `main`. */
+
+/* ---- Wide ---- */
+
 main {
+  /* On the map, a pixel is a meter. */
+  --map-text: 0.95px;
+
+  /* The line under the chart, which describes a path. */
+  --path-caption-height: 1.6rem;
+
+  /* Whether a clap won is said under the verdict's readings. */
+  --outcome-order: 0;
+  --outcome-margin: 0.6rem 0 0;
+
+  /* Whether a finger on the Aim slider's track moves it. */
+  --track-pointer-events: auto;
+
+  /* The page is only as wide as lets the map and the chart below it fit the window's height. */
   box-sizing: border-box;
   max-width: max(60rem, (100dvh - 17.5rem) * 1.6 + 24.5rem);
   margin: 0 auto;
@@ -52,9 +76,51 @@ header :global([role="tablist"]) {
   align-self: start;
 }
 
-/* In one column, each part's own `order` puts the controls and the verdict under the map. */
+/* ---- Upright and sideways ---- */
+
+/* The parts leave their two columns, and come in this order. */
+@media (max-width: 56rem), (max-height: 30rem) {
+  .field,
+  .sidebar {
+    display: contents;
+  }
+
+  .task { order: 1; }
+  .plaza { order: 2; }
+  .controls { order: 3; }
+  .verdict, .friend-switch { order: 4; }
+  .tools { order: 5; }
+  .chart { order: 6; }
+  .side-view { order: 8; }
+  .help { order: 9; }
+}
+
+/* On a phone, either way up, the tabs are small and may take two rows. */
+@media (max-width: 46rem), (max-height: 30rem), (max-width: 56rem) and (min-aspect-ratio: 7/5) {
+  header {
+    gap: 0;
+  }
+
+  header :global([role="tablist"]) {
+    flex-wrap: wrap;
+    gap: 0 0.3rem;
+    width: 100%;
+  }
+
+  header :global([role="tab"]) {
+    gap: 0.1rem;
+    height: 2.2rem;
+    min-height: 0;
+  }
+}
+
+/* ---- Upright ---- */
+
 @media (max-width: 56rem) {
+  /* The verdict starts by saying whether the clap won, so that it's right under the Clap button. */
   main {
+    --outcome-order: -1;
+    --outcome-margin: 0 0 0.5rem;
     padding-inline: 0.6rem;
   }
 
@@ -64,15 +130,15 @@ header :global([role="tablist"]) {
     gap: 0.6rem;
   }
 
-  .field,
-  .sidebar {
-    display: contents;
+  /* Free play has no tools, so its chart comes right after the controls. */
+  .board:not(.workshop) .friend-switch {
+    order: 7;
   }
 }
 
-/* There the workshop's map stays above its tools, and a field is never scrolled in behind it. */
+/* The workshop's map stays above its tools, and a field is never scrolled in behind it. */
 @media (max-width: 56rem) and (orientation: portrait) {
-  .workshop :global(.map) {
+  .workshop .plaza {
     position: sticky;
     top: 0;
     z-index: 1;
@@ -84,7 +150,7 @@ header :global([role="tablist"]) {
   }
 }
 
-/* The tabs take two rows, and the rest gives way so that the verdict is on the first screen. */
+/* The heading gives way, so that the verdict is on the first screen. */
 @media (max-width: 46rem) {
   main {
     padding-top: 0.4rem;
@@ -94,21 +160,8 @@ header :global([role="tablist"]) {
     font-size: 1.3rem;
   }
 
-  header {
-    gap: 0;
-  }
-
-  header :global([role="tablist"]) {
-    flex-wrap: wrap;
-    gap: 0 0.3rem;
-    width: 100%;
-  }
-
   header :global([role="tab"]) {
     flex: 1 0 17%;
-    gap: 0.1rem;
-    height: 2.2rem;
-    min-height: 0;
     font-size: min(1rem, 3.6vw);
   }
 
@@ -117,12 +170,25 @@ header :global([role="tablist"]) {
   }
 }
 
-/* The map takes every touch that's on it, so on a phone that's held sideways it mustn't fill the
-   screen. It stays at the left, and all the rest scrolls beside it. */
+/* A path's description may take two lines here, and mustn't shake the page as it changes. */
+@media (max-width: 36rem) {
+  main {
+    --map-text: 1.8px;
+    --path-caption-height: 2.7rem;
+  }
+}
+
+/* ---- Sideways ---- */
+
+/* The map takes every touch that's on it, so it mustn't fill the screen. */
 @media (min-width: 30rem) and (max-height: 30rem),
   (min-width: 30rem) and (max-width: 56rem) and (min-aspect-ratio: 7/5) {
   main {
     --map-text: 1.6px;
+    --path-caption-height: 2.7rem;
+
+    /* A swipe that starts on the track would aim, and drop the clap that it's meant to show. */
+    --track-pointer-events: none;
     padding: 0.3rem 0.6rem 0.6rem;
   }
 
@@ -130,21 +196,8 @@ header :global([role="tablist"]) {
     font-size: 1.1rem;
   }
 
-  header {
-    gap: 0;
-  }
-
-  header :global([role="tablist"]) {
-    flex-wrap: wrap;
-    gap: 0 0.3rem;
-    width: 100%;
-  }
-
   header :global([role="tab"]) {
     flex: 1 0 auto;
-    gap: 0.1rem;
-    height: 2.2rem;
-    min-height: 0;
     font-size: 0.9rem;
   }
 
@@ -155,47 +208,22 @@ header :global([role="tablist"]) {
     margin-top: 0.5rem;
   }
 
-  .field,
-  .sidebar {
-    display: contents;
+  /* It spans more rows than there are parts beside it. */
+  .board .plaza {
+    position: sticky;
+    top: 0.5rem;
+    grid-area: 1 / 1 / span 12;
+    align-self: start;
   }
 
-  .field > :global(:not(.map)),
+  .chart,
   .sidebar > :global(*) {
     grid-column: 2;
     margin-bottom: 0.6rem;
   }
 
-  /* The chart follows the task, the controls and the tools. */
-  .sidebar > :global(section) {
-    order: -1;
-  }
-
-  /* A swipe that starts on the slider's track would aim, and drop the clap that it's meant to show. */
-  @media (pointer: coarse) {
-    .sidebar :global(.aim input) {
-      pointer-events: none;
-    }
-
-    .sidebar :global(.aim input::-webkit-slider-thumb) {
-      pointer-events: auto;
-    }
-
-    .sidebar :global(.aim input::-moz-range-thumb) {
-      pointer-events: auto;
-    }
-  }
-
-  /* As on an upright phone, a path's description may take two lines. */
-  .field :global(footer) {
-    min-height: 2.7rem;
-  }
-
-  /* It spans more rows than there are parts beside it. */
-  .board :global(.map) {
-    position: sticky;
-    top: 0.5rem;
-    grid-area: 1 / 1 / span 12;
-    align-self: start;
+  /* Here the friend's switch comes before the chart in free play too. */
+  .board:not(.workshop) .friend-switch {
+    order: 4;
   }
 }

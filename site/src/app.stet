@@ -19,6 +19,7 @@ const config = site.Config { wasm: ["site/src/acoustics/listen"] }
 
 with Speaker = BrowserSpeaker {}
 
+// app.css lays the parts out, by the classes that they're given here.
 view Page() {
   <main class="dark">
     <header>
@@ -40,16 +41,22 @@ view Page() {
     </header>
     <tabs.Panel id="stages" class="board" class.workshop={game.is_workshop}>
       <div class="field">
-        <PlazaMap/>
-        <Timeline/>
+        <PlazaMap class="plaza"/>
+        <Timeline class="chart"/>
       </div>
       <div class="sidebar">
-        <Challenge key={game.stage.name}/>
-        <Controls/>
-        if game.level.goal is some(goal) { <Verdict goal={goal}/> } else { <FreePlay/> }
-        if game.is_workshop { <Workbench/> }
-        if game.level.plaza.stairway is some(stairs) { <SideView stairs={stairs}/> }
-        <Help/>
+        <Challenge class="task" key={game.stage.name}/>
+        <Controls class="controls"/>
+        if game.level.goal is some(goal) {
+          <Verdict class="verdict" goal={goal}/>
+        } else {
+          <FreePlay class="friend-switch"/>
+        }
+        if game.is_workshop { <Workbench class="tools"/> }
+        if game.level.plaza.stairway is some(stairs) {
+          <SideView class="side-view" stairs={stairs}/>
+        }
+        <Help class="help"/>
       </div>
     </tabs.Panel>
   </main>

@@ -19,9 +19,3 @@ summary {
 summary {
   width: fit-content;
 }
-
-@media (max-width: 56rem) {
-  section {
-    order: -3;
-  }
-}

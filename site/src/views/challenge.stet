@@ -1,7 +1,7 @@
 import ../game
 
-pub view Challenge() {
-  <section>
+pub view Challenge(...section) {
+  <section ...>
     <h2>{game.level.title}</h2>
     <p>{game.level.task}</p>
     <details>

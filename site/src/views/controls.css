@@ -24,6 +24,21 @@ p {
   font-variant-numeric: tabular-nums;
 }
 
+/* A layout can leave only the slider's thumb to take a finger. */
+@media (pointer: coarse) {
+  .aim input {
+    pointer-events: var(--track-pointer-events);
+  }
+
+  .aim input::-webkit-slider-thumb {
+    pointer-events: auto;
+  }
+
+  .aim input::-moz-range-thumb {
+    pointer-events: auto;
+  }
+}
+
 .buttons {
   display: grid;
   grid-template-columns: 1fr 1fr;
@@ -37,10 +52,4 @@ p {
 .primary {
   font-size: 1.15rem;
   font-weight: 700;
-}
-
-@media (max-width: 56rem) {
-  section {
-    order: -1;
-  }
 }

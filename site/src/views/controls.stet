@@ -2,8 +2,8 @@ import icons { Icon }
 import ../editor
 import ../game
 
-pub view Controls() {
-  <section aria-label="Controls">
+pub view Controls(...section) {
+  <section aria-label="Controls" ...>
     if game.is_workshop {
       <div class="segmented" role="group" aria-label="Use the map to">
         <button aria-pressed={editor.is_building} on.click={editor.use_map_for_pieces(true)}>

@@ -11,10 +11,3 @@ strong {
 .refusal {
   color: var(--friend);
 }
-
-/* The workshop's tools would otherwise come between the Clap button and what it made. */
-@media (max-width: 56rem) {
-  .workshop {
-    order: -1;
-  }
-}

@@ -4,8 +4,8 @@ import ../game
 import ./verdict { amount, suffix }
 
 // This takes the verdict's place wherever there's nothing to win, which includes the workshop.
-pub view FreePlay() {
-  <section class="panel stack" aria-label="Free play" class.workshop={game.is_workshop}>
+pub view FreePlay(...section) {
+  <section class="panel stack" aria-label="Free play" ...>
     <label>
       <input
         type="checkbox"

@@ -1,10 +1,10 @@
 import widgets/dialog
 import ./keys { KeyList }
 
-pub view Help() {
+pub view Help(...button) {
   var is_open = false
 
-  <button class="link" on.click={@is_open = true}>"How it works, and keys"</button>
+  <button class="link" on.click={@is_open = true} ...>"How it works, and keys"</button>
   if @is_open {
     <dialog.Dialog aria-label="How it works" on.close={@is_open = false}>
       <div class="stack">

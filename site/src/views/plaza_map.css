@@ -66,9 +66,3 @@
 .friend {
   color: var(--friend);
 }
-
-@media (max-width: 56rem) {
-  .map {
-    order: -2;
-  }
-}

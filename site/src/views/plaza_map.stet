@@ -46,7 +46,7 @@ fn description() -> Text {
   "The plaza. You're {from.x.to_fixed(1)} m east and {from.y.to_fixed(1)} m south, facing {bearing.to_fixed(0)}°."
 }
 
-pub view PlazaMap() {
+pub view PlazaMap(...div) {
   var drag: Drag? = none
 
   fn begin(event: PointerEvent) {
@@ -84,7 +84,7 @@ pub view PlazaMap() {
     if is_canceled { editor.let_go() } else { editor.put_down() }
   }
 
-  <div class="map">
+  <div class="map" ...>
     <svg viewBox="0 0 {width} {height}" aria-hidden="true"><Ground level={game.level}/></svg>
     if game.attempt is not none { <Wave key={game.clap_count}/> }
     <svg

@@ -31,7 +31,7 @@ fn climbing_corners() -> List<Corner> {
   attempt.echo.paths.filter(path => path.route.has_step()).flat_map(path => path.corners)
 }
 
-pub view SideView(stairs: Stairway) {
+pub view SideView(stairs: Stairway, ...figure) {
   live player = project(stairs, game.stance.from, ear_height)
   live listener = project(stairs, game.friend else game.stance.from, ear_height)
   live corners = climbing_corners().map(corner => project(stairs, corner.place, corner.height))
@@ -42,7 +42,7 @@ pub view SideView(stairs: Stairway) {
   live top = max(@height, least_height) + 0.5
   live steps = "v -{stairs.rise} h {stairs.tread} ".repeat(stairs.steps)
 
-  <figure class="panel">
+  <figure class="panel" ...>
     <figcaption>
       "From the side"
       if game.is_workshop { ", {@height.round_to(2)} m high" }

@@ -14,7 +14,7 @@ footer {
 footer {
   align-items: center;
   justify-content: space-between;
-  min-height: 1.6rem;
+  min-height: var(--path-caption-height);
   font-variant-numeric: tabular-nums;
 }
 
@@ -86,11 +86,4 @@ text {
 .pitch,
 .hertz {
   fill: var(--stone);
-}
-
-/* A path's description may take two lines here, and mustn't shake the page as it changes. */
-@media (max-width: 36rem) {
-  footer {
-    min-height: 2.7rem;
-  }
 }

@@ -26,8 +26,8 @@ fn pick_under(event: PointerEvent) {
   if game.attempt?.echo.nearest(@span * event.x / event.width) is some(index) { game.pick(index) }
 }
 
-pub view Timeline() {
-  <section class="panel" aria-label="Echoes">
+pub view Timeline(...section) {
+  <section class="panel" aria-label="Echoes" ...>
     <header>
       <h3>
         if game.friend is none { "What you hear" } else { "What your friend hears" }

@@ -1,4 +1,6 @@
 section {
+  display: flex;
+  flex-direction: column;
   transition: border-color 0.4s, box-shadow 0.4s;
 }
 
@@ -56,22 +58,13 @@ p {
   font-size: 0.9rem;
 }
 
-p:not(:empty),
+p:not(:empty) {
+  order: var(--outcome-order);
+  width: 100%;
+  margin: var(--outcome-margin);
+}
+
 button {
   width: 100%;
   margin-top: 0.6rem;
-}
-
-/* In one column this follows the controls, and starts by saying whether the clap won. */
-@media (max-width: 56rem) {
-  section {
-    display: flex;
-    flex-direction: column;
-    order: -1;
-  }
-
-  p:not(:empty) {
-    order: -1;
-    margin: 0 0 0.5rem;
-  }
 }

@@ -3,11 +3,11 @@ import icons { Icon }
 import ../challenges/goal { Check, Goal, Unit }
 import ../game
 
-pub view Verdict(goal: Goal) {
+pub view Verdict(goal: Goal, ...section) {
   // Before there's a clap to judge, the verdict on silence supplies the targets.
   live checks = (game.verdict else goal.judge([])).checks
 
-  <section class="panel" aria-label="Verdict" class.won={game.is_won}>
+  <section class="panel" aria-label="Verdict" class.won={game.is_won} ...>
     <ul>
       for check in @checks key check.label {
         <Meter check={check} is_judged={game.verdict is not none}/>

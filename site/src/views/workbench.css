@@ -69,9 +69,3 @@ form button {
   border-color: var(--clap);
   color: var(--clap);
 }
-
-@media (max-width: 56rem) {
-  .workbench {
-    order: -1;
-  }
-}

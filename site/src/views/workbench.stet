@@ -5,11 +5,12 @@ import ../workshop/form { form_of }
 import ../workshop/piece { Heading, Piece, Sort }
 import ./keys
 
-pub view Workbench() {
+pub view Workbench(...section) {
   <section
     class="panel workbench"
     aria-label="Building"
     on.keydown={keys.press_undo_or_redo(event)}
+    ...
   >
     <div class="adders" role="group" aria-label="Add a piece">
       for sort in Sort.all {
