@@ -40,6 +40,22 @@ test "walking closer wins, once the echo is heard, and the win is remembered" {
   expect tab.texts(won_tabs) == ["Chirp"]
 }
 
+test "README.md's example runs as it's shown" {
+  set_time_limit(120s)
+  tab = open_tab("/")
+  tab.set_frame_rate(4)
+  tab.press("space")
+  wait(6s)
+  expect outcome(tab) == "Not yet. Move or turn, and clap again."
+  expect readings(tab) == ["72", "5.0", "68"]
+
+  for _ in 0..42 { tab.press("right") }
+  tab.press("space")
+  wait(6s)
+  expect outcome(tab).starts_with("You did it.") and tab.is_visible("Next: Flutter")
+  expect readings(tab) == ["72", "7.8", "75"]
+}
+
 test "a whisper is judged at the friend's ear" {
   set_time_limit(120s)
   tab = open_tab("/")
