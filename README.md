@@ -42,7 +42,7 @@ The proofs cover the calculations below. They don't say that a calculation ends,
 
 To check it yourself, run `stet prove` and then `stet test --scripts`, which needs Chromium.
 
-The tests compare the search with the mirror images of a rectangular room, and with a fine fan of rays in every fixed plaza and in 240 random ones. Each route has to agree with the fan to 0.1 dB, give or take one ray, and each length to 0.15 m. Only a route by a column and then a curve may fall short, or one by a curve and then two columns where the stairway isn't cut to two steps. All that one of those claps misses has to come to at most 37 dB.
+The tests compare the search with the mirror images of a rectangular room, and with a fine fan of rays in every fixed plaza and in 240 random ones. Most of those tests cut the stairway to a few steps. Each route has to agree with the fan to 0.1 dB, give or take one ray, and each length to 0.15 m. Only a route by a column and then a curve may fall short, or one by a curve and then two columns where the stairway isn't cut to two steps. All that one of those claps misses has to come to at most 37 dB.
 
 Two scripts try the built page: test/speaker.mjs records what it plays, and test/workshop.mjs times its largest claps. A test measures the chirp's falling pitch, but nobody has judged the sound by ear.
 
@@ -56,7 +56,7 @@ Free play and the workshop give no wins, but they name a chirp or a flutter when
 
 **The chart** has a stem for each path that reached the listener. Point at one, or use the slider, to see where it went. The side view widens to fit every path by a step. A chirp or a flutter has its first and last pitch labeled, the higher above its dots and the lower below.
 
-**On an upright phone** the page is one column, and the tabs take two rows. At 390 by 800, all nine tabs, the map, the Clap button and the verdict under it are on one screen. The workshop's map stays at the top while you scroll to its tools.
+**On an upright phone** the page is one column, and the tabs take two rows. At 390 by 800, all nine tabs, the map, the Clap button and, right under it, whether you won are on one screen. The workshop's map stays at the top while you scroll to its tools.
 
 **On a sideways phone,** or in a low window, the whole map stays at the left, and the rest scrolls beside it. A swipe on the map plays, and one anywhere else scrolls, so a finger moves the Aim slider only by its thumb.
 
@@ -73,7 +73,7 @@ Places are meters east and south. The workshop starts with Chirp's stairway alon
 
 Places, radius and width snap to half a meter, bearings to a degree, and a step's size to a centimeter.
 
-**The plaza is always valid.** Every piece, on or off, is within that table's limits and wholly on the map, though a curved wall's center may be off it. Among the pieces that are on:
+**The plaza is always valid.** Every piece, on or off, counts toward that table's limits and keeps to them. It's wholly on the map, though a curved wall's center may be off it. Among the pieces that are on:
 
 - nobody is on the stairway, or within 0.9 m of a piece;
 - no two walls or hedges run along the same stretch, though they may meet or cross each other and the curved wall;
@@ -83,11 +83,11 @@ An edit that would break any of that is refused, says why over the map, and chan
 
 **Building.** The map is either for **Build** or for **Walk and aim**, so building never aims or walks you. It starts on Build, and adding a piece goes back there. A new piece is on, and goes in a free spot near (24, 20), clear of outlines if it can. It's made small if there's no room otherwise.
 
-Drag a piece to move it, or one of its rings to reshape it, and nothing changes until you let go. The ring at the stairway's top both lengthens and turns it. A press takes one of the chosen piece's rings if it's close, and otherwise the nearest piece. A column has no rings. Where an outline lies along a piece that's on, a press takes that piece, unless the outline is the chosen one. A press that moves under four pixels only chooses.
+Drag a piece to move it, or one of its rings to reshape it, and nothing changes until you let go. The ring at the stairway's top both lengthens and turns it. A press takes one of the chosen piece's rings if it's close, and otherwise the nearest piece, though the stairway gives way to any other that's close. A column has no rings. Where an outline lies along a piece that's on, a press takes that piece, unless the outline is the chosen one. A press that moves under four pixels only chooses.
 
 Typed numbers are applied together, by **Apply** or Enter, and stay in their fields if they're refused. While the map has the focus, B switches between building and walking. On Build, the arrows move the chosen piece, N chooses the next, O switches it off or on, and Delete removes it. Holding B, O or Delete acts only once.
 
-**Switching a piece off.** Use the **On** switch by its numbers, for as many pieces as you like. Sound, people and other pieces then go as if it had been removed, and a stairway takes its banks and side view with it. It stays on the map as a faint dashed outline, and keeps its name and its place in the list, with "(off)" after it. You can still choose, reshape, move and remove it. Switching moves nothing, and doesn't apply numbers that you've typed, so a piece stays off while anyone or anything is in its way.
+**Switching a piece off.** Use the **On** switch by its numbers, for as many pieces as you like. Sound, people and other pieces then go as if it had been removed, and a stairway takes its banks and side view with it. It stays on the map as a faint dashed outline, and keeps its name and its place in the list, with "(off)" after it. You can still choose, reshape and remove it, or move it, even onto a person or another piece. Switching moves nothing, and doesn't apply numbers that you've typed, so a piece stays off while anyone or anything is in its way.
 
 **Undo and Redo** cover 1,000 edits, until the page is reloaded or another browser tab changes the workshop. They put people back as they were when the edit was made, with your aim, and your friend only if they were there. Every edit drops the last clap. Walking isn't an edit, but a whole drag is one, and so is a switch. So is **Start over**, which brings back the starting plaza with you alone in it. It asks nothing first, and only Undo takes it back.
 
